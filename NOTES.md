@@ -1,0 +1,42 @@
+# Notes
+A *game* is one evening's play, and a *board* is a numbered deal. A board's *traveller* is the list of its results.
+
+## Open questions
+- **Does a deal stay hidden once play has ended?** The brief hides it from a pair until their own result is confirmed, which never happens if they didn't play it. We open every deal to the whole club when play ends, since no pair can enter a result after that.
+- **May the director see the standings during play?** We say no. They see each deal's results, which they need in order to correct them.
+- **What if the director is playing?** We treat them as a pair first: they can't see or correct a deal until their own result on it is confirmed, or play has ended.
+- **Should a deal that was played fewer times count for as much as the others?** We follow the brief, so its maximum is smaller. Many clubs scale it up (the Neuberg formula), and award 60% or 40% for a deal that was lost through someone's fault. We do neither.
+
+## Who may see and do what
+- **A visitor** can only join or sign in.
+- **A member** sees the club's games, the members' names, the pairs and where they sit. They can sign up with a partner, and withdraw, until play starts. When it has ended, they see every counted result and the standings.
+- **A pair** enters results at their own table, and confirms or disputes their opponents' entries. Either partner can act for the pair.
+- **A director** sets up games, adds and removes pairs, starts and ends play, and sets or corrects any result. They can also invite and disable members.
+- **An admin** is a director who can also give out roles.
+
+## Rules that always hold
+1. On each deal, a pair gets two points for each pair that they beat who sat in the same direction, and one for each tie.
+2. Opponents' points on a deal add up to its maximum.
+3. A deal that a pair didn't play is left out of their percentage.
+4. Pairs are ranked by their exact percentage of the points available to them. Equal pairs share a place.
+5. A result counts only once the opponents have confirmed it, or a director has set it. Nobody confirms their own pair's entry, and what's confirmed is just what was entered.
+6. Only the two pairs at a table can enter its result, and only during play.
+7. Once a result counts, only a director can change it. Every such change is recorded, and the record is never altered.
+8. During play, a pair can't see a deal's other results until their own is confirmed.
+9. Nobody sees the standings until play ends, and play that has ended never starts again.
+10. Nobody is in two pairs in one game, and no pair plays a deal twice.
+11. The pairs and their seats don't change during or after play, and a result is never deleted.
+12. Only a director can set up, start, end or delete a game. A member can add or remove only their own pair.
+
+## Other rules
+- During play, a pair's traveller doesn't say who made the other results, since the standings could be added up from that.
+- A result is entered as points, or as a contract that the app scores by the board's usual vulnerability. Points are a multiple of 10, up to 7,600 either way, and 0 is a deal that was passed out.
+- A pair can change their own entry until it's confirmed. To replace their opponents', they dispute it first.
+- The director can end play while results are missing or unconfirmed. Those are left out, and the standings say so until a director has settled them.
+- Once the director has marked a deal as not played, only a director can give it a result.
+- A deal with just one result has no points available. A pair with no points available at all has no percentage and no place.
+- A game has 3 to 40 pairs and at most 36 boards. With an odd number of pairs, one sits out each round.
+- A Mitchell needs at least 5 pairs, and with an even number of tables, East–West skip one halfway. A Howell takes up to 16 pairs, and with two or three tables they share each round's boards.
+- A partner can be a guest with no account. If both are guests, the director settles their results.
+- The director can go back from play to sign-up until the first result is entered. Only a game that's in sign-up can be deleted.
+- A game's date is only a label. The director starts and ends play, whatever the date.
