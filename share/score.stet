@@ -1,0 +1,117 @@
+// What happened on a deal, and the points that it's worth by Law 77 of duplicate bridge.
+import ./board { BoardNumber, Seat, Side, is_vulnerable }
+
+// The most that a deal can cost is thirteen down, redoubled and vulnerable.
+pub type Points = Int
+  where -7600 <= it <= 7600 and it % 10 == 0, "A bridge score is a multiple of 10, up to 7,600."
+
+pub table Strain | label: Str | symbol: Str | trick_value: Int {
+  clubs          | "Clubs"    | "♣"         | 20
+  diamonds       | "Diamonds" | "♦"         | 20
+  hearts         | "Hearts"   | "♥"         | 30
+  spades         | "Spades"   | "♠"         | 30
+  no_trump       | "No trump" | "NT"        | 30
+}
+
+pub table Doubling | label: Str  | mark: Str | factor: Int {
+  undoubled        | "Undoubled" | ""        | 1
+  doubled          | "Doubled"   | "X"       | 2
+  redoubled        | "Redoubled" | "XX"      | 4
+}
+
+pub type Level = Int where 1 <= it <= 7
+pub type Tricks = Int where 0 <= it <= 13
+
+// `tricks` is how many the declarer took.
+pub data Contract {
+  level: Level,
+  strain: Strain,
+  doubling: Doubling,
+  declarer: Seat,
+  tricks: Tricks,
+}
+
+// Points are North–South's, so they're negative if East–West won them.
+pub type Score = points(Points) | contract(Contract)
+
+// What `side` won on the deal, which is negative if they lost.
+pub fn Score.points_for(self, side: Side, board: BoardNumber) -> Points {
+  (points, scorer) = match self {
+    :points(entered) => (entered, Side.north_south)
+    :contract(contract) => (
+      contract.declarers_points(is_vulnerable(board, contract.declarer.side)),
+      contract.declarer.side,
+    )
+  }
+
+  if side == scorer { points } else { -points }
+}
+
+pub proof fn one_side_wins_what_the_other_loses(score: Score, board: BoardNumber) {
+  claim score.points_for(:north_south, board) + score.points_for(:east_west, board) == 0
+}
+
+// This is negative if the contract went down.
+pub fn Contract.overtricks(self) -> Int { @tricks - (@level + 6) }
+
+fn Contract.declarers_points(self, vulnerable: Bool) -> Points {
+  claim if @tricks >= @level + 6 { result > 0 } else { result < 0 }
+
+  if @overtricks() < 0 { return -penalty(-@overtricks(), @doubling, vulnerable) }
+
+  no_trump_extra = if @strain is :no_trump { 10 } else { 0 }
+  trick_points = (@level * @strain.trick_value + no_trump_extra) * @doubling.factor
+  trick_points
+    + game_bonus(trick_points >= 100, vulnerable)
+    + slam_bonus(@level, vulnerable)
+    + doubling_bonus(@doubling)
+    + @overtricks() * @overtrick_value(vulnerable)
+}
+
+table game_bonus(is_game: Bool, vulnerable: Bool) -> Int {
+  false | _     => 50
+  true  | false => 300
+  true  | true  => 500
+}
+
+table slam_bonus(level: Level, vulnerable: Bool) -> Int {
+  6 | false => 500
+  6 | true  => 750
+  7 | false => 1000
+  7 | true  => 1500
+  _ | _     => 0
+}
+
+table doubling_bonus(doubling: Doubling) -> Int {
+  :undoubled => 0
+  :doubled   => 50
+  :redoubled => 100
+}
+
+fn Contract.overtrick_value(self, vulnerable: Bool) -> Int {
+  doubled = if vulnerable { 200 } else { 100 }
+  match @doubling {
+    :undoubled => @strain.trick_value
+    :doubled => doubled
+    :redoubled => 2 * doubled
+  }
+}
+
+fn penalty(down: Tricks, doubling: Doubling, vulnerable: Bool) -> Int {
+  match doubling {
+    :undoubled => if vulnerable { 100 * down } else { 50 * down }
+    :doubled => doubled_penalty(down, vulnerable)
+    :redoubled => 2 * doubled_penalty(down, vulnerable)
+  }
+}
+
+// This goes 200, 500, 800 and so on if they're vulnerable, and otherwise 100, 300, 500, 800.
+fn doubled_penalty(down: Tricks, vulnerable: Bool) -> Int {
+  if vulnerable {
+    300 * down - 100
+  } else if down <= 3 {
+    200 * down - 100
+  } else {
+    300 * down - 400
+  }
+}
