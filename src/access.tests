@@ -13,7 +13,8 @@ test "each route keeps users apart" with scenarios {
   access_test.run(play, set_up_users, [
     :shared("/_calls/account/join"),
     :shared("/_calls/reset/*"),
-    :shared("/_calls/games/list"),
+    :shared("/_calls/games/list /_calls/games/overview"),
+    :shared("/_calls/pairs/free_members /_calls/pairs/add"),
   ])
 }
 
@@ -49,7 +50,7 @@ fn set_up_users(name: Str) -> Customer {
   Customer {
     people: [user],
     staff: [copy admin, copy clerk],  // They may see every user's data.
-    staff_only: ["/_calls/people/*", "/_calls/games/create"],
+    staff_only: ["/_calls/people/*", "/_calls/games/create", "/_calls/pairs/move"],
     refused: [(signed_out, "/_calls/account/my_name"), (clerk, only_for_admins)],
     leavers: [(leaver, admin.new_call(Server.people.set_disabled(leaver_id, true)))],
   }

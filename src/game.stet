@@ -9,4 +9,33 @@ pub data Details { title: Title, date: time.Date }
 
 pub type Stage = signing_up | playing | ended
 
-pub data Game { details: Details, stage: Stage = :signing_up }
+// A guest has no account. The name is as it was on the day.
+pub data Player { name: Text, member_id: Text? = none }
+
+pub data Pair { id: Text, first: Player, second: Player }
+
+pub fn Pair.has(self, member_id: Str) -> Bool {
+  @first.member_id == member_id or @second.member_id == member_id
+}
+
+pub fn Pair.names(self) -> Text { "{@first.name} & {@second.name}" }
+
+// Pairs are numbered from 1, in the order of `pairs`.
+pub data Game { details: Details, stage: Stage = :signing_up, pairs: List<Pair> = [] }
+
+pub fn Game.pair_of(self, member_id: Str) -> Int? {
+  claim if result is some(number) {
+    1 <= number <= @pairs.size and @pairs[number - 1].has(member_id)
+  } else {
+    every pair in @pairs { not pair.has(member_id) }
+  }
+
+  (try @pairs.find_where(pair => pair.has(member_id))) + 1
+}
+
+// A pair, as the page shows it.
+pub data NamedPair { key number: Int, names: Text }
+
+pub fn Game.named_pair(self, number: Int) -> NamedPair {
+  NamedPair { number, names: @pairs[number - 1].names() }
+}

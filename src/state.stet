@@ -5,6 +5,7 @@ import server/saved_state
 import server/store
 import ./game { Game }
 import ./roles { Role }
+import ./rules
 
 // A form shows the message that follows each `where`.
 pub type UserName = Text
@@ -44,7 +45,14 @@ pub State is saved_state.Stored {
     only_own_name = names.all_changes(before.names, (member_id, _, _) => member_id == tx.user_id)
     tx.guard_rule("only a director can set someone else's name", only_own_name or is_director)
 
-    games_are_unchanged = games.all_changes(before.games, (_, _, _) => false)
-    tx.guard_rule("only a director can run a game", games_are_unchanged or is_director)
+    only_own_pair = games.all_changes(
+      before.games,
+      (_, was, now) => rules.changes_only_own_pair(was, now, tx.user_id),
+    )
+    tx.guard_rule("only a director can run a game", only_own_pair or is_director)
+
+    nobody_twice =
+      games.all_new_values(before.games, it => it.pairs, pairs => rules.has_nobody_twice(pairs))
+    tx.guard_rule("nobody is in two pairs", nobody_twice)
   }
 }

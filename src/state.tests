@@ -1,5 +1,6 @@
 // These tests break each rule in `State.rules` on purpose. The mutations never do, so nothing else
 // would notice if a rule were weakened or removed.
+import ./game { Pair, Player }
 import ./games { monday_pairs }
 
 // Returns the name of the rule that stops `user_id` from making this edit, or "". Di is a director.
@@ -20,4 +21,41 @@ test "only a director can set up a game" {
   new_game = Game { details: monday_pairs() }
   expect broken_rule(State {}, "di", db => db.games.put("g", new_game)) == ""
   expect broken_rule(State {}, "ann", db => db.games.put("g", new_game)).contains("run a game")
+}
+
+fn pair_with(member_id: Str) -> Pair {
+  Pair {
+    id: member_id,
+    first: Player { name: "A guest" },
+    second: Player { name: "A member", member_id },
+  }
+}
+
+// Ann, Bo, Cy and Ed each have a pair in the game "g".
+fn signing_up() -> State {
+  var db = State {}
+  db.games.put("g", Game {
+    details: monday_pairs(),
+    pairs: ["ann", "bo", "cy", "ed"].map(id => pair_with(id)),
+  })
+
+  db
+}
+
+fn rule_against(before: State, user_id: Str, edit_game: fn(edit Game)) -> Text {
+  broken_rule(before, user_id, db => { _ = db.games.update("g", edit_game) })
+}
+
+test "a member can add or remove only their own pair" {
+  expect rule_against(signing_up(), "flo", it => it.pairs.push(pair_with("flo"))) == ""
+  expect rule_against(signing_up(), each("ed", "di"), it => it.pairs.truncate(3)) == ""
+  expect rule_against(signing_up(), "ann", it => it.pairs.push(pair_with("flo")))
+    .contains("run a game")
+  expect rule_against(signing_up(), "ann", it => it.pairs.truncate(3)).contains("run a game")
+  expect rule_against(signing_up(), "ann", it => { it.stage = :playing }).contains("run a game")
+}
+
+test "nobody is in two pairs" {
+  expect rule_against(signing_up(), "di", it => it.pairs.push(pair_with("bo")))
+    .contains("two pairs")
 }

@@ -1,0 +1,94 @@
+// Signing pairs up for a game.
+import calls
+import unicode
+import server/backend { Staff, Tx, User }
+import ../share/movement { max_pairs }
+import ./access
+import ./account { UserName }
+import ./game { Game, Pair, Player }
+import ./state { database, State }
+
+pub data Member { key id: Text, name: Text, is_me: Bool }
+
+pub type Entrant = member(id: Text) | guest(name: UserName)
+
+// The members who aren't in a pair yet.
+export query free_members(user: User, game_id: Text) -> List<Member> {
+  saved = access.game(database.state(), game_id)
+  database.state().names
+    .all()
+    .to_list()
+    .filter(
+      ((id, _)) => saved.pair_of(id) is none and database.members().get(id)?.disabled == false
+    )
+    .map(((id, name)) => Member { id, name, is_me: id == user.id })
+    .sorted_by(member => unicode.name_key(member.name))
+}
+
+export mutation add(
+  user: User,
+  edit db: State,
+  edit tx: Tx,
+  game_id: Text,
+  first: Entrant,
+  second: Entrant,
+) {
+  var saved = game_in_sign_up(db, game_id)
+  pair = Pair {
+    id: tx.new_id(),
+    first: new_player(db, saved, first),
+    second: new_player(db, saved, second),
+  }
+
+  access.check_may_change_pair(user, pair)
+  if first is :member(_) and first == second {
+    fail calls.invalid("A pair takes two different people.")
+  }
+
+  if saved.pairs.size >= max_pairs {
+    fail calls.invalid("This game is full, with {max_pairs} pairs.")
+  }
+
+  saved.pairs.push(pair)
+  db.games.put(game_id, saved)
+}
+
+export mutation remove(user: User, edit db: State, game_id: Text, pair_id: Text) {
+  var saved = game_in_sign_up(db, game_id)
+  at = saved.pairs.find_where(pair => pair.id == pair_id) else return
+  access.check_may_change_pair(user, saved.pairs[at])
+  _ = saved.pairs.remove(at)
+  db.games.put(game_id, saved)
+}
+
+// A pair's number decides where they sit, so this is how a director gives them a seat that doesn't
+// move. With no `before_id`, they go last.
+export mutation move(_: Staff, edit db: State, game_id: Text, pair_id: Text, before_id: Text?) {
+  var saved = game_in_sign_up(db, game_id)
+  from = saved.pairs.find_where(pair => pair.id == pair_id)
+    else fail calls.invalid("That pair has withdrawn.")
+  moved = saved.pairs.remove(from)
+  to = saved.pairs.find_where(pair => pair.id == before_id) else saved.pairs.size
+  saved.pairs.insert(to, moved)
+  db.games.put(game_id, saved)
+}
+
+fn game_in_sign_up(db: State, game_id: Str) -> Game {
+  saved = access.game(db, game_id)
+  if saved.stage is not :signing_up {
+    fail calls.invalid("Play has started, so the pairs can't change.")
+  }
+
+  saved
+}
+
+fn new_player(db: State, saved: Game, entrant: Entrant) -> Player {
+  match entrant {
+    :guest(name) => Player { name: unicode.trim(name) }
+    :member(id) => {
+      name = db.names.get(id) else fail calls.invalid("That player isn't a member of the club.")
+      if saved.pair_of(id) is not none { fail calls.invalid("{name} is already in a pair.") }
+      Player { name, member_id: id }
+    }
+  }
+}

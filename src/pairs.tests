@@ -1,0 +1,87 @@
+import tasks
+import server/scenarios { TestClient }
+import ./account { joined, signed_in }
+import ./games { monday_pairs }
+import ./main { play }
+import ./people { invited }
+
+with scenarios
+
+// Signs a member up with a guest as their partner.
+pub fn sign_up(member: TestClient, game_id: Str, guest: Str) {
+  me = member.send(Server.pairs.free_members(game_id)).first_where(it => it.is_me)
+    else panic("they're in a pair")
+  member.send(Server.pairs.add(game_id, :member(me.id), :guest(guest)))
+}
+
+fn new_game() -> (TestClient, Text) {
+  director = signed_in("admin")
+  (director, director.send(Server.games.create(monday_pairs())))
+}
+
+fn names_in(viewer: TestClient, game_id: Str) -> List<Text> {
+  viewer.send(Server.games.overview(game_id)).pairs.map(pair => pair.names)
+}
+
+test "a member signs up only their own pair, and either partner can withdraw it" {
+  play(() => {
+    (_, id) = new_game()
+    ((ann, ann_id), (bo, bo_id), cy) = (invited("ann"), invited("bo"), joined("cy"))
+    adding = Server.pairs.add(id, :member(ann_id), :member(bo_id))
+    expect cy.send(adding) fails e and e.kind is :forbidden
+    expect ann.send(Server.pairs.add(id, :member(ann_id), :member(ann_id))) fails e
+      and e.message == "A pair takes two different people."
+    expect ann.send(Server.pairs.add(id, :member(ann_id), :member("nobody"))) fails e
+      and e.message == "That player isn't a member of the club."
+    ann.send(adding)
+    expect names_in(cy, id) == ["ann & bo"]
+
+    withdrawing = Server.pairs.remove(id, cy.send(Server.games.overview(id)).pairs[0].id)
+    expect cy.send(withdrawing) fails e and e.kind is :forbidden
+    bo.send(withdrawing)
+    expect names_in(cy, id).is_empty()
+  })
+}
+
+test "members who have a partner, or have left the club, aren't offered" {
+  play(() => {
+    (director, id) = new_game()
+    (ann, _, (_, cy_id)) = (joined("ann"), joined("bo"), invited("cy"))
+    sign_up(ann, id, "Al")
+    director.send(Server.people.set_disabled(cy_id, true))
+    expect ann.send(Server.pairs.free_members(id)).map(it => it.name) == ["Admin", "bo"]
+  })
+}
+
+test "of three people who pick the same partner at once, one gets them" {
+  play(() => {
+    (director, id) = new_game()
+    (rivals, (_, di_id)) = (["ann", "bo", "cy"].map(name => invited(name)), invited("di"))
+    simulate(only: [], () => {
+      replies = tasks.map_index(3, i => {
+        rivals[i].0.post_call(Server.pairs.add(id, :member(rivals[i].1), :member(di_id)))
+      })
+
+      expect replies.count(reply => reply.contains("di is already in a pair.")) == 2
+      expect names_in(director, id).size == 1
+    })
+  })
+}
+
+test "a director fills a game with guests, and puts the pairs in order" {
+  play(() => {
+    (director, id) = new_game()
+    for number in 1..=36 {
+      director.send(Server.pairs.add(id, :guest("{number}"), :guest(" x ")))
+    }
+
+    expect director.send(Server.pairs.add(id, :guest("37"), :guest("x"))) fails e
+      and e.message == "This game is full, with 36 pairs."
+
+    listed = director.send(Server.games.overview(id)).pairs
+    director.send(Server.pairs.move(id, listed[0].id, none))
+    director.send(Server.pairs.move(id, listed[1].id, listed[3].id))
+    names = names_in(director, id)
+    expect names[..3] == ["3 & x", "2 & x", "4 & x"] and names[35] == "1 & x"
+  })
+}

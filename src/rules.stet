@@ -1,0 +1,19 @@
+// What `State.rules` asks of each row that changes. A row is none before it's added, and after it's
+// removed. The mutations make their own checks, so that they can explain a refusal.
+import ./game { Game, Pair, Player }
+
+pub fn changes_only_own_pair(before: Game?, after: Game?, user_id: Str) -> Bool {
+  (some(was), some(now)) = (before, after) else return false
+  Game { ..was, pairs: [] } == Game { ..now, pairs: [] }
+    and was.pairs.filter(pair => not pair.has(user_id))
+      == now.pairs.filter(pair => not pair.has(user_id))
+}
+
+pub fn has_nobody_twice(pairs: [Pair]) -> Bool {
+  pairs.all(pair => is_in_one_pair(pair.first, pairs) and is_in_one_pair(pair.second, pairs))
+}
+
+fn is_in_one_pair(player: Player, pairs: [Pair]) -> Bool {
+  id = player.member_id else return true
+  pairs.count(pair => pair.has(id)) == 1
+}
