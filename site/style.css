@@ -17,6 +17,22 @@
   background: radial-gradient(circle at 25% 0, #1f7050, var(--felt) 70%);
 }
 
+.pairs { counter-reset: pair }
+.pair-row { display: flex; flex: 1; align-items: center; gap: 0.75rem; min-width: 0; overflow-wrap: anywhere }
+.pair-row::before { counter-increment: pair; content: counter(pair) }
+
+.pair-row::before, .pair-number {
+  display: inline-grid;
+  flex: none;
+  place-items: center;
+  width: 1.75rem;
+  height: 1.75rem;
+  border-radius: 50%;
+  font-size: 0.8125rem;
+  font-weight: 600;
+  background: color-mix(in srgb, currentColor 10%, transparent);
+}
+
 .small-form { max-width: 28rem }
 
 .welcome { display: flex; flex-wrap: wrap; place-content: center; gap: 1.5rem; min-height: 100dvh; padding: 1rem }

@@ -2,7 +2,9 @@ import server/access_test { Customer }
 import server/scenarios { anonymous }
 import server/two_worlds
 import ./account { joined, signed_in }
+import ./games { monday_pairs }
 import ./main { play }
+import ./pairs { sign_up }
 import ./people { invited }
 
 // This fails if a user can see or change what's another's, or use what's only for staff. It finds
@@ -14,7 +16,8 @@ test "each route keeps users apart" with scenarios {
     :shared("/_calls/account/join"),
     :shared("/_calls/reset/*"),
     :shared("/_calls/games/list /_calls/games/overview"),
-    :shared("/_calls/pairs/free_members /_calls/pairs/add"),
+    :shared("/_calls/pairs/members /_calls/pairs/add"),
+    :shared_input("/_calls/pairs/remove", "game_id"),
   ])
 }
 
@@ -47,6 +50,10 @@ fn set_up_users(name: Str) -> Customer {
   expect signed_out.post("/_calls/sign_out", "").status() == 204
   ((clerk, _), (leaver, leaver_id)) =
     (invited("clerk-{name}", :director), invited("left-{name}", :director))
+  game_id = admin.send(Server.games.create(monday_pairs()))
+  sign_up(user, game_id, "{name}'s guest")
+  user.send(Server.pairs.remove(game_id, user.send(Server.games.overview(game_id)).pairs[0].id))
+  sign_up(user, game_id, "{name}'s guest")
   Customer {
     people: [user],
     staff: [copy admin, copy clerk],  // They may see every user's data.

@@ -8,20 +8,22 @@ import ./account { UserName }
 import ./game { Game, Pair, Player }
 import ./state { database, State }
 
-pub data Member { key id: Text, name: Text, is_me: Bool }
+pub data Member { key id: Text, name: Text, is_me: Bool, has_pair: Bool }
 
 pub type Entrant = member(id: Text) | guest(name: UserName)
 
-// The members who aren't in a pair yet.
-export query free_members(user: User, game_id: Text) -> List<Member> {
+// The club's members, from whom a pair can be made.
+export query members(user: User, game_id: Text) -> List<Member> {
   saved = access.game(database.state(), game_id)
-  database.state().names
-    .all()
-    .to_list()
-    .filter(
-      ((id, _)) => saved.pair_of(id) is none and database.members().get(id)?.disabled == false
-    )
-    .map(((id, name)) => Member { id, name, is_me: id == user.id })
+  everyone = database.state().names.all().to_list()
+  everyone
+    .filter(((id, _)) => database.members().get(id)?.disabled == false)
+    .map(((id, name)) => Member {
+      id,
+      name,
+      is_me: id == user.id,
+      has_pair: saved.pair_of(id) is not none,
+    })
     .sorted_by(member => unicode.name_key(member.name))
 }
 

@@ -1,5 +1,6 @@
 import tasks
-import server/scenarios { TestClient }
+import test_tabs { css }
+import server/scenarios { TestClient, becomes_true }
 import ./account { joined, signed_in }
 import ./games { monday_pairs }
 import ./main { play }
@@ -9,8 +10,8 @@ with scenarios
 
 // Signs a member up with a guest as their partner.
 pub fn sign_up(member: TestClient, game_id: Str, guest: Str) {
-  me = member.send(Server.pairs.free_members(game_id)).first_where(it => it.is_me)
-    else panic("they're in a pair")
+  me = member.send(Server.pairs.members(game_id)).first_where(it => it.is_me)
+    else panic("they're a member")
   member.send(Server.pairs.add(game_id, :member(me.id), :guest(guest)))
 }
 
@@ -49,7 +50,8 @@ test "members who have a partner, or have left the club, aren't offered" {
     (ann, _, (_, cy_id)) = (joined("ann"), joined("bo"), invited("cy"))
     sign_up(ann, id, "Al")
     director.send(Server.people.set_disabled(cy_id, true))
-    expect ann.send(Server.pairs.free_members(id)).map(it => it.name) == ["Admin", "bo"]
+    expect ann.send(Server.pairs.members(id)).filter(it => not it.has_pair).map(it => it.name)
+      == ["Admin", "bo"]
   })
 }
 
@@ -83,5 +85,33 @@ test "a director fills a game with guests, and puts the pairs in order" {
     director.send(Server.pairs.move(id, listed[1].id, listed[3].id))
     names = names_in(director, id)
     expect names[..3] == ["3 & x", "2 & x", "4 & x"] and names[35] == "1 & x"
+  })
+}
+
+test "pairs sign up on the page, and the director sees them arrive" with test_tabs {
+  play(() => {
+    (director, id) = new_game()
+    (ann, bo, cy) = (joined("ann"), joined("bo"), joined("cy"))
+    (desk, tab) = (director.open_tab("/games/{id}"), ann.open_tab("/games/{id}"))
+    expect tab.is_visible("Nobody has signed up yet.")
+    tab.click("Sign up")
+    expect tab.is_visible("Enter a name of up to 100 characters for each player.")
+    tab.type("Your partner", "Bo ")
+    tab.click("Sign up")
+    expect bo.send(Server.games.overview(id)).my_pair == 1
+
+    latecomer = cy.open_tab("/games/{id}")
+    latecomer.type("Your partner", "bo")
+    latecomer.click("Sign up")
+    expect latecomer.is_visible("bo is already in a pair.")
+    expect not latecomer.is_visible("Withdraw ann & bo")
+
+    desk.type("Player", "c")
+    desk.click(css("[role=option]", text: "cy"))
+    desk.type("Partner", "Dot")
+    desk.click("Add pair")
+    expect desk.texts(css(".names")) == ["ann & bo", "cy & Dot"] and desk.is_visible("2 pairs")
+    tab.click("Withdraw ann & bo")
+    expect becomes_true(15s, () => desk.texts(css(".names")) == ["cy & Dot"])
   })
 }

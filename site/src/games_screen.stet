@@ -1,6 +1,7 @@
 // The first screen lists the club's games.
 import icons { Icon }
 import locale
+import router
 import widgets/dialog
 import ../../src/account
 import ../../src/games { ListedGame }
@@ -36,7 +37,7 @@ view GamesScreen() at "/" in Shell {
 view GameRow(game: ListedGame) {
   <li>
     <div>
-      <strong>{game.details.title}</strong>
+      <a href="/games/{game.id}"><strong>{game.details.title}</strong></a>
       <small>{locale.date(game.details.date, :full)}</small>
     </div>
   </li>
@@ -46,10 +47,11 @@ view NewGameDialog(on.close) {
   var today = locale.local_date(Clock.now())
 
   <dialog.Dialog aria-label="Set up a game" on.close={on.close()}>
+    // allow(unchecked-edit): it only suggests today's date.
     <form
       on.submit={
-        _ = await Server.games.create(form)
-        on.close()
+        id = await Server.games.create(form)
+        router.push("/games/{id}")
       }
     >
       <h2>"Set up a game"</h2>

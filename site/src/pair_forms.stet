@@ -1,0 +1,86 @@
+// The forms in which a member signs up, and a director adds any pair.
+import calls
+import text_search
+import unicode
+import widgets/combobox
+import ../../src/account { UserName }
+import ../../src/pairs { Entrant, Member }
+
+pub view SignUpForm(game_id: Text, me: Member, members: List<Member>) {
+  live others = members.filter(member => not member.is_me)
+  var partner = Choice {}
+
+  <form
+    class="card"
+    on.submit={await Server.pairs.add(game_id, :member(me.id), @partner.entrant(@others))}
+  >
+    <h2>"Play in this game"</h2>
+    <PlayerField label="Your partner" choice={edit @partner} members={@others}/>
+    <button class="primary">"Sign up"</button>
+  </form>
+}
+
+pub view AddPairForm(game_id: Text, members: List<Member>) {
+  var first = Choice {}
+  var second = Choice {}
+
+  <form
+    class="card"
+    on.submit={
+      await Server.pairs.add(game_id, @first.entrant(members), @second.entrant(members))
+      @first = Choice {}
+      @second = Choice {}
+    }
+  >
+    <h2>"Add a pair"</h2>
+    <PlayerField label="Player" choice={edit @first} members={members}/>
+    <PlayerField label="Partner" choice={edit @second} members={members}/>
+    <button>"Add pair"</button>
+  </form>
+}
+
+// What's in a player's field, and the member who was picked from its list.
+data Choice { text: Text = "", picked: Member? = none }
+
+// Typing a member's whole name is as good as picking them.
+fn Choice.member(self, members: [Member]) -> Member? {
+  if @picked is not none { return @picked }
+  members.first_where(member => unicode.name_key(member.name) == unicode.name_key(@text))
+}
+
+fn Choice.entrant(self, members: [Member]) -> Entrant {
+  if @member(members) is some(member) { return :member(member.id) }
+  :guest(
+    UserName.of(@text)
+      else fail calls.invalid("Enter a name of up to 100 characters for each player.")
+  )
+}
+
+view PlayerField(label: Str, edit choice: Choice, members: List<Member>) {
+  live matches = members.filter(
+    member => not member.has_pair and text_search.contains(member.name, @choice.text)
+  )
+
+  <label>
+    {label}
+    <combobox.Combobox
+      aria-label={label}
+      text={@choice.text}
+      options={@matches[..min(@matches.size, 50)]}
+      no_options=""
+      on.input={@choice = Choice { text: value }}
+      on.pick={@choice = Choice { text: value.name, picked: value }}
+    >
+      view row(member) { {member.name} }
+    </combobox.Combobox>
+    <small>
+      if @choice.text.is_blank() {
+        "Pick a member, or type a guest's name."
+      } else if @choice.member(members) is none {
+        "A guest, who won't enter or confirm results."
+      } else {
+        "A member, who can enter and confirm results."
+      }
+    </small>
+  </label>
+}
