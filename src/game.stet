@@ -1,5 +1,6 @@
 // A game is one evening's play.
 import time
+import ../share/movement { Meeting, Plan }
 
 // A form shows the message that follows each `where`.
 pub type Title = Text
@@ -20,8 +21,15 @@ pub fn Pair.has(self, member_id: Str) -> Bool {
 
 pub fn Pair.names(self) -> Text { "{@first.name} & {@second.name}" }
 
-// Pairs are numbered from 1, in the order of `pairs`.
-pub data Game { details: Details, stage: Stage = :signing_up, pairs: List<Pair> = [] }
+// Pairs are numbered from 1, in the order of `pairs`. The schedule is saved when play starts, so
+// that a later change to the movements can't alter who played what.
+pub data Game {
+  details: Details,
+  stage: Stage = :signing_up,
+  pairs: List<Pair> = [],
+  plan: Plan? = none,
+  schedule: List<Meeting> = [],
+}
 
 pub fn Game.pair_of(self, member_id: Str) -> Int? {
   claim if result is some(number) {

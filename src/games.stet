@@ -1,5 +1,7 @@
 // The club's games, which every member can see and directors set up.
+import calls { Edit }
 import server/backend { Staff, Tx, User }
+import ../share/movement { Meeting, Plan }
 import ./access
 import ./game { Details, Game, Stage }
 import ./state { State }
@@ -23,6 +25,8 @@ pub data Overview {
   details: Details,
   stage: Stage,
   pairs: List<ListedPair>,
+  plan: Plan?,
+  schedule: List<Meeting>,
   my_pair: Int?,
   is_director: Bool,
 }
@@ -39,6 +43,8 @@ export query overview(user: User, db: State, id: Text) -> Overview {
       has_account: pair.first.member_id is not none or pair.second.member_id is not none,
       may_remove: access.may_change_pair(user, pair),
     }),
+    plan: saved.plan,
+    schedule: saved.schedule,
     my_pair: saved.pair_of(user.id),
     is_director: access.is_director(user),
   }
@@ -48,4 +54,19 @@ export mutation create(_: Staff, edit db: State, edit tx: Tx, details: Details) 
   id = tx.new_id()
   db.games.insert(id, Game { details })
   id
+}
+
+export mutation update(_: Staff, edit db: State, id: Text, change: Edit<Details>) -> Details {
+  saved = access.game(db, id)
+  details = change.over(saved.details)
+  db.games.put(id, Game { ..saved, details })
+  details
+}
+
+export mutation delete(_: Staff, edit db: State, id: Text) {
+  if access.game(db, id).stage is not :signing_up {
+    fail calls.invalid("A game can't be deleted once play has started.")
+  }
+
+  db.games.remove(id)
 }

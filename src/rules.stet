@@ -1,12 +1,27 @@
 // What `State.rules` asks of each row that changes. A row is none before it's added, and after it's
 // removed. The mutations make their own checks, so that they can explain a refusal.
-import ./game { Game, Pair, Player }
+import ./game { Game, Pair, Player, Stage }
 
 pub fn changes_only_own_pair(before: Game?, after: Game?, user_id: Str) -> Bool {
   (some(was), some(now)) = (before, after) else return false
   Game { ..was, pairs: [] } == Game { ..now, pairs: [] }
     and was.pairs.filter(pair => not pair.has(user_id))
       == now.pairs.filter(pair => not pair.has(user_id))
+}
+
+pub table is_next_stage(before: Stage?, after: Stage?) -> Bool {
+  none              | some(:signing_up) => true
+  some(:signing_up) | none or some(:signing_up) or some(:playing) => true
+  some(:playing)    | some(_)           => true
+  some(:ended)      | some(:ended)      => true
+  _                 | _                 => false
+}
+
+pub fn keeps_seats(before: Game?, after: Game?) -> Bool {
+  (some(was), some(now)) = (before, after) else return true
+  was.stage is :signing_up
+    or now.stage is :signing_up
+    or (was.pairs == now.pairs and was.schedule == now.schedule)
 }
 
 pub fn has_nobody_twice(pairs: [Pair]) -> Bool {

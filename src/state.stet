@@ -51,6 +51,13 @@ pub State is saved_state.Stored {
     )
     tx.guard_rule("only a director can run a game", only_own_pair or is_director)
 
+    in_order =
+      games.all_changes(before.games, (_, was, now) => rules.is_next_stage(was?.stage, now?.stage))
+    tx.guard_rule("a game's stages come in order", in_order)
+
+    seats_stay = games.all_changes(before.games, (_, was, now) => rules.keeps_seats(was, now))
+    tx.guard_rule("pairs and seats are fixed once play starts", seats_stay)
+
     nobody_twice =
       games.all_new_values(before.games, it => it.pairs, pairs => rules.has_nobody_twice(pairs))
     tx.guard_rule("nobody is in two pairs", nobody_twice)

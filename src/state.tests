@@ -1,6 +1,7 @@
 // These tests break each rule in `State.rules` on purpose. The mutations never do, so nothing else
 // would notice if a rule were weakened or removed.
-import ./game { Pair, Player }
+import ../share/movement { Plan }
+import ./game { Pair, Player, Stage }
 import ./games { monday_pairs }
 
 // Returns the name of the rule that stops `user_id` from making this edit, or "". Di is a director.
@@ -58,4 +59,27 @@ test "a member can add or remove only their own pair" {
 test "nobody is in two pairs" {
   expect rule_against(signing_up(), "di", it => it.pairs.push(pair_with("bo")))
     .contains("two pairs")
+}
+
+// On board 1 at table 1, Ed sits North–South and Ann sits East–West.
+fn at_stage(stage: Stage) -> State {
+  var db = signing_up()
+  plan = Plan { movement: :howell, rounds: 3, boards_per_round: 1 }
+  _ = db.games.update("g", it => { it = Game { ..it, stage, plan, schedule: plan.schedule(4) } })
+  db
+}
+
+test "play that has ended never starts again, and a game that was played isn't deleted" {
+  earlier = each(Stage.signing_up, Stage.playing)
+  expect rule_against(at_stage(:ended), "di", it => { it.stage = earlier }).contains("in order")
+  expect broken_rule(at_stage(each(:playing, :ended)), "di", db => db.games.remove("g"))
+    .contains("in order")
+  expect broken_rule(signing_up(), "di", db => db.games.remove("g")) == ""
+}
+
+test "pairs and seats are fixed once play starts" {
+  db = at_stage(each(:playing, :ended))
+  expect rule_against(db, "di", it => it.pairs.swap(0, 1)).contains("are fixed")
+  expect rule_against(db, "di", it => it.schedule.truncate(1)).contains("are fixed")
+  expect rule_against(db, "di", it => { it.details.title = "Tuesday Pairs" }) == ""
 }
