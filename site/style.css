@@ -33,6 +33,16 @@
   background: color-mix(in srgb, currentColor 10%, transparent);
 }
 
+.pair { display: inline-flex; align-items: center; gap: 0.5rem }
+tr:has(.mine) { --row-background: color-mix(in srgb, var(--primary) 11%, var(--background)) }
+.mine { font-weight: 600 }
+
+.game-nav { display: flex; gap: 0.25rem; overflow-x: auto; padding-block: 0.25rem }
+.game-nav a { padding: 0.5rem 0.875rem; border-radius: 2rem; color: var(--foreground); font-weight: 500; text-decoration: none }
+.game-nav a:hover { background: var(--muted) }
+.game-nav a[aria-current] { color: var(--primary-foreground); background: var(--primary) }
+
+.plan { padding-inline-start: 1.25rem; list-style: disc }
 .small-form { max-width: 28rem }
 
 .welcome { display: flex; flex-wrap: wrap; place-content: center; gap: 1.5rem; min-height: 100dvh; padding: 1rem }

@@ -41,7 +41,7 @@ export query overview(user: User, db: State, id: Text) -> Overview {
       id: pair.id,
       names: pair.names(),
       has_account: pair.first.member_id is not none or pair.second.member_id is not none,
-      may_remove: access.may_change_pair(user, pair),
+      may_remove: saved.stage is :signing_up and access.may_change_pair(user, pair),
     }),
     plan: saved.plan,
     schedule: saved.schedule,

@@ -1,3 +1,4 @@
+import test_tabs { css }
 import server/scenarios
 import ./evening { in_play, signed_up, small_howell }
 import ./games
@@ -37,5 +38,46 @@ test "a game in play keeps its pairs and can't be deleted, unless it goes back t
     club.ann.send(leaving)
     club.director.send(Server.games.delete(club.id))
     expect club.ann.send(Server.games.overview(club.id)) fails e and e.kind is :not_found
+  })
+}
+
+test "the director seats five pairs, and everyone sees who sits where" with test_tabs {
+  play(() => {
+    club = signed_up()
+    club.director.send(Server.pairs.add(club.id, :guest("Ed"), :guest("Eve")))
+    desk = club.director.open_tab("/games/{club.id}")
+    desk.click("Start play")
+    desk.click("Mitchell")
+    desk.type("Boards in each round", "3")
+    expect desk.texts(css(".plan li")) == [
+      "3 tables play 9 boards each, from boards 1–9.",
+      "North–South stay. East–West move up a table, and the boards move down.",
+      "One pair sits out each round.",
+    ]
+    desk.click("Seat the pairs")
+    expect desk.address() == "/games/{club.id}/seating"
+
+    tab = club.ann.open_tab("/games/{club.id}/seating")
+    tab.click("Round 2")
+    expect tab.texts(css("tbody td")) == [
+      "Table 2", "2 Bo & Bea", "4 Di & Dot", "7–9", "Table 3", "3 Cy & Cas", "5 Ed & Eve", "1–3",
+    ]
+    expect tab.is_visible("Ann & Al sit out.") and not tab.is_visible("More")
+  })
+}
+
+test "the director renames a game, and deletes it" with test_tabs {
+  play(() => {
+    club = signed_up()
+    desk = club.director.open_tab("/games/{club.id}")
+    desk.click("More")
+    desk.click("Edit title or date")
+    desk.type("Title", "Spring Cup")
+    desk.click("Save")
+    expect desk.texts(css("h1")) == ["Spring Cup"]
+    desk.click("More")
+    desk.click("Delete game")
+    desk.click("Delete")
+    expect desk.is_visible("No games yet")
   })
 }

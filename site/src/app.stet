@@ -8,6 +8,7 @@ import ./games_screen
 import ./pairs_screen
 import ./people_screen
 import ./reset_screens
+import ./seating_screen
 import ./sign_in { Welcome }
 
 // The page's settings, which an ordinary app leaves as they are.

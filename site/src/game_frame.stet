@@ -1,7 +1,9 @@
 // Goes around each of a game's screens.
 import locale
+import router
 import ../../src/game { Stage }
-import ../../src/games
+import ../../src/games { Overview }
+import ./game_controls { GameControls }
 import ./layout { Shell }
 
 pub view GameFrame(id: Text, children: view()) at "/games/{id}" in Shell {
@@ -15,8 +17,27 @@ pub view GameFrame(id: Text, children: view()) at "/games/{id}" in Shell {
         {locale.date(@overview.details.date, :full)} <StageBadge stage={@overview.stage}/>
       </p>
     </hgroup>
+    if @overview.is_director { <GameControls overview={@overview}/> }
   </header>
+  <GameNav overview={@overview}/>
   children()
+}
+
+view GameNav(overview: Overview) {
+  live id = overview.id
+
+  <nav class="game-nav" aria-label="This game">
+    <NavLink to="/games/{@id}/seating" section="seating">"Seating"</NavLink>
+    <NavLink to="/games/{@id}" section="">"Pairs"</NavLink>
+  </nav>
+}
+
+view NavLink(to: Href, section: Str, children: view()) {
+  live is_current = (router.segments().get(2) else "") == section
+
+  <a href={to} aria-current={if @is_current { "page" }}>
+    children()
+  </a>
 }
 
 view StageBadge(stage: Stage) {

@@ -11,19 +11,22 @@ view PairsScreen(id: Text) at "/games/{id}" in GameFrame {
   live members = await Server.pairs.members(id)
 
   <div class="columns">
-    <section class="wide stack">
+    <div class="wide stack">
       <h2>{@overview.pairs.size.with_noun("pair", "pairs")}</h2>
       <PairList overview={@overview}/>
-    </section>
-    <div class="stack">
-      if @overview.my_pair is not none {
-        <p class="alert success">"You're signed up. You'll see where to sit when play starts."</p>
-      } else if not @overview.is_director
-          and @members.first_where(member => member.is_me) is some(me) {
-        <SignUpForm game_id={id} me={me} members={@members}/>
-      }
-      if @overview.is_director { <AddPairForm game_id={id} members={@members}/> }
     </div>
+    if @overview.stage is :signing_up { <SignUpPanel overview={@overview} members={@members}/> }
+  </div>
+}
+
+view SignUpPanel(overview: Overview, members: List<pairs.Member>) {
+  <div class="stack">
+    if overview.my_pair is not none {
+      <p class="alert success">"You're signed up. You'll see where to sit when play starts."</p>
+    } else if not overview.is_director and members.first_where(member => member.is_me) is some(me) {
+      <SignUpForm game_id={overview.id} me={me} members={members}/>
+    }
+    if overview.is_director { <AddPairForm game_id={overview.id} members={members}/> }
   </div>
 }
 
@@ -35,7 +38,7 @@ view PairList(overview: Overview) {
 
   if overview.pairs.is_empty() {
     <p class="empty">"Nobody has signed up yet."</p>
-  } else if overview.is_director {
+  } else if overview.is_director and overview.stage is :signing_up {
     <Sortable
       class="pairs"
       items={@shown}

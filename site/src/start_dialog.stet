@@ -1,0 +1,91 @@
+// The director chooses a movement, and starts play.
+import calls { Seen }
+import router
+import widgets/dialog
+import ../../share/board { max_boards }
+import ../../share/movement { Count, Movement, Plan, table_count }
+import ../../src/games { Overview }
+import ../../src/stages
+
+// Most clubs play about this many boards in an evening.
+const usual_boards = 24
+
+fn most_boards_per_round(chosen: Movement, pairs: Size) -> Int {
+  max_boards / chosen.board_sets(pairs)
+}
+
+fn usual_plan(chosen: Movement, pairs: Size) -> Plan {
+  rounds = chosen.most_rounds(pairs)
+  boards = min((usual_boards + rounds / 2) / rounds, most_boards_per_round(chosen, pairs))
+  Plan { movement: chosen, rounds: Count(rounds), boards_per_round: Count(boards) }
+}
+
+pub view StartDialog(overview: Overview, on.close) {
+  live pairs = overview.pairs.size
+  var plan =
+    usual_plan(if overview.pairs.size <= 12 { :howell } else { :mitchell }, overview.pairs.size)
+
+  <dialog.Dialog aria-label="Choose a movement" on.close={on.close()}>
+    <form
+      on.submit={
+        await Server.stages.start_play(
+          overview.id,
+          Seen.of(overview.pairs.map(pair => pair.id)),
+          @plan,
+        )
+        router.push("/games/{overview.id}/seating")
+      }
+    >
+      <h2>"Choose a movement for {@pairs} pairs"</h2>
+      <div class="segmented" role="group" aria-label="Movement">
+        for choice in Movement.all.filter(it => it.suits(@pairs)) key choice {
+          <button
+            type="button"
+            aria-pressed={choice == @plan.movement}
+            on.click={@plan = usual_plan(choice, @pairs)}
+          >
+            {choice.label}
+          </button>
+        }
+      </div>
+      <label>
+        "Rounds"
+        <select value={edit @plan.rounds}>
+          for count in @plan.movement.fewest_rounds(@pairs)..=@plan.movement.most_rounds(@pairs) {
+            <option value={count}>{count}</option>
+          }
+        </select>
+      </label>
+      <label>
+        "Boards in each round"
+        <select value={edit @plan.boards_per_round}>
+          for count in 1..=most_boards_per_round(@plan.movement, @pairs) {
+            <option value={count}>{count}</option>
+          }
+        </select>
+      </label>
+      <PlanSummary plan={@plan} pairs={@pairs}/>
+      <footer>
+        <button type="button" on.click={on.close()}>"Cancel"</button>
+        <button class="primary">"Seat the pairs"</button>
+      </footer>
+    </form>
+  </dialog.Dialog>
+}
+
+pub view PlanSummary(plan: Plan, pairs: Size) {
+  <ul class="plan muted">
+    <li>
+      "{table_count(pairs)} tables play {plan.rounds * plan.boards_per_round} boards each, from boards 1–{plan.movement.board_sets(pairs) * plan.boards_per_round}."
+    </li>
+    match plan.movement {
+      :howell => <li>"Pairs change tables and directions between rounds."</li>
+      :mitchell => <li>"North–South stay. East–West move up a table, and the boards move down."</li>
+    }
+    if plan.movement.has_skip(pairs) and plan.rounds > table_count(pairs) / 2 {
+      <li>"East–West skip a table after round {table_count(pairs) / 2}."</li>
+    }
+    if plan.movement.shares_boards(pairs) { <li>"The tables share each round's boards."</li> }
+    if pairs % 2 == 1 { <li>"One pair sits out each round."</li> }
+  </ul>
+}
