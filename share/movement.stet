@@ -23,6 +23,8 @@ pub data Meeting {
   boards: List<BoardNumber>,
 }
 
+pub fn Meeting.plays(self, board: Int) -> Bool { @boards.any(number => number == board) }
+
 pub fn Meeting.side_of(self, pair: Int) -> Side? {
   if pair == @north_south { :north_south } else if pair == @east_west { :east_west } else { none }
 }

@@ -2,9 +2,13 @@
 // test the user themselves.
 import calls
 import server/backend { User }
+import server/private_rows
+import ../share/board { BoardNumber, Side }
+import ../share/score { Score }
 import ./game { Game, Pair }
 import ./roles { Role }
 import ./state { State }
+import ./table_result { Entry, ResultKey }
 
 pub fn is_director(user: User) -> Bool { user.role >= Role.director.rank() }
 
@@ -18,5 +22,68 @@ pub fn may_change_pair(user: User, pair: Pair) -> Bool { is_director(user) or pa
 pub fn check_may_change_pair(user: User, pair: Pair) {
   if not may_change_pair(user, pair) {
     fail calls.forbidden("Only a director can add or remove someone else's pair.")
+  }
+}
+
+// ## Results
+
+// Someone who is looking at a game. Only this module can make one.
+pub check Viewer {
+  pub readonly game_id: Text,
+  pub readonly game: Game,
+  member_id: Text,
+  is_director: Bool,
+}
+
+pub fn viewer(db: State, user: User, game_id: Str) -> Viewer {
+  Viewer { game_id, game: game(db, game_id), member_id: user.id, is_director: is_director(user) }
+}
+
+pub fn Viewer.pair(self) -> Int? { @game.pair_of(@member_id) }
+
+pub fn Viewer.side_at(self, board: Int, table: Int) -> Side? {
+  @game.side_of(@member_id, board, table)
+}
+
+pub fn Viewer.key(self, board: Int, table: Int) -> ResultKey { (@game_id, board, table) }
+
+// Returns the side for which they may enter, confirm or dispute this result.
+pub fn side_to_play(who: Viewer, board: Int, table: Int) -> Side {
+  side = who.side_at(board, table)
+    else fail calls.forbidden("Only the pairs at that table can enter or confirm its result.")
+  if who.game.stage is not :playing {
+    fail calls.forbidden("Play has ended, so only the director can change a result.")
+  }
+
+  side
+}
+
+// Whether they may see what other tables did on a board. A director who is playing waits as any
+// pair does.
+pub fn may_see_board(db: State, who: Viewer, board: Int) -> Bool {
+  if who.game.stage is :ended { return true }
+  if who.pair() is none { return who.is_director }
+  who.game.schedule.any(meeting => {
+    meeting.plays(board)
+      and who.side_at(board, meeting.table) is not none
+      and db.results.get(who.key(board, meeting.table)) is some(own)
+      and own.status.counts()
+  })
+}
+
+// This is the only way to read a saved score.
+pub fn score(db: State, who: Viewer, board: Int, table: Int) -> Score? {
+  saved = try db.results.get(who.key(board, table))
+  is_shown = who.side_at(board, table) is not none
+    or (may_see_board(db, who, board) and (saved.status.counts() or who.is_director))
+  if is_shown { (try saved.score).read(private_rows.read_as(who.game_id)) } else { none }
+}
+
+pub fn entry(db: State, who: Viewer, board: BoardNumber, table: Int) -> Entry {
+  Entry {
+    board,
+    table,
+    status: db.results.get(who.key(board, table))?.status,
+    score: score(db, who, board, table),
   }
 }

@@ -6,11 +6,16 @@
 //   5, 6     Di v Cy               Ann v Bo
 import calls { ExportCall, Seen }
 import server/scenarios { TestClient }
+import ../share/board { BoardNumber }
 import ../share/movement { Plan }
+import ../share/score { Points }
 import ./account { joined, signed_in }
 import ./games { monday_pairs }
 import ./pairs { sign_up }
+import ./results
+import ./scorecards
 import ./stages
+import ./table_result { Entry }
 
 pub data Evening {
   id: Text,
@@ -43,4 +48,32 @@ pub fn in_play() -> Evening {
 pub fn Evening.starting(self, plan: Plan) -> ExportCall<()> {
   pair_ids = @director.send(Server.games.overview(@id)).pairs.map(pair => pair.id)
   Server.stages.start_play(@id, Seen.of(pair_ids), plan)
+}
+
+// A board's result, as it is on a player's scorecard.
+pub fn Evening.entry(self, player: TestClient, board: BoardNumber) -> Entry {
+  lines = player.send(Server.scorecards.mine(@id)).rounds.flat_map(round => round.lines)
+  (lines.first_where(line => line.entry.board == board) else panic("they don't play it")).entry
+}
+
+// `points` is what North–South won.
+pub fn Evening.entering(
+  self,
+  player: TestClient,
+  board: BoardNumber,
+  points: Points,
+) -> ExportCall<()> {
+  Server.results.enter(@id, Seen.of(@entry(player, board)), :points(points))
+}
+
+pub fn Evening.enter(self, player: TestClient, board: BoardNumber, points: Points) {
+  player.send(@entering(player, board, points))
+}
+
+pub fn Evening.confirm(self, player: TestClient, board: BoardNumber) {
+  player.send(Server.results.confirm(@id, Seen.of(@entry(player, board))))
+}
+
+pub fn Evening.dispute(self, player: TestClient, board: BoardNumber) {
+  player.send(Server.results.dispute(@id, Seen.of(@entry(player, board))))
 }

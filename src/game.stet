@@ -1,5 +1,6 @@
 // A game is one evening's play.
 import time
+import ../share/board { Side }
 import ../share/movement { Meeting, Plan }
 
 // A form shows the message that follows each `where`.
@@ -39,6 +40,24 @@ pub fn Game.pair_of(self, member_id: Str) -> Int? {
   }
 
   (try @pairs.find_where(pair => pair.has(member_id))) + 1
+}
+
+pub fn Game.meeting_at(self, board: Int, table: Int) -> Meeting? {
+  @schedule.first_where(meeting => meeting.table == table and meeting.plays(board))
+}
+
+// Where a member sits while this table plays this board, if they're one of its four players.
+pub fn Game.side_of(self, member_id: Str, board: Int, table: Int) -> Side? {
+  // The rules and the mutations both call this, so only this claim would notice a mistake in it.
+  claim if result is some(side) {
+    any meeting in @schedule {
+      meeting.table == table
+        and meeting.plays(board)
+        and @pair_of(member_id) == meeting.pair_on(side)
+    }
+  }
+
+  (try @meeting_at(board, table)).side_of(try @pair_of(member_id))
 }
 
 // A pair, as the page shows it.

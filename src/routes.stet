@@ -7,6 +7,8 @@ import ./games
 import ./pairs
 import ./people
 import ./reset
+import ./results
+import ./scorecards
 import ./stages
 import ./state { database }
 
@@ -24,6 +26,8 @@ pub fn add(edit router: backend.Router) {
   pairs.add_routes(edit router)
   people.add_routes(edit router)
   reset.add_routes(edit router)
+  results.add_routes(edit router)
+  scorecards.add_routes(edit router)
   stages.add_routes(edit router)
   backend.add_sign_out(edit router, database)
   router.background(() => account_mail.send_codes(database))

@@ -1,6 +1,7 @@
 // What `State.rules` asks of each row that changes. A row is none before it's added, and after it's
 // removed. The mutations make their own checks, so that they can explain a refusal.
 import ./game { Game, Pair, Player, Stage }
+import ./table_result { ResultKey, TableResult }
 
 pub fn changes_only_own_pair(before: Game?, after: Game?, user_id: Str) -> Bool {
   (some(was), some(now)) = (before, after) else return false
@@ -31,4 +32,28 @@ pub fn has_nobody_twice(pairs: [Pair]) -> Bool {
 fn is_in_one_pair(player: Player, pairs: [Pair]) -> Bool {
   id = player.member_id else return true
   pairs.count(pair => pair.has(id)) == 1
+}
+
+// During play, a pair at the table may enter a result that isn't settled, or answer the one that
+// their opponents entered, leaving its score as it was.
+pub fn is_a_pairs_step(
+  game: Game,
+  key: ResultKey,
+  before: TableResult?,
+  after: TableResult?,
+  user_id: Str,
+) -> Bool {
+  (_, board, table) = key
+  side = game.side_of(user_id, board, table) else return false
+  now = after else return false
+  is_an_answer = before is some(was)
+    and (was.status == :entered(side.opposite()) or was.status == :disputed(side.opposite()))
+    and was.score == now.score
+
+  game.stage is :playing and match now.status {
+    :entered(by) => by == side and before?.status is none | some(:entered(_)) | some(:disputed(_))
+    :disputed(by) => by != side and is_an_answer
+    :confirmed => is_an_answer
+    :ruled | :not_played => false
+  }
 }

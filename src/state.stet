@@ -6,6 +6,7 @@ import server/store
 import ./game { Game }
 import ./roles { Role }
 import ./rules
+import ./table_result { ResultKey, TableResult }
 
 // A form shows the message that follows each `where`.
 pub type UserName = Text
@@ -15,6 +16,7 @@ pub type State {
   // By user id. Show these to others, and not email addresses.
   pub names: store.Table<Text, UserName> = store.Table(),
   pub games: store.Table<Text, Game> = store.Table(),  // by id
+  pub results: store.Table<ResultKey, TableResult> = store.Table(),
 }
 
 pub State is store.Tables
@@ -39,7 +41,7 @@ pub State is saved_state.Stored {
 
   // This runs after every change. If a rule is broken, nothing is saved.
   fn rules(before: State, after: State, edit tx: saved_state.Tx) {
-    State { names, games } = after
+    State { names, games, results } = after
     is_director = tx.role >= Role.director.rank()
 
     only_own_name = names.all_changes(before.names, (member_id, _, _) => member_id == tx.user_id)
@@ -61,5 +63,18 @@ pub State is saved_state.Stored {
     nobody_twice =
       games.all_new_values(before.games, it => it.pairs, pairs => rules.has_nobody_twice(pairs))
     tx.guard_rule("nobody is in two pairs", nobody_twice)
+
+    results_keep_seats = games.all_changes(before.games, (id, was, now) => {
+      was?.stage != :playing or now?.stage != :signing_up or results.count_under(id) == 0
+    })
+
+    tx.guard_rule("a game that has results doesn't go back to sign-up", results_keep_seats)
+
+    by_the_pairs = results.all_changes(before.results, (key, was, now) => {
+      before.games.get(key.0) is some(played)
+        and rules.is_a_pairs_step(played, key, was, now, tx.user_id)
+    })
+
+    tx.guard_rule("one pair enters a result, and their opponents confirm it", by_the_pairs)
   }
 }

@@ -1,8 +1,11 @@
 // These tests break each rule in `State.rules` on purpose. The mutations never do, so nothing else
 // would notice if a rule were weakened or removed.
+import server/private_rows { Private }
 import ../share/movement { Plan }
+import ../share/score { Points, Score }
 import ./game { Pair, Player, Stage }
 import ./games { monday_pairs }
+import ./table_result { Status }
 
 // Returns the name of the rule that stops `user_id` from making this edit, or "". Di is a director.
 fn broken_rule(before: State, user_id: Str, make_edit: fn(edit State)) -> Text {
@@ -82,4 +85,42 @@ test "pairs and seats are fixed once play starts" {
   expect rule_against(db, "di", it => it.pairs.swap(0, 1)).contains("are fixed")
   expect rule_against(db, "di", it => it.schedule.truncate(1)).contains("are fixed")
   expect rule_against(db, "di", it => { it.details.title = "Tuesday Pairs" }) == ""
+}
+
+const first_key: ResultKey = ("g", 1, 1)
+
+fn put_result(edit db: State, status: Status, points: Points = 420) {
+  db.results.put(first_key, TableResult { status, score: Private("g", Score.points(points)) })
+}
+
+fn with_result(status: Status, stage: Stage = :playing) -> State {
+  var db = at_stage(stage)
+  put_result(edit db, status)
+  db
+}
+
+fn may_save(before: State, user_id: Str, status: Status, points: Points = 420) -> Bool {
+  broken_rule(before, user_id, db => put_result(edit db, status, points)) == ""
+}
+
+test "only a pair at the table enters a result, for their own side and during play" {
+  expect may_save(at_stage(:playing), "ann", :entered(:east_west))
+  expect not may_save(at_stage(:playing), each("ed", "bo", "di"), :entered(:east_west))
+  expect not may_save(at_stage(:ended), "ann", :entered(:east_west))
+  expect not may_save(at_stage(:playing), "ann", each(:confirmed, :ruled))
+}
+
+test "only the opponents confirm a result, and just as it was entered" {
+  entered = with_result(each(:entered(:east_west), :disputed(:east_west)))
+  expect may_save(entered, "ed", :confirmed)
+  expect not may_save(entered, each("ann", "bo", "di"), :confirmed)
+  expect not may_save(entered, "ed", :confirmed, points: 450)
+  expect not may_save(entered, each("ann", "ed"), :disputed(:north_south))
+}
+
+test "a pair can't change a result that counts, and nobody deletes one" {
+  settled = with_result(each(:confirmed, :ruled))
+  expect not may_save(settled, "ann", :entered(:east_west))
+  expect broken_rule(settled, each("ann", "di"), db => db.results.remove(first_key)) != ""
+  expect rule_against(settled, "di", it => { it.stage = :signing_up }).contains("has results")
 }

@@ -1,0 +1,87 @@
+import tasks
+import server/scenarios { anonymous, kill, start }
+import ./account { joined }
+import ./evening { in_play }
+import ./main { play }
+import ./stages
+
+with scenarios
+
+test "one pair enters a result, and only their opponents can confirm it" {
+  play(() => {
+    club = in_play()
+    expect club.confirm(club.di, 1) fails e and e.message == "Nobody has entered this result yet."
+    club.enter(club.ann, 1, 420)
+    expect club.confirm(club.ann, 1) fails e and e.message.contains("your opponents have to check")
+
+    confirming = Server.results.confirm(club.id, Seen.of(club.entry(club.di, 1)))
+    for outsider in [copy club.bo, copy club.director, joined("mal")] {
+      expect outsider.send(confirming) fails e
+        and e.message.contains("Only the pairs at that table")
+      expect outsider.send(club.entering(club.di, 2, 50)) fails e and e.kind is :forbidden
+    }
+
+    expect anonymous().send(confirming) fails e and e.kind is :signed_out
+
+    club.di.send(confirming)
+    kill()
+    start([])
+    expect club.entry(club.ann, 1)
+      == Entry { board: 1, table: 1, status: :confirmed, score: :points(420) }
+    expect club.enter(club.ann, 1, 50) fails e and e.message.contains("already settled")
+    expect club.dispute(club.di, 1) fails e and e.message.contains("already settled")
+    expect club.director.send(Server.stages.return_to_sign_up(club.id)) fails e
+      and e.message.contains("too late")
+  })
+}
+
+test "an entry that has changed isn't confirmed from a screen that's out of date" {
+  play(() => {
+    club = in_play()
+    club.enter(club.ann, 1, 420)
+    as_it_was = Seen.of(club.entry(club.di, 1))
+    club.enter(club.ann, 1, -1100)
+    expect club.di.send(Server.results.confirm(club.id, as_it_was)) fails e
+      and e.message.contains("has just changed")
+  })
+}
+
+test "a pair replaces their opponents' entry only after disputing it" {
+  play(() => {
+    club = in_play()
+    club.enter(club.ann, 1, 420)
+    expect club.enter(club.di, 1, 450) fails e and e.message.contains("dispute it first")
+    club.dispute(club.di, 1)
+    expect club.confirm(club.ann, 1) fails e and e.kind is :forbidden
+    club.enter(club.di, 1, 450)
+    expect club.confirm(club.di, 1) fails e and e.kind is :forbidden
+    club.confirm(club.ann, 1)
+    expect club.entry(club.di, 1).score == :points(450)
+  })
+}
+
+test "if both pairs enter a result at once, one is kept and the other pair is told" {
+  play(() => {
+    club = in_play()
+    players = [copy club.ann, copy club.di]
+    entries = [club.entering(club.ann, 1, 420), club.entering(club.di, 1, 450)]
+    simulate(only: [], () => {
+      replies = tasks.map_index(2, i => players[i].post_call(entries[i]))
+      expect replies.count(reply => reply.contains("has just changed")) == 1
+      expect club.entry(club.ann, 1).score
+        == :points(if replies[0].status() == 200 { 420 } else { 450 })
+    })
+  })
+}
+
+test "a confirmation that's sent again succeeds, even if the server crashed or its disk failed" {
+  play(() => {
+    club = in_play()
+    club.enter(club.ann, 1, 420)
+    confirming = Server.results.confirm(club.id, Seen.of(club.entry(club.di, 1)))
+    same_call = club.di.with_header("idempotency-key", "first-confirmation")
+    _ = simulate(() => same_call.post_call(confirming))
+    same_call.send(confirming)
+    expect club.entry(club.ann, 1).status == :confirmed
+  })
+}

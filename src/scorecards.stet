@@ -1,0 +1,37 @@
+// A pair's evening, round by round.
+import calls
+import server/backend { User }
+import ../share/board { Side }
+import ./access { Viewer }
+import ./game { NamedPair }
+import ./state { State }
+import ./table_result { Entry }
+
+pub data Line { entry: Entry }
+
+pub data Round { number: Int, table: Int, side: Side, opponents: NamedPair, lines: List<Line> }
+
+// `rounds` leaves out any that the pair sits out.
+pub data Scorecard { pair: NamedPair, rounds: List<Round> }
+
+export query mine(user: User, db: State, game_id: Text) -> Scorecard {
+  viewer = access.viewer(db, user, game_id)
+  scorecard(db, viewer, viewer.pair() else fail calls.not_found("You aren't playing in this game."))
+}
+
+fn scorecard(db: State, viewer: Viewer, pair: Int) -> Scorecard {
+  rounds = viewer.game.schedule.filter_map(meeting => {
+    side = try meeting.side_of(pair)
+    some(Round {
+      number: meeting.round,
+      table: meeting.table,
+      side,
+      opponents: viewer.game.named_pair(meeting.pair_on(side.opposite())),
+      lines: meeting.boards.map(board => Line {
+        entry: access.entry(db, viewer, board, meeting.table),
+      }),
+    })
+  })
+
+  Scorecard { pair: viewer.game.named_pair(pair), rounds }
+}
