@@ -6,6 +6,7 @@
 :root {
   --font-heading: "Iowan Old Style", "Palatino Linotype", Palatino, Georgia, serif;
   --font-size: 1rem;
+  --red-suit: light-dark(#c02727, #ff8585);
   --felt: #14503a;
 }
 

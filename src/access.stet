@@ -4,11 +4,12 @@ import calls
 import server/backend { User }
 import server/private_rows
 import ../share/board { BoardNumber, Side }
+import ../share/entry { Entry }
 import ../share/score { Score }
 import ./game { Game, Pair }
 import ./roles { Role }
 import ./state { State }
-import ./table_result { Entry, ResultKey }
+import ./table_result { ResultKey }
 
 pub fn is_director(user: User) -> Bool { user.role >= Role.director.rank() }
 

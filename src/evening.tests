@@ -7,6 +7,7 @@
 import calls { ExportCall, Seen }
 import server/scenarios { TestClient }
 import ../share/board { BoardNumber }
+import ../share/entry { Entry }
 import ../share/movement { Plan }
 import ../share/score { Points }
 import ./account { joined, signed_in }
@@ -15,7 +16,6 @@ import ./pairs { sign_up }
 import ./results
 import ./scorecards
 import ./stages
-import ./table_result { Entry }
 
 pub data Evening {
   id: Text,

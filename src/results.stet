@@ -4,10 +4,11 @@ import calls { Seen }
 import server/backend { User }
 import server/private_rows { Private }
 import ../share/board { Side }
+import ../share/entry { Entry }
 import ../share/score { Score }
 import ./access
 import ./state { State }
-import ./table_result { Entry, ResultKey, TableResult }
+import ./table_result { ResultKey, TableResult }
 
 export mutation enter(
   user: User,

@@ -2,10 +2,10 @@
 import calls
 import server/backend { User }
 import ../share/board { Side }
+import ../share/entry { Entry }
 import ./access { Viewer }
 import ./game { NamedPair }
 import ./state { State }
-import ./table_result { Entry }
 
 pub data Line { entry: Entry }
 

@@ -1,11 +1,11 @@
 // These tests break each rule in `State.rules` on purpose. The mutations never do, so nothing else
 // would notice if a rule were weakened or removed.
 import server/private_rows { Private }
+import ../share/entry { Status }
 import ../share/movement { Plan }
 import ../share/score { Points, Score }
 import ./game { Pair, Player, Stage }
 import ./games { monday_pairs }
-import ./table_result { Status }
 
 // Returns the name of the rule that stops `user_id` from making this edit, or "". Di is a director.
 fn broken_rule(before: State, user_id: Str, make_edit: fn(edit State)) -> Text {

@@ -7,6 +7,7 @@ import ./account_screen
 import ./games_screen
 import ./pairs_screen
 import ./people_screen
+import ./play_screen
 import ./reset_screens
 import ./seating_screen
 import ./sign_in { Welcome }

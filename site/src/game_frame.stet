@@ -27,6 +27,9 @@ view GameNav(overview: Overview) {
   live id = overview.id
 
   <nav class="game-nav" aria-label="This game">
+    if overview.my_pair is not none {
+      <NavLink to="/games/{@id}/play" section="play">"My table"</NavLink>
+    }
     <NavLink to="/games/{@id}/seating" section="seating">"Seating"</NavLink>
     <NavLink to="/games/{@id}" section="">"Pairs"</NavLink>
   </nav>

@@ -1,5 +1,6 @@
 // Small things that several of a game's screens show.
-import ../../share/board { BoardNumber }
+import ../../share/board { BoardNumber, Seat, dealer, is_vulnerable }
+import ../../share/score { Score, Strain }
 import ../../src/game { NamedPair }
 
 pub view PairName(pair: NamedPair, is_mine: Bool = false) {
@@ -14,4 +15,55 @@ pub fn board_range(boards: [BoardNumber]) -> Text {
     [first, .., last] => "{first}–{last}"
     else => boards.map(number => "{number}").join("")
   }
+}
+
+pub fn signed(number: Int) -> Text {
+  if number > 0 { "+{number}" } else if number < 0 { "−{-number}" } else { "0" }
+}
+
+pub view StrainSymbol(strain: Strain) {
+  <span class="suit" class.red={strain is :diamonds | :hearts} role="img" aria-label={strain.label}>
+    {strain.symbol}
+  </span>
+}
+
+// As in "4♠X +1 by N". A score that was entered as points has no contract.
+pub view ContractText(score: Score) {
+  match score {
+    :points(0) => "Passed out"
+    :points(_) => "–"
+    :contract(contract) => {
+      outcome = if contract.overtricks() == 0 { "=" } else { signed(contract.overtricks()) }
+      <span>
+        "{contract.level}"
+        <StrainSymbol strain={contract.strain}/>
+        "{contract.doubling.mark} {outcome} by {contract.declarer.letter}"
+      </span>
+    }
+  }
+}
+
+pub fn board_facts(board: BoardNumber) -> Text {
+  who = match (is_vulnerable(board, :north_south), is_vulnerable(board, :east_west)) {
+    (false, false) => "Nobody"
+    (true, false) => "N–S"
+    (false, true) => "E–W"
+    (true, true) => "Both"
+  }
+
+  "{dealer(board).label} deals · {who} vulnerable"
+}
+
+// A board from above, with its vulnerable seats in red.
+pub view BoardFace(board: BoardNumber) {
+  <svg class="board-face" viewBox="0 0 64 64" role="img" aria-label={board_facts(board)}>
+    for turns, seat in Seat.all key seat {
+      <g class.vulnerable={is_vulnerable(board, seat.side)} transform="rotate({90 * turns} 32 32)">
+        <path d="M0 0H64L48 16H16Z"/>
+        <text x="32" y="8" transform="rotate({-90 * turns} 32 8)">{seat.letter}</text>
+      </g>
+    }
+    <rect x="16" y="16" width="32" height="32"/>
+    <text x="32" y="32">{board}</text>
+  </svg>
 }

@@ -1,0 +1,18 @@
+// How far a result has got, from being entered to being settled.
+import ./board { BoardNumber, Side }
+import ./score { Score }
+
+pub type Status =
+  | entered(by: Side)
+  | disputed(entered_by: Side)
+  | confirmed
+  | ruled       // A director set the score.
+  | not_played  // A director said so.
+
+pub fn Status.counts(self) -> Bool { self is :confirmed | :ruled }
+
+// Only a director can change a result that's settled.
+pub fn Status.is_settled(self) -> Bool { self is :confirmed | :ruled | :not_played }
+
+// A result as one person may see it. It has no status until something is entered.
+pub data Entry { board: BoardNumber, table: Int, status: Status?, score: Score? }

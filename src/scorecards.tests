@@ -1,0 +1,97 @@
+import test_tabs { BrowserTab, css }
+import server/scenarios { becomes_true, wait }
+import ./evening { in_play }
+import ./main { play }
+
+with scenarios, test_tabs
+
+fn fill_in_points(tab: BrowserTab, outcome: Str, points: Str) {
+  tab.click("Points")
+  tab.click(outcome)
+  tab.type("How many points", points)
+}
+
+test "a pair enters a contract, and their opponents confirm it from the other side" {
+  play(() => {
+    club = in_play()
+    (bo, di) =
+      (club.bo.open_tab("/games/{club.id}/play"), club.di.open_tab("/games/{club.id}/play"))
+    bo.click("Round 2")
+    expect bo.is_visible("Table 1, East–West") and bo.is_visible("against pair 4, Di & Dot")
+    expect bo.texts(css("#board-3 .vulnerable")) == ["E", "W"]
+    expect bo.is_visible("South deals · E–W vulnerable")
+    bo.click("Enter result of board 3")
+    bo.click("Send to opponents")
+    expect bo.is_visible("Choose a level, a suit and a declarer.")
+    for choice in ["4", "♥", "Doubled", "West"] { bo.click(css("dialog button", text: choice)) }
+    bo.click("One trick more")
+    expect bo.is_visible("11 tricks") and bo.is_visible("You win 990")
+    bo.click("Send to opponents")
+    expect bo.is_visible("+990") and not bo.is_visible("Confirm board 3")
+
+    expect becomes_true(15s, () => di.is_visible("Go to round 2"))
+    di.click("Go to round 2")
+    expect di.is_visible("4♥X +1 by W") and di.is_visible("−990")
+    di.click("Confirm board 3")
+    expect becomes_true(15s, () => bo.is_visible("Confirmed"))
+  })
+}
+
+test "points that were entered the wrong way round are disputed, and entered again" {
+  play(() => {
+    club = in_play()
+    club.enter(club.di, 1, -140)
+    ann = club.ann.open_tab("/games/{club.id}/play")
+    expect ann.is_visible("+140")
+    ann.click("Dispute board 1")
+    ann.click("Enter again board 1")
+    fill_in_points(ann, "We lost", each("145", "7610"))
+    ann.click("Send to opponents")
+    expect ann.is_visible("A bridge score is a multiple of 10, up to 7,600.")
+    ann.type("How many points", "140")
+    expect ann.is_visible("You lose 140")
+    ann.click("Send to opponents")
+    expect club.entry(club.di, 1).score == :points(140)
+  })
+}
+
+test "a pair is stopped from confirming an entry that changed while they looked" {
+  play(() => {
+    club = in_play()
+    club.enter(club.di, 1, 110)
+    ann = club.ann.open_tab("/games/{club.id}/play")
+    club.enter(club.di, 1, 1100)
+    expect becomes_true(15s, () => ann.is_visible("−1100"))
+    ann.click("Confirm board 1")
+    expect club.entry(club.di, 1).status == :entered(:north_south)
+    ann.click("Confirm board 1")
+    expect club.entry(club.di, 1).status == :confirmed
+  })
+}
+
+test "an entry gets through a bad network" {
+  play(() => {
+    club = in_play()
+    ann = club.ann.open_tab("/games/{club.id}/play")
+    ann.click("Enter result of board 1")
+    fill_in_points(ann, "We won", "50")
+    ann.set_network(each(:lost_request(1), :lost_reply(1), :repeat(5s)))
+    ann.click("Send to opponents")
+    wait(45s)
+    expect club.entry(club.di, 1).score == :points(-50)
+    expect ann.is_visible("Change board 1") and not ann.is_visible("Send to opponents")
+  })
+}
+
+test "the screen opens at the round that the pair has reached, even if they skipped a board" {
+  play(() => {
+    club = in_play()
+    for board in [1, 3, 4] {
+      club.enter(club.ann, board, 100)
+      club.confirm(if board == 1 { club.di } else { club.cy }, board)
+    }
+
+    ann = club.ann.open_tab("/games/{club.id}/play")
+    expect ann.is_visible("Table 2, North–South") and ann.texts(css("h3")) == ["Board 5", "Board 6"]
+  })
+}
