@@ -43,6 +43,24 @@ tr:has(.mine) { --row-background: color-mix(in srgb, var(--primary) 11%, var(--b
 .game-nav a:hover { background: var(--muted) }
 .game-nav a[aria-current] { color: var(--primary-foreground); background: var(--primary) }
 
+.board-chips { display: flex; flex-wrap: wrap; gap: 0.3125rem }
+
+.board-chip {
+  display: grid;
+  place-items: center;
+  width: 2.25rem;
+  height: 2.25rem;
+  border: 1px dashed var(--input);
+  border-radius: 0.375rem;
+  color: var(--muted-foreground);
+  font-size: 0.875rem;
+  font-weight: 600;
+  text-decoration: none;
+}
+
+.board-chip.settled { border: 0; color: var(--foreground); background: color-mix(in srgb, var(--primary-text) 18%, var(--background)) }
+.board-chip[aria-current] { border: 0; color: var(--primary-foreground); background: var(--primary) }
+
 .plan { padding-inline-start: 1.25rem; list-style: disc }
 .small-form { max-width: 28rem }
 

@@ -72,6 +72,12 @@ pub fn may_see_board(db: State, who: Viewer, board: Int) -> Bool {
   })
 }
 
+// Whether they may be told who made a result that they can see. If pairs were told during play,
+// they could add up the standings.
+pub fn may_see_source(who: Viewer, board: Int, table: Int) -> Bool {
+  who.game.stage is :ended or who.is_director or who.side_at(board, table) is not none
+}
+
 // This is the only way to read a saved score.
 pub fn score(db: State, who: Viewer, board: Int, table: Int) -> Score? {
   saved = try db.results.get(who.key(board, table))

@@ -77,3 +77,15 @@ pub fn Evening.confirm(self, player: TestClient, board: BoardNumber) {
 pub fn Evening.dispute(self, player: TestClient, board: BoardNumber) {
   player.send(Server.results.dispute(@id, Seen.of(@entry(player, board))))
 }
+
+// Has one pair enter North–South's points, and the other confirm them.
+pub fn Evening.agree(
+  self,
+  board: BoardNumber,
+  first: TestClient,
+  second: TestClient,
+  points: Points,
+) {
+  @enter(first, board, points)
+  @confirm(second, board)
+}

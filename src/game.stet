@@ -1,6 +1,6 @@
 // A game is one evening's play.
 import time
-import ../share/board { Side }
+import ../share/board { BoardNumber, Side }
 import ../share/movement { Meeting, Plan }
 
 // A form shows the message that follows each `where`.
@@ -40,6 +40,16 @@ pub fn Game.pair_of(self, member_id: Str) -> Int? {
   }
 
   (try @pairs.find_where(pair => pair.has(member_id))) + 1
+}
+
+pub fn Game.boards(self) -> List<BoardNumber> {
+  var numbers = @schedule.flat_map(meeting => meeting.boards).sorted()
+  numbers.dedup()
+  numbers
+}
+
+pub fn Game.meetings_on(self, board: Int) -> List<Meeting> {
+  @schedule.filter(meeting => meeting.plays(board))
 }
 
 pub fn Game.meeting_at(self, board: Int, table: Int) -> Meeting? {

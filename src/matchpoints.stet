@@ -43,7 +43,7 @@ pub proof fn opponents_share_the_maximum(deal: [Played], at: Size) {
 }
 
 // This is 0 out of 0 if the pair didn't play the deal.
-fn award_to(pair: Int, deal: [Played]) -> Tally {
+pub fn award_to(pair: Int, deal: [Played]) -> Tally {
   at = deal.find_where(played => played.has(pair)) else return Tally {}
   award(deal, at, if deal[at].north_south == pair { :north_south } else { :east_west })
 }

@@ -11,6 +11,7 @@ import ./results
 import ./scorecards
 import ./stages
 import ./state { database }
+import ./travellers
 
 // To keep one user from filling the server, add `calls_per_tenant` (`stet doc OVERLOAD`).
 pub fn config() -> http.Config {
@@ -29,6 +30,7 @@ pub fn add(edit router: backend.Router) {
   results.add_routes(edit router)
   scorecards.add_routes(edit router)
   stages.add_routes(edit router)
+  travellers.add_routes(edit router)
   backend.add_sign_out(edit router, database)
   router.background(() => account_mail.send_codes(database))
   router.background(() => account_mail.send_links(database))

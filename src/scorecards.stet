@@ -3,11 +3,14 @@ import calls
 import server/backend { User }
 import ../share/board { Side }
 import ../share/entry { Entry }
+import ../share/tally { Tally }
 import ./access { Viewer }
 import ./game { NamedPair }
+import ./matchpoints
 import ./state { State }
+import ./travellers
 
-pub data Line { entry: Entry }
+pub data Line { entry: Entry, tally: Tally }
 
 pub data Round { number: Int, table: Int, side: Side, opponents: NamedPair, lines: List<Line> }
 
@@ -29,6 +32,7 @@ fn scorecard(db: State, viewer: Viewer, pair: Int) -> Scorecard {
       opponents: viewer.game.named_pair(meeting.pair_on(side.opposite())),
       lines: meeting.boards.map(board => Line {
         entry: access.entry(db, viewer, board, meeting.table),
+        tally: matchpoints.award_to(pair, travellers.counted(db, viewer, board)),
       }),
     })
   })

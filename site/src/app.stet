@@ -11,6 +11,7 @@ import ./play_screen
 import ./reset_screens
 import ./seating_screen
 import ./sign_in { Welcome }
+import ./traveller_screen
 
 // The page's settings, which an ordinary app leaves as they are.
 const config = site.Config {}

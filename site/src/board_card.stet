@@ -5,7 +5,7 @@ import ../../share/board { Side }
 import ../../share/entry { Entry }
 import ../../src/results
 import ../../src/scorecards { Line }
-import ./parts { BoardFace, ContractText, board_facts, signed }
+import ./parts { BoardFace, ContractText, TallyBar, board_facts, signed }
 import ./score_draft { Mode, ScoreDraft }
 import ./score_fields { ScoreFields }
 
@@ -63,14 +63,37 @@ pub view BoardCard(game_id: Text, side: Side, line: Line) {
         </button>
         if by != side { <Answers game_id={game_id} entry={@entry}/> }
       }
-      some(:confirmed) => <p class="status success">"Confirmed"</p>
-      some(:ruled) => <p class="status success">"Set by the director"</p>
+      some(:confirmed) => <Comparison game_id={game_id} line={line} label="Confirmed"/>
+      some(:ruled) => <Comparison game_id={game_id} line={line} label="Set by the director"/>
       some(:not_played) => <p class="muted">"Not played, so it's left out of your percentage."</p>
     }
   </article>
   if @replacing is some(seen) {
     <EntryDialog game_id={game_id} side={side} seen={seen} on.close={@replacing = none}/>
   }
+}
+
+view Comparison(game_id: Text, line: Line, label: Str) {
+  <div class="row">
+    <span class="status success">{label}</span>
+    <a
+      class="end"
+      href="/games/{game_id}/boards/{line.entry.board}"
+      aria-label="All results of board {line.entry.board}"
+    >
+      "All results"
+    </a>
+  </div>
+  <div class="stack" style.gap="0.25rem">
+    <TallyBar tally={line.tally}/>
+    <small class="muted">
+      if line.tally.available == 0 {
+        "No other table has a result yet."
+      } else {
+        "{line.tally.earned} of {line.tally.available} matchpoints so far"
+      }
+    </small>
+  </div>
 }
 
 view Answers(game_id: Text, entry: Entry) {

@@ -7,3 +7,6 @@
 .board-face > text { fill: #fff; font-size: 19px }
 
 .suit.red { color: var(--red-suit) }
+
+.tally-bar { display: block; min-width: 5rem; height: 0.5rem; border-radius: 1rem; background: var(--border); overflow: hidden }
+.tally-bar > span { display: block; height: 100%; background: var(--primary-text); print-color-adjust: exact }

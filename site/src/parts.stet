@@ -1,6 +1,8 @@
 // Small things that several of a game's screens show.
 import ../../share/board { BoardNumber, Seat, dealer, is_vulnerable }
+import ../../share/entry { Status }
 import ../../share/score { Score, Strain }
+import ../../share/tally { Tally }
 import ../../src/game { NamedPair }
 
 pub view PairName(pair: NamedPair, is_mine: Bool = false) {
@@ -66,4 +68,25 @@ pub view BoardFace(board: BoardNumber) {
     <rect x="16" y="16" width="32" height="32"/>
     <text x="32" y="32">{board}</text>
   </svg>
+}
+
+// A confirmed result is the usual case, so it needs no badge.
+pub view StatusBadge(status: Status?) {
+  match status {
+    none => <span class="badge">"No result"</span>
+    some(:entered(_)) => <span class="badge warning">"Unconfirmed"</span>
+    some(:disputed(_)) => <span class="badge danger">"Disputed"</span>
+    some(:confirmed) => {}
+    some(:ruled) => <span class="badge">"Set by the director"</span>
+    some(:not_played) => <span class="badge">"Not played"</span>
+  }
+}
+
+// The figure that it stands for is always beside it.
+pub view TallyBar(tally: Tally) {
+  if tally.percentage() is some(hundredths) {
+    <span class="tally-bar" aria-hidden="true">
+      <span style.width="{hundredths / 100}%"></span>
+    </span>
+  }
 }

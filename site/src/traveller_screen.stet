@@ -1,0 +1,109 @@
+// One board's results from every table.
+import fields
+import icons { Icon }
+import extra/data_table
+import ../../share/board { BoardNumber, Side }
+import ../../src/travellers { BoardLink, TravellerLine }
+import ./game_frame { GameFrame }
+import ./parts { BoardFace, ContractText, PairName, StatusBadge, board_facts, signed }
+
+view TravellerScreen(id: Text, number: BoardNumber) at "/games/{id}/boards/{number}" in GameFrame {
+  live traveller = await Server.travellers.of_board(id, number)
+
+  <BoardStrip game_id={id} boards={@traveller.boards} current={number}/>
+  <div class="row">
+    <BoardFace board={number}/>
+    <hgroup><h2>"Board {number}"</h2><p>{board_facts(number)}</p></hgroup>
+  </div>
+  if @traveller.lines is some(lines) {
+    <Lines number={number} lines={lines} my_pair={@traveller.my_pair}/>
+    most = lines.map(line => line.north_south.available).max() else 0
+    if most > 0 {
+      <p class="muted">
+        "A pair gets 2 matchpoints for each pair that they beat in their direction, and 1 for a tie. The maximum here is {most}."
+      </p>
+    }
+  } else {
+    <div class="empty">
+      <Icon name={icons.lock}/>
+      if @traveller.my_pair is none {
+        <p>"You'll see this board's results when play ends."</p>
+      } else {
+        <p>"You'll see this board's results once yours is confirmed, or when play ends."</p>
+      }
+    </div>
+  }
+}
+
+view BoardStrip(game_id: Text, boards: List<BoardLink>, current: Int) {
+  <nav class="board-chips" aria-label="Choose a board">
+    for link in boards {
+      <a
+        href="/games/{game_id}/boards/{link.number}"
+        class="board-chip"
+        class.settled={link.is_open}
+        aria-current={if link.number == current { "page" }}
+      >
+        {link.number}
+      </a>
+    }
+  </nav>
+}
+
+data Row { at: Int }
+
+Row is fields.Fields
+
+view Lines(number: BoardNumber, lines: List<TravellerLine>, my_pair: Int?) {
+  live table = data_table.table(
+    List.filled_by(lines.size, at => Row { at }),
+    row => "{row.at}",
+    [
+      data_table.column("contract", "Contract", has_data: false),
+      data_table.column(
+        "points",
+        "N–S score",
+        numeric: true,
+        cell_class: "card-top",
+        has_data: false,
+      ),
+      data_table.column("north_south", "North–South", has_data: false),
+      data_table.column("east_west", "East–West", has_data: false),
+      data_table.column("north_south_earned", "N–S matchpoints", numeric: true, has_data: false),
+      data_table.column("east_west_earned", "E–W matchpoints", numeric: true, has_data: false),
+    ],
+    is_paged: false,
+  )
+
+  <data_table.Table
+    table={@table}
+    label="Results of board {number}"
+    empty="This board isn't in the game."
+  >
+    view cell(row, field) {
+      line = lines.get(row.at) else return
+      match field {
+        "contract" => {
+          if line.score is some(shown) { <ContractText score={shown}/> " " }
+          if line.source is some(source) { <StatusBadge status={source.entry.status}/> }
+        }
+        "points" => if line.score is some(shown) {
+          <strong>{signed(shown.points_for(:north_south, number))}</strong>
+        }
+        "north_south" => <SeatedPair line={line} side={:north_south} my_pair={my_pair}/>
+        "east_west" => <SeatedPair line={line} side={:east_west} my_pair={my_pair}/>
+        "north_south_earned" => if line.north_south.available > 0 { "{line.north_south.earned}" }
+        else => if line.east_west.available > 0 { "{line.east_west.earned}" }
+      }
+    }
+  </data_table.Table>
+}
+
+view SeatedPair(line: TravellerLine, side: Side, my_pair: Int?) {
+  if line.source is some(source) {
+    pair = if side is :north_south { source.north_south } else { source.east_west }
+    <PairName pair={pair} is_mine={pair.number == my_pair}/>
+  } else {
+    <span class="muted">"Another pair"</span>
+  }
+}

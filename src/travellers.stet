@@ -1,0 +1,79 @@
+// A board's traveller lists its results from every table.
+import server/backend { User }
+import ../share/board { BoardNumber }
+import ../share/entry { Entry }
+import ../share/movement { Meeting }
+import ../share/score { Score }
+import ../share/tally { Tally }
+import ./access { Viewer }
+import ./game { NamedPair }
+import ./matchpoints { Deal, Played, award_to }
+import ./state { State }
+
+// Where a result was made, and by whom.
+pub data Source { entry: Entry, round: Int, north_south: NamedPair, east_west: NamedPair }
+
+pub data TravellerLine { score: Score?, north_south: Tally, east_west: Tally, source: Source? }
+
+pub data BoardLink { key number: BoardNumber, is_open: Bool }
+
+// `lines` is none while the board is hidden from the user.
+pub data Traveller { lines: List<TravellerLine>?, my_pair: Int?, boards: List<BoardLink> }
+
+export query of_board(user: User, db: State, game_id: Text, number: BoardNumber) -> Traveller {
+  viewer = access.viewer(db, user, game_id)
+  Traveller {
+    lines: if access.may_see_board(db, viewer, number) {
+      lines_of(db, viewer, number)
+    } else {
+      none
+    },
+    my_pair: viewer.pair(),
+    boards: viewer.game.boards()
+      .map(it => BoardLink { number: it, is_open: access.may_see_board(db, viewer, it) }),
+  }
+}
+
+// The results that count on a board. There are none if it's hidden from the viewer.
+pub fn counted(db: State, viewer: Viewer, board: BoardNumber) -> Deal {
+  viewer.game.meetings_on(board).filter_map(meeting => {
+    Entry { status, score, .. } = access.entry(db, viewer, board, meeting.table)
+    if not (try status).counts() { return none }
+    points = (try score).points_for(:north_south, board)
+    some(Played { north_south: meeting.north_south, east_west: meeting.east_west, points })
+  })
+}
+
+fn lines_of(db: State, viewer: Viewer, board: BoardNumber) -> List<TravellerLine> {
+  deal = counted(db, viewer, board)
+  viewer.game.meetings_on(board)
+    .map(meeting => TravellerLine {
+      score: access.score(db, viewer, board, meeting.table),
+      north_south: award_to(meeting.north_south, deal),
+      east_west: award_to(meeting.east_west, deal),
+      source: source_of(db, viewer, board, meeting),
+    })
+    .filter(line => line.score is not none or line.source is not none)
+    .sorted_by(line => best_first(line.score, board))
+}
+
+fn source_of(db: State, viewer: Viewer, board: BoardNumber, meeting: Meeting) -> Source? {
+  if not access.may_see_source(viewer, board, meeting.table) { return none }
+  Source {
+    entry: access.entry(db, viewer, board, meeting.table),
+    round: meeting.round,
+    north_south: viewer.game.named_pair(meeting.north_south),
+    east_west: viewer.game.named_pair(meeting.east_west),
+  }
+}
+
+// Ties go by their contracts, since the order of play would give away who made each.
+fn best_first(shown: Score?, board: BoardNumber) -> (Bool, Int, List<Int>) {
+  known = shown else return (true, 0, [])
+  tie_break: List<Int> = match known {
+    :points(_) => []
+    :contract(bid) => [bid.level, Int(bid.strain), Int(bid.doubling), Int(bid.declarer), bid.tricks]
+  }
+
+  (false, -known.points_for(:north_south, board), tie_break)
+}

@@ -1,0 +1,47 @@
+import test_tabs { BrowserTab, css }
+import server/scenarios { becomes_true }
+import ./account { joined }
+import ./evening { in_play }
+import ./main { play }
+
+with scenarios
+
+// Each row of the table on the screen, with a bar between its cells.
+pub fn table_rows(tab: BrowserTab) -> List<Text> {
+  cells = tab.texts(css("tbody td"))
+  width = tab.count(css("thead th"))
+  List.filled_by(cells.size / width, row => cells[row * width..(row + 1) * width].join("|"))
+}
+
+test "a pair sees a board's other results once their own is confirmed" with test_tabs {
+  play(() => {
+    club = in_play()
+    club.agree(1, club.bo, club.cy, 450)
+    club.enter(club.ann, 1, 420)
+    ann = club.ann.open_tab("/games/{club.id}/boards/1")
+    expect ann.has_text(css("main"), "once yours is confirmed")
+      and not ann.has_text(css("main"), "450")
+
+    club.confirm(club.di, 1)
+    expect becomes_true(15s, () => ann.has_text(css("main"), "The maximum here is 2."))
+    expect table_rows(ann)
+      == ["–|+450|Another pair|Another pair|2|0", "–|+420|4 Di & Dot|1 Ann & Al|0|2"]
+    expect ann.texts(css(".board-chip.settled")) == ["1"]
+    ann.click("My table")
+    expect ann.is_visible("2 of 2 matchpoints so far")
+  })
+}
+
+test "an unconfirmed result isn't compared, and only its table and the director see it"
+    with test_tabs {
+  play(() => {
+    club = in_play()
+    club.agree(1, club.ann, club.di, -50)
+    club.enter(club.bo, 1, 450)
+    query = Server.travellers.of_board(club.id, 1)
+    expect (club.ann.send(query).lines else []).map(line => line.score) == [some(:points(-50))]
+    expect joined("Kim").send(query).lines is none
+    expect table_rows(club.director.open_tab("/games/{club.id}/boards/1"))
+      == ["– Unconfirmed|+450|2 Bo & Bea|3 Cy & Cas||", "–|−50|4 Di & Dot|1 Ann & Al||"]
+  })
+}
