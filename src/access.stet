@@ -9,7 +9,7 @@ import ../share/score { Score }
 import ./game { Game, Pair }
 import ./roles { Role }
 import ./state { State }
-import ./table_result { ResultKey }
+import ./table_result { ResultKey, Ruling }
 
 pub fn is_director(user: User) -> Bool { user.role >= Role.director.rank() }
 
@@ -93,4 +93,31 @@ pub fn entry(db: State, who: Viewer, board: BoardNumber, table: Int) -> Entry {
     status: db.results.get(who.key(board, table))?.status,
     score: score(db, who, board, table),
   }
+}
+
+// ## Corrections
+
+pub fn may_correct(db: State, who: Viewer, board: Int) -> Bool {
+  who.is_director and may_see_board(db, who, board)
+}
+
+pub fn entry_to_correct(db: State, who: Viewer, board: BoardNumber, table: Int) -> Entry {
+  if who.game.stage is :signing_up or who.game.meeting_at(board, table) is none {
+    fail calls.invalid("Table {table} doesn't play board {board} in this game.")
+  }
+
+  if not may_correct(db, who, board) {
+    fail calls.forbidden(
+      "You're playing, so you can correct this board once your own result is confirmed, or when play ends."
+    )
+  }
+
+  entry(db, who, board, table)
+}
+
+// This is the only way to read a saved ruling, which tells a result and who made it.
+pub fn rulings(db: State, who: Viewer, board: Int, table: Int) -> List<Ruling> {
+  if not (may_see_board(db, who, board) and may_see_source(who, board, table)) { return [] }
+  saved = db.rulings.all().under(who.key(board, table)).values()
+  saved.filter_map(ruling => copy ruling.read(private_rows.read_as(who.game_id)))
 }

@@ -9,11 +9,12 @@ import server/scenarios { TestClient }
 import ../share/board { BoardNumber }
 import ../share/entry { Entry }
 import ../share/movement { Plan }
-import ../share/score { Points }
+import ../share/score { Points, Score }
 import ./account { joined, signed_in }
 import ./games { monday_pairs }
 import ./pairs { sign_up }
 import ./results
+import ./rulings
 import ./scorecards
 import ./stages
 
@@ -88,4 +89,9 @@ pub fn Evening.agree(
 ) {
   @enter(first, board, points)
   @confirm(second, board)
+}
+
+// Has the director set the result that's on a player's scorecard.
+pub fn Evening.rule(self, player: TestClient, board: BoardNumber, new_score: Score?) {
+  @director.send(Server.rulings.set_result(@id, Seen.of(@entry(player, board)), new_score, ""))
 }

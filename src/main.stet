@@ -17,8 +17,8 @@ import ./people
 import ./routes
 import ./state { database }
 
-// Only these functions can look inside a saved score.
-claim never uses private_rows.read_as except [access.score]
+// Only these functions can look inside a saved score or ruling.
+claim never uses private_rows.read_as except [access.score, access.rulings]
 
 fn main() {
   system.private_file_modes()  // so that this machine's other users can't read what it saves

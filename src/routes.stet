@@ -8,6 +8,7 @@ import ./pairs
 import ./people
 import ./reset
 import ./results
+import ./rulings
 import ./scorecards
 import ./stages
 import ./state { database }
@@ -28,6 +29,7 @@ pub fn add(edit router: backend.Router) {
   people.add_routes(edit router)
   reset.add_routes(edit router)
   results.add_routes(edit router)
+  rulings.add_routes(edit router)
   scorecards.add_routes(edit router)
   stages.add_routes(edit router)
   travellers.add_routes(edit router)

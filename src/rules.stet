@@ -57,3 +57,18 @@ pub fn is_a_pairs_step(
     :ruled | :not_played => false
   }
 }
+
+// A director may settle any result, but during play that's no way to confirm their own.
+pub fn is_a_ruling(
+  game: Game,
+  key: ResultKey,
+  before: TableResult?,
+  after: TableResult?,
+  user_id: Str,
+) -> Bool {
+  (_, board, table) = key
+  is_playing_it = game.stage is :playing and game.side_of(user_id, board, table) is not none
+  game.meeting_at(board, table) is not none
+    and after?.status is some(:ruled | :not_played)
+    and (not is_playing_it or before?.status is some(:confirmed | :ruled))
+}

@@ -1,12 +1,13 @@
 // What the server saves, and the rules that it follows. Rows are held in memory, and each change is
 // synced to a log on disk before the reply is sent.
 import server/members
+import server/private_rows { Private }
 import server/saved_state
 import server/store
 import ./game { Game }
 import ./roles { Role }
 import ./rules
-import ./table_result { ResultKey, TableResult }
+import ./table_result { ResultKey, Ruling, TableResult }
 
 // A form shows the message that follows each `where`.
 pub type UserName = Text
@@ -17,6 +18,9 @@ pub type State {
   pub names: store.Table<Text, UserName> = store.Table(),
   pub games: store.Table<Text, Game> = store.Table(),  // by id
   pub results: store.Table<ResultKey, TableResult> = store.Table(),
+
+  // By the result's key, and then numbered from 1.
+  pub rulings: store.Table<(Text, Int, Int, Int), Private<Ruling>> = store.Table(),
 }
 
 pub State is store.Tables
@@ -41,7 +45,7 @@ pub State is saved_state.Stored {
 
   // This runs after every change. If a rule is broken, nothing is saved.
   fn rules(before: State, after: State, edit tx: saved_state.Tx) {
-    State { names, games, results } = after
+    State { names, games, results, rulings } = after
     is_director = tx.role >= Role.director.rank()
 
     only_own_name = names.all_changes(before.names, (member_id, _, _) => member_id == tx.user_id)
@@ -70,11 +74,22 @@ pub State is saved_state.Stored {
 
     tx.guard_rule("a game that has results doesn't go back to sign-up", results_keep_seats)
 
-    by_the_pairs = results.all_changes(before.results, (key, was, now) => {
-      before.games.get(key.0) is some(played)
-        and rules.is_a_pairs_step(played, key, was, now, tx.user_id)
+    is_agreed_or_ruled = results.all_changes(before.results, (key, was, now) => {
+      played = before.games.get(key.0) else return false
+      rules.is_a_pairs_step(played, key, was, now, tx.user_id)
+        or (is_director and rules.is_a_ruling(played, key, was, now, tx.user_id))
     })
 
-    tx.guard_rule("one pair enters a result, and their opponents confirm it", by_the_pairs)
+    tx.guard_rule("a result is agreed by both pairs, or set by a director", is_agreed_or_ruled)
+
+    is_recorded = results.all_changes(before.results, (key, _, now) => {
+      now?.status is not some(:ruled | :not_played)
+        or rulings.count_under(key) > before.rulings.count_under(key)
+    })
+
+    tx.guard_rule("a director's change is recorded", is_recorded)
+
+    record_is_fixed = rulings.all_old_rows(before.rulings, _ => false)
+    tx.guard_rule("the record of changes is never altered", record_is_fixed)
   }
 }

@@ -124,3 +124,32 @@ test "a pair can't change a result that counts, and nobody deletes one" {
   expect broken_rule(settled, each("ann", "di"), db => db.results.remove(first_key)) != ""
   expect rule_against(settled, "di", it => { it.stage = :signing_up }).contains("has results")
 }
+
+fn put_ruling(edit db: State, reason: Str = "") {
+  put_result(edit db, :ruled, 450)
+  ruling = Ruling {
+    director: "Di",
+    at: Moment.epoch(),
+    old_score: none,
+    new_score: :points(450),
+    reason,
+  }
+
+  db.rulings.put(("g", 1, 1, 1), Private("g", ruling))
+}
+
+test "only a director corrects a result, and that's recorded for good" {
+  var settled = with_result(:confirmed, each(:playing, :ended))
+  expect broken_rule(settled, "di", db => put_ruling(edit db)) == ""
+  expect broken_rule(settled, each("ann", "bo"), db => put_ruling(edit db))
+    .contains("set by a director")
+  expect broken_rule(settled, "di", db => put_result(edit db, :ruled)).contains("is recorded")
+  put_ruling(edit settled)
+  expect broken_rule(settled, "di", db => put_ruling(edit db, "Another")).contains("never altered")
+}
+
+test "a director who is playing can't settle their own result" {
+  var entered = with_result(:entered(:east_west))
+  _ = entered.games.update("g", it => { it.pairs[0] = pair_with("di") })
+  expect broken_rule(entered, "di", db => put_ruling(edit db)).contains("agreed by both pairs")
+}

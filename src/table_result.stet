@@ -1,4 +1,5 @@
 // One table's result on one board.
+import json { Json }
 import server/private_rows { Private }
 import ../share/entry { Status }
 import ../share/score { Score }
@@ -9,3 +10,11 @@ pub type ResultKey = (Text, Int, Int)
 // The score belongs to its game, and only access.stet can look inside it.
 pub data TableResult { status: Status, score: Private<Score>? }
   where (score is none) == (status is :not_played)
+
+pub type Reason = Text where it.char_count() <= 200, "Keep the reason to 200 characters."
+
+// The record of a director's change to a result.
+pub data Ruling { director: Text, at: Moment, old_score: Score?, new_score: Score?, reason: Reason }
+
+// Whoever may see a ruling is sent all of it.
+pub Ruling is Json

@@ -9,16 +9,27 @@ import ./access { Viewer }
 import ./game { NamedPair }
 import ./matchpoints { Deal, Played, award_to }
 import ./state { State }
+import ./table_result { Ruling }
 
 // Where a result was made, and by whom.
-pub data Source { entry: Entry, round: Int, north_south: NamedPair, east_west: NamedPair }
+pub data Source {
+  entry: Entry,
+  north_south: NamedPair,
+  east_west: NamedPair,
+  rulings: List<Ruling>,
+}
 
 pub data TravellerLine { score: Score?, north_south: Tally, east_west: Tally, source: Source? }
 
 pub data BoardLink { key number: BoardNumber, is_open: Bool }
 
 // `lines` is none while the board is hidden from the user.
-pub data Traveller { lines: List<TravellerLine>?, my_pair: Int?, boards: List<BoardLink> }
+pub data Traveller {
+  lines: List<TravellerLine>?,
+  my_pair: Int?,
+  may_correct: Bool,
+  boards: List<BoardLink>,
+}
 
 export query of_board(user: User, db: State, game_id: Text, number: BoardNumber) -> Traveller {
   viewer = access.viewer(db, user, game_id)
@@ -29,6 +40,7 @@ export query of_board(user: User, db: State, game_id: Text, number: BoardNumber)
       none
     },
     my_pair: viewer.pair(),
+    may_correct: access.may_correct(db, viewer, number),
     boards: viewer.game.boards()
       .map(it => BoardLink { number: it, is_open: access.may_see_board(db, viewer, it) }),
   }
@@ -61,9 +73,9 @@ fn source_of(db: State, viewer: Viewer, board: BoardNumber, meeting: Meeting) ->
   if not access.may_see_source(viewer, board, meeting.table) { return none }
   Source {
     entry: access.entry(db, viewer, board, meeting.table),
-    round: meeting.round,
     north_south: viewer.game.named_pair(meeting.north_south),
     east_west: viewer.game.named_pair(meeting.east_west),
+    rulings: access.rulings(db, viewer, board, meeting.table),
   }
 }
 

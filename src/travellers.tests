@@ -41,7 +41,9 @@ test "an unconfirmed result isn't compared, and only its table and the director 
     query = Server.travellers.of_board(club.id, 1)
     expect (club.ann.send(query).lines else []).map(line => line.score) == [some(:points(-50))]
     expect joined("Kim").send(query).lines is none
-    expect table_rows(club.director.open_tab("/games/{club.id}/boards/1"))
-      == ["– Unconfirmed|+450|2 Bo & Bea|3 Cy & Cas||", "–|−50|4 Di & Dot|1 Ann & Al||"]
+    expect table_rows(club.director.open_tab("/games/{club.id}/boards/1")) == [
+      "– Unconfirmed|+450|2 Bo & Bea|3 Cy & Cas|||Settle",
+      "–|−50|4 Di & Dot|1 Ann & Al|||Correct",
+    ]
   })
 }

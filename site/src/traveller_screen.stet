@@ -3,12 +3,14 @@ import fields
 import icons { Icon }
 import extra/data_table
 import ../../share/board { BoardNumber, Side }
-import ../../src/travellers { BoardLink, TravellerLine }
+import ../../src/travellers { BoardLink, Source, TravellerLine }
 import ./game_frame { GameFrame }
 import ./parts { BoardFace, ContractText, PairName, StatusBadge, board_facts, signed }
+import ./ruling_views { RulingButton, RulingDialog, RulingList }
 
 view TravellerScreen(id: Text, number: BoardNumber) at "/games/{id}/boards/{number}" in GameFrame {
   live traveller = await Server.travellers.of_board(id, number)
+  var correcting: Source? = none
 
   <BoardStrip game_id={id} boards={@traveller.boards} current={number}/>
   <div class="row">
@@ -16,12 +18,22 @@ view TravellerScreen(id: Text, number: BoardNumber) at "/games/{id}/boards/{numb
     <hgroup><h2>"Board {number}"</h2><p>{board_facts(number)}</p></hgroup>
   </div>
   if @traveller.lines is some(lines) {
-    <Lines number={number} lines={lines} my_pair={@traveller.my_pair}/>
+    <Lines
+      number={number}
+      lines={lines}
+      my_pair={@traveller.my_pair}
+      may_correct={@traveller.may_correct}
+      on.correct={@correcting = value}
+    />
     most = lines.map(line => line.north_south.available).max() else 0
     if most > 0 {
       <p class="muted">
-        "A pair gets 2 matchpoints for each pair that they beat in their direction, and 1 for a tie. The maximum here is {most}."
+        "A pair gets 2 matchpoints (MPs) for each pair that they beat in their direction, and 1 for a tie. The maximum here is {most}."
       </p>
+    }
+    <RulingList sources={lines.filter_map(line => line.source)}/>
+    if @correcting is some(source) {
+      <RulingDialog game_id={id} source={source} on.close={@correcting = none}/>
     }
   } else {
     <div class="empty">
@@ -50,30 +62,39 @@ view BoardStrip(game_id: Text, boards: List<BoardLink>, current: Int) {
   </nav>
 }
 
+// The table's rows are just positions in the traveller, which comes in order.
 data Row { at: Int }
 
 Row is fields.Fields
 
-view Lines(number: BoardNumber, lines: List<TravellerLine>, my_pair: Int?) {
-  live table = data_table.table(
-    List.filled_by(lines.size, at => Row { at }),
-    row => "{row.at}",
-    [
-      data_table.column("contract", "Contract", has_data: false),
-      data_table.column(
-        "points",
-        "N–S score",
-        numeric: true,
-        cell_class: "card-top",
-        has_data: false,
-      ),
-      data_table.column("north_south", "North–South", has_data: false),
-      data_table.column("east_west", "East–West", has_data: false),
-      data_table.column("north_south_earned", "N–S matchpoints", numeric: true, has_data: false),
-      data_table.column("east_west_earned", "E–W matchpoints", numeric: true, has_data: false),
-    ],
-    is_paged: false,
-  )
+fn columns(may_correct: Bool) -> List<data_table.Column> {
+  var all: List<data_table.Column> = [
+    data_table.column("contract", "Contract", has_data: false),
+    data_table.column(
+      "points",
+      "N–S score",
+      numeric: true,
+      cell_class: "card-top",
+      has_data: false,
+    ),
+    data_table.column("north_south", "North–South", has_data: false),
+    data_table.column("east_west", "East–West", has_data: false),
+    data_table.column("north_south_earned", "N–S MPs", numeric: true, has_data: false),
+    data_table.column("east_west_earned", "E–W MPs", numeric: true, has_data: false),
+  ]
+  if may_correct { all.push(data_table.actions_column("Correct", 96)) }
+  all
+}
+
+view Lines(
+  number: BoardNumber,
+  lines: List<TravellerLine>,
+  my_pair: Int?,
+  may_correct: Bool,
+  on.correct: Source,
+) {
+  live rows = List.filled_by(lines.size, at => Row { at })
+  live table = data_table.table(@rows, row => "{row.at}", columns(may_correct), is_paged: false)
 
   <data_table.Table
     table={@table}
@@ -93,7 +114,10 @@ view Lines(number: BoardNumber, lines: List<TravellerLine>, my_pair: Int?) {
         "north_south" => <SeatedPair line={line} side={:north_south} my_pair={my_pair}/>
         "east_west" => <SeatedPair line={line} side={:east_west} my_pair={my_pair}/>
         "north_south_earned" => if line.north_south.available > 0 { "{line.north_south.earned}" }
-        else => if line.east_west.available > 0 { "{line.east_west.earned}" }
+        "east_west_earned" => if line.east_west.available > 0 { "{line.east_west.earned}" }
+        else => if line.source is some(source) {
+          <RulingButton entry={source.entry} on.click={on.correct(source)}/>
+        }
       }
     }
   </data_table.Table>

@@ -1,0 +1,102 @@
+// A director's corrections, and the record of them.
+import calls { Seen }
+import locale
+import widgets/dialog
+import widgets/toasts
+import ../../share/board { BoardNumber }
+import ../../share/entry { Entry }
+import ../../share/score { Score }
+import ../../src/rulings
+import ../../src/travellers { Source }
+import ./layout { Field }
+import ./parts { ContractText, signed }
+import ./score_draft { ScoreDraft }
+import ./score_fields { ScoreFields }
+
+pub view RulingButton(entry: Entry, on.click) {
+  live verb = match entry.status {
+    none => "Enter"
+    some(status) => if status.is_settled() { "Correct" } else { "Settle" }
+  }
+
+  <button class="small" aria-label="{@verb} table {entry.table}" on.click={on.click()}>
+    {@verb}
+  </button>
+}
+
+// `source` is as it was when the dialog opened.
+pub view RulingDialog(game_id: Text, source: Source, on.close) {
+  live seen = source.entry
+  var draft = if @seen.score is some(saved) { ScoreDraft.of(saved) } else { ScoreDraft {} }
+  var is_unplayed = @seen.status == :not_played
+
+  <dialog.Dialog aria-label="Set a result" on.close={on.close()}>
+    <form
+      data-never-store=""
+      on.submit={
+        new_score = if @is_unplayed { none } else { some(@draft.finish()) }
+        await Server.rulings.set_result(game_id, Seen.of(@seen), new_score, form)
+        toasts.show("Board {@seen.board} at table {@seen.table} is saved.", kind: :success)
+        on.close()
+      }
+    >
+      <hgroup>
+        <h2>"Board {@seen.board} at table {@seen.table}"</h2>
+        <p>"{source.north_south.names} (N–S) against {source.east_west.names}"</p>
+      </hgroup>
+      <label>
+        <input type="checkbox" checked={edit @is_unplayed}/>"They didn't play this board"
+      </label>
+      if not @is_unplayed {
+        <ScoreFields draft={edit @draft} board={@seen.board} side={none}/>
+      }
+      <Field label="Reason (optional)" name="reason" autocomplete="off"/>
+      <footer>
+        <button type="button" on.click={on.close()}>"Cancel"</button>
+        <button class="primary">"Save result"</button>
+      </footer>
+    </form>
+  </dialog.Dialog>
+}
+
+pub view RulingList(sources: List<Source>) {
+  if sources.all(source => source.rulings.is_empty()) { return }
+  <section>
+    <h2>"The director's changes"</h2>
+    <ul class="list rulings">
+      for source in sources key source.entry.table {
+        for at, ruling in source.rulings key at {
+          <li>
+            <div>
+              <p>
+                "Table {source.entry.table}: "
+                <RuledScore
+                  score={ruling.old_score}
+                  board={source.entry.board}
+                  otherwise="no result"
+                />
+                " → "
+                <RuledScore
+                  score={ruling.new_score}
+                  board={source.entry.board}
+                  otherwise="not played"
+                />
+                if not ruling.reason.is_blank() { ". {ruling.reason}" }
+              </p>
+              <small>"{ruling.director}, {locale.date_time(ruling.at)}"</small>
+            </div>
+          </li>
+        }
+      }
+    </ul>
+  </section>
+}
+
+view RuledScore(score: Score?, board: BoardNumber, otherwise: Str) {
+  if score is some(known) {
+    "N–S {signed(known.points_for(:north_south, board))}"
+    if known is :contract(_) { " (" <ContractText score={known}/> ")" }
+  } else {
+    {otherwise}
+  }
+}
