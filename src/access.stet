@@ -4,7 +4,7 @@ import calls
 import server/backend { User }
 import server/private_rows
 import ../share/board { BoardNumber, Side }
-import ../share/entry { Entry }
+import ../share/entry { Entry, Status }
 import ../share/score { Score }
 import ./game { Game, Pair }
 import ./roles { Role }
@@ -86,13 +86,13 @@ pub fn score(db: State, who: Viewer, board: Int, table: Int) -> Score? {
   if is_shown { (try saved.score).read(private_rows.read_as(who.game_id)) } else { none }
 }
 
+// Anyone in the room can see how far a table has got, so this is no secret.
+pub fn status(db: State, who: Viewer, board: Int, table: Int) -> Status? {
+  db.results.get(who.key(board, table))?.status
+}
+
 pub fn entry(db: State, who: Viewer, board: BoardNumber, table: Int) -> Entry {
-  Entry {
-    board,
-    table,
-    status: db.results.get(who.key(board, table))?.status,
-    score: score(db, who, board, table),
-  }
+  Entry { board, table, status: status(db, who, board, table), score: score(db, who, board, table) }
 }
 
 // ## Corrections

@@ -6,6 +6,7 @@ import ./account_mail
 import ./games
 import ./pairs
 import ./people
+import ./progress
 import ./reset
 import ./results
 import ./rulings
@@ -27,6 +28,7 @@ pub fn add(edit router: backend.Router) {
   games.add_routes(edit router)
   pairs.add_routes(edit router)
   people.add_routes(edit router)
+  progress.add_routes(edit router)
   reset.add_routes(edit router)
   results.add_routes(edit router)
   rulings.add_routes(edit router)

@@ -9,6 +9,7 @@ import ./pairs_screen
 import ./people_screen
 import ./play_screen
 import ./reset_screens
+import ./room_screen
 import ./seating_screen
 import ./sign_in { Welcome }
 import ./traveller_screen

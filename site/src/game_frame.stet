@@ -30,6 +30,9 @@ view GameNav(overview: Overview) {
     if overview.my_pair is not none {
       <NavLink to="/games/{@id}/play" section="play">"My table"</NavLink>
     }
+    if overview.is_director {
+      <NavLink to="/games/{@id}/room" section="room">"Room"</NavLink>
+    }
     <NavLink to="/games/{@id}/boards/1" section="boards">"Boards"</NavLink>
     <NavLink to="/games/{@id}/seating" section="seating">"Seating"</NavLink>
     <NavLink to="/games/{@id}" section="">"Pairs"</NavLink>
