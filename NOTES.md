@@ -32,7 +32,8 @@ A *game* is one evening's play, and a *board* is a numbered deal. A board's *tra
 - During play, a pair's traveller doesn't say who made the other results, since the standings could be added up from that.
 - A result is entered as points, or as a contract that the app scores by the board's usual vulnerability. Points are a multiple of 10, up to 7,600 either way, and 0 is a deal that was passed out.
 - A pair can change their own entry until it's confirmed. To replace their opponents', they dispute it first.
-- The director can end play while results are missing or unconfirmed. Those are left out, and the standings say so until a director has settled them.
+- The director can end play while results are missing or unconfirmed. Those are left out, and the standings say how many, until a director has settled them.
+- All the pairs are ranked together. In a Mitchell, each also has a place in their own direction.
 - Once the director has marked a deal as not played, only a director can give it a result.
 - A deal with just one result has no points available. A pair with no points available at all has no percentage and no place.
 - A game has 4 to 36 pairs and at most 36 boards, and is planned for more than half of its movement's rounds. With an odd number of pairs, one sits out each round.

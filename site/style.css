@@ -15,7 +15,21 @@
   padding: 1.5rem;
   border-radius: 1rem;
   color: #fff;
+  print-color-adjust: exact;
   background: radial-gradient(circle at 25% 0, #1f7050, var(--felt) 70%);
+}
+
+.winners { display: flex; align-items: center; gap: 1.25rem; overflow-wrap: anywhere }
+.winners svg { flex: none; width: 3rem; height: 3rem; color: #e9cf8b }
+.winners h2 { margin: 0; font: 700 clamp(1.375rem, 4vw, 2rem) / 1.25 var(--font-heading) }
+.winners p { margin: 0; color: #d5e8dd }
+
+.with-bar { display: inline-grid; grid-template-columns: 7rem 4.5rem; align-items: center; gap: 0.5rem }
+.with-bar > :last-child { grid-column: -2 }
+
+@media (max-width: 40rem) {
+  .with-bar { display: inline }
+  .with-bar > span.tally-bar { display: none }
 }
 
 .pairs { counter-reset: pair }

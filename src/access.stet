@@ -72,6 +72,8 @@ pub fn may_see_board(db: State, who: Viewer, board: Int) -> Bool {
   })
 }
 
+pub fn may_see_standings(who: Viewer) -> Bool { who.game.stage is :ended }
+
 // Whether they may be told who made a result that they can see. If pairs were told during play,
 // they could add up the standings.
 pub fn may_see_source(who: Viewer, board: Int, table: Int) -> Bool {

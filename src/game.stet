@@ -70,6 +70,12 @@ pub fn Game.side_of(self, member_id: Str, board: Int, table: Int) -> Side? {
   (try @meeting_at(board, table)).side_of(try @pair_of(member_id))
 }
 
+// Only in a Mitchell does a pair keep one direction all evening.
+pub fn Game.direction_of(self, pair: Int) -> Side? {
+  if @plan?.movement != :mitchell { return none }
+  (try @schedule.first_where(meeting => meeting.side_of(pair) is not none)).side_of(pair)
+}
+
 // A pair, as the page shows it.
 pub data NamedPair { key number: Int, names: Text }
 

@@ -12,6 +12,7 @@ import ./results
 import ./rulings
 import ./scorecards
 import ./stages
+import ./standings
 import ./state { database }
 import ./travellers
 
@@ -34,6 +35,7 @@ pub fn add(edit router: backend.Router) {
   rulings.add_routes(edit router)
   scorecards.add_routes(edit router)
   stages.add_routes(edit router)
+  standings.add_routes(edit router)
   travellers.add_routes(edit router)
   backend.add_sign_out(edit router, database)
   router.background(() => account_mail.send_codes(database))

@@ -39,3 +39,11 @@ export mutation return_to_sign_up(_: Staff, edit db: State, id: Text) {
 
   db.games.put(id, Game { details: saved.details, pairs: saved.pairs })
 }
+
+// Unconfirmed results don't stop this, since a director who is playing may be unable to settle them
+// until afterward.
+export mutation end_play(_: Staff, edit db: State, id: Text) {
+  saved = access.game(db, id)
+  if saved.stage is :signing_up { fail calls.invalid("Play hasn't started yet.") }
+  db.games.put(id, Game { ..saved, stage: :ended })
+}

@@ -12,6 +12,7 @@ import ./reset_screens
 import ./room_screen
 import ./seating_screen
 import ./sign_in { Welcome }
+import ./standings_screen
 import ./traveller_screen
 
 // The page's settings, which an ordinary app leaves as they are.

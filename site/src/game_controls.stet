@@ -6,6 +6,7 @@ import widgets/dialog
 import widgets/menus
 import ../../share/movement { min_pairs }
 import ../../src/games { Overview }
+import ../../src/progress
 import ../../src/stages
 import ./layout { Field }
 import ./start_dialog { StartDialog }
@@ -30,6 +31,9 @@ pub view GameControls(overview: Overview) {
 
   <div class="row">
     if overview.stage is :signing_up { <StartButton overview={overview}/> }
+    if overview.stage is :playing {
+      <button class="primary" on.click={await end_play(overview.id)}>"End play"</button>
+    }
     <menus.Menu aria-label="More" class="icon">
       view label() { <Icon name={icons.ellipsis}/> }
       <menus.MenuItem on.click={@is_editing = true}>"Edit title or date"</menus.MenuItem>
@@ -45,6 +49,21 @@ pub view GameControls(overview: Overview) {
   </div>
   if @is_editing {
     <DetailsDialog overview={overview} on.close={@is_editing = false}/>
+  }
+}
+
+fn end_play(id: Text) {
+  room = await Server.progress.of_game(id)
+  unsettled = room.slots.size - room.counts.settled
+  var detail =
+    "Everyone will see the standings, and pairs can't enter any more results. This can't be undone."
+  if unsettled > 0 {
+    detail += " {unsettled.with_noun("result is", "results are")} missing or unconfirmed, and will be left out until settled."
+  }
+
+  if await dialog.confirm("End play?", detail, accept: "End play now") {
+    await Server.stages.end_play(id)
+    router.push("/games/{id}/standings")
   }
 }
 

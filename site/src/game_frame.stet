@@ -33,6 +33,7 @@ view GameNav(overview: Overview) {
     if overview.is_director {
       <NavLink to="/games/{@id}/room" section="room">"Room"</NavLink>
     }
+    <NavLink to="/games/{@id}/standings" section="standings">"Standings"</NavLink>
     <NavLink to="/games/{@id}/boards/1" section="boards">"Boards"</NavLink>
     <NavLink to="/games/{@id}/seating" section="seating">"Seating"</NavLink>
     <NavLink to="/games/{@id}" section="">"Pairs"</NavLink>
