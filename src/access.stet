@@ -74,6 +74,13 @@ pub fn may_see_board(db: State, who: Viewer, board: Int) -> Bool {
 
 pub fn may_see_standings(who: Viewer) -> Bool { who.game.stage is :ended }
 
+pub fn check_may_see_scorecard(who: Viewer, pair: Int) {
+  if not (1 <= pair <= who.game.pairs.size) { fail calls.not_found("This game has no such pair.") }
+  if who.pair() != pair and not may_see_standings(who) {
+    fail calls.forbidden("Other pairs' scorecards stay hidden until play ends.")
+  }
+}
+
 // Whether they may be told who made a result that they can see. If pairs were told during play,
 // they could add up the standings.
 pub fn may_see_source(who: Viewer, board: Int, table: Int) -> Bool {

@@ -18,7 +18,7 @@ test "each route keeps users apart" with scenarios {
     :shared("/_calls/games/list /_calls/games/overview"),
     :shared("/_calls/pairs/members /_calls/pairs/add"),
     :shared_input("/_calls/pairs/remove", "game_id"),
-    :shared_input("/_calls/travellers/* /_calls/standings/*", "game_id"),
+    :shared_input("/_calls/travellers/* /_calls/standings/* /_calls/scorecards/*", "game_id"),
   ])
 }
 

@@ -7,6 +7,7 @@ import ../share/tally { Tally }
 import ./access { Viewer }
 import ./game { NamedPair }
 import ./matchpoints
+import ./standings { Standing }
 import ./state { State }
 import ./travellers
 
@@ -15,11 +16,17 @@ pub data Line { entry: Entry, tally: Tally }
 pub data Round { number: Int, table: Int, side: Side, opponents: NamedPair, lines: List<Line> }
 
 // `rounds` leaves out any that the pair sits out.
-pub data Scorecard { pair: NamedPair, rounds: List<Round> }
+pub data Scorecard { pair: NamedPair, rounds: List<Round>, standing: Standing? }
 
 export query mine(user: User, db: State, game_id: Text) -> Scorecard {
   viewer = access.viewer(db, user, game_id)
   scorecard(db, viewer, viewer.pair() else fail calls.not_found("You aren't playing in this game."))
+}
+
+export query of_pair(user: User, db: State, game_id: Text, pair: Int) -> Scorecard {
+  viewer = access.viewer(db, user, game_id)
+  access.check_may_see_scorecard(viewer, pair)
+  scorecard(db, viewer, pair)
 }
 
 fn scorecard(db: State, viewer: Viewer, pair: Int) -> Scorecard {
@@ -37,5 +44,7 @@ fn scorecard(db: State, viewer: Viewer, pair: Int) -> Scorecard {
     })
   })
 
-  Scorecard { pair: viewer.game.named_pair(pair), rounds }
+  ranked = standings.ranked(db, viewer) else []
+  standing = ranked.first_where(row => row.pair.number == pair)
+  Scorecard { pair: viewer.game.named_pair(pair), rounds, standing }
 }

@@ -2,6 +2,9 @@ import test_tabs { BrowserTab, css }
 import server/scenarios { becomes_true, wait }
 import ./evening { in_play }
 import ./main { play }
+import ./stages
+import ./standings { after_four_boards }
+import ./travellers { table_rows }
 
 with scenarios, test_tabs
 
@@ -93,5 +96,31 @@ test "the screen opens at the round that the pair has reached, even if they skip
 
     ann = club.ann.open_tab("/games/{club.id}/play")
     expect ann.is_visible("Table 2, North–South") and ann.texts(css("h3")) == ["Board 5", "Board 6"]
+  })
+}
+
+test "a scorecard is from its pair's side, and others can open it when play ends" {
+  play(() => {
+    club = after_four_boards()
+    expect club.bo.send(Server.scorecards.of_pair(club.id, 1)) fails e and e.kind is :forbidden
+    expect club.bo.send(Server.scorecards.of_pair(club.id, 2)).standing is none
+    club.director.send(Server.stages.end_play(club.id))
+    expect club.bo.send(Server.scorecards.of_pair(club.id, 5)) fails e and e.kind is :not_found
+
+    bo = club.bo.open_tab("/games/{club.id}/play")
+    bo.click("See the standings")
+    bo.click("1 Ann & Al")
+    expect bo.texts(css("dd")) == ["2nd=", "50.00%", "3 of 6", "3"]
+    expect table_rows(bo) == [
+      "1|E–W|4 Di & Dot|–|−420|2 of 2",
+      "2|E–W|4 Di & Dot|–|+100|1 of 2",
+      "3|E–W|3 Cy & Cas|–|+170|0 of 2",
+      "4|E–W|3 Cy & Cas|Unconfirmed||",
+      "5|N–S|2 Bo & Bea|No result||",
+      "6|N–S|2 Bo & Bea|No result||",
+    ]
+    bo.click("Board 3")
+    expect table_rows(bo)
+      == ["–|−170|3 Cy & Cas|1 Ann & Al|2|0", "–|−620|4 Di & Dot|2 Bo & Bea|0|2"]
   })
 }

@@ -10,6 +10,7 @@ import ./people_screen
 import ./play_screen
 import ./reset_screens
 import ./room_screen
+import ./scorecard_screen
 import ./seating_screen
 import ./sign_in { Welcome }
 import ./standings_screen

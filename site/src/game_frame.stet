@@ -27,13 +27,16 @@ view GameNav(overview: Overview) {
   live id = overview.id
 
   <nav class="game-nav" aria-label="This game">
-    if overview.my_pair is not none {
+    if overview.my_pair is not none and overview.stage is not :ended {
       <NavLink to="/games/{@id}/play" section="play">"My table"</NavLink>
     }
     if overview.is_director {
       <NavLink to="/games/{@id}/room" section="room">"Room"</NavLink>
     }
     <NavLink to="/games/{@id}/standings" section="standings">"Standings"</NavLink>
+    if overview.my_pair is some(pair) {
+      <NavLink to="/games/{@id}/scorecards/{pair}" section="scorecards">"Scorecard"</NavLink>
+    }
     <NavLink to="/games/{@id}/boards/1" section="boards">"Boards"</NavLink>
     <NavLink to="/games/{@id}/seating" section="seating">"Seating"</NavLink>
     <NavLink to="/games/{@id}" section="">"Pairs"</NavLink>

@@ -9,7 +9,12 @@ view PlayScreen(id: Text) at "/games/{id}/play" in GameFrame {
   live overview = await Server.games.overview(id)
   live card = await Server.scorecards.mine(id)
 
-  if @overview.plan is some(plan) {
+  if @overview.stage is :ended {
+    <div class="empty">
+      <h2>"That's the end of play"</h2>
+      <a class="button primary" href="/games/{id}/standings">"See the standings"</a>
+    </div>
+  } else if @overview.plan is some(plan) {
     <Rounds game_id={id} card={@card} count={plan.rounds}/>
   } else {
     <p class="empty">"You'll see where to sit when play starts."</p>

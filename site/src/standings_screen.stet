@@ -103,7 +103,9 @@ view Ranking(game_id: Text, rows: List<Standing>, my_pair: Int?) {
   <data_table.Table table={@table} label="Ranking" cards={false}>
     view cell(row, field) {
       match field {
-        "pair.names" => <PairName pair={row.pair} is_mine={row.pair.number == my_pair}/>
+        "pair.names" => <a class="row-link" href="/games/{game_id}/scorecards/{row.pair.number}">
+          <PairName pair={row.pair} is_mine={row.pair.number == my_pair}/>
+        </a>
         "matchpoints" => "{row.tally.earned} of {row.tally.available}"
         "percentage" => <span class="with-bar">
           <TallyBar tally={row.tally}/><strong>{percent(row.tally)}</strong>

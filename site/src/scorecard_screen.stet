@@ -1,0 +1,86 @@
+// All of one pair's results, board by board.
+import fields
+import extra/data_table
+import ../../share/board { Side }
+import ../../src/game { NamedPair }
+import ../../src/scorecards { Line, Scorecard }
+import ./game_frame { GameFrame }
+import ./parts { ContractText, PairName, StatusBadge, TallyBar, signed }
+import ./wording { ordinal, percent }
+
+view ScorecardScreen(id: Text, pair: Int) at "/games/{id}/scorecards/{pair}" in GameFrame {
+  live card = await Server.scorecards.of_pair(id, pair)
+
+  <h2><PairName pair={@card.pair}/></h2>
+  if @card.standing is some(standing) {
+    <dl class="stats">
+      <div><dt>"Place"</dt><dd>{standing.place.map(place => ordinal(place)) else "–"}</dd></div>
+      <div><dt>"Score"</dt><dd>{percent(standing.tally)}</dd></div>
+      <div>
+        <dt>"Matchpoints"</dt><dd>"{standing.tally.earned} of {standing.tally.available}"</dd>
+      </div>
+      <div><dt>"Boards played"</dt><dd>{standing.boards}</dd></div>
+    </dl>
+  }
+  <Results game_id={id} card={@card}/>
+}
+
+data Row { side: Side, opponents: NamedPair, line: Line }
+
+Row is fields.Fields
+
+view Results(game_id: Text, card: Scorecard) {
+  live rows = card.rounds.flat_map(round => round.lines.map(line => Row {
+    side: round.side,
+    opponents: round.opponents,
+    line,
+  }))
+
+  live table = data_table.table(
+    @rows,
+    row => "{row.line.entry.board}",
+    [
+      data_table.column("board", "Board", has_data: false),
+      data_table.column("side", "Sitting", cell_class: "wide-only", has_data: false),
+      data_table.column("against", "Against", cell_class: "wide-only", has_data: false),
+      data_table.column("contract", "Contract", cell_class: "wrap", has_data: false),
+      data_table.column("points", "Score", numeric: true, has_data: false),
+      data_table.column("matchpoints", "MPs", numeric: true, has_data: false),
+    ],
+    is_paged: false,
+  )
+
+  <data_table.Table
+    table={@table}
+    label="Results"
+    empty="Results appear here once play starts."
+    cards={false}
+  >
+    view cell(row, field) {
+      Line { entry, tally } = row.line
+      match field {
+        "board" => <a
+          class="row-link"
+          href="/games/{game_id}/boards/{entry.board}"
+          aria-label="Board {entry.board}"
+        >
+          {entry.board}
+        </a>
+        "side" => "{row.side.short}"
+        "against" => <PairName pair={row.opponents}/>
+        "contract" => {
+          if entry.score is some(shown) { <ContractText score={shown}/> " " }
+          <StatusBadge status={entry.status}/>
+        }
+        "points" => if entry.score is some(shown) {
+          {signed(shown.points_for(row.side, entry.board))}
+        }
+        else => if tally.available > 0 {
+          <span class="with-bar">
+            <TallyBar tally={tally}/><strong>"{tally.earned} of {tally.available}"</strong>
+          </span>
+        }
+      }
+    }
+  </data_table.Table>
+}
