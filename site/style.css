@@ -19,10 +19,17 @@
   background: radial-gradient(circle at 25% 0, #1f7050, var(--felt) 70%);
 }
 
-.winners { display: flex; align-items: center; gap: 1.25rem; overflow-wrap: anywhere }
-.winners svg { flex: none; width: 3rem; height: 3rem; color: #e9cf8b }
-.winners h2 { margin: 0; font: 700 clamp(1.375rem, 4vw, 2rem) / 1.25 var(--font-heading) }
-.winners p { margin: 0; color: #d5e8dd }
+.banner { display: flex; flex-wrap: wrap; align-items: center; gap: 1.25rem; overflow-wrap: anywhere }
+.banner svg { flex: none; width: 3rem; height: 3rem; color: #e9cf8b }
+.banner h2 { margin: 0; font: 700 clamp(1.375rem, 4vw, 2rem) / 1.25 var(--font-heading) }
+.banner p { margin: 0; color: #d5e8dd }
+.banner > div { flex: 1 1 13rem }
+.banner .button { min-height: 2.75rem; padding-inline: 1.25rem; color: #14382a; background: #f3e2b0; font-weight: 600 }
+
+/* A game's link covers its row. */
+.games li { position: relative }
+.games li a { color: var(--primary-text); font-size: 1.125rem; font-weight: 600 }
+.games li a::after { content: ""; position: absolute; inset: 0 }
 
 .with-bar { display: inline-grid; grid-template-columns: 7rem 4.5rem; align-items: center; gap: 0.5rem }
 .with-bar > :last-child { grid-column: -2 }

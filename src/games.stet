@@ -2,19 +2,51 @@
 import calls { Edit }
 import server/backend { Staff, Tx, User }
 import ../share/movement { Meeting, Plan }
-import ./access
+import ./access { Viewer }
 import ./game { Details, Game, Stage }
+import ./standings { Standing }
 import ./state { State }
 
-pub data ListedGame { key id: Text, details: Details, stage: Stage }
+// A game has `winners` and `my_standing` once play has ended.
+pub data ListedGame {
+  key id: Text,
+  details: Details,
+  stage: Stage,
+  pair_count: Int,
+  my_pair: Int?,
+  winners: List<Standing>,
+  my_standing: Standing?,
+}
 
-// Gives the latest date first.
-export query list(_: User, db: State) -> List<ListedGame> {
-  listed = db.games.all().to_list().map(((id, saved)) => {
-    ListedGame { id, details: saved.details, stage: saved.stage }
-  })
+// `earlier` is what to pass as `before` for the next page of past games, if there is one.
+pub data Calendar { current: List<ListedGame>, past: List<ListedGame>, earlier: Text? }
 
-  listed.sorted_by(it => it.details.date).reversed()
+const page_size = 10
+
+export query list(user: User, db: State, before: Text?) -> Calendar {
+  current = db.games.all_by(it => it.current).keys()
+  past = db.games
+    .all_by(it => it.past)
+    .reversed()
+    .page(before else "", page_size, (id, _) => some(copy id))
+  Calendar {
+    current: current.map(id => listed(db, access.viewer(db, user, id))),
+    past: past.items.map(id => listed(db, access.viewer(db, user, id))),
+    earlier: past.next,
+  }
+}
+
+fn listed(db: State, viewer: Viewer) -> ListedGame {
+  ranked = standings.ranked(db, viewer) else []
+  ListedGame {
+    id: viewer.game_id,
+    details: viewer.game.details,
+    stage: viewer.game.stage,
+    pair_count: viewer.game.pairs.size,
+    my_pair: viewer.pair(),
+    winners: ranked.filter(row => row.place?.number == 1),
+    my_standing: ranked.first_where(row => row.pair.number == viewer.pair()),
+  }
 }
 
 pub data ListedPair { key id: Text, names: Text, has_account: Bool, may_remove: Bool }

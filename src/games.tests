@@ -2,7 +2,11 @@ import test_tabs { css, open_tab }
 import time
 import server/scenarios
 import ./account { join_by_form, joined, signed_in }
+import ./evening { small_howell }
 import ./main { play }
+import ./pairs
+import ./stages
+import ./standings { after_four_boards }
 
 pub fn monday_pairs() -> Details {
   Details { title: "Monday Pairs", date: time.Date.parse("2027-03-01") else panic("it's a date") }
@@ -22,12 +26,49 @@ test "a director sets up a game, and a member sees it" with scenarios, test_tabs
     director.type("Title", "Monday Pairs")
     director.click("Create game")
     member.reload()
-    expect member.texts(css(".games strong")) == ["Monday Pairs"]
+    expect member.texts(css(".games a")) == ["Monday Pairs"]
   })
 }
 
 test "a member can't set up a game" with scenarios {
   play(() => {
     expect joined("ann").send(Server.games.create(monday_pairs())) fails e and e.kind is :forbidden
+  })
+}
+
+test "the first screen leads a pair to their table, and later gives their result"
+    with scenarios, test_tabs {
+  play(() => {
+    club = after_four_boards()
+    ann = club.ann.open_tab("/")
+    expect ann.is_visible("In play, with 4 pairs") and not ann.has_text(css("main"), "%")
+    ann.click("Go to my table")
+    expect ann.is_visible("Confirm board 4")
+    club.director.send(Server.stages.end_play(club.id))
+    ann.visit("/")
+    expect ann.is_visible("Won by Bo & Bea with 83.33%") and ann.is_visible("You: 2nd=, 50.00%")
+  })
+}
+
+test "games whose dates have passed can be played, and are listed latest first"
+    with scenarios, test_tabs {
+  play(() => {
+    director = signed_in("admin")
+    for days in 1..=11 {
+      date = monday_pairs().date.plus_days(-days) else panic("it's a date")
+      id = director.send(Server.games.create(Details { title: "{days}", date }))
+      for _ in 0..4 {
+        director.send(Server.pairs.add(id, :guest("Ed"), :guest("Eve")))
+      }
+
+      pair_ids = director.send(Server.games.overview(id)).pairs.map(pair => pair.id)
+      director.send(Server.stages.start_play(id, calls.Seen.of(pair_ids), small_howell))
+      director.send(Server.stages.end_play(id))
+    }
+
+    tab = director.open_tab("/")
+    expect tab.texts(css(".games a")).join(" ") == "1 2 3 4 5 6 7 8 9 10"
+    tab.click("Earlier games")
+    expect tab.texts(css(".games a")) == ["11"]
   })
 }

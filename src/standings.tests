@@ -54,7 +54,7 @@ test "the standings appear when play ends, and follow a later correction" with t
 
     club.rule(club.cy, 4, :points(50))
     expect becomes_true(15s, () => ann.is_visible("Joint winners, with 62.50%"))
-    expect ann.texts(css(".winners h2")) == ["Ann & Al", "Bo & Bea"]
+    expect ann.texts(css(".banner h2")) == ["Ann & Al", "Bo & Bea"]
     expect not ann.has_text(css("main"), "may change")
   })
 }

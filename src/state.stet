@@ -1,5 +1,6 @@
 // What the server saves, and the rules that it follows. Rows are held in memory, and each change is
 // synced to a log on disk before the reply is sent.
+import time
 import server/members
 import server/private_rows { Private }
 import server/saved_state
@@ -16,7 +17,7 @@ pub type UserName = Text
 pub type State {
   // By user id. Show these to others, and not email addresses.
   pub names: store.Table<Text, UserName> = store.Table(),
-  pub games: store.Table<Text, Game> = store.Table(),  // by id
+  pub games: store.Table<Text, Game, store.InMemory, GameIndexes> = store.Table(),  // by id
   pub results: store.Table<ResultKey, TableResult> = store.Table(),
 
   // By the result's key, and then numbered from 1.
@@ -24,6 +25,18 @@ pub type State {
 }
 
 pub State is store.Tables
+
+pub data GameIndexes { current: store.Index<time.Date>, past: store.Index<time.Date> }
+
+pub GameIndexes is store.Indexes<Text, Game> {
+  fn add_keys(edit self, _id: Text, saved: Game) {
+    if saved.stage is :ended {
+      @past.add(saved.details.date)
+    } else {
+      @current.add(saved.details.date)
+    }
+  }
+}
 
 pub const database = saved_state.Database<State>.new()
 

@@ -19,7 +19,9 @@ pub view GameFrame(id: Text, children: view()) at "/games/{id}" in Shell {
     </hgroup>
     if @overview.is_director { <GameControls overview={@overview}/> }
   </header>
-  <GameNav overview={@overview}/>
+  if @overview.stage is not :signing_up or router.segments().size > 2 {
+    <GameNav overview={@overview}/>
+  }
   children()
 }
 

@@ -10,6 +10,11 @@ view PairsScreen(id: Text) at "/games/{id}" in GameFrame {
   live overview = await Server.games.overview(id)
   live members = await Server.pairs.members(id)
 
+  if @overview.stage is :playing and @overview.my_pair is not none {
+    <p class="alert success row">
+      "Play has started." <a class="end" href="/games/{id}/play">"Go to my table"</a>
+    </p>
+  }
   <div class="columns">
     <div class="wide stack">
       <h2>{@overview.pairs.size.with_noun("pair", "pairs")}</h2>

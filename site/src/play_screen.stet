@@ -87,14 +87,16 @@ view Rounds(game_id: Text, card: Scorecard, count: Int) {
 }
 
 view SeatBanner(card: Scorecard, round: Round?) {
-  <div class="felt seat-banner">
-    <p>"Pair {card.pair.number}, {card.pair.names}"</p>
-    if round is some(playing) {
-      <h2>"Table {playing.table}, {playing.side.label}"</h2>
-      <p>"against pair {playing.opponents.number}, {playing.opponents.names}"</p>
-    } else {
-      <h2>"You sit out this round"</h2>
-      <p>"The boards that you miss are left out of your percentage."</p>
-    }
+  <div class="felt banner">
+    <div>
+      <p>"Pair {card.pair.number}, {card.pair.names}"</p>
+      if round is some(playing) {
+        <h2>"Table {playing.table}, {playing.side.label}"</h2>
+        <p>"against pair {playing.opponents.number}, {playing.opponents.names}"</p>
+      } else {
+        <h2>"You sit out this round"</h2>
+        <p>"The boards that you miss are left out of your percentage."</p>
+      }
+    </div>
   </div>
 }

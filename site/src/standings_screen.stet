@@ -30,7 +30,7 @@ view StandingsScreen(id: Text) at "/games/{id}/standings" in GameFrame {
 view Winners(rows: List<Standing>) {
   best = rows.first() else return
 
-  <div class="felt winners">
+  <div class="felt banner">
     <Icon name={icons.trophy}/>
     <div>
       <p>
