@@ -1,12 +1,24 @@
 // A user's own account.
+import editing { Draft }
 import ../../src/account
 import ./layout { Field, Shell }
 
 view AccountScreen() at "/account" in Shell {
+  live name = await Server.account.my_name()
+  var draft = Draft.of(@name)
   var is_changed = false
 
   <title>"Your account"</title>
   <h1>"Your account"</h1>
+  <form
+    class="card small-form"
+    edits={edit @draft}
+    key={1}
+    on.submit={await Server.account.rename(form)}
+  >
+    <Field label="Your name" value={edit @draft} required autocomplete="name"/>
+    <button>"Change name"</button>
+  </form>
   <form
     class="card small-form"
     on.submit={
