@@ -1,11 +1,19 @@
+import calls { Seen }
 import server/access_test { Customer }
-import server/scenarios { anonymous }
+import server/scenarios { Reply, TestClient, anonymous }
 import server/two_worlds
+import ../share/movement { Plan }
+import ../share/score { Contract }
 import ./account { joined, signed_in }
+import ./evening { Evening, in_play, signed_up, small_howell }
 import ./games { monday_pairs }
 import ./main { play }
 import ./pairs { sign_up }
-import ./people { invited }
+import ./people { id_of, invited }
+import ./results
+import ./roles { Role }
+import ./rulings
+import ./travellers
 
 // This fails if a user can see or change what's another's, or use what's only for staff. It finds
 // each export by itself, so keep it when you replace the example. If the app is meant to share
@@ -15,10 +23,10 @@ test "each route keeps users apart" with scenarios {
   access_test.run(play, set_up_users, [
     :shared("/_calls/account/join"),
     :shared("/_calls/reset/*"),
-    :shared("/_calls/games/list /_calls/games/overview"),
+    :shared("/_calls/games/list /_calls/games/overview /_calls/standings/of_game"),
     :shared("/_calls/pairs/members /_calls/pairs/add"),
     :shared_input("/_calls/pairs/remove", "game_id"),
-    :shared_input("/_calls/travellers/* /_calls/standings/* /_calls/scorecards/*", "game_id"),
+    :shared_input("/_calls/travellers/* /_calls/scorecards/*", "game_id"),
   ])
 }
 
@@ -38,6 +46,78 @@ test "only directors can tell what a member's email address is" with scenarios {
   })
 }
 
+test "nothing tells a result to a pair whose own isn't confirmed, a playing director or an onlooker"
+    with scenarios {
+  set_time_limit(5m)
+  role = each(Role.member, Role.director)
+
+  // Ending play is meant to show every result.
+  two_worlds.run(
+    play,
+    worlds => {
+      (club, onlooker) = (in_play(), joined("Kim"))
+      club.director.send(Server.people.set_role(id_of(club.director, "Ann"), role))
+      club.enter(club.ann, 1, 420)
+      club.agree(2, club.ann, club.di, 90)
+      _ = worlds.secretly_either(
+        owner: club.director,
+        outsiders: [copy club.ann, onlooker],
+        () => set_first_board(club, club.bo, :points(450)),
+        () => set_first_board(club, club.bo, :points(-50)),
+      )
+
+      // A right guess mustn't get a different refusal from a wrong one.
+      guess = Seen.of(Entry { board: 1, table: 2, status: :ruled, score: :points(450) })
+      _ = club.ann.post_call(Server.results.enter(club.id, guess, :points(0)))
+      _ = club.ann.post_call(Server.results.confirm(club.id, guess))
+      _ = club.ann.post_call(Server.results.dispute(club.id, guess))
+      _ = club.ann.post_call(Server.rulings.set_result(club.id, guess, none, ""))
+    },
+    except: ["POST /_calls/stages/end_play"],
+  )
+}
+
+test "nothing tells a pair which of the others did better on a board" with scenarios {
+  set_time_limit(5m)
+  four_spades = Score.contract(Contract {
+    level: 4,
+    strain: :spades,
+    doubling: :undoubled,
+    declarer: :north,
+    tricks: 10,
+  })
+
+  // The second ties with that contract.
+  other = Score.points(each(-50, 420))
+  two_worlds.run(play, worlds => {
+    club = signed_up()
+    for name in ["Ed", "Flo"] {
+      club.director.send(Server.pairs.add(club.id, :guest(name), :guest("Gil")))
+    }
+
+    club.director.send(club.starting(Plan { movement: :mitchell, rounds: 3, boards_per_round: 1 }))
+    club.agree(1, club.ann, club.di, 170)
+    _ = worlds.secretly_either(
+      owner: club.director,
+      outsiders: [copy club.ann],
+      () => {
+        _ = set_first_board(club, club.bo, four_spades)
+        set_first_board(club, club.cy, other)
+      },
+      () => {
+        _ = set_first_board(club, club.bo, other)
+        set_first_board(club, club.cy, four_spades)
+      },
+    )
+    _ = club.ann.post_call(Server.travellers.of_board(club.id, 1))
+  })
+}
+
+fn set_first_board(club: Evening, player: TestClient, new_score: Score) -> Reply {
+  seen = Seen.of(club.entry(player, 1))
+  club.director.post_call(Server.rulings.set_result(club.id, seen, new_score, ""))
+}
+
 // List what a lower role may use after `except`, so that a route that's added later is refused too.
 const only_for_admins = """
   /_calls/people/* except /_calls/people/list /_calls/people/invite /_calls/people/withdraw
@@ -51,12 +131,14 @@ fn set_up_users(name: Str) -> Customer {
   expect signed_out.post("/_calls/sign_out", "").status() == 204
   ((clerk, _), (leaver, leaver_id)) =
     (invited("clerk-{name}", :director), invited("left-{name}", :director))
+  rival = joined("rival-{name}")
+  start_a_game(name, admin, user, rival)
   game_id = admin.send(Server.games.create(monday_pairs()))
   sign_up(user, game_id, "{name}'s guest")
   user.send(Server.pairs.remove(game_id, user.send(Server.games.overview(game_id)).pairs[0].id))
   sign_up(user, game_id, "{name}'s guest")
   Customer {
-    people: [user],
+    people: [user, rival],
     staff: [copy admin, copy clerk],  // They may see every user's data.
     staff_only: [
       "/_calls/people/*",
@@ -67,4 +149,25 @@ fn set_up_users(name: Str) -> Customer {
     refused: [(signed_out, "/_calls/account/my_name"), (clerk, only_for_admins)],
     leavers: [(leaver, admin.new_call(Server.people.set_disabled(leaver_id, true)))],
   }
+}
+
+// The two members meet in the first round, and use each of a pair's mutations.
+fn start_a_game(name: Str, director: TestClient, user: TestClient, rival: TestClient) {
+  id = director.send(Server.games.create(monday_pairs()))
+  sign_up(user, id, "Al")
+  for _ in 0..2 {
+    director.send(Server.pairs.add(id, :guest("Ed"), :guest("Eve")))
+  }
+
+  sign_up(rival, id, "Dot")
+
+  club = Evening { id, director, ann: user, bo: anonymous(), cy: anonymous(), di: rival }
+  director.send(club.starting(small_howell))
+  club.enter(rival, 1, 420)
+  club.dispute(user, 1)
+  club.confirm(user, 1)
+  club.enter(user, 2, 50)
+  director.send(
+    Server.rulings.set_result(id, Seen.of(club.entry(user, 1)), :points(450), "{name} revoked")
+  )
 }
