@@ -37,6 +37,13 @@ pub check Viewer {
 }
 
 pub fn viewer(db: State, user: User, game_id: Str) -> Viewer {
+  claim if succeeds {
+    result.game_id == game_id
+      and db.games.row(game_id) == result.game
+      and result.member_id == user.id
+      and result.is_director == (user.role >= Role.director.rank())
+  }
+
   Viewer { game_id, game: game(db, game_id), member_id: user.id, is_director: is_director(user) }
 }
 
@@ -62,6 +69,8 @@ pub fn side_to_play(who: Viewer, board: Int, table: Int) -> Side {
 // Whether they may see what other tables did on a board. A director who is playing waits as any
 // pair does.
 pub fn may_see_board(db: State, who: Viewer, board: Int) -> Bool {
+  claim result != is_hidden(db, who, board)
+
   if who.game.stage is :ended { return true }
   if who.pair() is none { return who.is_director }
   who.game.schedule.any(meeting => {
@@ -87,8 +96,21 @@ pub fn may_see_source(who: Viewer, board: Int, table: Int) -> Bool {
   who.game.stage is :ended or who.is_director or who.side_at(board, table) is not none
 }
 
+// The brief's rule, with what we add for directors and onlookers.
+spec fn is_hidden(db: State, who: Viewer, board: Int) -> Bool {
+  has_own_result = any table: Int {
+    who.game.side_of(who.member_id, board, table) is not none
+      and db.results.row((who.game_id, board, table))?.status is some(:confirmed | :ruled)
+  }
+
+  is_playing = any pair in who.game.pairs { pair.has(who.member_id) }
+  who.game.stage is not :ended and not has_own_result and (is_playing or not who.is_director)
+}
+
 // This is the only way to read a saved score.
 pub fn score(db: State, who: Viewer, board: Int, table: Int) -> Score? {
+  claim if is_hidden(db, who, board) and who.side_at(board, table) is none { result is none }
+
   saved = try db.results.get(who.key(board, table))
   is_shown = who.side_at(board, table) is not none
     or (may_see_board(db, who, board) and (saved.status.counts() or who.is_director))
@@ -111,11 +133,18 @@ pub fn may_correct(db: State, who: Viewer, board: Int) -> Bool {
 }
 
 pub fn entry_to_correct(db: State, who: Viewer, board: BoardNumber, table: Int) -> Entry {
+  if not who.is_director {
+    fail calls.forbidden("Only a director can correct a result.")
+  }
+
   if who.game.stage is :signing_up or who.game.meeting_at(board, table) is none {
     fail calls.invalid("Table {table} doesn't play board {board} in this game.")
   }
 
-  if not may_correct(db, who, board) {
+  awaits_opponents = who.game.stage is :playing
+    and who.side_at(board, table) is not none
+    and status(db, who, board, table)?.counts() != true
+  if awaits_opponents or not may_correct(db, who, board) {
     fail calls.forbidden(
       "You're playing, so you can correct this board once your own result is confirmed, or when play ends."
     )
@@ -126,6 +155,8 @@ pub fn entry_to_correct(db: State, who: Viewer, board: BoardNumber, table: Int) 
 
 // This is the only way to read a saved ruling, which tells a result and who made it.
 pub fn rulings(db: State, who: Viewer, board: Int, table: Int) -> List<Ruling> {
+  claim if is_hidden(db, who, board) { result.is_empty() }
+
   if not (may_see_board(db, who, board) and may_see_source(who, board, table)) { return [] }
   saved = db.rulings.all().under(who.key(board, table)).values()
   saved.filter_map(ruling => copy ruling.read(private_rows.read_as(who.game_id)))

@@ -1,6 +1,6 @@
 // What `State.rules` asks of each row that changes. A row is none before it's added, and after it's
 // removed. The mutations make their own checks, so that they can explain a refusal.
-import ./game { Game, Pair, Player, Stage }
+import ./game { Game, Player, Stage }
 import ./table_result { ResultKey, TableResult }
 
 pub fn changes_only_own_pair(before: Game?, after: Game?, user_id: Str) -> Bool {
@@ -25,13 +25,18 @@ pub fn keeps_seats(before: Game?, after: Game?) -> Bool {
     or (was.pairs == now.pairs and was.schedule == now.schedule)
 }
 
-pub fn has_nobody_twice(pairs: [Pair]) -> Bool {
-  pairs.all(pair => is_in_one_pair(pair.first, pairs) and is_in_one_pair(pair.second, pairs))
+pub fn gives_nobody_a_second_pair(before: Game?, after: Game?) -> Bool {
+  now = after else return true
+  now.pairs.all(pair => {
+    pairs_with(pair.first, after) <= max(1, pairs_with(pair.first, before))
+      and pairs_with(pair.second, after) <= max(1, pairs_with(pair.second, before))
+  })
 }
 
-fn is_in_one_pair(player: Player, pairs: [Pair]) -> Bool {
-  id = player.member_id else return true
-  pairs.count(pair => pair.has(id)) == 1
+// A guest isn't counted, since two can have the same name.
+fn pairs_with(player: Player, saved: Game?) -> Int {
+  (some(id), some(found)) = (player.member_id, saved) else return 0
+  found.pairs.count(pair => pair.has(id))
 }
 
 // During play, a pair at the table may enter a result that isn't settled, or answer the one that

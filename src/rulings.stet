@@ -1,6 +1,6 @@
 // A director sets or corrects a result, during play or after it.
 import calls { Seen }
-import server/backend { Staff, Tx, User }
+import server/backend { Tx, User }
 import server/private_rows { Private }
 import ../share/entry { Entry }
 import ../share/score { Score }
@@ -11,7 +11,7 @@ import ./table_result { Reason, Ruling, TableResult }
 
 // With no `new_score`, this marks the board as not played at that table.
 export mutation set_result(
-  director: Staff,
+  user: User,
   edit db: State,
   edit tx: Tx,
   game_id: Text,
@@ -19,13 +19,13 @@ export mutation set_result(
   new_score: Score?,
   reason: Reason,
 ) {
-  viewer = access.viewer(db, User.of_staff(director), game_id)
+  viewer = access.viewer(db, user, game_id)
   (board, table) = (seen.value.board, seen.value.table)
   current = access.entry_to_correct(db, viewer, board, table)
   seen.check_unchanged(current, "This result has just changed. Please look at it again.")
 
   ruling = Ruling {
-    director: account.name_of(db, director.id),
+    director: account.name_of(db, user.id),
     at: tx.now,
     old_score: current.score,
     new_score,

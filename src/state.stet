@@ -56,7 +56,8 @@ pub State is saved_state.Stored {
   keeps_jobs = true
   staff_role = Role.director.rank()  // The lowest rank for an export that takes `Staff`.
 
-  // This runs after every change. If a rule is broken, nothing is saved.
+  // This runs after every change. If a rule is broken, nothing is saved. Where a rule has a
+  // `proved require`, it's also proved that no mutation breaks it.
   fn rules(before: State, after: State, edit tx: saved_state.Tx) {
     State { names, games, results, rulings } = after
     is_director = tx.role >= Role.director.rank()
@@ -68,24 +69,29 @@ pub State is saved_state.Stored {
       before.games,
       (_, was, now) => rules.changes_only_own_pair(was, now, tx.user_id),
     )
-    tx.guard_rule("only a director can run a game", only_own_pair or is_director)
+    kept_roles = tx.keeps_rule("only a director can run a game", only_own_pair or is_director)
+    proved require kept_roles
 
     in_order =
       games.all_changes(before.games, (_, was, now) => rules.is_next_stage(was?.stage, now?.stage))
-    tx.guard_rule("a game's stages come in order", in_order)
+    kept_order = tx.keeps_rule("a game's stages come in order", in_order)
+    proved require kept_order
 
     seats_stay = games.all_changes(before.games, (_, was, now) => rules.keeps_seats(was, now))
-    tx.guard_rule("pairs and seats are fixed once play starts", seats_stay)
+    kept_seats = tx.keeps_rule("pairs and seats are fixed once play starts", seats_stay)
+    proved require kept_seats
 
-    nobody_twice =
-      games.all_new_values(before.games, it => it.pairs, pairs => rules.has_nobody_twice(pairs))
-    tx.guard_rule("nobody is in two pairs", nobody_twice)
-
-    results_keep_seats = games.all_changes(before.games, (id, was, now) => {
+    results_stay = games.all_changes(before.games, (id, was, now) => {
       was?.stage != :playing or now?.stage != :signing_up or results.count_under(id) == 0
     })
 
-    tx.guard_rule("a game that has results doesn't go back to sign-up", results_keep_seats)
+    kept_results = tx.keeps_rule("a game that has results doesn't go back to sign-up", results_stay)
+    proved require kept_results
+
+    one_pair_each =
+      games.all_changes(before.games, (_, was, now) => rules.gives_nobody_a_second_pair(was, now))
+    kept_pairs = tx.keeps_rule("nobody is put in two pairs", one_pair_each)
+    proved require kept_pairs
 
     is_agreed_or_ruled = results.all_changes(before.results, (key, was, now) => {
       played = before.games.get(key.0) else return false
@@ -93,16 +99,20 @@ pub State is saved_state.Stored {
         or (is_director and rules.is_a_ruling(played, key, was, now, tx.user_id))
     })
 
-    tx.guard_rule("a result is agreed by both pairs, or set by a director", is_agreed_or_ruled)
+    kept_steps =
+      tx.keeps_rule("a result is agreed by both pairs, or set by a director", is_agreed_or_ruled)
+    proved require kept_steps
 
     is_recorded = results.all_changes(before.results, (key, _, now) => {
       now?.status is not some(:ruled | :not_played)
         or rulings.count_under(key) > before.rulings.count_under(key)
     })
 
-    tx.guard_rule("a director's change is recorded", is_recorded)
+    kept_recording = tx.keeps_rule("a director's change is recorded", is_recorded)
+    proved require kept_recording
 
     record_is_fixed = rulings.all_old_rows(before.rulings, _ => false)
-    tx.guard_rule("the record of changes is never altered", record_is_fixed)
+    kept_record = tx.keeps_rule("the record of changes is never altered", record_is_fixed)
+    proved require kept_record
   }
 }

@@ -130,6 +130,7 @@ view EntryDialog(game_id: Text, side: Side, seen: Entry, on.close) {
     <form
       data-never-store=""
       on.submit={
+        // allow(unchecked-edit): `seen` is a copy from when the dialog opened.
         await Server.results.enter(game_id, Seen.of(seen), @draft.finish())
         if @draft.mode is not :passed_out { @usual_mode = @draft.mode }
         on.close()

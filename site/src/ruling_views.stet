@@ -35,6 +35,7 @@ pub view RulingDialog(game_id: Text, source: Source, on.close) {
       data-never-store=""
       on.submit={
         new_score = if @is_unplayed { none } else { some(@draft.finish()) }
+        // allow(unchecked-edit): `seen` is a copy from when the dialog opened.
         await Server.rulings.set_result(game_id, Seen.of(@seen), new_score, form)
         toasts.show("Board {@seen.board} at table {@seen.table} is saved.", kind: :success)
         on.close()

@@ -1,5 +1,5 @@
 // The director chooses a movement, and starts play.
-import calls { Seen }
+import calls
 import router
 import widgets/dialog
 import ../../share/board { max_boards }
@@ -22,17 +22,14 @@ fn usual_plan(chosen: Movement, pairs: Size) -> Plan {
 
 pub view StartDialog(overview: Overview, on.close) {
   live pairs = overview.pairs.size
+  live decision = calls.deciding_on(overview.pairs.map(pair => pair.id))
   var plan =
     usual_plan(if overview.pairs.size <= 12 { :howell } else { :mitchell }, overview.pairs.size)
 
   <dialog.Dialog aria-label="Choose a movement" on.close={on.close()}>
     <form
       on.submit={
-        await Server.stages.start_play(
-          overview.id,
-          Seen.of(overview.pairs.map(pair => pair.id)),
-          @plan,
-        )
+        await Server.stages.start_play(overview.id, @decision.seen, @plan)
         router.push("/games/{overview.id}/seating")
       }
     >
