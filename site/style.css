@@ -31,13 +31,8 @@
 .games li a { color: var(--primary-text); font-size: 1.125rem; font-weight: 600 }
 .games li a::after { content: ""; position: absolute; inset: 0 }
 
-.with-bar { display: inline-grid; grid-template-columns: 7rem 4.5rem; align-items: center; gap: 0.5rem }
+.with-bar { display: inline-grid; grid-template-columns: 7rem 4.75rem; white-space: nowrap; align-items: center; gap: 0.5rem }
 .with-bar > :last-child { grid-column: -2 }
-
-@media (max-width: 40rem) {
-  .with-bar { display: inline }
-  .with-bar > span.tally-bar { display: none }
-}
 
 .pairs { counter-reset: pair }
 .pair-row { display: flex; flex: 1; align-items: center; gap: 0.75rem; min-width: 0; overflow-wrap: anywhere }
@@ -59,7 +54,7 @@
 tr:has(.mine) { --row-background: color-mix(in srgb, var(--primary) 11%, var(--background)) }
 .mine { font-weight: 600 }
 
-.game-nav { display: flex; gap: 0.25rem; overflow-x: auto; padding-block: 0.25rem }
+.game-nav { display: flex; flex-wrap: wrap; gap: 0.25rem }
 .game-nav a { padding: 0.5rem 0.875rem; border-radius: 2rem; color: var(--foreground); font-weight: 500; text-decoration: none }
 .game-nav a:hover { background: var(--muted) }
 .game-nav a[aria-current] { color: var(--primary-foreground); background: var(--primary) }
@@ -69,7 +64,7 @@ tr:has(.mine) { --row-background: color-mix(in srgb, var(--primary) 11%, var(--b
 .board-chip {
   display: grid;
   place-items: center;
-  width: 2.25rem;
+  width: 2rem;
   height: 2.25rem;
   border: 1px dashed var(--input);
   border-radius: 0.375rem;
@@ -81,6 +76,26 @@ tr:has(.mine) { --row-background: color-mix(in srgb, var(--primary) 11%, var(--b
 
 .board-chip.settled { border: 0; color: var(--foreground); background: color-mix(in srgb, var(--primary-text) 18%, var(--background)) }
 .board-chip[aria-current] { border: 0; color: var(--primary-foreground); background: var(--primary) }
+
+.round-tabs { flex-wrap: wrap; gap: 0 }
+.round-tabs [role=tab] { min-width: 2.125rem; padding-inline: 0.375rem; justify-content: center }
+
+.scoresheet th { white-space: normal; vertical-align: bottom }
+.scoresheet th.figures { text-align: end }
+.scoresheet td { width: auto; min-width: 0; padding-block: 0.375rem; white-space: normal; overflow-wrap: normal }
+.scoresheet td.figures { white-space: nowrap }
+.outcome { display: inline-flex; flex-wrap: wrap; align-items: center; gap: 0.125rem 0.5rem }
+.scoresheet .outcome .badge { margin: 0; font-size: 0.8125rem }
+
+@media (max-width: 40rem) {
+  .game-nav { gap: 0 }
+  .game-nav a { padding-inline: 0.625rem; font-size: 0.9375rem }
+  .scoresheet :is(th, td):not(:first-child) { padding-inline-start: 0.25rem }
+  .scoresheet :is(th, td):not(:last-child) { padding-inline-end: 0.25rem }
+  .scoresheet th { font-size: 0.8125rem }
+  .with-bar { display: inline }
+  .with-bar > span.tally-bar, .numbered .pair-names, .named .pair-number { display: none }
+}
 
 .plan { padding-inline-start: 1.25rem; list-style: disc }
 .small-form { max-width: 28rem }

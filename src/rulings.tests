@@ -14,12 +14,12 @@ test "the director corrects a confirmed result, and the pair can see why" with t
     club.agree(1, club.ann, club.di, 420)
     desk = club.director.open_tab("/games/{club.id}/boards/1")
     desk.click("Correct table 2")
-    desk.click("East–West")
+    desk.click("East–West won")
     desk.type("Reason (optional)", "Wrong way round")
     desk.click("Save result")
     expect table_rows(desk) == [
-      "–|+420|4 Di & Dot|1 Ann & Al|2|0|Correct",
-      "– Set by the director|−450|2 Bo & Bea|3 Cy & Cas|0|2|Correct",
+      "1|4 Di & Dot|1 Ann & Al|–|+420|2|0|Correct",
+      "2|2 Bo & Bea|3 Cy & Cas|– By director|−450|0|2|Correct",
     ]
 
     bo = club.bo.open_tab("/games/{club.id}/boards/1")

@@ -121,6 +121,6 @@ test "a scorecard is from its pair's side, and others can open it when play ends
     ]
     bo.click("Board 3")
     expect table_rows(bo)
-      == ["–|−170|3 Cy & Cas|1 Ann & Al|2|0", "–|−620|4 Di & Dot|2 Bo & Bea|0|2"]
+      == ["2|3 Cy & Cas|1 Ann & Al|–|−170|2|0", "1|4 Di & Dot|2 Bo & Bea|–|−620|0|2"]
   })
 }

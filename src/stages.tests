@@ -50,7 +50,7 @@ test "the director seats five pairs, and everyone sees who sits where" with test
     desk.click("Mitchell")
     desk.type("Boards in each round", "3")
     expect desk.texts(css(".plan li")) == [
-      "3 tables play 9 boards each, from boards 1–9.",
+      "3 tables play 9 boards each, from boards 1 to 9.",
       "North–South stay. East–West move up a table, and the boards move down.",
       "One pair sits out each round.",
     ]
@@ -59,9 +59,8 @@ test "the director seats five pairs, and everyone sees who sits where" with test
 
     tab = club.ann.open_tab("/games/{club.id}/seating")
     tab.click("Round 2")
-    expect tab.texts(css("tbody td")) == [
-      "Table 2", "2 Bo & Bea", "4 Di & Dot", "7–9", "Table 3", "3 Cy & Cas", "5 Ed & Eve", "1–3",
-    ]
+    expect tab.texts(css("tbody td"))
+      == ["2", "2 Bo & Bea", "4 Di & Dot", "7–9", "3", "3 Cy & Cas", "5 Ed & Eve", "1–3"]
     expect tab.is_visible("Ann & Al sit out.") and not tab.is_visible("More")
   })
 }

@@ -25,7 +25,7 @@ test "a pair sees a board's other results once their own is confirmed" with test
     club.confirm(club.di, 1)
     expect becomes_true(15s, () => ann.has_text(css("main"), "The maximum here is 2."))
     expect table_rows(ann)
-      == ["–|+450|Another pair|Another pair|2|0", "–|+420|4 Di & Dot|1 Ann & Al|0|2"]
+      == ["|Another pair|Another pair|–|+450|2|0", "1|4 Di & Dot|1 Ann & Al|–|+420|0|2"]
     expect ann.texts(css(".board-chip.settled")) == ["1"]
     ann.click("My table")
     expect ann.is_visible("2 of 2 matchpoints so far")
@@ -42,8 +42,8 @@ test "an unconfirmed result isn't compared, and only its table and the director 
     expect (club.ann.send(query).lines else []).map(line => line.score) == [some(:points(-50))]
     expect joined("Kim").send(query).lines is none
     expect table_rows(club.director.open_tab("/games/{club.id}/boards/1")) == [
-      "– Unconfirmed|+450|2 Bo & Bea|3 Cy & Cas|||Settle",
-      "–|−50|4 Di & Dot|1 Ann & Al|||Correct",
+      "2|2 Bo & Bea|3 Cy & Cas|– Unconfirmed|+450|||Settle",
+      "1|4 Di & Dot|1 Ann & Al|–|−50|||Correct",
     ]
   })
 }

@@ -5,6 +5,7 @@
 
 .board-heading { display: flex; align-items: center; gap: 0.75rem }
 .board-heading p { font-size: 0.875rem }
+.board-card .end { margin-inline-start: auto }
 .board-card .points { margin-inline-start: auto; font-size: 1.5rem; font-variant-numeric: tabular-nums }
 
 .answers { display: flex; gap: 0.5rem }

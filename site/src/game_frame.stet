@@ -35,13 +35,15 @@ view GameNav(overview: Overview) {
     if overview.is_director {
       <NavLink to="/games/{@id}/room" section="room">"Room"</NavLink>
     }
-    <NavLink to="/games/{@id}/standings" section="standings">"Standings"</NavLink>
+    if overview.stage is :ended {
+      <NavLink to="/games/{@id}/standings" section="standings">"Standings"</NavLink>
+    }
     if overview.my_pair is some(pair) {
       <NavLink to="/games/{@id}/scorecards/{pair}" section="scorecards">"Scorecard"</NavLink>
     }
     <NavLink to="/games/{@id}/boards/1" section="boards">"Boards"</NavLink>
     <NavLink to="/games/{@id}/seating" section="seating">"Seating"</NavLink>
-    <NavLink to="/games/{@id}" section="">"Pairs"</NavLink>
+    if overview.stage is :signing_up { <NavLink to="/games/{@id}" section="">"Pairs"</NavLink> }
   </nav>
 }
 

@@ -1,6 +1,7 @@
 // Small things that several of a game's screens show.
+import widgets/tabs
 import ../../share/board { BoardNumber, Seat, dealer, is_vulnerable }
-import ../../share/entry { Status }
+import ../../share/entry { Entry, Status }
 import ../../share/score { Score, Strain }
 import ../../share/tally { Tally }
 import ../../src/game { NamedPair }
@@ -8,7 +9,7 @@ import ../../src/game { NamedPair }
 pub view PairName(pair: NamedPair, is_mine: Bool = false) {
   <span class="pair" class.mine={is_mine}>
     <span class="pair-number">{pair.number}</span>
-    " {pair.names}"
+    <span class="pair-names">" {pair.names}"</span>
   </span>
 }
 
@@ -70,14 +71,21 @@ pub view BoardFace(board: BoardNumber) {
   </svg>
 }
 
+pub view Outcome(entry: Entry) {
+  <span class="outcome">
+    if entry.score is some(shown) { <ContractText score={shown}/> " " }
+    <StatusBadge status={entry.status}/>
+  </span>
+}
+
 // A confirmed result is the usual case, so it needs no badge.
-pub view StatusBadge(status: Status?) {
+view StatusBadge(status: Status?) {
   match status {
     none => <span class="badge">"No result"</span>
     some(:entered(_)) => <span class="badge warning">"Unconfirmed"</span>
     some(:disputed(_)) => <span class="badge danger">"Disputed"</span>
     some(:confirmed) => {}
-    some(:ruled) => <span class="badge">"Set by the director"</span>
+    some(:ruled) => <span class="badge">"By director"</span>
     some(:not_played) => <span class="badge">"Not played"</span>
   }
 }
@@ -89,4 +97,21 @@ pub view TallyBar(tally: Tally) {
       <span style.width="{hundredths / 100}%"></span>
     </span>
   }
+}
+
+// Only the chosen tab shows the word "Round", so that they all fit on a phone.
+pub view RoundTabs(count: Int, edit round: Int, children: view()) {
+  <tabs.Tabs
+    id="rounds"
+    class="round-tabs"
+    aria-label="Rounds"
+    items={List.filled_by(count, at => Int(at + 1))}
+    selected={@round}
+    on.select={@round = value}
+  >
+    view label(number) {
+      <span><span class.sr-only={number != @round}>"Round "</span>{number}</span>
+    }
+  </tabs.Tabs>
+  <tabs.Panel id="rounds" class="stack">children()</tabs.Panel>
 }

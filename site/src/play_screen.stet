@@ -1,9 +1,9 @@
 // What a pair has open at the table: where to sit, and the boards of one round.
-import widgets/tabs
 import ../../src/games
 import ../../src/scorecards { Round, Scorecard }
 import ./board_card { BoardCard }
 import ./game_frame { GameFrame }
+import ./parts { RoundTabs }
 
 view PlayScreen(id: Text) at "/games/{id}/play" in GameFrame {
   live overview = await Server.games.overview(id)
@@ -45,16 +45,7 @@ view Rounds(game_id: Text, card: Scorecard, count: Int) {
   var shown = current_round(card, count)
   live round = card.rounds.first_where(it => it.number == @shown)
 
-  <tabs.Tabs
-    id="rounds"
-    aria-label="Rounds"
-    items={List.filled_by(count, at => Int(at + 1))}
-    selected={@shown}
-    on.select={@shown = value}
-  >
-    view label(number) { "Round {number}" }
-  </tabs.Tabs>
-  <tabs.Panel id="rounds" class="stack">
+  <RoundTabs count={count} round={edit @shown}>
     for other in card.rounds.filter(it => it.number != @shown and awaits_answer(it))
         key other.number {
       <p class="alert warning row">
@@ -83,7 +74,7 @@ view Rounds(game_id: Text, card: Scorecard, count: Int) {
         </p>
       }
     }
-  </tabs.Panel>
+  </RoundTabs>
 }
 
 view SeatBanner(card: Scorecard, round: Round?) {

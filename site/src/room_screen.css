@@ -1,6 +1,6 @@
 .table-progress { flex-wrap: wrap; align-items: baseline }
 .table-progress > strong { flex: none; width: 4.5rem }
-.rounds { display: flex; flex: 1 1 18rem; flex-flow: row wrap; gap: 0.5rem 1rem }
+.rounds { display: flex; flex: 1 1 18rem; flex-flow: row wrap; gap: 0.5rem 0.75rem }
 .rounds .board-chips { gap: 0.125rem }
 
 .board-chip.unconfirmed { border: 2px solid #a86a00; color: #3d2700; background: #ffdf94 }

@@ -1,6 +1,6 @@
 .score-fields { display: grid; gap: 0.625rem; padding: 0 }
 
-.choices > div { display: flex; gap: 0.3125rem }
+.choices { display: flex; gap: 0.3125rem }
 .choices button { flex: 1; min-width: 0; min-height: 2.75rem; padding-inline: 0 }
 .choices button[aria-pressed=true] {
   border-color: var(--primary);

@@ -64,6 +64,7 @@ view ContractFields(edit draft: ScoreDraft) {
   >
     view option(doubling) { {doubling.label} }
   </Choices>
+  <small class="muted" aria-hidden="true">"Played by"</small>
   <Choices
     label="Declarer"
     options={Seat.all}
@@ -127,7 +128,13 @@ view PointsFields(edit draft: ScoreDraft, side: Side?) {
     on.choose={@draft.winner = value}
   >
     view option(winner) {
-      if side is none { {winner.label} } else if winner == side { "We won" } else { "We lost" }
+      if side is none {
+        "{winner.label} won"
+      } else if winner == side {
+        "We won"
+      } else {
+        "We lost"
+      }
     }
   </Choices>
   <label>
@@ -142,14 +149,11 @@ view Choices<T: Equal + Owned + Copy>(
   on.choose: T,
   option: view(T),
 ) {
-  <div class="choices">
-    <small class="muted" aria-hidden="true">{label}</small>
-    <div role="group" aria-label={label}>
-      for at, choice in options key at {
-        <button type="button" aria-pressed={chosen == some(choice)} on.click={on.choose(choice)}>
-          option(choice)
-        </button>
-      }
-    </div>
+  <div class="choices" role="group" aria-label={label}>
+    for at, choice in options key at {
+      <button type="button" aria-pressed={chosen == some(choice)} on.click={on.choose(choice)}>
+        option(choice)
+      </button>
+    }
   </div>
 }

@@ -1,11 +1,10 @@
 // All of one pair's results, board by board.
-import fields
-import extra/data_table
 import ../../share/board { Side }
 import ../../src/game { NamedPair }
 import ../../src/scorecards { Line, Scorecard }
 import ./game_frame { GameFrame }
-import ./parts { ContractText, PairName, StatusBadge, TallyBar, signed }
+import ./parts { Outcome, PairName, TallyBar, signed }
+import ./sheet { Sheet, column }
 import ./wording { ordinal, percent }
 
 view ScorecardScreen(id: Text, pair: Int) at "/games/{id}/scorecards/{pair}" in GameFrame {
@@ -27,8 +26,6 @@ view ScorecardScreen(id: Text, pair: Int) at "/games/{id}/scorecards/{pair}" in 
 
 data Row { side: Side, opponents: NamedPair, line: Line }
 
-Row is fields.Fields
-
 view Results(game_id: Text, card: Scorecard) {
   live rows = card.rounds.flat_map(round => round.lines.map(line => Row {
     side: round.side,
@@ -36,27 +33,17 @@ view Results(game_id: Text, card: Scorecard) {
     line,
   }))
 
-  live table = data_table.table(
-    @rows,
-    row => "{row.line.entry.board}",
-    [
-      data_table.column("board", "Board", has_data: false),
-      data_table.column("side", "Sitting", cell_class: "wide-only", has_data: false),
-      data_table.column("against", "Against", cell_class: "wide-only", has_data: false),
-      data_table.column("contract", "Contract", cell_class: "wrap", has_data: false),
-      data_table.column("points", "Score", numeric: true, has_data: false),
-      data_table.column("matchpoints", "MPs", numeric: true, has_data: false),
-    ],
-    is_paged: false,
-  )
+  live columns = [
+    column("board", "Board"),
+    column("side", "Sitting", is_extra: true),
+    column("against", "Against", is_extra: true),
+    column("contract", "Contract"),
+    column("points", "Score", numeric: true),
+    column("matchpoints", "Matchpoints", numeric: true),
+  ]
 
-  <data_table.Table
-    table={@table}
-    label="Results"
-    empty="Results appear here once play starts."
-    cards={false}
-  >
-    view cell(row, field) {
+  <Sheet rows={@rows} columns={@columns} label="Results" empty="Results appear once play starts.">
+    view content(row, field) {
       Line { entry, tally } = row.line
       match field {
         "board" => <a
@@ -68,10 +55,7 @@ view Results(game_id: Text, card: Scorecard) {
         </a>
         "side" => "{row.side.short}"
         "against" => <PairName pair={row.opponents}/>
-        "contract" => {
-          if entry.score is some(shown) { <ContractText score={shown}/> " " }
-          <StatusBadge status={entry.status}/>
-        }
+        "contract" => <Outcome entry={entry}/>
         "points" => if entry.score is some(shown) {
           {signed(shown.points_for(row.side, entry.board))}
         }
@@ -82,5 +66,5 @@ view Results(game_id: Text, card: Scorecard) {
         }
       }
     }
-  </data_table.Table>
+  </Sheet>
 }

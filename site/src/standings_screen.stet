@@ -1,14 +1,11 @@
 // The pairs in order of their percentage, once play has ended.
-import fields
 import icons { Icon }
-import extra/data_table
-import ../../share/tally { Tally }
-import ../../src/game { NamedPair }
 import ../../src/games
 import ../../src/progress { Counts }
 import ../../src/standings { Standing }
 import ./game_frame { GameFrame }
 import ./parts { PairName, TallyBar }
+import ./sheet { Sheet, column }
 import ./wording { ordinal, percent }
 
 view StandingsScreen(id: Text) at "/games/{id}/standings" in GameFrame {
@@ -57,61 +54,37 @@ view LeftOut(counts: Counts) {
   }
 }
 
-data Row { place: Text, in_direction: Text, pair: NamedPair, boards: Int, tally: Tally }
-
-Row is fields.Fields
-
-fn Row.of(standing: Standing) -> Row {
-  Row {
-    place: standing.place.map(place => ordinal(place)) else "–",
-    in_direction: standing.in_direction.map(((side, place)) => "{ordinal(place)} {side.short}")
-      else "",
-    pair: standing.pair,
-    boards: standing.boards,
-    tally: standing.tally,
-  }
-}
-
 view Ranking(game_id: Text, rows: List<Standing>, my_pair: Int?) {
+  live has_directions = rows.any(row => row.in_direction is not none)
   live columns = [
-    data_table.column("place", "Place", sortable: false),
-    data_table.column("pair.names", "Pair", sortable: false, cell_class: "wrap"),
-    data_table.column(
-      "in_direction",
-      "Direction",
-      sortable: false,
-      hidden: rows.all(row => row.in_direction is none),
-      cell_class: "wide-only",
-    ),
-    data_table.column("boards", "Boards", sortable: false, cell_class: "wide-only"),
-    data_table.column(
-      "matchpoints",
-      "Matchpoints",
-      numeric: true,
-      cell_class: "wide-only",
-      has_data: false,
-    ),
-    data_table.column("percentage", "Score", numeric: true, has_data: false),
+    column("place", "Place"),
+    column("pair", "Pair"),
+    column("direction", "Direction", is_extra: true),
+    column("boards", "Boards", numeric: true, is_extra: true),
+    column("matchpoints", "Matchpoints", numeric: true, is_extra: true),
+    column("percentage", "Score", numeric: true),
   ]
-  live table = data_table.table(
-    rows.map(it => Row.of(it)),
-    row => "{row.pair.number}",
-    @columns,
-    is_paged: false,
-  )
 
-  <data_table.Table table={@table} label="Ranking" cards={false}>
-    view cell(row, field) {
+  <Sheet
+    rows={rows}
+    columns={@columns.filter(it => @has_directions or it.field != "direction")}
+    label="Ranking"
+  >
+    view content(row, field) {
       match field {
-        "pair.names" => <a class="row-link" href="/games/{game_id}/scorecards/{row.pair.number}">
+        "place" => <strong>{row.place.map(place => ordinal(place)) else "–"}</strong>
+        "pair" => <a class="row-link" href="/games/{game_id}/scorecards/{row.pair.number}">
           <PairName pair={row.pair} is_mine={row.pair.number == my_pair}/>
         </a>
+        "direction" => if row.in_direction is some((side, place)) {
+          "{ordinal(place)} {side.short}"
+        }
+        "boards" => "{row.boards}"
         "matchpoints" => "{row.tally.earned} of {row.tally.available}"
-        "percentage" => <span class="with-bar">
+        else => <span class="with-bar">
           <TallyBar tally={row.tally}/><strong>{percent(row.tally)}</strong>
         </span>
-        else => "{@table.cell_text(row, field)}"
       }
     }
-  </data_table.Table>
+  </Sheet>
 }

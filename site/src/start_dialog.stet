@@ -73,7 +73,7 @@ pub view StartDialog(overview: Overview, on.close) {
 pub view PlanSummary(plan: Plan, pairs: Size) {
   <ul class="plan muted">
     <li>
-      "{table_count(pairs)} tables play {plan.rounds * plan.boards_per_round} boards each, from boards 1–{plan.movement.board_sets(pairs) * plan.boards_per_round}."
+      "{table_count(pairs)} tables play {plan.rounds * plan.boards_per_round} boards each, from boards 1 to {plan.movement.board_sets(pairs) * plan.boards_per_round}."
     </li>
     match plan.movement {
       :howell => <li>"Pairs change tables and directions between rounds."</li>

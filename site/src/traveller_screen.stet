@@ -1,12 +1,12 @@
 // One board's results from every table.
-import fields
 import icons { Icon }
 import extra/data_table
 import ../../share/board { BoardNumber, Side }
 import ../../src/travellers { BoardLink, Source, TravellerLine }
 import ./game_frame { GameFrame }
-import ./parts { BoardFace, ContractText, PairName, StatusBadge, board_facts, signed }
+import ./parts { BoardFace, ContractText, Outcome, PairName, board_facts, signed }
 import ./ruling_views { RulingButton, RulingDialog, RulingList }
+import ./sheet { Sheet, column }
 
 view TravellerScreen(id: Text, number: BoardNumber) at "/games/{id}/boards/{number}" in GameFrame {
   live traveller = await Server.travellers.of_board(id, number)
@@ -62,27 +62,17 @@ view BoardStrip(game_id: Text, boards: List<BoardLink>, current: Int) {
   </nav>
 }
 
-// The table's rows are just positions in the traveller, which comes in order.
-data Row { at: Int }
-
-Row is fields.Fields
-
 fn columns(may_correct: Bool) -> List<data_table.Column> {
   var all: List<data_table.Column> = [
-    data_table.column("contract", "Contract", has_data: false),
-    data_table.column(
-      "points",
-      "N–S score",
-      numeric: true,
-      cell_class: "card-top",
-      has_data: false,
-    ),
-    data_table.column("north_south", "North–South", has_data: false),
-    data_table.column("east_west", "East–West", has_data: false),
-    data_table.column("north_south_earned", "N–S MPs", numeric: true, has_data: false),
-    data_table.column("east_west_earned", "E–W MPs", numeric: true, has_data: false),
+    column("table", "Table", is_extra: not may_correct),
+    column("north_south", "NS", is_extra: may_correct),
+    column("east_west", "EW", is_extra: may_correct),
+    column("contract", "Contract"),
+    column("points", "NS score", numeric: true),
+    column("north_south_earned", "NS MPs", numeric: true, is_extra: may_correct),
+    column("east_west_earned", "EW MPs", numeric: true, is_extra: may_correct),
   ]
-  if may_correct { all.push(data_table.actions_column("Correct", 96)) }
+  if may_correct { all.push(data_table.actions_column("Correct", 88)) }
   all
 }
 
@@ -93,26 +83,25 @@ view Lines(
   may_correct: Bool,
   on.correct: Source,
 ) {
-  live rows = List.filled_by(lines.size, at => Row { at })
-  live table = data_table.table(@rows, row => "{row.at}", columns(may_correct), is_paged: false)
-
-  <data_table.Table
-    table={@table}
+  <Sheet
+    rows={lines}
+    columns={columns(may_correct)}
     label="Results of board {number}"
     empty="This board isn't in the game."
   >
-    view cell(row, field) {
-      line = lines.get(row.at) else return
+    view content(line, field) {
       match field {
-        "contract" => {
-          if line.score is some(shown) { <ContractText score={shown}/> " " }
-          if line.source is some(source) { <StatusBadge status={source.entry.status}/> }
+        "table" => if line.source is some(source) { {source.entry.table} }
+        "north_south" => <SeatedPair line={line} side={:north_south} my_pair={my_pair}/>
+        "east_west" => <SeatedPair line={line} side={:east_west} my_pair={my_pair}/>
+        "contract" => if line.source is some(source) {
+          <Outcome entry={source.entry}/>
+        } else if line.score is some(shown) {
+          <ContractText score={shown}/>
         }
         "points" => if line.score is some(shown) {
           <strong>{signed(shown.points_for(:north_south, number))}</strong>
         }
-        "north_south" => <SeatedPair line={line} side={:north_south} my_pair={my_pair}/>
-        "east_west" => <SeatedPair line={line} side={:east_west} my_pair={my_pair}/>
         "north_south_earned" => if line.north_south.available > 0 { "{line.north_south.earned}" }
         "east_west_earned" => if line.east_west.available > 0 { "{line.east_west.earned}" }
         else => if line.source is some(source) {
@@ -120,14 +109,14 @@ view Lines(
         }
       }
     }
-  </data_table.Table>
+  </Sheet>
 }
 
 view SeatedPair(line: TravellerLine, side: Side, my_pair: Int?) {
   if line.source is some(source) {
     pair = if side is :north_south { source.north_south } else { source.east_west }
-    <PairName pair={pair} is_mine={pair.number == my_pair}/>
+    <span class="numbered"><PairName pair={pair} is_mine={pair.number == my_pair}/></span>
   } else {
-    <span class="muted">"Another pair"</span>
+    <span class="muted wide-only">"Another pair"</span>
   }
 }
