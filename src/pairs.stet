@@ -38,8 +38,8 @@ export mutation add(
   var saved = game_in_sign_up(db, game_id)
   pair = Pair {
     id: tx.new_id(),
-    first: new_player(db, saved, first),
-    second: new_player(db, saved, second),
+    first: new_player(db, tx, saved, first),
+    second: new_player(db, tx, saved, second),
   }
 
   access.check_may_change_pair(user, pair)
@@ -84,11 +84,15 @@ fn game_in_sign_up(db: State, game_id: Str) -> Game {
   saved
 }
 
-fn new_player(db: State, saved: Game, entrant: Entrant) -> Player {
+fn new_player(db: State, tx: Tx, saved: Game, entrant: Entrant) -> Player {
   match entrant {
     :guest(name) => Player { name: unicode.trim(name) }
     :member(id) => {
       name = db.names.get(id) else fail calls.invalid("That player isn't a member of the club.")
+      if tx.members.get(id)?.disabled != false {
+        fail calls.invalid("That player has left the club.")
+      }
+
       if saved.pair_of(id) is not none { fail calls.invalid("{name} is already in a pair.") }
       Player { name, member_id: id }
     }

@@ -44,7 +44,7 @@ test "a member signs up only their own pair, and either partner can withdraw it"
   })
 }
 
-test "members who have a partner, or have left the club, aren't offered" {
+test "members who have a partner, or have left the club, can't be picked" {
   play(() => {
     (director, id) = new_game()
     (ann, _, (_, cy_id)) = (joined("ann"), joined("bo"), invited("cy"))
@@ -52,6 +52,8 @@ test "members who have a partner, or have left the club, aren't offered" {
     director.send(Server.people.set_disabled(cy_id, true))
     expect ann.send(Server.pairs.members(id)).filter(it => not it.has_pair).map(it => it.name)
       == ["Admin", "bo"]
+    expect director.send(Server.pairs.add(id, :member(cy_id), :guest("Cas"))) fails e
+      and e.message == "That player has left the club."
   })
 }
 
