@@ -88,6 +88,8 @@ tr:has(.mine) { --row-background: color-mix(in srgb, var(--primary) 11%, var(--b
 .scoresheet .outcome .badge { margin: 0; font-size: 0.8125rem }
 
 @media (max-width: 40rem) {
+  .sign-up { order: -1 }
+  .people li > div { flex-basis: 100% }
   .game-nav { gap: 0 }
   .game-nav a { padding-inline: 0.625rem; font-size: 0.9375rem }
   .scoresheet :is(th, td):not(:first-child) { padding-inline-start: 0.25rem }
@@ -98,6 +100,7 @@ tr:has(.mine) { --row-background: color-mix(in srgb, var(--primary) 11%, var(--b
 }
 
 .plan { padding-inline-start: 1.25rem; list-style: disc }
+.alert a { color: inherit }
 .small-form { max-width: 28rem }
 
 .welcome { display: flex; flex-wrap: wrap; place-content: center; gap: 1.5rem; min-height: 100dvh; padding: 1rem }

@@ -25,7 +25,7 @@ view PairsScreen(id: Text) at "/games/{id}" in GameFrame {
 }
 
 view SignUpPanel(overview: Overview, members: List<pairs.Member>) {
-  <div class="stack">
+  <div class="stack sign-up">
     if overview.my_pair is not none {
       <p class="alert success">"You're signed up. You'll see where to sit when play starts."</p>
     } else if not overview.is_director and members.first_where(member => member.is_me) is some(me) {
