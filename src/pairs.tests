@@ -117,3 +117,19 @@ test "pairs sign up on the page, and the director sees them arrive" with test_ta
     expect becomes_true(15s, () => desk.texts(css(".names")) == ["cy & Dot"])
   })
 }
+
+test "the director renumbers a pair on the page" with test_tabs {
+  play(() => {
+    (director, id) = new_game()
+    for name in ["Al", "Bea", "Cas"] {
+      director.send(Server.pairs.add(id, :guest(name), :guest("Gil")))
+    }
+
+    desk = director.open_tab("/games/{id}")
+    desk.click("Move Al & Gil")
+    desk.press("arrowdown")
+    desk.press("enter")
+    expect becomes_true(5s, () => names_in(director, id) == ["Bea & Gil", "Al & Gil", "Cas & Gil"])
+    expect desk.texts(css(".names")) == names_in(director, id)
+  })
+}

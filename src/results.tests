@@ -1,8 +1,11 @@
 import tasks
 import server/scenarios { anonymous, kill, start }
 import ./account { joined }
-import ./evening { in_play }
+import ./evening { in_play, signed_up, small_howell }
 import ./main { play }
+import ./games
+import ./pairs
+import ./people { id_of, invited }
 import ./stages
 
 with scenarios
@@ -83,5 +86,21 @@ test "a confirmation that's sent again succeeds, even if the server crashed or i
     _ = simulate(() => same_call.post_call(confirming))
     same_call.send(confirming)
     expect club.entry(club.ann, 1).status == :confirmed
+  })
+}
+
+test "either partner acts for a pair, but neither confirms the other's entry" {
+  play(() => {
+    (club, (dot, dot_id)) = (signed_up(), invited("dot"))
+    club.di.send(
+      Server.pairs.remove(club.id, club.di.send(Server.games.overview(club.id)).pairs[3].id)
+    )
+    club.di.send(Server.pairs.add(club.id, :member(id_of(club.director, "Di")), :member(dot_id)))
+    club.director.send(club.starting(small_howell))
+
+    club.enter(club.di, 1, 420)
+    expect club.confirm(dot, 1) fails e and e.message.contains("your opponents have to check")
+    club.agree(2, club.ann, dot, 90)
+    expect club.entry(club.di, 2).status == :confirmed
   })
 }

@@ -1,7 +1,8 @@
 import test_tabs { BrowserTab, css }
 import server/scenarios { becomes_true, wait }
-import ./evening { in_play }
+import ./evening { in_play, signed_up, small_howell }
 import ./main { play }
+import ./pairs
 import ./stages
 import ./standings { after_four_boards }
 import ./travellers { table_rows }
@@ -119,8 +120,25 @@ test "a scorecard is from its pair's side, and others can open it when play ends
       "5|N–S|2 Bo & Bea|No result||",
       "6|N–S|2 Bo & Bea|No result||",
     ]
+    expect bo.attribute(css("tbody tr:has([aria-label='Board 2']) .tally-bar > span"), "style")
+      == "width: 50%;"
     bo.click("Board 3")
     expect table_rows(bo)
       == ["2|3 Cy & Cas|1 Ann & Al|–|−170|2|0", "1|4 Di & Dot|2 Bo & Bea|–|−620|0|2"]
+  })
+}
+
+test "a pair is told when play starts, and when they sit out" {
+  play(() => {
+    club = signed_up()
+    ann = club.ann.open_tab("/games/{club.id}")
+    club.director.send(Server.pairs.add(club.id, :guest("Ed"), :guest("Eve")))
+    club.director.send(club.starting(small_howell))
+    expect becomes_true(15s, () => ann.is_visible("Go to my table"))
+    ann.click("Go to my table")
+    expect ann.is_visible("You sit out this round")
+    ann.click("On to round 2")
+    expect ann.is_visible("Table 2, East–West") and ann.is_visible("against pair 3, Cy & Cas")
+    expect not ann.is_visible("On to round 3")
   })
 }
