@@ -4,7 +4,7 @@ A *game* is one evening's play, and a *board* is a numbered deal. A board's *tra
 ## Open questions
 - **Does a deal stay hidden once play has ended?** The brief hides it from a pair until their own result is confirmed, which never happens if they didn't play it. We open every deal to the whole club when play ends, since no pair can enter a result after that.
 - **May the director see the standings during play?** We say no. They see each deal's results, which they need in order to correct them.
-- **What if the director is playing?** We treat them as a pair first: they can't see or correct a deal until their own result on it is confirmed, or play has ended.
+- **What if the director is playing?** We treat them as a pair first: they can't see or correct a deal until their own result on it is confirmed, or play has ended. After that they can correct it at any table, including their own, and the record shows that they did.
 - **Should a deal that was played fewer times count for as much as the others?** We follow the brief, so its maximum is smaller. Many clubs scale it up (the Neuberg formula), and award 60% or 40% for a deal that was lost through someone's fault. We do neither.
 
 ## Who may see and do what
@@ -29,15 +29,17 @@ A *game* is one evening's play, and a *board* is a numbered deal. A board's *tra
 12. Only a director can set up, start, end or delete a game. A member can add or remove only their own pair.
 
 ## Other rules
-- During play, a pair's traveller doesn't say who made the other results, since the standings could be added up from that.
+- During play, a pair's traveller doesn't say who made the other results, since the standings could be added up from that. A director's does, and with very few tables a pair can work it out from the seating.
+- Other pairs' scorecards open when play ends.
 - A result is entered as points, or as a contract that the app scores by the board's usual vulnerability. Points are a multiple of 10, up to 7,600 either way, and 0 is a deal that was passed out.
-- A pair can change their own entry until it's confirmed. To replace their opponents', they dispute it first.
+- A pair can change their own entry until it's confirmed. To replace their opponents', they dispute it first. They can still confirm an entry that they've disputed.
 - The director can end play while results are missing or unconfirmed. Those are left out, and the standings say how many, until a director has settled them.
 - All the pairs are ranked together. In a Mitchell, each also has a place in their own direction.
 - Once the director has marked a deal as not played, only a director can give it a result.
 - A deal with just one result has no points available. A pair with no points available at all has no percentage and no place.
 - A game has 4 to 36 pairs and at most 36 boards, and is planned for more than half of its movement's rounds. With an odd number of pairs, one sits out each round.
 - A Mitchell needs at least 5 pairs, and with an even number of tables, East–West skip one halfway. A Howell takes up to 16 pairs, and with two or three tables they share each round's boards.
+- A member can name any free member as their partner, and either can withdraw the pair. A game keeps the names that they had when they signed up.
 - A partner can be a guest with no account. If both are guests, the director settles their results.
 - The director can go back from play to sign-up until the first result is entered. Only a game that's in sign-up can be deleted.
 - A game's date is only a label. The director starts and ends play, whatever the date.
