@@ -25,9 +25,20 @@ pub view Sheet<T: Owned + Copy>(
   live positions = List.filled_by(rows.size, at => Position { at })
   live table = data_table.table(@positions, position => "{position.at}", columns, one_page)
 
-  <data_table.Table class="scoresheet" table={@table} label={label} empty={empty} cards={false}>
-    view cell(position, field) {
-      if rows.get(position.at) is some(row) { content(row, field) }
+  if rows.is_empty() {
+    <p class="empty">{empty}</p>
+    return
+  }
+  <data_table.Table class="scoresheet" table={@table} label={label} cards={false}>
+    // Table's own body uses its `cell` twice, which doesn't build if that calls `content`.
+    view body() {
+      for index, shown in @table.page key shown.id {
+        <data_table.TableRow table={@table} index={index} row={shown}>
+          view cell(position, field) {
+            if rows.get(position.at) is some(row) { content(row, field) }
+          }
+        </data_table.TableRow>
+      }
     }
     view header(_, shown) {
       <th
