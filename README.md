@@ -3,7 +3,7 @@
 A scorer for a bridge club, written in Stet. Pairs sign up for a game, and the director seats them in a Howell or a Mitchell. At each table, one pair enters the contract or the points on a phone, and their opponents confirm. They then see how the others did with the same cards. The director follows the room, corrects mistakes and ends play, which reveals the standings. NOTES.md has the rules, and the open questions.
 
     ADMIN_EMAIL=you@example.com ADMIN_PASSWORD=… stet run --watch    # then open http://127.0.0.1:8081
-    stet prove --thorough && stet test --thorough --scripts          # needs Node 22.15, Python 3.9 and Chromium
+    stet prove --thorough && stet test --thorough --scripts          # needs Node 22.15, Python 3.9, flock and Chromium
 
 The admin can direct games, and makes others directors on the People screen. Admins can demote or disable each other. Anyone can join, with a code that's mailed to them, unless share/joining.stet says otherwise. `stet run` prints the mail.
 

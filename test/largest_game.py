@@ -1,6 +1,6 @@
 #!/usr/bin/env python3
 """Plays the largest game on the built server, and compares its standings with a plain model's."""
-import http.cookiejar, itertools, json, os, random, subprocess, time, urllib.request, uuid
+import fcntl, http.cookiejar, itertools, json, os, random, subprocess, time, urllib.request, uuid
 from collections import Counter, defaultdict
 from fractions import Fraction
 
@@ -67,6 +67,10 @@ def expected_standings(scores):
     best_first = sorted(share.values(), reverse=True)
     return sorted((best_first.index(share[pair]) + 1, pair, earned[pair], available[pair]) for pair in share)
 
+
+# This takes turns with play.sh. Beside this load, Chromium can still be writing to its profile when
+# that script removes the folder, which then fails.
+fcntl.flock(os.open(os.path.dirname(os.path.abspath(__file__)), os.O_RDONLY), fcntl.LOCK_EX)
 
 server = subprocess.Popen([os.environ["PROGRAM"]], env=os.environ | ADMIN)
 try:
