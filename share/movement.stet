@@ -23,13 +23,25 @@ pub data Meeting {
   boards: List<BoardNumber>,
 }
 
-pub fn Meeting.plays(self, board: Int) -> Bool { @boards.any(number => number == board) }
+pub fn Meeting.plays(self, board: Int) -> Bool {
+  claim result == any number in @boards { number == board }
+
+  @boards.any(number => number == board)
+}
 
 pub fn Meeting.side_of(self, pair: Int) -> Side? {
+  claim match result {
+    some(:north_south) => pair == @north_south
+    some(:east_west) => pair == @east_west
+    none => pair != @north_south and pair != @east_west
+  }
+
   if pair == @north_south { :north_south } else if pair == @east_west { :east_west } else { none }
 }
 
 pub fn Meeting.pair_on(self, side: Side) -> Int {
+  claim @north_south == @east_west or @side_of(result) == side
+
   if side is :north_south { @north_south } else { @east_west }
 }
 

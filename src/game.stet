@@ -17,6 +17,11 @@ pub data Player { name: Text, member_id: Text? = none }
 pub data Pair { id: Text, first: Player, second: Player }
 
 pub fn Pair.has(self, member_id: Str) -> Bool {
+  // The mutations, the saved-data rules and the claims about who sees what all call this, so they
+  // would agree on a mistake in it. Either partner counts, and a guest is never taken for a member.
+  claim result
+    == any player in [@first, @second] { player.member_id is some(id) and id == member_id }
+
   @first.member_id == member_id or @second.member_id == member_id
 }
 
@@ -53,6 +58,12 @@ pub fn Game.meetings_on(self, board: Int) -> List<Meeting> {
 }
 
 pub fn Game.meeting_at(self, board: Int, table: Int) -> Meeting? {
+  claim if result is some(found) {
+    @schedule.has(found) and found.table == table and found.plays(board)
+  } else {
+    every meeting in @schedule { meeting.table != table or not meeting.plays(board) }
+  }
+
   @schedule.first_where(meeting => meeting.table == table and meeting.plays(board))
 }
 
@@ -65,6 +76,11 @@ pub fn Game.side_of(self, member_id: Str, board: Int, table: Int) -> Side? {
         and meeting.plays(board)
         and @pair_of(member_id) == meeting.pair_on(side)
     }
+  }
+
+  // Nobody who sits there is turned away.
+  claim if @meeting_at(board, table) is some(meeting) and @pair_of(member_id) is some(pair) {
+    (result is none) == (pair != meeting.north_south and pair != meeting.east_west)
   }
 
   (try @meeting_at(board, table)).side_of(try @pair_of(member_id))
