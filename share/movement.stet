@@ -1,4 +1,6 @@
 // A movement says which pairs meet at each table in each round, and which boards they play.
+part proofs/movement
+
 import ./board { BoardNumber, Side, max_boards }
 
 pub table Movement | label: Str {
@@ -43,6 +45,38 @@ pub fn Meeting.pair_on(self, side: Side) -> Int {
   claim @north_south == @east_west or @side_of(result) == side
 
   if side is :north_south { @north_south } else { @east_west }
+}
+
+// Results are saved by board and table, and a pair's line on a traveller is found by their number.
+// So neither a table nor a pair may meet a board twice.
+pub fn is_playable(schedule: [Meeting], pairs: Int) -> Bool {
+  claim result
+    == ((every meeting in schedule { meeting.is_well_formed(pairs) }) and every i, a in schedule {
+      every j, b in schedule { i == j or not a.repeats(b) }
+    })
+
+  for at, meeting in schedule {
+    if not meeting.is_well_formed(pairs) { return false }
+    if schedule[..at].any(earlier => meeting.repeats(earlier)) { return false }
+  }
+
+  true
+}
+
+// It has two of the game's pairs, and lists no board twice.
+fn Meeting.is_well_formed(self, pairs: Int) -> Bool {
+  1 <= @north_south <= pairs
+    and 1 <= @east_west <= pairs
+    and @north_south != @east_west
+    and @boards.all(board => @boards.count(other => other == board) == 1)
+}
+
+// Whether the two give some board to the same table, or to the same pair.
+fn Meeting.repeats(self, other: Meeting) -> Bool {
+  (@table == other.table
+      or @side_of(other.north_south) is not none
+      or @side_of(other.east_west) is not none)
+    and @boards.any(board => other.plays(board))
 }
 
 pub fn table_count(pairs: Size) -> Size { (pairs + 1) / 2 }
@@ -100,18 +134,26 @@ pub fn Plan.problem(self, pairs: Size) -> Text? {
 // whoever would have met that pair sits out.
 pub fn Plan.schedule(self, pairs: Size) -> List<Meeting> {
   require @problem(pairs) is none
+  claim is_playable(result, pairs)
 
   tables = table_count(pairs)
   var meetings = List<Meeting>()
-  for round in 1..=@rounds {
-    for table in 1..=tables {
-      (north_south, east_west, set) = match @movement {
-        :howell => howell_lineup(tables, table, round)
-        :mitchell => mitchell_lineup(tables, table, round)
+  for round in 1..@rounds + 1 {
+    invariant every earlier in meetings { @gives(earlier, pairs) and earlier.round < round }
+    invariant is_playable(meetings, pairs)
+
+    for table in 1..tables + 1 {
+      invariant every earlier in meetings {
+        @gives(earlier, pairs) and (earlier.round, earlier.table) < (round, table)
       }
 
+      invariant is_playable(meetings, pairs)
+
+      (north_south, east_west, set) = @movement.lineup(tables, table, round)
       if north_south > pairs or east_west > pairs { continue }
-      meetings.push(Meeting { round, table, north_south, east_west, boards: @boards_in(set) })
+      meeting = Meeting { round, table, north_south, east_west, boards: @boards_in(set) }
+      proof stays_playable(self, pairs, meetings, meeting)
+      meetings.push(meeting)
     }
   }
 
@@ -124,6 +166,13 @@ fn Plan.boards_in(self, set: Int) -> List<BoardNumber> {
 
 // A table's North–South pair, its East–West pair and its set of boards.
 type Lineup = (Int, Int, Int)
+
+fn Movement.lineup(self, tables: Int, table: Int, round: Int) -> Lineup {
+  match self {
+    :howell => howell_lineup(tables, table, round)
+    :mitchell => mitchell_lineup(tables, table, round)
+  }
+}
 
 // Counts on from `start`, going back to 1 after `last`.
 fn count_on(start: Int, steps: Int, last: Int) -> Int { (start - 1 + steps).floor_mod(last) + 1 }

@@ -4,24 +4,86 @@ fn full_schedule(movement: Movement, pairs: Size) -> List<Meeting> {
 
 fn are_distinct(numbers: [Int]) -> Bool { Set.of(numbers).size == numbers.size }
 
-test "at every size, no pair meets a board or an opponent twice, or sits out twice" {
+// Every plan that a director can start play with.
+fn accepted_plans(movement: Movement, pairs: Size) -> List<Plan> {
+  counts = List.filled_by(max_boards, at => Count(at + 1))
+  counts
+    .flat_map(rounds => counts.map(boards_per_round => Plan { movement, rounds, boards_per_round }))
+    .filter(plan => plan.problem(pairs) is none)
+}
+
+fn boards_of(meetings: [Meeting]) -> List<Int> {
+  meetings.flat_map(meeting => meeting.boards.map(board => Int(board)))
+}
+
+test "a Howell takes 4 to 16 pairs, and a Mitchell 5 to 36" {
+  pairs = each(0..=38)
+  for (movement, fewest, most) in [(Movement.howell, 4, 16), (Movement.mitchell, 5, 36)] {
+    plans = accepted_plans(movement, pairs)
+    expect plans.is_empty() != (fewest <= pairs <= most)
+    expect plans.is_empty()
+      or plans.has(Plan { movement, rounds: movement.most_rounds(pairs), boards_per_round: 2 })
+  }
+}
+
+test "in every plan, no pair meets a board or an opponent twice, or sits out twice" {
   (movement, pairs) = (each(Movement.all), each(min_pairs..=max_pairs))
-  if not movement.suits(pairs) { return }
-  schedule = full_schedule(movement, pairs)
-  for pair in 1..=pairs {
-    own = schedule.filter(meeting => meeting.side_of(pair) is not none)
-    expect own.size >= movement.most_rounds(pairs) - pairs % 2
-    expect are_distinct(own.map(meeting => meeting.round))
-    expect are_distinct(own.flat_map(meeting => meeting.boards.map(board => Int(board))))
-    expect are_distinct(own.map(meeting => meeting.north_south + meeting.east_west - pair) + [pair])
+  for plan in accepted_plans(movement, pairs) {
+    schedule = plan.schedule(pairs)
+    for pair in 1..=pairs {
+      own = schedule.filter(meeting => meeting.side_of(pair) is not none)
+      expect own.size >= plan.rounds - pairs % 2
+      expect are_distinct(own.map(meeting => meeting.round))
+      expect are_distinct(boards_of(own))
+      expect are_distinct(
+        own.map(meeting => meeting.north_south + meeting.east_west - pair) + [pair]
+      )
+    }
+  }
+}
+
+test "in every plan, each round seats all who can play, and no table meets a board twice" {
+  (movement, pairs) = (each(Movement.all), each(min_pairs..=max_pairs))
+  for plan in accepted_plans(movement, pairs) {
+    schedule = plan.schedule(pairs)
+    expect schedule.size == plan.rounds * (pairs / 2)
+    expect schedule.all(meeting => 1 <= meeting.round <= plan.rounds)
+    expect schedule.all(meeting => 1 <= meeting.table <= (pairs + 1) / 2)
+    expect schedule.all(meeting => meeting.boards.size == plan.boards_per_round)
+    for table in 1..=table_count(pairs) {
+      own = schedule.filter(meeting => meeting.table == table)
+      expect are_distinct(own.map(meeting => meeting.round))
+      expect are_distinct(boards_of(own))
+    }
   }
 }
 
 test "a board is at one table at a time, unless the movement says that they're shared" {
   (movement, pairs) = (each(Movement.all), each(min_pairs..=max_pairs))
-  if not movement.suits(pairs) { return }
-  uses = full_schedule(movement, pairs).map(meeting => meeting.round * 100 + meeting.boards[0])
-  expect are_distinct(uses) != movement.shares_boards(pairs)
+  for plan in accepted_plans(movement, pairs) {
+    uses = plan.schedule(pairs)
+      .flat_map(meeting => meeting.boards.map(board => meeting.round * 100 + board))
+    expect are_distinct(uses) != movement.shares_boards(pairs)
+  }
+}
+
+test "a schedule isn't playable if it gives a board to a table or a pair twice" {
+  first = Meeting { round: 1, table: 1, north_south: 1, east_west: 2, boards: [1, 2] }
+  second = Meeting { round: 2, table: 2, north_south: 3, east_west: 4, boards: [2, 3] }
+  expect is_playable([first, second], 4)
+  expect is_playable([first, Meeting { ..first, round: 2, boards: [3, 4] }], 4)
+  faulty = each(
+    Meeting { ..second, table: 1 },
+    Meeting { ..second, north_south: 1 },
+    Meeting { ..second, north_south: 2 },
+    Meeting { ..second, east_west: 1 },
+    Meeting { ..second, east_west: 2 },
+    Meeting { ..second, east_west: 3 },
+    Meeting { ..second, east_west: 5 },
+    Meeting { ..second, north_south: 0 },
+    Meeting { ..second, boards: [3, 3] },
+  )
+  expect not is_playable([first, faulty], 4)
 }
 
 test "in a Mitchell of four tables, East–West skip a table after the second round" {
