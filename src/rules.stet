@@ -1,5 +1,6 @@
 // What `State.rules` asks of each row that changes. A row is none before it's added, and after it's
 // removed. The mutations make their own checks, so that they can explain a refusal.
+import ../share/movement { is_playable }
 import ./game { Game, Player, Stage }
 import ./table_result { ResultKey, TableResult }
 
@@ -22,7 +23,16 @@ pub fn keeps_seats(before: Game?, after: Game?) -> Bool {
   (some(was), some(now)) = (before, after) else return true
   was.stage is :signing_up
     or now.stage is :signing_up
-    or (was.pairs == now.pairs and was.schedule == now.schedule)
+    or (was.pairs == now.pairs and was.plan == now.plan and was.schedule == now.schedule)
+}
+
+// Nobody has a seat during sign-up. After that, no table or pair meets a board twice.
+pub fn is_well_seated(game: Game) -> Bool {
+  if game.stage is :signing_up {
+    game.schedule.is_empty()
+  } else {
+    is_playable(game.schedule, game.pairs.size)
+  }
 }
 
 pub fn gives_nobody_a_second_pair(before: Game?, after: Game?) -> Bool {

@@ -26,6 +26,19 @@ pub type State {
 
 pub State is store.Tables
 
+// `State.invariants` keeps these two true.
+pub spec fn State.games_are_well_seated(self) -> Bool {
+  every id: Text {
+    if @games.row(id) is some(saved) { rules.is_well_seated(saved) }
+  }
+}
+
+pub spec fn State.scores_are_readable(self) -> Bool {
+  every key: ResultKey {
+    if @results.row(key)?.score is some(saved) { saved.owner == key.0 }
+  }
+}
+
 pub data GameIndexes { current: store.Index<time.Date>, past: store.Index<time.Date> }
 
 pub GameIndexes is store.Indexes<Text, Game> {
@@ -114,5 +127,33 @@ pub State is saved_state.Stored {
     record_is_fixed = rulings.all_old_rows(before.rulings, _ => false)
     kept_record = tx.keeps_rule("the record of changes is never altered", record_is_fixed)
     proved require kept_record
+
+    // No mutation breaks the invariants below.
+    if not tx.skips_proof {
+      proved require if before.games_are_well_seated() { after.games_are_well_seated() }
+      proved require if before.scores_are_readable() { after.scores_are_readable() }
+    }
+  }
+
+  // These run after every change too, and a new release tests all the saved rows when it starts.
+  fn invariants(before: State, after: State, edit checks: saved_state.Checks) {
+    are_seated = after.games.all_changes(before.games, (_, _, now) => {
+      if now is some(saved) { rules.is_well_seated(saved) } else { true }
+    })
+
+    checks.guard_rule("no table or pair meets a board twice", are_seated)
+    proved require if before.games_are_well_seated() and checks.have_passed() {
+      after.games_are_well_seated()
+    }
+
+    // One that belonged to another game couldn't be read, and would drop out of the standings.
+    are_readable = after.results.all_changes(before.results, (key, _, now) => {
+      if now?.score is some(saved) { saved.owner == key.0 } else { true }
+    })
+
+    checks.guard_rule("a score belongs to its game", are_readable)
+    proved require if before.scores_are_readable() and checks.have_passed() {
+      after.scores_are_readable()
+    }
   }
 }

@@ -84,7 +84,15 @@ test "pairs and seats are fixed once play starts" {
   db = at_stage(each(:playing, :ended))
   expect rule_against(db, "di", it => it.pairs.swap(0, 1)).contains("are fixed")
   expect rule_against(db, "di", it => it.schedule.truncate(1)).contains("are fixed")
+  expect rule_against(db, "di", it => { it.plan = none }).contains("are fixed")
   expect rule_against(db, "di", it => { it.details.title = "Tuesday Pairs" }) == ""
+}
+
+test "play can't start with a schedule that gives a table the same board twice" {
+  var seated = at_stage(:playing).games.get("g") else panic("it was just saved")
+  expect rule_against(signing_up(), "di", it => { it = copy seated }) == ""
+  seated.schedule[1].table = 1
+  expect rule_against(signing_up(), "di", it => { it = copy seated }).contains("a board twice")
 }
 
 const first_key: ResultKey = ("g", 1, 1)
@@ -108,6 +116,12 @@ test "only a pair at the table enters a result, for their own side and during pl
   expect not may_save(at_stage(:playing), each("ed", "bo", "di"), :entered(:east_west))
   expect not may_save(at_stage(:ended), "ann", :entered(:east_west))
   expect not may_save(at_stage(:playing), "ann", each(:confirmed, :ruled))
+}
+
+test "a score can't be saved where its game couldn't read it" {
+  stray = TableResult { status: :entered(:east_west), score: Private("h", Score.points(420)) }
+  expect broken_rule(at_stage(:playing), "ann", db => db.results.put(first_key, stray))
+    .contains("belongs to its game")
 }
 
 test "only the opponents confirm a result, and just as it was entered" {
