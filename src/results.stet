@@ -17,6 +17,10 @@ export mutation enter(
   seen: Seen<Entry>,
   new_score: Score,
 ) {
+  claim if succeeds {
+    db.saved_score((game_id, seen.value.board, seen.value.table)) == new_score
+  }
+
   (key, side) = open_result(db, user, game_id, seen)
   if db.results.get(key)?.status == :entered(side.opposite()) {
     fail calls.invalid("Your opponents have entered this result. Confirm it, or dispute it first.")
@@ -26,6 +30,12 @@ export mutation enter(
 }
 
 export mutation confirm(user: User, edit db: State, game_id: Text, seen: Seen<Entry>) {
+  // The score that comes to count is the one that was on their screen.
+  spec seen_key = (game_id, seen.value.board, seen.value.table)
+  claim if succeeds {
+    db.results.row(seen_key)?.status == :confirmed and db.saved_score(seen_key) == seen.value.score
+  }
+
   (key, side) = open_result(db, user, game_id, seen)
   db.results.put(key, TableResult { ..opponents_entry(db, key, side), status: :confirmed })
 }

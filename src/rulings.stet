@@ -2,7 +2,7 @@
 import calls { Seen }
 import server/backend { Tx, User }
 import server/private_rows { Private }
-import ../share/entry { Entry }
+import ../share/entry { Entry, Status }
 import ../share/score { Score }
 import ./access
 import ./account
@@ -19,6 +19,14 @@ export mutation set_result(
   new_score: Score?,
   reason: Reason,
 ) {
+  // `State.rules` ties the record to what's saved. This ties that to what the director asked for.
+  spec key = (game_id, seen.value.board, seen.value.table)
+  claim if succeeds {
+    db.saved_score(key) == new_score
+      and db.results.row(key)?.status
+        == if new_score is none { Status.not_played } else { Status.ruled }
+  }
+
   viewer = access.viewer(db, user, game_id)
   (board, table) = (seen.value.board, seen.value.table)
   current = access.entry_to_correct(db, viewer, board, table)

@@ -1,8 +1,9 @@
+import tasks
 import test_tabs { css }
-import server/scenarios
-import ./evening { in_play }
+import server/scenarios { wait }
+import ./evening { Evening, in_play }
 import ./main { play }
-import ./people { id_of }
+import ./people { id_of, invited }
 import ./travellers { table_rows }
 
 with scenarios
@@ -29,6 +30,62 @@ test "the director corrects a confirmed result, and the pair can see why" with t
     desk.click("They didn't play this board")
     desk.click("Save result")
     expect club.entry(club.ann, 1).status == :not_played
+  })
+}
+
+test "each record says who changed what and when, in order, even past the ninth" {
+  play(() => {
+    (club, (kim, _)) = (in_play(), invited("kim", :director))
+    club.enter(club.ann, 1, 420)
+    club.rule(club.ann, 1, none)
+    wait(1h)
+    kim.send(
+      Server.rulings.set_result(club.id, Seen.of(club.entry(club.ann, 1)), :points(0), "Late play")
+    )
+    for tens in 1..=9 { club.rule(club.ann, 1, :points(10 * tens)) }
+    club.rule(club.bo, 1, :points(-50))
+
+    records = records_at(club, 1)
+    expect records[..3].map(it => (copy it.director, it.old_score, it.new_score, copy it.reason))
+      == [
+        ("Admin", some(:points(420)), none, ""),
+        ("kim", none, some(:points(0)), "Late play"),
+        ("Admin", some(:points(0)), some(:points(10)), ""),
+      ]
+    expect 1h <= records[1].at - records[0].at < 61m
+    expect records.size == 11 and records[10].new_score == :points(90)
+    for at in 1..records.size { expect records[at].old_score == records[at - 1].new_score }
+    expect records_at(club, 2).map(it => (it.old_score, it.new_score))
+      == [(none, some(:points(-50)))]
+  })
+}
+
+// The records of board 1 at this table, as the director is shown them.
+fn records_at(club: Evening, table: Int) -> List<Ruling> {
+  lines = club.director.send(Server.travellers.of_board(club.id, 1)).lines else []
+  sources = lines.filter_map(line => line.source)
+  sources.filter(source => source.entry.table == table).flat_map(source => source.rulings)
+}
+
+test "if two directors correct a result at once, only the one that's kept is recorded" {
+  play(() => {
+    (club, (kim, _)) = (in_play(), invited("kim", :director))
+    club.agree(1, club.ann, club.di, 420)
+    (directors, seen) = ([copy club.director, kim], club.entry(club.ann, 1))
+    scores = [Score.points(450), Score.points(-50)]
+    simulate(only: [], () => {
+      replies = tasks.map_index(2, i => {
+        directors[i].post_call(Server.rulings.set_result(club.id, Seen.of(seen), scores[i], ""))
+      })
+
+      expect replies.count(reply => reply.contains("has just changed")) == 1
+      kept = if replies[0].status() == 200 { 0 } else { 1 }
+      expect club.entry(club.ann, 1).score == scores[kept]
+      expect records_at(club, 1) is [only]
+        and only.director == ["Admin", "kim"][kept]
+        and only.old_score == :points(420)
+        and only.new_score == scores[kept]
+    })
   })
 }
 

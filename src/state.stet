@@ -5,6 +5,7 @@ import server/members
 import server/private_rows { Private }
 import server/saved_state
 import server/store
+import ../share/score { Score }
 import ./game { Game }
 import ./roles { Role }
 import ./rules
@@ -36,6 +37,34 @@ pub spec fn State.games_are_well_seated(self) -> Bool {
 pub spec fn State.scores_are_readable(self) -> Bool {
   every key: ResultKey {
     if @results.row(key)?.score is some(saved) { saved.owner == key.0 }
+  }
+}
+
+// The score that's saved, whoever may see it. Only a claim can call this.
+pub spec fn State.saved_score(self, key: ResultKey) -> Score? {
+  (try @results.row(key)?.score).read(private_rows.read_as(key.0))
+}
+
+// Each record that a change adds names the director who made it, the time, and the score before and
+// after. It comes last among that result's records.
+spec fn State.has_true_records_since(
+  self,
+  before: State,
+  user_id: Str,
+  now: Moment,
+  is_director: Bool,
+) -> Bool {
+  every key: (Text, Int, Int, Int) {
+    if before.rulings.row(key) is none and @rulings.row(key) is some(added) {
+      (game_id, board, table, number) = key
+      is_director
+        and added.read(private_rows.read_as(game_id)) is some(ruling)
+        and ruling.director == (before.names.row(user_id) else "")
+        and ruling.at == now
+        and ruling.old_score == before.saved_score((game_id, board, table))
+        and ruling.new_score == @saved_score((game_id, board, table))
+        and number == before.rulings.count_under((game_id, board, table)) + 1
+    }
   }
 }
 
@@ -123,6 +152,11 @@ pub State is saved_state.Stored {
 
     kept_recording = tx.keeps_rule("a director's change is recorded", is_recorded)
     proved require kept_recording
+
+    // Looking inside a record or a score is for access.stet alone, so this is proved, and not run.
+    if not tx.skips_proof {
+      proved require after.has_true_records_since(before, tx.user_id, tx.now, is_director)
+    }
 
     record_is_fixed = rulings.all_old_rows(before.rulings, _ => false)
     kept_record = tx.keeps_rule("the record of changes is never altered", record_is_fixed)
