@@ -84,6 +84,15 @@ pub fn may_see_board(db: State, who: Viewer, board: Int) -> Bool {
 pub fn may_see_standings(who: Viewer) -> Bool { who.game.stage is :ended }
 
 pub fn check_may_see_scorecard(who: Viewer, pair: Int) {
+  // During play it's only for the pair themselves, and not even for a director.
+  claim if succeeds {
+    1 <= pair <= who.game.pairs.size
+      and (who.game.stage is :ended or who.game.pairs[pair - 1].has(who.member_id))
+  }
+
+  claim if who.game.pair_of(who.member_id) == pair { succeeds }
+  claim if who.game.stage is :ended and 1 <= pair <= who.game.pairs.size { succeeds }
+
   if not (1 <= pair <= who.game.pairs.size) { fail calls.not_found("This game has no such pair.") }
   if who.pair() != pair and not may_see_standings(who) {
     fail calls.forbidden("Other pairs' scorecards stay hidden until play ends.")
@@ -93,11 +102,26 @@ pub fn check_may_see_scorecard(who: Viewer, pair: Int) {
 // Whether they may be told who made a result that they can see. If pairs were told during play,
 // they could add up the standings.
 pub fn may_see_source(who: Viewer, board: Int, table: Int) -> Bool {
+  claim result != is_source_hidden(who, board, table)
+
   who.game.stage is :ended or who.is_director or who.side_at(board, table) is not none
 }
 
+pub spec fn sits_at(who: Viewer, board: Int, table: Int) -> Bool {
+  who.game.meeting_at(board, table) is some(meeting)
+    and who.game.pair_of(who.member_id) is some(pair)
+    and (pair == meeting.north_south or pair == meeting.east_west)
+}
+
+// During play, only a director is told who made a result at another table.
+pub spec fn is_source_hidden(who: Viewer, board: Int, table: Int) -> Bool {
+  who.game.stage is :signing_up | :playing
+    and not who.is_director
+    and not sits_at(who, board, table)
+}
+
 // The brief's rule, with what we add for directors and onlookers.
-spec fn is_hidden(db: State, who: Viewer, board: Int) -> Bool {
+pub spec fn is_hidden(db: State, who: Viewer, board: Int) -> Bool {
   has_own_result = any table: Int {
     who.game.side_of(who.member_id, board, table) is not none
       and db.results.row((who.game_id, board, table))?.status is some(:confirmed | :ruled)
@@ -107,9 +131,22 @@ spec fn is_hidden(db: State, who: Viewer, board: Int) -> Bool {
   who.game.stage is not :ended and not has_own_result and (is_playing or not who.is_director)
 }
 
+// A table sees its own score. Others wait for the board to open, and then only a director sees one
+// that doesn't count yet.
+pub spec fn is_score_hidden(db: State, who: Viewer, board: Int, table: Int) -> Bool {
+  counts = db.results.row((who.game_id, board, table))?.status is some(:confirmed | :ruled)
+  not sits_at(who, board, table) and (is_hidden(db, who, board) or not (counts or who.is_director))
+}
+
 // This is the only way to read a saved score.
 pub fn score(db: State, who: Viewer, board: Int, table: Int) -> Score? {
-  claim if is_hidden(db, who, board) and who.side_at(board, table) is none { result is none }
+  claim if is_hidden(db, who, board) and not sits_at(who, board, table) { result is none }
+  claim result
+    == if is_score_hidden(db, who, board, table) {
+      none
+    } else {
+      db.saved_score((who.game_id, board, table))
+    }
 
   saved = try db.results.get(who.key(board, table))
   is_shown = who.side_at(board, table) is not none
@@ -133,6 +170,17 @@ pub fn may_correct(db: State, who: Viewer, board: Int) -> Bool {
 }
 
 pub fn entry_to_correct(db: State, who: Viewer, board: BoardNumber, table: Int) -> Entry {
+  // A director who is playing can't correct a board that's still hidden from them, at any table.
+  claim if succeeds { who.is_director and not is_hidden(db, who, board) }
+
+  // Nothing else stops a director, unless it's their own table during play.
+  claim if who.is_director
+      and who.game.stage is not :signing_up
+      and who.game.meeting_at(board, table) is not none
+      and not is_hidden(db, who, board) {
+    succeeds or (who.game.stage is :playing and sits_at(who, board, table))
+  }
+
   if not who.is_director {
     fail calls.forbidden("Only a director can correct a result.")
   }
@@ -155,7 +203,7 @@ pub fn entry_to_correct(db: State, who: Viewer, board: BoardNumber, table: Int) 
 
 // This is the only way to read a saved ruling, which tells a result and who made it.
 pub fn rulings(db: State, who: Viewer, board: Int, table: Int) -> List<Ruling> {
-  claim if is_hidden(db, who, board) { result.is_empty() }
+  claim if is_hidden(db, who, board) or is_source_hidden(who, board, table) { result.is_empty() }
 
   if not (may_see_board(db, who, board) and may_see_source(who, board, table)) { return [] }
   saved = db.rulings.all().under(who.key(board, table)).values()
