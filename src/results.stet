@@ -17,8 +17,13 @@ export mutation enter(
   seen: Seen<Entry>,
   new_score: Score,
 ) {
-  claim if succeeds {
-    db.saved_score((game_id, seen.value.board, seen.value.table)) == new_score
+  spec seen_key = (game_id, seen.value.board, seen.value.table)
+  claim if succeeds { db.saved_score(seen_key) == new_score }
+
+  // Either pair at the table can make the first entry.
+  claim if acting_side(old db, user, game_id, seen.value) is not none
+      and seen.value.status is none {
+    succeeds
   }
 
   (key, side) = open_result(db, user, game_id, seen)
@@ -36,11 +41,18 @@ export mutation confirm(user: User, edit db: State, game_id: Text, seen: Seen<En
     db.results.row(seen_key)?.status == :confirmed and db.saved_score(seen_key) == seen.value.score
   }
 
+  claim succeeds == may_answer(old db, user, game_id, seen.value)
+
   (key, side) = open_result(db, user, game_id, seen)
   db.results.put(key, TableResult { ..opponents_entry(db, key, side), status: :confirmed })
 }
 
 export mutation dispute(user: User, edit db: State, game_id: Text, seen: Seen<Entry>) {
+  claim succeeds == may_answer(old db, user, game_id, seen.value)
+  claim if succeeds {
+    db.results.row((game_id, seen.value.board, seen.value.table))?.status is some(:disputed(_))
+  }
+
   (key, side) = open_result(db, user, game_id, seen)
   db.results.put(key, TableResult {
     ..opponents_entry(db, key, side),
@@ -66,4 +78,23 @@ fn opponents_entry(db: State, key: ResultKey, side: Side) -> TableResult {
   saved = db.results.get(key) else fail calls.invalid("Nobody has entered this result yet.")
   if saved.status is :entered(by) | :disputed(by) and by != side { return saved }
   fail calls.forbidden("Your pair entered this result, so your opponents have to check it.")
+}
+
+// The user's side, if they're playing at this result's table and their screen is up to date.
+spec fn acting_side(db: State, user: User, game_id: Text, shown: Entry) -> Side? {
+  played = try db.games.row(game_id)
+  key = (game_id, shown.board, shown.table)
+  is_current = shown.status == db.results.row(key)?.status and shown.score == db.saved_score(key)
+  if played.stage is :playing and is_current {
+    played.side_of(user.id, shown.board, shown.table)
+  } else {
+    none
+  }
+}
+
+// Whether they can confirm or dispute it, which takes an entry from the other side.
+spec fn may_answer(db: State, user: User, game_id: Text, shown: Entry) -> Bool {
+  acting_side(db, user, game_id, shown) is some(side)
+    and shown.status is some(:entered(by) | :disputed(by))
+    and by != side
 }
