@@ -42,13 +42,65 @@ pub proof fn opponents_share_the_maximum(deal: [Played], at: Size) {
     == award(deal, at, :north_south).available
 }
 
+pub spec fn took_part(pair: Int, deal: [Played]) -> Bool {
+  any played in deal { played.north_south == pair or played.east_west == pair }
+}
+
+// The brief's scoring of a deal, which the claims about each screen's figures go by.
+pub spec fn points_due(pair: Int, deal: [Played]) -> Int {
+  at = deal.find_where(played => played.north_south == pair or played.east_west == pair)
+    else return 0
+  beaten = if deal[at].north_south == pair {
+    deal.count(other => other.points < deal[at].points)
+  } else {
+    deal.count(other => other.points > deal[at].points)
+  }
+
+  2 * beaten + deal.count(other => other.points == deal[at].points) - 1
+}
+
+pub spec fn points_at_stake(pair: Int, deal: [Played]) -> Int {
+  if took_part(pair, deal) { 2 * (deal.size - 1) } else { 0 }
+}
+
+pub spec fn lists_each_pair_once(deal: [Played]) -> Bool {
+  every i, a in deal {
+    every j, b in deal {
+      a.north_south != b.east_west
+        and (i == j or (a.north_south != b.north_south and a.east_west != b.east_west))
+    }
+  }
+}
+
 // This is 0 out of 0 if the pair didn't play the deal.
 pub fn award_to(pair: Int, deal: [Played]) -> Tally {
+  claim result.earned == points_due(pair, deal) and result.available == points_at_stake(pair, deal)
+
+  // They get the award for their own line, and for their own side of it.
+  claim if lists_each_pair_once(deal) {
+    every line, played in deal {
+      (if played.north_south == pair { result == award(deal, line, :north_south) })
+        and (if played.east_west == pair { result == award(deal, line, :east_west) })
+    }
+  }
+
   at = deal.find_where(played => played.has(pair)) else return Tally {}
   award(deal, at, if deal[at].north_south == pair { :north_south } else { :east_west })
 }
 
+// The same for the figures that the screens get, where the maximum is two for each other table.
+pub proof fn opponents_are_awarded_the_maximum(deal: [Played], at: Size) {
+  require at < deal.size and lists_each_pair_once(deal)
+
+  spec ours = award_to(deal[at].north_south, deal)
+  spec theirs = award_to(deal[at].east_west, deal)
+  claim ours.earned + theirs.earned == ours.available == theirs.available == 2 * (deal.size - 1)
+}
+
 pub fn total(pair: Int, deals: [Deal]) -> Tally {
+  claim result.earned == deals.sum(deal => points_due(pair, deal))
+  claim result.available == deals.sum(deal => points_at_stake(pair, deal))
+
   Tally {
     earned: deals.sum(deal => award_to(pair, deal).earned),
     available: deals.sum(deal => award_to(pair, deal).available),
@@ -65,12 +117,21 @@ pub proof fn an_unplayed_deal_is_left_out(pair: Int, deals: [Deal], at: Size, ot
 }
 
 pub fn deals_played(pair: Int, deals: [Deal]) -> Int {
+  claim result == deals.count(deal => took_part(pair, deal))
+
   deals.count(deal => deal.any(played => played.has(pair)))
+}
+
+pub spec fn has_higher_percentage(a: Tally, b: Tally) -> Bool {
+  a.available > 0 and b.available > 0 and a.earned * b.available - b.earned * a.available > 0
 }
 
 // A pair that had no points available has no place.
 pub fn place(own: Tally, field: [Tally]) -> Int? {
   claim (result is none) == (own.available == 0)
+  claim if result is some(number) {
+    number - 1 == field.count(other => has_higher_percentage(other, own))
+  }
 
   if own.available == 0 { return none }
   1 + field.count(other => other.beats(own))
