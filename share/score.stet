@@ -36,6 +36,12 @@ pub type Score = points(Points) | contract(Contract)
 
 // What `side` won on the deal, which is negative if they lost.
 pub fn Score.points_for(self, side: Side, board: BoardNumber) -> Points {
+  claim match self {
+    :points(entered) => result == if side is :north_south { entered } else { -entered }
+    :contract(bid) =>
+      result != 0 and (result > 0) == ((bid.tricks >= bid.level + 6) == (bid.declarer.side == side))
+  }
+
   (points, scorer) = match self {
     :points(entered) => (entered, Side.north_south)
     :contract(contract) => (

@@ -134,7 +134,7 @@ pub spec fn is_hidden(db: State, who: Viewer, board: Int) -> Bool {
 // A table sees its own score. Others wait for the board to open, and then only a director sees one
 // that doesn't count yet.
 pub spec fn is_score_hidden(db: State, who: Viewer, board: Int, table: Int) -> Bool {
-  counts = db.results.row((who.game_id, board, table))?.status is some(:confirmed | :ruled)
+  counts = db.counts((who.game_id, board, table))
   not sits_at(who, board, table) and (is_hidden(db, who, board) or not (counts or who.is_director))
 }
 

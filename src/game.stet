@@ -48,6 +48,17 @@ pub fn Game.pair_of(self, member_id: Str) -> Int? {
 }
 
 pub fn Game.boards(self) -> List<BoardNumber> {
+  // The standings add up these boards, so each one that's played has to be here, just once.
+  claim every meeting in @schedule {
+    every board in meeting.boards { result.has(board) }
+  }
+
+  claim every board in result {
+    any meeting in @schedule { meeting.boards.has(board) }
+  }
+
+  claim every at in 1..result.size { result[at - 1] < result[at] }
+
   var numbers = @schedule.flat_map(meeting => meeting.boards).sorted()
   numbers.dedup()
   numbers

@@ -35,6 +35,13 @@ pub fn is_well_seated(game: Game) -> Bool {
   }
 }
 
+// So a board and a table, by which a result is saved, never stand for two meetings.
+pub proof fn a_table_meets_a_board_once(game: Game, board: Int, a: Size, b: Size) {
+  require a < game.schedule.size and b < game.schedule.size and is_well_seated(game)
+  require game.schedule[a].plays(board) and game.schedule[b].plays(board)
+  claim a == b or game.schedule[a].table != game.schedule[b].table
+}
+
 pub fn gives_nobody_a_second_pair(before: Game?, after: Game?) -> Bool {
   now = after else return true
   now.pairs.all(pair => {

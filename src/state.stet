@@ -40,6 +40,11 @@ pub spec fn State.scores_are_readable(self) -> Bool {
   }
 }
 
+// Whether this result has been confirmed, or set by a director.
+pub spec fn State.counts(self, key: ResultKey) -> Bool {
+  @results.row(key)?.status is some(:confirmed | :ruled)
+}
+
 // The score that's saved, whoever may see it. Only a claim can call this.
 pub spec fn State.saved_score(self, key: ResultKey) -> Score? {
   (try @results.row(key)?.score).read(private_rows.read_as(key.0))

@@ -1,4 +1,6 @@
 // A board's traveller lists its results from every table.
+part proofs/travellers
+
 import server/backend { User }
 import ../share/board { BoardNumber }
 import ../share/entry { Entry }
@@ -46,8 +48,45 @@ export query of_board(user: User, db: State, game_id: Text, number: BoardNumber)
   }
 }
 
+// Each table's result on a board, as it's saved, if it's been confirmed or set by a director.
+pub spec fn saved_deal(db: State, viewer: Viewer, board: BoardNumber) -> [Played] {
+  viewer.game.schedule
+    .filter(meeting => meeting.plays(board))
+    .filter_map(meeting => saved_line(db, viewer.game_id, board, meeting))
+}
+
+spec fn saved_line(db: State, game_id: Text, board: BoardNumber, meeting: Meeting) -> Played? {
+  key = (game_id, board, meeting.table)
+  if not db.counts(key) { return none }
+  Played {
+    north_south: meeting.north_south,
+    east_west: meeting.east_west,
+    points: (try db.saved_score(key)).points_for(:north_south, board),
+  }
+}
+
+// In the rows that the server saves, no result that counts is lost, and no pair has two.
+pub proof fn each_result_counts_once(db: State, viewer: Viewer, board: BoardNumber) {
+  require db.games_are_well_seated() and db.scores_are_readable()
+  require db.games.row(viewer.game_id) == viewer.game
+
+  claim saved_deal(db, viewer, board).size == viewer.game.schedule.count(
+    meeting => meeting.plays(board) and db.counts((viewer.game_id, board, meeting.table))
+  )
+  claim matchpoints.lists_each_pair_once(saved_deal(db, viewer, board))
+
+  no_line_is_lost(db, viewer.game_id, board, viewer.game.schedule)
+  no_pair_has_two_lines(db, viewer.game_id, board, viewer.game.schedule)
+}
+
 // The results that count on a board. There are none if it's hidden from the viewer.
 pub fn counted(db: State, viewer: Viewer, board: BoardNumber) -> Deal {
+  claim if access.is_hidden(db, viewer, board) {
+    result.is_empty()
+  } else {
+    identical(result, saved_deal(db, viewer, board))
+  }
+
   viewer.game.meetings_on(board).filter_map(meeting => {
     Entry { status, score, .. } = access.entry(db, viewer, board, meeting.table)
     if not (try status).counts() { return none }
