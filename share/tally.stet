@@ -15,5 +15,5 @@ pub fn Tally.percentage(self) -> Int? {
 
 // This compares the exact fractions, since two that differ can round to the same percentage.
 pub fn Tally.beats(self, other: Tally) -> Bool {
-  @earned * other.available > other.earned * @available
+  i128(@earned) * other.available > i128(other.earned) * @available
 }

@@ -99,6 +99,12 @@ pub fn Game.side_of(self, member_id: Str, board: Int, table: Int) -> Side? {
 
 // Only in a Mitchell does a pair keep one direction all evening.
 pub fn Game.direction_of(self, pair: Int) -> Side? {
+  claim if result is some(side) {
+    @plan?.movement == :mitchell and any meeting in @schedule { meeting.pair_on(side) == pair }
+  } else {
+    @plan?.movement != :mitchell or every meeting in @schedule { meeting.side_of(pair) is none }
+  }
+
   if @plan?.movement != :mitchell { return none }
   (try @schedule.first_where(meeting => meeting.side_of(pair) is not none)).side_of(pair)
 }
