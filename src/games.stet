@@ -37,6 +37,18 @@ export query list(user: User, db: State, before: Text?) -> Calendar {
 }
 
 fn listed(db: State, viewer: Viewer) -> ListedGame {
+  claim if viewer.game.stage is not :ended {
+    result.winners.is_empty() and result.my_standing is none
+  }
+
+  claim every row in result.winners {
+    row.place?.number == 1 and standings.has_own_results(row, db, viewer)
+  }
+
+  claim if result.my_standing is some(row) {
+    row.pair.number == viewer.pair() and standings.has_own_results(row, db, viewer)
+  }
+
   ranked = standings.ranked(db, viewer) else []
   ListedGame {
     id: viewer.game_id,

@@ -25,6 +25,8 @@ pub data Standing {
 pub data Standings { rows: List<Standing>, counts: Counts }
 
 export query of_game(user: User, db: State, game_id: Text) -> Standings? {
+  claim if succeeds { (result is none) == (db.games.row(game_id)?.stage != :ended) }
+
   viewer = access.viewer(db, user, game_id)
   Standings { rows: try ranked(db, viewer), counts: progress.so_far(db, viewer).counts }
 }

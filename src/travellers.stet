@@ -65,6 +65,14 @@ spec fn saved_line(db: State, game_id: Text, board: BoardNumber, meeting: Meetin
   }
 }
 
+// Whether this is what the pair gets for the board's saved results. It's 0 of 0 while they're
+// hidden.
+pub spec fn is_due(tally: Tally, pair: Int, db: State, viewer: Viewer, board: BoardNumber) -> Bool {
+  if access.is_hidden(db, viewer, board) { return tally.available == 0 }
+  tally.earned == matchpoints.points_due(pair, saved_deal(db, viewer, board))
+    and tally.available == matchpoints.points_at_stake(pair, saved_deal(db, viewer, board))
+}
+
 // In the rows that the server saves, no result that counts is lost, and no pair has two.
 pub proof fn each_result_counts_once(db: State, viewer: Viewer, board: BoardNumber) {
   require db.games_are_well_seated() and db.scores_are_readable()
@@ -96,16 +104,58 @@ pub fn counted(db: State, viewer: Viewer, board: BoardNumber) -> Deal {
 }
 
 fn lines_of(db: State, viewer: Viewer, board: BoardNumber) -> List<TravellerLine> {
+  claim every line in result {
+    any meeting in viewer.game.schedule {
+      meeting.plays(board) and is_line_for(line, meeting, db, viewer, board)
+    }
+  }
+
+  // No table is left out if the viewer may see its score.
+  claim every meeting in viewer.game.schedule {
+    if meeting.plays(board) and access.score(db, viewer, board, meeting.table) is not none {
+      any line in result { is_line_for(line, meeting, db, viewer, board) }
+    }
+  }
+
   deal = counted(db, viewer, board)
-  viewer.game.meetings_on(board)
-    .map(meeting => TravellerLine {
-      score: access.score(db, viewer, board, meeting.table),
-      north_south: award_to(meeting.north_south, deal),
-      east_west: award_to(meeting.east_west, deal),
-      source: source_of(db, viewer, board, meeting),
-    })
+  meetings = viewer.game.meetings_on(board)
+  lines = meetings.map(meeting => TravellerLine {
+    score: access.score(db, viewer, board, meeting.table),
+    north_south: award_to(meeting.north_south, deal),
+    east_west: award_to(meeting.east_west, deal),
+    source: source_of(db, viewer, board, meeting),
+  })
+
+  shown = lines
     .filter(line => line.score is not none or line.source is not none)
     .sorted_by(line => best_first(line.score, board))
+  prove every at, meeting in meetings { is_line_for(lines[at], meeting, db, viewer, board) }
+  prove every line in lines { line.score is none or shown.has(line) }
+  prove every at, meeting in meetings {
+    lines[at].score is none or any line in shown { is_line_for(line, meeting, db, viewer, board) }
+  }
+
+  shown
+}
+
+// The line has that table's score, and its two pairs' points. It names them only if it may.
+spec fn is_line_for(
+  line: TravellerLine,
+  meeting: Meeting,
+  db: State,
+  viewer: Viewer,
+  board: BoardNumber,
+) -> Bool {
+  opaque
+  line.score == access.score(db, viewer, board, meeting.table)
+    and is_due(line.north_south, meeting.north_south, db, viewer, board)
+    and is_due(line.east_west, meeting.east_west, db, viewer, board)
+    and (line.source is none) == access.is_source_hidden(viewer, board, meeting.table)
+    and if line.source is some(source) {
+      source.entry.table == meeting.table
+        and source.north_south.number == meeting.north_south
+        and source.east_west.number == meeting.east_west
+    }
 }
 
 fn source_of(db: State, viewer: Viewer, board: BoardNumber, meeting: Meeting) -> Source? {
