@@ -1,19 +1,21 @@
 import calls { Seen }
 import server/access_test { Customer }
-import server/scenarios { Reply, TestClient, anonymous }
+import server/scenarios { Reply, TestClient, anonymous, checkpoint }
 import server/two_worlds
 import ../share/movement { Plan }
 import ../share/score { Contract }
-import ./account { joined, signed_in }
+import ./account { joined, mailed_code, signed_in }
 import ./evening { Evening, in_play, signed_up, small_howell }
 import ./games { monday_pairs }
 import ./main { play }
 import ./pairs { sign_up }
 import ./people { id_of, invited }
+import ./reset
 import ./results
 import ./roles { Role }
 import ./rulings
 import ./travellers
+import ./stages
 
 // This fails if a user can see or change what's another's, or use what's only for staff. It finds
 // each export by itself, so keep it when you replace the example. If the app is meant to share
@@ -36,13 +38,26 @@ test "each route keeps users apart" with scenarios {
 test "only directors can tell what a member's email address is" with scenarios {
   set_time_limit(5m)
   two_worlds.run(play, worlds => {
-    (admin, (bo, _)) = (signed_in("admin"), invited("bo"))
+    club = signed_up()
+    (admin, bo) = (club.director, club.bo)
     _ = worlds.secretly_either(
       owner: admin,
-      outsiders: [bo, anonymous()],
-      () => admin.post_call(Server.people.invite("Ann", "ann@example.com", :member)),
-      () => admin.post_call(Server.people.invite("Ann", "amy@example.com", :member)),
+      outsiders: [copy bo, anonymous()],
+      () => admin.post_call(Server.people.invite("Eve", "eve@example.com", :member)),
+      () => admin.post_call(Server.people.invite("Eve", "eva@example.com", :member)),
     )
+
+    last_pair = admin.send(Server.games.overview(club.id)).pairs[3]
+    admin.send(Server.pairs.move(club.id, last_pair.id, none))
+    admin.send(club.starting(small_howell))
+    club.enter(club.cy, 1, 420)
+    club.dispute(bo, 1)
+    club.confirm(bo, 1)
+    ruling = Server.rulings.set_result(club.id, Seen.of(club.entry(bo, 1)), :points(50), "")
+    expect bo.send(ruling) fails e and e.kind is :forbidden
+    expect anonymous().send(ruling) fails e and e.kind is :signed_out
+    admin.send(ruling)
+    use_and_withdraw_invitations(club, [copy bo, anonymous()])
   })
 }
 
@@ -61,17 +76,27 @@ test "nothing tells a result to a pair whose own isn't confirmed, a playing dire
       club.agree(2, club.ann, club.di, 90)
       _ = worlds.secretly_either(
         owner: club.director,
-        outsiders: [copy club.ann, onlooker],
+        outsiders: [copy club.ann, copy onlooker],
         () => set_first_board(club, club.bo, :points(450)),
         () => set_first_board(club, club.bo, :points(-50)),
       )
 
       // A right guess mustn't get a different refusal from a wrong one.
       guess = Seen.of(Entry { board: 1, table: 2, status: :ruled, score: :points(450) })
-      _ = club.ann.post_call(Server.results.enter(club.id, guess, :points(0)))
-      _ = club.ann.post_call(Server.results.confirm(club.id, guess))
-      _ = club.ann.post_call(Server.results.dispute(club.id, guess))
-      _ = club.ann.post_call(Server.rulings.set_result(club.id, guess, none, ""))
+      for outsider in [copy club.ann, copy onlooker] {
+        _ = outsider.post_call(Server.results.enter(club.id, guess, :points(0)))
+        _ = outsider.post_call(Server.results.confirm(club.id, guess))
+        _ = outsider.post_call(Server.results.dispute(club.id, guess))
+        _ = outsider.post_call(Server.rulings.set_result(club.id, guess, none, ""))
+      }
+
+      // Nor may a call that works, such as correcting a board that she can see.
+      ruling =
+        Server.rulings.set_result(club.id, Seen.of(club.entry(club.ann, 2)), :points(120), "")
+      expect club.ann.post_call(ruling).status() == if role is :director { 200 } else { 403 }
+      club.enter(club.bo, 5, 100)
+      club.dispute(club.ann, 5)
+      use_and_withdraw_invitations(club, [copy club.ann, onlooker])
     },
     except: ["POST /_calls/stages/end_play"],
   )
@@ -96,7 +121,7 @@ test "nothing tells a pair which of the others did better on a board" with scena
     }
 
     club.director.send(club.starting(Plan { movement: :mitchell, rounds: 3, boards_per_round: 1 }))
-    club.agree(1, club.ann, club.di, 170)
+    club.enter(club.di, 1, 170)
     _ = worlds.secretly_either(
       owner: club.director,
       outsiders: [copy club.ann],
@@ -109,8 +134,25 @@ test "nothing tells a pair which of the others did better on a board" with scena
         set_first_board(club, club.cy, four_spades)
       },
     )
-    _ = club.ann.post_call(Server.travellers.of_board(club.id, 1))
+    club.dispute(club.ann, 1)
+    club.confirm(club.ann, 1)
+    expect club.ann.send(Server.travellers.of_board(club.id, 1)).lines?.size == 3
+    use_and_withdraw_invitations(club, [copy club.ann])
   })
+}
+
+// These two writes need a fresh invitation, which two_worlds can't make up.
+fn use_and_withdraw_invitations(club: Evening, outsiders: [TestClient]) {
+  for at, outsider in outsiders {
+    (name, since) = ("newcomer{at}", checkpoint())
+    club.director.send(Server.people.invite(name, "{name}@example.com", :member))
+    outsider.send(Server.reset.set_password(mailed_code(name, since), "a-password"))
+
+    club.director.send(Server.people.invite("Zed", "mistake{at}@example.com", :member))
+    is_director = outsider.send(Server.account.is_director()) catch _ { false }
+    withdrawing = Server.people.withdraw(id_of(club.director, "mistake{at}"))
+    expect (outsider.post_call(withdrawing).status() == 200) == is_director
+  }
 }
 
 fn set_first_board(club: Evening, player: TestClient, new_score: Score) -> Reply {
@@ -132,11 +174,14 @@ fn set_up_users(name: Str) -> Customer {
   ((clerk, _), (leaver, leaver_id)) =
     (invited("clerk-{name}", :director), invited("left-{name}", :director))
   rival = joined("rival-{name}")
-  start_a_game(name, admin, user, rival)
   game_id = admin.send(Server.games.create(monday_pairs()))
   sign_up(user, game_id, "{name}'s guest")
   user.send(Server.pairs.remove(game_id, user.send(Server.games.overview(game_id)).pairs[0].id))
   sign_up(user, game_id, "{name}'s guest")
+
+  // Starting play and correcting a result each work only once. The test has the members try them
+  // first, but only if they come last here.
+  start_a_game(name, admin, user, rival)
   Customer {
     people: [user, rival],
     staff: [copy admin, copy clerk],  // They may see every user's data.
@@ -167,6 +212,7 @@ fn start_a_game(name: Str, director: TestClient, user: TestClient, rival: TestCl
   club.dispute(user, 1)
   club.confirm(user, 1)
   club.enter(user, 2, 50)
+  _ = user.send(Server.travellers.of_board(id, 1))
   director.send(
     Server.rulings.set_result(id, Seen.of(club.entry(user, 1)), :points(450), "{name} revoked")
   )
