@@ -42,6 +42,10 @@ pub fn Score.points_for(self, side: Side, board: BoardNumber) -> Points {
       result != 0 and (result > 0) == ((bid.tricks >= bid.level + 6) == (bid.declarer.side == side))
   }
 
+  claim if self is :contract(bid) and bid.declarer.side == side {
+    result == by_law_77(bid, is_vulnerable(board, side))
+  }
+
   (points, scorer) = match self {
     :points(entered) => (entered, Side.north_south)
     :contract(contract) => (
@@ -62,6 +66,7 @@ pub fn Contract.overtricks(self) -> Int { @tricks - (@level + 6) }
 
 fn Contract.declarers_points(self, vulnerable: Bool) -> Points {
   claim if @tricks >= @level + 6 { result > 0 } else { result < 0 }
+  claim result == by_law_77(self, vulnerable)
 
   if @overtricks() < 0 { return -penalty(-@overtricks(), @doubling, vulnerable) }
 
@@ -120,4 +125,45 @@ fn doubled_penalty(down: Tricks, vulnerable: Bool) -> Int {
   } else {
     300 * down - 400
   }
+}
+
+// The Law's scoring table, trick by trick. It shares no figure with the code above.
+spec fn by_law_77(bid: Contract, vulnerable: Bool) -> Int {
+  (times, insult) = match bid.doubling {
+    :undoubled => (1, 0)
+    :doubled => (2, 50)
+    :redoubled => (4, 100)
+  }
+
+  over = bid.tricks - 6 - bid.level
+  if over < 0 {
+    (first, second_and_third, later) = match (bid.doubling, vulnerable) {
+      (:undoubled, false) => (50, 50, 50)
+      (:undoubled, true) => (100, 100, 100)
+      (:doubled, false) => (100, 200, 300)
+      (:doubled, true) => (200, 300, 300)
+      (:redoubled, false) => (200, 400, 600)
+      (:redoubled, true) => (400, 600, 600)
+    }
+
+    return -(first + min(-over - 1, 2) * second_and_third + max(-over - 3, 0) * later)
+  }
+
+  each_trick = if bid.strain is :clubs | :diamonds { 20 } else { 30 }
+  first_trick = if bid.strain is :no_trump { 40 } else { each_trick }
+  bid_and_made = (first_trick + (bid.level - 1) * each_trick) * times
+  (game, small_slam, grand_slam) = if vulnerable { (500, 750, 1500) } else { (300, 500, 1000) }
+  each_overtrick = if times == 1 {
+    each_trick
+  } else if vulnerable {
+    100 * times
+  } else {
+    50 * times
+  }
+
+  bid_and_made
+    + (if bid_and_made >= 100 { game } else { 50 })
+    + (if bid.level == 6 { small_slam } else if bid.level == 7 { grand_slam } else { 0 })
+    + insult
+    + over * each_overtrick
 }
