@@ -1,5 +1,6 @@
 import calls { Seen }
 import server/access_test { Customer }
+import server/request_search
 import server/scenarios { Reply, TestClient, anonymous, checkpoint }
 import server/two_worlds
 import ../share/movement { Plan }
@@ -15,7 +16,6 @@ import ./results
 import ./roles { Role }
 import ./rulings
 import ./travellers
-import ./stages
 
 // This fails if a user can see or change what's another's, or use what's only for staff. It finds
 // each export by itself, so keep it when you replace the example. If the app is meant to share
@@ -141,6 +141,19 @@ test "nothing tells a pair which of the others did better on a board" with scena
   })
 }
 
+// The proofs say nothing of a call that panics, so this looks for one. All 128 seeds take about
+// 50 minutes of processor time. To try them, make `seed: request_search.Seed` the test's parameter.
+test "no request panics or breaks a rule" with scenarios {
+  set_time_limit(5m)
+  seed = request_search.Seed(each(1..=6))
+
+  // These two only save with a fresh invitation, which the search can't make up.
+  request_search.run(play, seed, set_up_users, except: [
+    "POST /_calls/people/withdraw",
+    "POST /_calls/reset/set_password",
+  ])
+}
+
 // These two writes need a fresh invitation, which two_worlds can't make up.
 fn use_and_withdraw_invitations(club: Evening, outsiders: [TestClient]) {
   for at, outsider in outsiders {
@@ -171,8 +184,9 @@ const only_for_admins = """
 fn set_up_users(name: Str) -> Customer {
   (user, signed_out, admin) = (joined(name), joined("old-{name}"), signed_in("admin"))
   expect signed_out.post("/_calls/sign_out", "").status() == 204
-  ((clerk, _), (leaver, leaver_id)) =
-    (invited("clerk-{name}", :director), invited("left-{name}", :director))
+  ((clerk, clerk_id), (leaver, leaver_id)) =
+    (invited("clerk-{name}"), invited("left-{name}", :director))
+  admin.send(Server.people.set_role(clerk_id, :director))
   rival = joined("rival-{name}")
   game_id = admin.send(Server.games.create(monday_pairs()))
   sign_up(user, game_id, "{name}'s guest")

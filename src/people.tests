@@ -39,6 +39,23 @@ test "an admin invites someone as a director, demotes them, and disables them"
   })
 }
 
+test "only a director withdraws an invitation, which ends its link" with scenarios {
+  play(() => {
+    ((ann, ann_id), (bo, _)) = (invited("ann"), invited("bo", :director))
+    since = checkpoint()
+    bo.send(Server.people.invite("cy", "cy@example.com", :member))
+    (code, withdrawing) = (mailed_code("cy", since), Server.people.withdraw(id_of(bo, "cy")))
+    expect ann.send(withdrawing) fails e and e.kind is :forbidden
+    bo.send(withdrawing)
+    expect anonymous().send(Server.reset.set_password(code, "a-password")) fails _
+
+    // Ann has accepted hers.
+    expect bo.send(Server.people.withdraw(ann_id)) fails _
+    expect bo.send(Server.people.list()).map(person => person.name).sorted()
+      == ["Admin", "ann", "bo"]
+  })
+}
+
 test "directors can't give a role, or change their equals or an admin" with scenarios {
   play(() => {
     ((ann, _), _) = (invited("ann", :director), invited("bo", :director))
