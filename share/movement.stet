@@ -139,9 +139,6 @@ pub fn Plan.schedule(self, pairs: Size) -> List<Meeting> {
   tables = table_count(pairs)
   var meetings = List<Meeting>()
   for round in 1..@rounds + 1 {
-    invariant every earlier in meetings { @gives(earlier, pairs) and earlier.round < round }
-    invariant is_playable(meetings, pairs)
-
     for table in 1..tables + 1 {
       invariant every earlier in meetings {
         @gives(earlier, pairs) and (earlier.round, earlier.table) < (round, table)

@@ -110,8 +110,6 @@ fn place_among(field: [Tally], own: Tally) -> Place? {
   number = try matchpoints.place(own, field)
   prove every other in field {
     (matchpoints.place(other, field) == number) == has_same_percentage(other, own)
-  } by {
-    same_place_is_same_percentage(field, other, own)
   }
 
   Place { number, is_shared: field.count(other => matchpoints.place(other, field) == number) > 1 }

@@ -29,7 +29,6 @@ proof fn stays_playable(plan: Plan, pairs: Size, meetings: [Meeting], next: Meet
   has_two_pairs(plan.movement, pairs, next.table, next.round)
   prove every earlier in meetings { not next.repeats(earlier) and not earlier.repeats(next) } by {
     nothing_repeats(plan, pairs, next, earlier)
-    nothing_repeats(plan, pairs, earlier, next)
   }
 }
 

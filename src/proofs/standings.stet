@@ -60,8 +60,6 @@ proof fn place_is_among_rows(
   require is_placed_in_direction(rows[own].in_direction, played, numbers, tallies, own + 1)
   claim is_rightly_placed(rows[own], rows, played)
 
-  prove identical(rows.map(other => other.tally), tallies)
-
   if played.direction_of(own + 1) is some(side) {
     rivals_agree(played, numbers, tallies, rows, side)
   }
@@ -99,17 +97,6 @@ proof fn fewer_are_above_the_better(field: [Tally], a: Tally, b: Tally) {
   claim if has_same_percentage(a, b) { above_a == above_b }
 }
 
-proof fn same_place_is_same_percentage(field: [Tally], a: Tally, b: Tally) {
-  require field.has(a) and field.has(b) and b.available > 0
-  claim has_same_percentage(a, b)
-    == (a.available > 0
-      and field.count(other => has_higher_percentage(other, a))
-        == field.count(other => has_higher_percentage(other, b)))
-
-  fewer_are_above_the_better(field, a, b)
-  fewer_are_above_the_better(field, b, a)
-}
-
 proof fn place_ignores_order(played: Game, rows: [Standing], sorted: [Standing], row: Standing) {
   require is_permutation(sorted, rows) and has_right_places(rows, played) and sorted.has(row)
   claim is_rightly_placed(row, sorted, played)
@@ -141,10 +128,6 @@ proof fn order_of_places_is_best_first(played: Game, rows: [Standing]) {
   prove every later in 0..rows.size {
     every earlier in 0..later { may_come_before(rows[earlier].tally, rows[later].tally) }
   } by {
-    prove is_rightly_placed(rows[earlier], rows, played)
-      and is_rightly_placed(rows[later], rows, played)
-    prove is_placed_among(rows[earlier].place, rows[earlier].tally, field)
-    prove is_placed_among(rows[later].place, rows[later].tally, field)
     fewer_are_above_the_better(field, field[later], field[earlier])
   }
 }

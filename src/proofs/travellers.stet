@@ -43,7 +43,6 @@ proof fn no_pair_has_two_lines(db: State, game_id: Text, board: BoardNumber, mee
   last = meetings.last() else return
   earlier = meetings[..meetings.size - 1]
   no_pair_has_two_lines(db, game_id, board, earlier)
-  last_meeting_adds_its_line(db, game_id, board, meetings)
   if last.plays(board) {
     an_absent_pair_has_no_line(db, game_id, board, earlier, last.north_south)
     an_absent_pair_has_no_line(db, game_id, board, earlier, last.east_west)
