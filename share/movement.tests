@@ -67,6 +67,14 @@ test "a board is at one table at a time, unless the movement says that they're s
   }
 }
 
+test "in every Mitchell, a pair keeps one direction" {
+  pairs = each(min_pairs..=max_pairs)
+  for plan in accepted_plans(:mitchell, pairs) {
+    expect plan.schedule(pairs)
+      .all(meeting => meeting.north_south <= table_count(pairs) < meeting.east_west)
+  }
+}
+
 test "a schedule isn't playable if it gives a board to a table or a pair twice" {
   first = Meeting { round: 1, table: 1, north_south: 1, east_west: 2, boards: [1, 2] }
   second = Meeting { round: 2, table: 2, north_south: 3, east_west: 4, boards: [2, 3] }
