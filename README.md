@@ -8,25 +8,31 @@ A scorer for a bridge club, written in Stet. Pairs sign up for a game, and the d
 The admin can direct games, and makes others directors on the People screen. Admins can demote or disable each other. Anyone can join, with a code that's mailed to them, unless share/joining.stet says otherwise. `stet run` prints the mail.
 
 ## What's proved, and what's only tested
-The proofs are about calls that don't panic, and they trust Stet's store.
+The proofs are about calls that don't panic. They trust Stet's store, and that signing in finds the right member. They stop at the functions that build a reply, so nothing about the page is proved.
 
 | Proved | Only tested |
 |-|-|
-| On a deal, a pair gets two points for each pair beaten in their direction and one for a tie, and opponents' points add up to the maximum | Gathering the results that count, and finding a pair's line among them |
-| A deal that a pair didn't play makes no difference to their total, and a percentage is right to the nearest hundredth | Adding up the deals that they did play |
-| A higher percentage gets a better place, and equal ones share it | The places' numbers, and the order of the list |
-| A made contract scores for the declarer and a defeated one against, and one side wins what the other loses | The amounts, and each board's vulnerability |
-| Only two functions can read a saved score or correction. During play, neither gives a pair another table's until their own result on that deal counts | That no reply gives a result away in some other way, or tells a pair who made one. Every route is tried, but some writes only with calls that they refuse |
-| The standings are worked out only once play has ended, and ended play never restarts | That no other screen shows a total |
-| Only a pair at the table enters a result, and only during play. Only their opponents confirm it, with its score unchanged. After that only a director changes it, and nobody deletes it | That valid calls are accepted, and that one from an out-of-date screen is refused |
-| A director's change to a result adds a record, and no record is altered | What the record says |
-| Only a director runs a game, and a member changes only their own pair. No member is put in two pairs. Pairs and seats are fixed once play starts, unless it returns to sign-up with no results | Telling whether a member is in a given pair. That no pair meets a board twice, which is tried at every size |
+| A contract gets the score in the Laws' table, and one side wins what the other loses | Each board's vulnerability, and that we copied the table correctly |
+| A deal is scored from just the results that were confirmed or set by a director, each once. A pair gets two points for each pair beaten in their direction and one for a tie, and opponents' points add up to the maximum | The counts of missing and unconfirmed results |
+| A line on a traveller or a scorecard has its own table's score and its own pairs' points. A traveller leaves out no score that its reader may see | The order of the lines, the names beside them, and a scorecard's opponents and round numbers |
+| The standings have each pair once, with their own points from every deal that they played, and none available from any other. A percentage is right to the nearest hundredth | How two names are joined. That the list of games has all the winners, and that a scorecard has its pair's standing |
+| A place is one more than the number of higher percentages, and is marked as shared just when it is. The same goes for a place in one direction, and the best come first | That a pair keeps one direction throughout a Mitchell |
+| Only two functions can read a saved score or correction. A table sees its own score. During play, a pair sees another table's only once their own result on that deal counts. An unconfirmed entry is only for its table and directors | That no query gives a score away in some other way, such as the order of a list |
+| Entering, confirming, disputing or correcting a result gets the same answer whatever a hidden score is, so nobody can test a guess | The same for the other writes. Timing isn't checked at all |
+| During play, nobody gets the standings or another pair's scorecard, and only a director's traveller names another table's pairs or lists its corrections. Ended play never restarts | That no other reply tells a pair who made a result, and no other screen shows a total |
+| Only a pair at the table enters a result, and only during play. Only their opponents confirm it, with the score that they saw. After that only a director changes it, and nobody deletes it. A valid first entry, confirmation or dispute is accepted | That other valid calls are accepted, and that an entry or a correction from an out-of-date screen is refused |
+| A director's change saves the score that they asked for, and adds a record with their name, the time, and the score before and after. No record is altered | The record's reason, and that a traveller lists the records, in order |
+| Only a director runs a game, and a member changes only a pair that they're in. No member is put in two pairs. Pairs, seats and the movement are fixed once play starts, unless it returns to sign-up with no results | Accounts, invitations and roles, and that only directors see email addresses |
+| In any plan that a director can choose, no table and no pair meets a board twice | That each round seats all who can play, nobody meets the same opponents or sits out twice, and a board is at one table at a time unless it's shared. Every plan is tried |
 
-Nothing about the page is proved. Its tests read the figures back and compare them with answers worked out by hand. test/largest_game.py plays 36 pairs on the built server, and compares the standings with a separate model's.
+That only a director sets someone else's name is checked on every change, and isn't proved. The other rules about saved data are both proved and checked on every change, apart from what a record says, which is only proved. A new release also checks the saved rows when it starts, and won't start if a schedule is unplayable or a score can't be read.
+
+The page's tests read the figures back and compare them with answers worked out by hand. src/access.tests tries every route as other people, and sends generated requests to look for a panic. test/largest_game.py plays 36 pairs on the built server, and compares the standings with a separate model's.
 
 ## Reading the code
 - share/ has the bridge that both sides need: boards, scores and movements.
 - src/ is the server. Start with matchpoints.stet, then state.stet and rules.stet for how data may change, and access.stet for who sees what.
+- Each claim is beside its code, apart from the two in src/privacy.stet. The lemmas are in share/proofs/ and src/proofs/, and proofs/ has the long searches that `stet prove` has saved.
 - site/ is the page, which starts in site/src/app.stet. It uses Stet's data table, sortable list, combobox, dialogs, tabs, menus, toasts and tooltips. It leaves out the combobox's SearchableSelect and MultiSelect, since a partner is one person who may not be on the list. A game's screens are links and not tabs, since each has an address.
 
 After changing a saved type, run `stet accept`.
