@@ -107,3 +107,9 @@ test "a plan that can't be played is explained" {
   expect howell.problem(10) == "That needs 45 boards, and the most is 36."
   expect howell.problem(17) == "A Howell doesn't suit 17 pairs."
 }
+
+test "a Mitchell in which a pair sits out can't be just two rounds" {
+  plan = Plan { movement: :mitchell, rounds: 2, boards_per_round: 9 }
+  expect plan.problem(each(5, 7)) == "It takes 3 rounds."
+  expect plan.problem(each(6, 8)) is none
+}
