@@ -58,6 +58,20 @@ test "in every plan, each round seats all who can play, and no table meets a boa
   }
 }
 
+test "in every plan, each pair plays a board that another table plays, so they get a place" {
+  (movement, pairs) = (each(Movement.all), each(min_pairs..=max_pairs))
+  for plan in accepted_plans(movement, pairs) {
+    schedule = plan.schedule(pairs)
+    compared = schedule.filter(meeting => {
+      meeting.boards.any(board => schedule.count(other => other.plays(board)) > 1)
+    })
+
+    for pair in 1..=pairs {
+      expect compared.any(meeting => meeting.side_of(pair) is not none)
+    }
+  }
+}
+
 test "a board is at one table at a time, unless the movement says that they're shared" {
   (movement, pairs) = (each(Movement.all), each(min_pairs..=max_pairs))
   for plan in accepted_plans(movement, pairs) {
