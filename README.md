@@ -23,7 +23,7 @@ The proofs are about calls that don't panic. They trust Stet's store, and that s
 | Only a pair at the table enters a result, and only during play. Only their opponents confirm it, with the score that they saw. After that only a director changes it, and nobody deletes it. A valid first entry, confirmation or dispute is accepted | That other valid calls are accepted, and that an entry or a correction from an out-of-date screen is refused |
 | A director's change saves the score that they asked for, and adds a record with their name, the time, and the score before and after. No record is altered | The record's reason, and that a traveller lists the records, in order |
 | Only a director runs a game, and a member changes only a pair that they're in. No member is put in two pairs. Pairs, seats and the movement are fixed once play starts, unless it returns to sign-up with no results | Accounts, invitations and roles, and that only directors see email addresses |
-| In any plan that a director can choose, no table and no pair meets a board twice | That each round seats all who can play, nobody meets the same opponents or sits out twice, and a board is at one table at a time unless it's shared. Every plan is tried |
+| In any plan that a director can choose, no table and no pair meets a board twice | That each round seats all who can play, nobody meets the same opponents or sits out twice, each pair is compared on some board, and a board is at one table at a time unless it's shared. Every plan is tried |
 
 That only a director sets someone else's name is checked on every change, and isn't proved. The other rules about saved data are both proved and checked on every change, apart from what a record says, which is only proved. A new release also checks the saved rows when it starts, and won't start if a schedule is unplayable or a score can't be read.
 

@@ -94,7 +94,11 @@ pub fn Movement.most_rounds(self, pairs: Size) -> Int {
 }
 
 // With fewer than this, many boards would be played just once, and compared with nothing.
-pub fn Movement.fewest_rounds(self, pairs: Size) -> Int { @most_rounds(pairs) / 2 + 1 }
+// In two rounds of a Mitchell with a sit-out, that would be all of one pair's boards.
+pub fn Movement.fewest_rounds(self, pairs: Size) -> Int {
+  over_half = @most_rounds(pairs) / 2 + 1
+  if self is :mitchell and pairs % 2 == 1 { max(over_half, 3) } else { over_half }
+}
 
 // Without a skip, East–West would meet their first boards again halfway round the room.
 pub fn Movement.has_skip(self, pairs: Size) -> Bool {
@@ -120,7 +124,10 @@ pub fn Plan.problem(self, pairs: Size) -> Text? {
   if not @movement.suits(pairs) { return "A {@movement.label} doesn't suit {pairs} pairs." }
 
   (fewest, most) = (@movement.fewest_rounds(pairs), @movement.most_rounds(pairs))
-  if not (fewest <= @rounds <= most) { return "Choose from {fewest} to {most} rounds." }
+  if not (fewest <= @rounds <= most) {
+    if fewest == most { return "It takes {most} rounds." }
+    return "Choose from {fewest} to {most} rounds."
+  }
 
   boards = @movement.board_sets(pairs) * @boards_per_round
   if boards > max_boards {
