@@ -4,6 +4,7 @@ import server/scenarios { wait }
 import ./evening { Evening, in_play }
 import ./main { play }
 import ./people { id_of, invited }
+import ./stages
 import ./travellers { table_rows }
 
 with scenarios
@@ -130,5 +131,25 @@ test "a director who is playing waits for their own result to be confirmed" {
       Server.rulings.set_result(club.id, Seen.of(club.entry(club.bo, 1)), :points(480), "")
     )
     expect club.entry(club.bo, 1).score == :points(480)
+  })
+}
+
+test "the record of a settled dispute doesn't show the club the entry that never counted"
+    with test_tabs {
+  play(() => {
+    club = in_play()
+    club.enter(club.ann, 1, 7600)
+    club.dispute(club.di, 1)
+    club.rule(club.ann, 1, :points(420))
+    club.rule(club.ann, 1, :points(450))
+    club.director.send(Server.stages.end_play(club.id))
+
+    (address, later) = ("/games/{club.id}/boards/1", "Table 1: N–S +420 → N–S +450")
+    expect club.bo.open_tab(address).texts(css(".rulings p"))
+      == ["Table 1: an earlier entry → N–S +420", later]
+    for insider in [copy club.ann, copy club.di, copy club.director] {
+      expect insider.open_tab(address).texts(css(".rulings p"))
+        == ["Table 1: N–S +7600 → N–S +420", later]
+    }
   })
 }
