@@ -4,7 +4,7 @@ import server/request_search
 import server/scenarios { Reply, TestClient, anonymous, checkpoint }
 import server/two_worlds
 import ../share/movement { Plan }
-import ../share/score { Contract }
+import ../share/score { Contract, Points }
 import ./account { joined, mailed_code, signed_in }
 import ./evening { Evening, in_play, signed_up, small_howell }
 import ./games { monday_pairs }
@@ -15,6 +15,7 @@ import ./reset
 import ./results
 import ./roles { Role }
 import ./rulings
+import ./stages
 import ./travellers
 
 // This fails if a user can see or change what's another's, or use what's only for staff. It finds
@@ -100,6 +101,40 @@ test "nothing tells a result to a pair whose own isn't confirmed, a playing dire
     },
     except: ["POST /_calls/stages/end_play"],
   )
+}
+
+test "nothing tells other tables an entry that never counted, even after play" with scenarios {
+  set_time_limit(5m)
+  two_worlds.run(play, worlds => {
+    (club, onlooker) = (in_play(), joined("Kim"))
+
+    _ = worlds.secretly_either(
+      owner: club.ann,
+      outsiders: [copy club.bo, copy onlooker],
+      () => enter_four_boards(club, 420),
+      () => enter_four_boards(club, -50),
+    )
+
+    // The entry on board 1 is left unconfirmed, and the others meet each way of being settled.
+    club.rule(club.ann, 2, :points(90))
+    club.dispute(club.cy, 3)
+    club.rule(club.ann, 3, :points(90))
+    club.rule(club.ann, 4, none)
+
+    // Bo's own writes have to work too.
+    club.enter(club.cy, 1, 110)
+    club.dispute(club.bo, 1)
+    club.confirm(club.bo, 1)
+    club.enter(club.bo, 2, 110)
+    club.director.send(Server.stages.end_play(club.id))
+    use_and_withdraw_invitations(club, [copy club.bo, onlooker])
+  })
+}
+
+// Bo is at the other table for each of these.
+fn enter_four_boards(club: Evening, points: Points) -> Reply {
+  for board in 1..=3 { club.enter(club.ann, board, points) }
+  club.ann.post_call(club.entering(club.ann, 4, points))
 }
 
 test "nothing tells a pair which of the others did better on a board" with scenarios {
