@@ -22,7 +22,7 @@ A *game* is one evening's play, and a *board* is a numbered deal. A board's *tra
 5. A result counts only once the opponents have confirmed it, or a director has set it. Nobody confirms their own pair's entry, and what's confirmed is just what was entered.
 6. Only the two pairs at a table can enter its result, and only during play.
 7. Once a result counts, only a director can change it. Every such change is recorded, with who made it, when, and the score before and after, and the record is never altered.
-8. During play, a pair can't see a deal's other results until their own is confirmed. An unconfirmed entry is only ever shown to its own table and to directors.
+8. During play, a pair can't see a deal's other results until their own is confirmed. An unconfirmed entry is only ever shown to its own table and to directors, even in the record of a change that replaced it.
 9. Nobody sees the standings until play ends, and play that has ended never starts again.
 10. Nobody is in two pairs in one game, and no pair or table plays a deal twice.
 11. The pairs, their seats and the movement don't change during or after play, and a result is never deleted.

@@ -9,7 +9,7 @@ import ../share/score { Score }
 import ./game { Game, Pair }
 import ./roles { Role }
 import ./state { State }
-import ./table_result { ResultKey, Ruling }
+import ./table_result { ResultKey, Ruling, ShownRuling }
 
 pub fn is_director(user: User) -> Bool { user.role >= Role.director.rank() }
 
@@ -202,10 +202,32 @@ pub fn entry_to_correct(db: State, who: Viewer, board: BoardNumber, table: Int) 
 }
 
 // This is the only way to read a saved ruling, which tells a result and who made it.
-pub fn rulings(db: State, who: Viewer, board: Int, table: Int) -> List<Ruling> {
+pub fn rulings(db: State, who: Viewer, board: Int, table: Int) -> List<ShownRuling> {
   claim if is_hidden(db, who, board) or is_source_hidden(who, board, table) { result.is_empty() }
 
   if not (may_see_board(db, who, board) and may_see_source(who, board, table)) { return [] }
   saved = db.rulings.all().under(who.key(board, table)).values()
-  saved.filter_map(ruling => copy ruling.read(private_rows.read_as(who.game_id)))
+  saved
+    .filter_map(ruling => copy ruling.read(private_rows.read_as(who.game_id)))
+    .map(ruling => shown_ruling(who, board, table, ruling))
+}
+
+fn shown_ruling(who: Viewer, board: Int, table: Int, ruling: Ruling) -> ShownRuling {
+  // Replacing an entry that never counted doesn't show it to anyone new.
+  claim result.old_score
+    == if ruling.old_score_counted or who.is_director or sits_at(who, board, table) {
+      ruling.old_score
+    } else {
+      none
+    }
+
+  is_shown = ruling.old_score_counted or who.is_director or who.side_at(board, table) is not none
+  ShownRuling {
+    director: ruling.director,
+    at: ruling.at,
+    old_score: if is_shown { ruling.old_score } else { none },
+    is_old_score_hidden: not is_shown and ruling.old_score is not none,
+    new_score: ruling.new_score,
+    reason: ruling.reason,
+  }
 }

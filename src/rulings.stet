@@ -38,6 +38,7 @@ export mutation set_result(
     old_score: current.score,
     new_score,
     reason,
+    old_score_counted: current.status?.counts() == true,
   }
 
   earlier = db.rulings.count_under((game_id, board, table))

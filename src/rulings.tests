@@ -5,6 +5,7 @@ import ./evening { Evening, in_play }
 import ./main { play }
 import ./people { id_of, invited }
 import ./stages
+import ./table_result { ShownRuling }
 import ./travellers { table_rows }
 
 with scenarios
@@ -62,7 +63,7 @@ test "each record says who changed what and when, in order, even past the ninth"
 }
 
 // The records of board 1 at this table, as the director is shown them.
-fn records_at(club: Evening, table: Int) -> List<Ruling> {
+fn records_at(club: Evening, table: Int) -> List<ShownRuling> {
   lines = club.director.send(Server.travellers.of_board(club.id, 1)).lines else []
   sources = lines.filter_map(line => line.source)
   sources.filter(source => source.entry.table == table).flat_map(source => source.rulings)

@@ -67,6 +67,7 @@ spec fn State.has_true_records_since(
         and ruling.director == (before.names.row(user_id) else "")
         and ruling.at == now
         and ruling.old_score == before.saved_score((game_id, board, table))
+        and ruling.old_score_counted == before.counts((game_id, board, table))
         and ruling.new_score == @saved_score((game_id, board, table))
         and number == before.rulings.count_under((game_id, board, table)) + 1
     }

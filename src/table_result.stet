@@ -1,5 +1,4 @@
 // One table's result on one board.
-import json { Json }
 import server/private_rows { Private }
 import ../share/entry { Status }
 import ../share/score { Score }
@@ -14,7 +13,23 @@ pub data TableResult { status: Status, score: Private<Score>? }
 pub type Reason = Text where it.char_count() <= 200, "Keep the reason to 200 characters."
 
 // The record of a director's change to a result.
-pub data Ruling { director: Text, at: Moment, old_score: Score?, new_score: Score?, reason: Reason }
+pub data Ruling {
+  director: Text,
+  at: Moment,
+  old_score: Score?,
+  new_score: Score?,
+  reason: Reason,
 
-// Whoever may see a ruling is sent all of it.
-pub Ruling is Json
+  // The oldest records don't say, so their old scores are kept as private as an unconfirmed entry.
+  old_score_counted: Bool = false,
+}
+
+// A ruling as one person may see it.
+pub data ShownRuling {
+  director: Text,
+  at: Moment,
+  old_score: Score?,
+  is_old_score_hidden: Bool,
+  new_score: Score?,
+  reason: Reason,
+}

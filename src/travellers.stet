@@ -11,14 +11,14 @@ import ./access { Viewer }
 import ./game { NamedPair }
 import ./matchpoints { Deal, Played, award_to }
 import ./state { State }
-import ./table_result { Ruling }
+import ./table_result { ShownRuling }
 
 // Where a result was made, and by whom.
 pub data Source {
   entry: Entry,
   north_south: NamedPair,
   east_west: NamedPair,
-  rulings: List<Ruling>,
+  rulings: List<ShownRuling>,
 }
 
 pub data TravellerLine { score: Score?, north_south: Tally, east_west: Tally, source: Source? }
