@@ -1,3 +1,4 @@
+import calls { Edit }
 import tasks
 import test_tabs { css }
 import server/scenarios { wait }
@@ -152,5 +153,23 @@ test "the record of a settled dispute doesn't show the club the entry that never
       expect insider.open_tab(address).texts(css(".rulings p"))
         == ["Table 1: N–S +7600 → N–S +420", later]
     }
+  })
+}
+
+test "a director can't put a correction down to someone else by borrowing their name"
+    with test_tabs {
+  play(() => {
+    club = in_play()
+    club.director.send(Server.people.set_role(id_of(club.director, "Ann"), :director))
+    club.agree(1, club.ann, club.di, 420)
+    _ = club.ann.send(Server.account.rename(Edit.of("Ann", "Admin")))
+    club.ann.send(
+      Server.rulings.set_result(club.id, Seen.of(club.entry(club.ann, 1)), :points(-420), "")
+    )
+    _ = club.ann.send(Server.account.rename(Edit.of("Admin", "Ann")))
+    club.rule(club.ann, 1, :points(420))
+
+    expect club.di.open_tab("/games/{club.id}/boards/1").texts(css(".rulings small"))
+      == ["Ann (then called Admin), Mar 1, 2027, 9:00 AM", "Admin, Mar 1, 2027, 9:00 AM"]
   })
 }
