@@ -50,8 +50,8 @@ pub spec fn State.saved_score(self, key: ResultKey) -> Score? {
   (try @results.row(key)?.score).read(private_rows.read_as(key.0))
 }
 
-// Each record that a change adds names the director who made it, the time, and the score before and
-// after. It comes last among that result's records.
+// Each record that a change adds has the account and the name of the director who made it, the
+// time, and the score before and after. It comes last among that result's records.
 spec fn State.has_true_records_since(
   self,
   before: State,
@@ -64,6 +64,7 @@ spec fn State.has_true_records_since(
       (game_id, board, table, number) = key
       is_director
         and added.read(private_rows.read_as(game_id)) is some(ruling)
+        and ruling.director_id == user_id
         and ruling.director == (before.names.row(user_id) else "")
         and ruling.at == now
         and ruling.old_score == before.saved_score((game_id, board, table))

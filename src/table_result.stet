@@ -20,8 +20,9 @@ pub data Ruling {
   new_score: Score?,
   reason: Reason,
 
-  // The oldest records don't say, so their old scores are kept as private as an unconfirmed entry.
+  // The oldest records have neither of these, so their old scores stay private.
   old_score_counted: Bool = false,
+  director_id: Text? = none,
 }
 
 // A ruling as one person may see it.

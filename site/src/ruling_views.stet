@@ -74,7 +74,9 @@ pub view RulingList(sources: List<Source>) {
                 <RuledScore
                   score={ruling.old_score}
                   board={source.entry.board}
-                  otherwise={if ruling.is_old_score_hidden { "an earlier entry" } else { "no result" }}
+                  otherwise={
+                    if ruling.is_old_score_hidden { "an earlier entry" } else { "no result" }
+                  }
                 />
                 " → "
                 <RuledScore
