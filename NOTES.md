@@ -31,6 +31,7 @@ A *game* is one evening's play, and a *board* is a numbered deal. A board's *tra
 ## Other rules
 - During play, a pair's traveller doesn't say who made the other results, since the standings could be added up from that. A director's does, and with very few tables a pair can work it out from the seating.
 - Other pairs' scorecards open when play ends.
+- The record of a change gives the director's present name, and the one that they had at the time if that differs.
 - A result is entered as points, or as a contract that the app scores by the board's usual vulnerability. Points are a multiple of 10, up to 7,600 either way, and 0 is a deal that was passed out.
 - A pair can change their own entry until it's confirmed. To replace their opponents', they dispute it first. They can still confirm an entry that they've disputed.
 - The director can end play while results are missing or unconfirmed. Those are left out, and the standings say how many, until a director has settled them.

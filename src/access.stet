@@ -209,10 +209,14 @@ pub fn rulings(db: State, who: Viewer, board: Int, table: Int) -> List<ShownRuli
   saved = db.rulings.all().under(who.key(board, table)).values()
   saved
     .filter_map(ruling => copy ruling.read(private_rows.read_as(who.game_id)))
-    .map(ruling => shown_ruling(who, board, table, ruling))
+    .map(ruling => shown_ruling(db, who, board, table, ruling))
 }
 
-fn shown_ruling(who: Viewer, board: Int, table: Int, ruling: Ruling) -> ShownRuling {
+fn shown_ruling(db: State, who: Viewer, board: Int, table: Int, ruling: Ruling) -> ShownRuling {
+  claim if ruling.director_id is some(id) and db.names.row(id) is some(name) {
+    result.director == name
+  }
+
   // Replacing an entry that never counted doesn't show it to anyone new.
   claim result.old_score
     == if ruling.old_score_counted or who.is_director or sits_at(who, board, table) {
@@ -223,7 +227,12 @@ fn shown_ruling(who: Viewer, board: Int, table: Int, ruling: Ruling) -> ShownRul
 
   is_shown = ruling.old_score_counted or who.is_director or who.side_at(board, table) is not none
   ShownRuling {
-    director: ruling.director,
+    director: if ruling.director_id is some(id) and db.names.get(id) is some(name) {
+      name
+    } else {
+      ruling.director
+    },
+    director_then: ruling.director,
     at: ruling.at,
     old_score: if is_shown { ruling.old_score } else { none },
     is_old_score_hidden: not is_shown and ruling.old_score is not none,

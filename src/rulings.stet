@@ -39,6 +39,7 @@ export mutation set_result(
     new_score,
     reason,
     old_score_counted: current.status?.counts() == true,
+    director_id: user.id,
   }
 
   earlier = db.rulings.count_under((game_id, board, table))

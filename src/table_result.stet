@@ -25,9 +25,11 @@ pub data Ruling {
   director_id: Text? = none,
 }
 
-// A ruling as one person may see it.
+// A ruling as one person may see it. A director can change their name at will, so this has both the
+// one that they have now and the one that they had then.
 pub data ShownRuling {
   director: Text,
+  director_then: Text,
   at: Moment,
   old_score: Score?,
   is_old_score_hidden: Bool,

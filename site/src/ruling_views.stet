@@ -86,7 +86,11 @@ pub view RulingList(sources: List<Source>) {
                 />
                 if not ruling.reason.is_blank() { ". {ruling.reason}" }
               </p>
-              <small>"{ruling.director}, {locale.date_time(ruling.at)}"</small>
+              <small>
+                {ruling.director}
+                if ruling.director_then != ruling.director { " (then called {ruling.director_then})" }
+                ", {locale.date_time(ruling.at)}"
+              </small>
             </div>
           </li>
         }
