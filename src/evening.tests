@@ -51,6 +51,14 @@ pub fn Evening.starting(self, plan: Plan) -> ExportCall<()> {
   Server.stages.start_play(@id, Seen.of(pair_ids), plan)
 }
 
+// Goes back to sign-up, moves the pair at `from` in front of the one at `to`, and starts again.
+pub fn Evening.reseat(self, from: Int, to: Int?) {
+  @director.send(Server.stages.return_to_sign_up(@id))
+  listed = @director.send(Server.games.overview(@id)).pairs
+  @director.send(Server.pairs.move(@id, listed[from].id, to.map(at => copy listed[at].id)))
+  @director.send(@starting(small_howell))
+}
+
 // A board's result, as it is on a player's scorecard.
 pub fn Evening.entry(self, player: TestClient, board: BoardNumber) -> Entry {
   lines = player.send(Server.scorecards.mine(@id)).rounds.flat_map(round => round.lines)

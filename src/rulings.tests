@@ -173,3 +173,19 @@ test "a director can't put a correction down to someone else by borrowing their 
       == ["Ann (then called Admin), Mar 1, 2027, 9:00 AM", "Admin, Mar 1, 2027, 9:00 AM"]
   })
 }
+
+test "a result that a director began for two pairs isn't saved for the two who took their seats"
+    with test_tabs {
+  play(() => {
+    (club, (kim, _)) = (in_play(), invited("kim", :director))
+    desk = kim.open_tab("/games/{club.id}/boards/1")
+    desk.click("Enter table 1")
+    desk.click("Passed out")
+    club.reseat(0, none)
+    wait(20s)
+    expect desk.is_visible("Di & Dot (N–S) against Ann & Al")
+    desk.click("Save result")
+    expect club.entry(club.bo, 1).status is none
+    expect desk.is_visible("This result has just changed. Please look at it again.")
+  })
+}
