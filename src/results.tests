@@ -1,11 +1,12 @@
 import tasks
 import server/scenarios { anonymous, kill, start }
 import ./account { joined }
-import ./evening { in_play, signed_up, small_howell }
+import ./evening { Evening, in_play, signed_up, small_howell }
 import ./main { play }
 import ./games
 import ./pairs
 import ./people { id_of, invited }
+import ./rulings
 import ./stages
 
 with scenarios
@@ -103,4 +104,30 @@ test "either partner acts for a pair, but neither confirms the other's entry" {
     club.agree(2, club.ann, dot, 90)
     expect club.entry(club.di, 2).status == :confirmed
   })
+}
+
+test "after any reseating, a result from an old screen is saved only if it's for the same pairs" {
+  (from, to) = (each(0..4), each(none, some(0), some(1), some(3)))
+  if to == from { return }
+  is_a_ruling = each(false, true)
+  play(() => {
+    club = in_play()
+    (seen, seated) = (Seen.of(club.entry(club.ann, 1)), first_table(club))
+    club.reseat(from, to)
+    reply = if is_a_ruling {
+      club.director.post_call(Server.rulings.set_result(club.id, seen, :points(420), ""))
+    } else {
+      club.ann.post_call(Server.results.enter(club.id, seen, :points(420)))
+    }
+
+    expect (reply.status() == 200) == (first_table(club) == seated)
+  })
+}
+
+// The names of the North–South pair and the East–West pair who begin at table 1.
+fn first_table(club: Evening) -> List<Text> {
+  shown = club.director.send(Server.games.overview(club.id))
+  [shown.schedule[0].north_south, shown.schedule[0].east_west].map(
+    number => copy shown.pairs[number - 1].names
+  )
 }
