@@ -14,5 +14,9 @@ pub fn Status.counts(self) -> Bool { self is :confirmed | :ruled }
 // Only a director can change a result that's settled.
 pub fn Status.is_settled(self) -> Bool { self is :confirmed | :ruled | :not_played }
 
-// A result as one person may see it. It has no status until something is entered.
-pub data Entry { board: BoardNumber, table: Int, status: Status?, score: Score? }
+// The ids of the two pairs at a table.
+pub data Seats { north_south: Text, east_west: Text }
+
+// A result as one person may see it. It has no status until something is entered. It has the seats
+// so that a screen from before the pairs were seated again is known to be out of date.
+pub data Entry { board: BoardNumber, table: Int, seats: Seats?, status: Status?, score: Score? }

@@ -160,7 +160,13 @@ pub fn status(db: State, who: Viewer, board: Int, table: Int) -> Status? {
 }
 
 pub fn entry(db: State, who: Viewer, board: BoardNumber, table: Int) -> Entry {
-  Entry { board, table, status: status(db, who, board, table), score: score(db, who, board, table) }
+  Entry {
+    board,
+    table,
+    seats: who.game.seats_at(board, table),
+    status: status(db, who, board, table),
+    score: score(db, who, board, table),
+  }
 }
 
 // ## Corrections

@@ -83,7 +83,7 @@ test "nothing tells a result to a pair whose own isn't confirmed, a playing dire
       )
 
       // A right guess mustn't get a different refusal from a wrong one.
-      guess = Seen.of(Entry { board: 1, table: 2, status: :ruled, score: :points(450) })
+      guess = Seen.of(Entry { ..club.entry(club.bo, 1), score: :points(450) })
       for outsider in [copy club.ann, copy onlooker] {
         _ = outsider.post_call(Server.results.enter(club.id, guess, :points(0)))
         _ = outsider.post_call(Server.results.confirm(club.id, guess))

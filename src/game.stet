@@ -1,6 +1,7 @@
 // A game is one evening's play.
 import time
 import ../share/board { BoardNumber, Side }
+import ../share/entry { Seats }
 import ../share/movement { Meeting, Plan }
 
 // A form shows the message that follows each `where`.
@@ -76,6 +77,14 @@ pub fn Game.meeting_at(self, board: Int, table: Int) -> Meeting? {
   }
 
   @schedule.first_where(meeting => meeting.table == table and meeting.plays(board))
+}
+
+pub fn Game.seats_at(self, board: Int, table: Int) -> Seats? {
+  meeting = try @meeting_at(board, table)
+  Seats {
+    north_south: @pairs[meeting.north_south - 1].id,
+    east_west: @pairs[meeting.east_west - 1].id,
+  }
 }
 
 // Where a member sits while this table plays this board, if they're one of its four players.

@@ -84,7 +84,9 @@ fn opponents_entry(db: State, key: ResultKey, side: Side) -> TableResult {
 spec fn acting_side(db: State, user: User, game_id: Text, shown: Entry) -> Side? {
   played = try db.games.row(game_id)
   key = (game_id, shown.board, shown.table)
-  is_current = shown.status == db.results.row(key)?.status and shown.score == db.saved_score(key)
+  is_current = shown.seats == played.seats_at(shown.board, shown.table)
+    and shown.status == db.results.row(key)?.status
+    and shown.score == db.saved_score(key)
   if played.stage is :playing and is_current {
     played.side_of(user.id, shown.board, shown.table)
   } else {

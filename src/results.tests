@@ -1,5 +1,6 @@
 import tasks
 import server/scenarios { anonymous, kill, start }
+import ../share/entry { Seats }
 import ./account { joined }
 import ./evening { Evening, in_play, signed_up, small_howell }
 import ./main { play }
@@ -30,8 +31,10 @@ test "one pair enters a result, and only their opponents can confirm it" {
     club.di.send(confirming)
     kill()
     start([])
+    listed = club.ann.send(Server.games.overview(club.id)).pairs
+    seats = Seats { north_south: listed[3].id, east_west: listed[0].id }
     expect club.entry(club.ann, 1)
-      == Entry { board: 1, table: 1, status: :confirmed, score: :points(420) }
+      == Entry { board: 1, table: 1, seats, status: :confirmed, score: :points(420) }
     expect club.enter(club.ann, 1, 50) fails e and e.message.contains("already settled")
     expect club.dispute(club.di, 1) fails e and e.message.contains("already settled")
     expect club.director.send(Server.stages.return_to_sign_up(club.id)) fails e

@@ -44,12 +44,14 @@ def start_game():
 def play(game):
     """Returns each pair's points, by board and direction. One result in ten is never entered."""
     dice, scores = random.Random(1), defaultdict(dict)
-    for meeting in call("games/overview", id=game)["schedule"]:
+    overview = call("games/overview", id=game)
+    for meeting in overview["schedule"]:
+        seats = {side: overview["pairs"][meeting[side] - 1]["id"] for side in ("north_south", "east_west")}
         for board in meeting["boards"]:
             if dice.random() < 0.1:
                 continue
             points = dice.choice([-7600, -620, -100, 0, 110, 140, 420, 450, 7600])
-            seen = {"board": board, "table": meeting["table"]}
+            seen = {"board": board, "table": meeting["table"], "seats": seats}
             call("rulings/set_result", game_id=game, seen=seen, new_score={"points": points}, reason="")
             scores[board, "NS"][meeting["north_south"]] = points
             scores[board, "EW"][meeting["east_west"]] = -points
