@@ -1,3 +1,4 @@
+import calls { Edit }
 import tasks
 import test_tabs { css }
 import server/scenarios { TestClient, becomes_true }
@@ -131,5 +132,24 @@ test "the director renumbers a pair on the page" with test_tabs {
     desk.press("enter")
     expect becomes_true(5s, () => names_in(director, id) == ["Bea & Gil", "Al & Gil", "Cas & Gil"])
     expect desk.texts(css(".names")) == names_in(director, id)
+  })
+}
+
+test "a name that two members share isn't taken to mean the first of them" with test_tabs {
+  play(() => {
+    (director, id) = new_game()
+    (ann, older, newer) = (joined("ann"), joined("Jo"), joined("other"))
+    _ = newer.send(Server.account.rename(Edit.of("other", "jo")))
+    tab = ann.open_tab("/games/{id}")
+    tab.type("Your partner", "jo")
+    tab.click("Sign up")
+    expect names_in(director, id).is_empty()
+    expect tab.is_visible("More than one member is called jo. Pick one from the list.")
+
+    tab.type("Your partner", "j")
+    expect tab.texts(css("[role=option]")) == ["Jo (1st to join)", "jo (2nd to join)"]
+    tab.click(css("[role=option]", text: "jo (2nd to join)"))
+    tab.click("Sign up")
+    expect [older, newer].map(it => it.send(Server.games.overview(id)).my_pair) == [none, some(1)]
   })
 }
