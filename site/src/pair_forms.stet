@@ -44,6 +44,11 @@ data Choice { text: Text = "", picked: Member? = none }
 
 // Typing a member's whole name is as good as picking them.
 fn Choice.member(self, members: [Member]) -> Member? {
+  // A name that's typed never stands for one member when it could mean another.
+  claim if @picked is none and result is not none {
+    members.count(member => unicode.name_key(member.name) == unicode.name_key(@text)) == 1
+  }
+
   if @picked is not none { return @picked }
   members.first_where(member => unicode.name_key(member.name) == unicode.name_key(@text))
 }
