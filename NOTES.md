@@ -41,6 +41,7 @@ A *game* is one evening's play, and a *board* is a numbered deal. A board's *tra
 - A game has 4 to 36 pairs and at most 36 boards, and is planned for more than half of its movement's rounds. With an odd number of pairs, one sits out each round.
 - A Mitchell needs at least 5 pairs, and at least 3 rounds if a pair sits out. With an even number of tables, East–West skip one halfway. A Howell takes up to 16 pairs, and with two or three tables they share each round's boards.
 - A member can name any free member as their partner, and either can withdraw the pair. A game keeps the names that they had when they signed up.
+- Typing a member's whole name picks that member, so a guest needs a different one. Members who share a name have to be picked from the list, which gives the order in which they joined.
 - A partner can be a guest with no account. If both are guests, the director settles their results.
 - The director can go back from play to sign-up until the first result is entered. A result from a screen that still shows other pairs at that table is refused. Only a game that's in sign-up can be deleted.
 - A game's date is only a label. The director starts and ends play, whatever the date.

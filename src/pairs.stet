@@ -4,27 +4,41 @@ import unicode
 import server/backend { Staff, Tx, User }
 import ../share/movement { max_pairs }
 import ./access
+import ./account
 import ./account { UserName }
 import ./game { Game, Pair, Player }
 import ./state { database, State }
 
-pub data Member { key id: Text, name: Text, is_me: Bool, has_pair: Bool }
+// `join_order` tells apart the members who share a name, and is none for the others.
+pub data Member { key id: Text, name: Text, join_order: Int?, is_me: Bool, has_pair: Bool }
 
 pub type Entrant = member(id: Text) | guest(name: UserName)
 
 // The club's members, from whom a pair can be made.
 export query members(user: User, game_id: Text) -> List<Member> {
   saved = access.game(database.state(), game_id)
-  everyone = database.state().names.all().to_list()
-  everyone
-    .filter(((id, _)) => database.members().get(id)?.disabled == false)
-    .map(((id, name)) => Member {
+  everyone = database.members()
+    .list().items
+    .filter(member => not member.disabled)
+    .map(member => (copy member.id, account.name_of(database.state(), member.id)))
+    .sorted_by(((_, name)) => unicode.name_key(name))
+  keys = everyone.map(((_, name)) => unicode.name_key(name))
+  List.filled_by(everyone.size, at => {
+    (id, name) = everyone[at]
+    Member {
       id,
       name,
+      join_order: place_among_equals(keys, at),
       is_me: id == user.id,
       has_pair: saved.pair_of(id) is not none,
-    })
-    .sorted_by(member => unicode.name_key(member.name))
+    }
+  })
+}
+
+// Counts from 1. It's none if no other key is the same.
+fn place_among_equals(sorted_keys: [Text], at: Size) -> Int? {
+  earlier = at - sorted_keys.partition_point(other => other < sorted_keys[at])
+  if earlier > 0 or sorted_keys.get(at + 1) == sorted_keys[at] { earlier + 1 } else { none }
 }
 
 export mutation add(

@@ -5,6 +5,7 @@ import unicode
 import widgets/combobox
 import ../../src/account { UserName }
 import ../../src/pairs { Entrant, Member }
+import ./wording { nth }
 
 pub view SignUpForm(game_id: Text, me: Member, members: List<Member>) {
   live others = members.filter(member => not member.is_me)
@@ -50,11 +51,20 @@ fn Choice.member(self, members: [Member]) -> Member? {
   }
 
   if @picked is not none { return @picked }
-  members.first_where(member => unicode.name_key(member.name) == unicode.name_key(@text))
+  [only] = @namesakes(members) else return none
+  only
+}
+
+fn Choice.namesakes(self, members: [Member]) -> List<Member> {
+  members.filter(member => unicode.name_key(member.name) == unicode.name_key(@text))
 }
 
 fn Choice.entrant(self, members: [Member]) -> Entrant {
   if @member(members) is some(member) { return :member(member.id) }
+  if not @namesakes(members).is_empty() {
+    fail calls.invalid("More than one member is called {@text.trim()}. Pick one from the list.")
+  }
+
   :guest(
     UserName.of(@text)
       else fail calls.invalid("Enter a name of up to 100 characters for each player.")
@@ -76,15 +86,20 @@ view PlayerField(label: Str, edit choice: Choice, members: List<Member>) {
       on.input={@choice = Choice { text: value }}
       on.pick={@choice = Choice { text: value.name, picked: value }}
     >
-      view row(member) { {member.name} }
+      view row(member) {
+        {member.name}
+        if member.join_order is some(number) { " ({nth(number)} to join)" }
+      }
     </combobox.Combobox>
     <small>
       if @choice.text.is_blank() {
         "Pick a member, or type a guest's name."
-      } else if @choice.member(members) is none {
+      } else if @choice.member(members) is not none {
+        "A member, who can enter and confirm results."
+      } else if @choice.namesakes(members).is_empty() {
         "A guest, who won't enter or confirm results."
       } else {
-        "A member, who can enter and confirm results."
+        "More than one member has that name."
       }
     </small>
   </label>

@@ -9,9 +9,8 @@ pub fn percent(tally: Tally) -> Text {
 
 expect percent(Tally { earned: 1, available: 99 }) == "1.01%"
 
-// A shared place is marked, as in "2nd=".
-pub fn ordinal(place: Place) -> Text {
-  suffix = match (place.number % 100, place.number % 10) {
+pub fn nth(number: Int) -> Text {
+  suffix = match (number % 100, number % 10) {
     (11..=13, _) => "th"
     (_, 1) => "st"
     (_, 2) => "nd"
@@ -19,7 +18,12 @@ pub fn ordinal(place: Place) -> Text {
     else => "th"
   }
 
-  "{place.number}{suffix}{if place.is_shared { "=" } else { "" }}"
+  "{number}{suffix}"
+}
+
+// A shared place is marked, as in "2nd=".
+pub fn ordinal(place: Place) -> Text {
+  "{nth(place.number)}{if place.is_shared { "=" } else { "" }}"
 }
 
 expect [1, 4, 12, 22, 33].map(number => ordinal(Place { number, is_shared: false }))
