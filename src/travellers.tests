@@ -1,8 +1,10 @@
 import test_tabs { BrowserTab, css }
 import server/scenarios { becomes_true }
+import ../share/movement { Plan }
 import ./account { joined }
-import ./evening { in_play }
+import ./evening { Evening, in_play, signed_up }
 import ./main { play }
+import ./pairs
 
 with scenarios
 
@@ -45,5 +47,26 @@ test "an unconfirmed result isn't compared, and only its table and the director 
       "2|2 Bo & Bea|3 Cy & Cas|– Unconfirmed|+450|||Settle",
       "1|4 Di & Dot|1 Ann & Al|–|−50|||Correct",
     ]
+  })
+}
+
+// Board 1 is played by Ann in round 1, Cy in round 2 and Bo in round 3.
+fn three_tables() -> Evening {
+  club = signed_up()
+  for name in ["Ed", "Flo"] {
+    club.director.send(Server.pairs.add(club.id, :guest(name), :guest("Gil")))
+  }
+
+  club.director.send(club.starting(Plan { movement: :mitchell, rounds: 3, boards_per_round: 1 }))
+  club
+}
+
+test "a pair's line comes first in a tie, whether the other table played before them or after" {
+  play(() => {
+    club = three_tables()
+    club.rule(club.cy, 1, :points(420))
+    club.rule(each(copy club.ann, copy club.bo), 1, :points(420))
+    lines = club.cy.send(Server.travellers.of_board(club.id, 1)).lines else []
+    expect lines.map(line => line.source is not none) == [true, false]
   })
 }
