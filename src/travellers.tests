@@ -1,6 +1,7 @@
 import test_tabs { BrowserTab, css }
-import server/scenarios { becomes_true }
+import server/scenarios { TestClient, becomes_true }
 import ../share/movement { Plan }
+import ../share/score { Contract }
 import ./account { joined }
 import ./evening { Evening, in_play, signed_up }
 import ./main { play }
@@ -68,5 +69,35 @@ test "a pair's line comes first in a tie, whether the other table played before 
     club.rule(each(copy club.ann, copy club.bo), 1, :points(420))
     lines = club.cy.send(Server.travellers.of_board(club.id, 1)).lines else []
     expect lines.map(line => line.source is not none) == [true, false]
+  })
+}
+
+test "during play, a pair's traveller is the same if the other tables swap their results" {
+  four_spades = Contract {
+    level: 4,
+    strain: :spades,
+    doubling: :undoubled,
+    declarer: :north,
+    tricks: 10,
+  }
+
+  scores: List<Score?> = [:points(420), :contract(four_spades), :points(-50), none]
+  (seat, own) = (each(0..3), each(scores[..2]))
+  play(() => {
+    club = three_tables()
+    var others: List<TestClient> = [copy club.ann, copy club.cy, copy club.bo]
+    viewer = others.remove(seat)
+    club.rule(viewer, 1, own)
+    for at, first in scores {
+      for second in scores[..at] {
+        shown = [(first, second), (second, first)].map(((one, other)) => {
+          club.rule(others[0], 1, one)
+          club.rule(others[1], 1, other)
+          viewer.send(Server.travellers.of_board(club.id, 1))
+        })
+
+        expect shown[0].lines is not none and shown[0] == shown[1]
+      }
+    }
   })
 }
