@@ -128,7 +128,7 @@ fn lines_of(db: State, viewer: Viewer, board: BoardNumber) -> List<TravellerLine
 
   shown = lines
     .filter(line => line.score is not none or line.source is not none)
-    .sorted_by(line => best_first(line.score, board))
+    .sorted_by(line => best_first(line, board))
   prove every at, meeting in meetings { is_line_for(lines[at], meeting, db, viewer, board) }
   prove every line in lines { line.score is none or shown.has(line) }
   prove every at, meeting in meetings {
@@ -168,13 +168,14 @@ fn source_of(db: State, viewer: Viewer, board: BoardNumber, meeting: Meeting) ->
   }
 }
 
-// Ties go by their contracts, since the order of play would give away who made each.
-fn best_first(shown: Score?, board: BoardNumber) -> (Bool, Int, List<Int>) {
-  known = shown else return (true, 0, [])
+// Ties go by their contracts, and then a pair's own line comes first, since the order of play would
+// give away who made the others.
+fn best_first(line: TravellerLine, board: BoardNumber) -> (Bool, Int, List<Int>, Bool) {
+  known = line.score else return (true, 0, [], false)
   tie_break: List<Int> = match known {
     :points(_) => []
     :contract(bid) => [bid.level, Int(bid.strain), Int(bid.doubling), Int(bid.declarer), bid.tricks]
   }
 
-  (false, -known.points_for(:north_south, board), tie_break)
+  (false, -known.points_for(:north_south, board), tie_break, line.source is none)
 }
