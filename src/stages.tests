@@ -80,3 +80,14 @@ test "the director renames a game, and deletes it" with test_tabs {
     expect desk.is_visible("No games yet")
   })
 }
+
+test "five pairs in a short Howell aren't told of a table or boards that they never use"
+    with test_tabs {
+  play(() => {
+    club = signed_up()
+    club.director.send(Server.pairs.add(club.id, :guest("Ed"), :guest("Eve")))
+    club.director.send(club.starting(small_howell))
+    summary = club.ann.open_tab("/games/{club.id}/seating").texts(css(".plan li"))
+    expect summary[0].starts_with("2 tables ") and summary[0].contains("boards 1 to 6.")
+  })
+}
