@@ -1,5 +1,6 @@
 import test_tabs { css }
 import server/scenarios
+import ../share/movement { Movement }
 import ./evening { in_play, signed_up, small_howell }
 import ./games
 import ./main { play }
@@ -89,5 +90,28 @@ test "five pairs in a short Howell aren't told of a table or boards that they ne
     club.director.send(club.starting(small_howell))
     summary = club.ann.open_tab("/games/{club.id}/seating").texts(css(".plan li"))
     expect summary[0].starts_with("2 tables ") and summary[0].contains("boards 1 to 6.")
+  })
+}
+
+test "the summary that a director is shown describes the schedule that's then saved"
+    with test_tabs {
+  (movement, pairs, is_short) = (each(Movement.all), each(5..=8), each(false, true))
+  play(() => {
+    club = signed_up()
+    for _ in 4..pairs {
+      club.director.send(Server.pairs.add(club.id, :guest("Ed"), :guest("Eve")))
+    }
+
+    desk = club.director.open_tab("/games/{club.id}")
+    desk.click("Start play")
+    desk.click(movement.label)
+    if is_short { desk.type("Rounds", "{movement.fewest_rounds(pairs)}") }
+    summary = desk.texts(css(".plan li"))
+    desk.click("Seat the pairs")
+    expect desk.texts(css(".plan li")) == summary
+
+    schedule = club.ann.send(Server.games.overview(club.id)).schedule
+    expect summary[0].starts_with("{Set.of(schedule.map(it => it.table)).size} tables ")
+    expect summary[0].contains("boards 1 to {Set.of(schedule.flat_map(it => it.boards)).size}.")
   })
 }
