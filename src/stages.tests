@@ -51,7 +51,7 @@ test "the director seats five pairs, and everyone sees who sits where" with test
     desk.click("Mitchell")
     desk.type("Boards in each round", "3")
     expect desk.texts(css(".plan li")) == [
-      "3 tables play 9 boards each, from boards 1 to 9.",
+      "3 tables use boards 1 to 9. Each pair plays 6 or 9.",
       "North–South stay. East–West move up a table, and the boards move down.",
       "One pair sits out each round.",
     ]

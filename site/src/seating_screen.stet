@@ -14,7 +14,7 @@ view SeatingScreen(id: Text, edit round: Int = 1) at "/games/{id}/seating" in Ga
       if 1 <= @round <= plan.rounds { <RoundSeating overview={@overview} round={@round}/> }
     </RoundTabs>
     <h2>"{plan.movement.label} movement"</h2>
-    <PlanSummary plan={plan} pairs={@overview.pairs.size}/>
+    <PlanSummary plan={plan} pairs={@overview.pairs.size} schedule={@overview.schedule}/>
   } else {
     <p class="empty">"The pairs are seated when play starts."</p>
   }

@@ -3,7 +3,7 @@ import calls
 import router
 import widgets/dialog
 import ../../share/board { max_boards }
-import ../../share/movement { Count, Movement, Plan, table_count }
+import ../../share/movement { Count, Meeting, Movement, Plan, table_count }
 import ../../src/games { Overview }
 import ../../src/stages
 
@@ -61,7 +61,9 @@ pub view StartDialog(overview: Overview, on.close) {
           }
         </select>
       </label>
-      <PlanSummary plan={@plan} pairs={@pairs}/>
+      if @plan.problem(@pairs) is none {
+        <PlanSummary plan={@plan} pairs={@pairs} schedule={@plan.schedule(@pairs)}/>
+      }
       <footer>
         <button type="button" on.click={on.close()}>"Cancel"</button>
         <button class="primary">"Seat the pairs"</button>
@@ -70,11 +72,17 @@ pub view StartDialog(overview: Overview, on.close) {
   </dialog.Dialog>
 }
 
-pub view PlanSummary(plan: Plan, pairs: Size) {
+// The figures come from the schedule, since a sit-out or a short evening can leave a table or some
+// boards unused.
+pub view PlanSummary(plan: Plan, pairs: Size, schedule: List<Meeting>) {
+  live tables = Set.of(schedule.map(meeting => meeting.table)).size
+  live last_board = schedule.flat_map(meeting => meeting.boards).max() else panic("a schedule has boards")
+  live boards_each = List.filled_by(pairs, at => {
+    plan.boards_per_round * schedule.count(meeting => meeting.side_of(at + 1) is not none)
+  })
+
   <ul class="plan muted">
-    <li>
-      "{table_count(pairs)} tables play {plan.rounds * plan.boards_per_round} boards each, from boards 1 to {plan.movement.board_sets(pairs) * plan.boards_per_round}."
-    </li>
+    <li>"{@tables} tables use boards 1 to {@last_board}. Each pair plays {one_of(@boards_each)}."</li>
     match plan.movement {
       :howell => <li>"Pairs change tables and directions between rounds."</li>
       :mitchell => <li>"North–South stay. East–West move up a table, and the boards move down."</li>
@@ -86,3 +94,6 @@ pub view PlanSummary(plan: Plan, pairs: Size) {
     if pairs % 2 == 1 { <li>"One pair sits out each round."</li> }
   </ul>
 }
+
+// As in "6 or 9".
+fn one_of(counts: [Int]) -> Text { Set.of(counts.sorted()).map(count => "{count}").join(" or ") }
