@@ -153,3 +153,18 @@ test "a name that two members share isn't taken to mean the first of them" with 
     expect [older, newer].map(it => it.send(Server.games.overview(id)).my_pair) == [none, some(1)]
   })
 }
+
+test "a pair isn't sent to the end if the one that they were put in front of has withdrawn" {
+  play(() => {
+    (director, id) = new_game()
+    for name in ["Al", "Bea", "Cas", "Dot"] {
+      director.send(Server.pairs.add(id, :guest(name), :guest("Gil")))
+    }
+
+    listed = director.send(Server.games.overview(id)).pairs
+    director.send(Server.pairs.remove(id, listed[0].id))
+    expect director.send(Server.pairs.move(id, listed[2].id, listed[0].id)) fails e
+      and e.message == "The pairs have just changed. Please move them again."
+    expect names_in(director, id) == ["Bea & Gil", "Cas & Gil", "Dot & Gil"]
+  })
+}
