@@ -88,7 +88,9 @@ pub view RulingList(sources: List<Source>) {
               </p>
               <small>
                 {ruling.director}
-                if ruling.director_then != ruling.director { " (then called {ruling.director_then})" }
+                if ruling.director_then != ruling.director {
+                  " (then called {ruling.director_then})"
+                }
                 ", {locale.date_time(ruling.at)}"
               </small>
             </div>

@@ -76,13 +76,16 @@ pub view StartDialog(overview: Overview, on.close) {
 // boards unused.
 pub view PlanSummary(plan: Plan, pairs: Size, schedule: List<Meeting>) {
   live tables = Set.of(schedule.map(meeting => meeting.table)).size
-  live last_board = schedule.flat_map(meeting => meeting.boards).max() else panic("a schedule has boards")
+  live last_board =
+    schedule.flat_map(meeting => meeting.boards).max() else panic("a schedule has boards")
   live boards_each = List.filled_by(pairs, at => {
     plan.boards_per_round * schedule.count(meeting => meeting.side_of(at + 1) is not none)
   })
 
   <ul class="plan muted">
-    <li>"{@tables} tables use boards 1 to {@last_board}. Each pair plays {one_of(@boards_each)}."</li>
+    <li>
+      "{@tables} tables use boards 1 to {@last_board}. Each pair plays {one_of(@boards_each)}."
+    </li>
     match plan.movement {
       :howell => <li>"Pairs change tables and directions between rounds."</li>
       :mitchell => <li>"North–South stay. East–West move up a table, and the boards move down."</li>
