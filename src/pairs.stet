@@ -80,6 +80,13 @@ export mutation remove(user: User, edit db: State, game_id: Text, pair_id: Text)
 // A pair's number decides where they sit, so this is how a director gives them a seat that doesn't
 // move. With no `before_id`, they go last.
 export mutation move(_: Staff, edit db: State, game_id: Text, pair_id: Text, before_id: Text?) {
+  // The pair lands just where the director put them, or the move is refused.
+  claim if succeeds {
+    db.games.row(game_id) is some(after) and any at, pair in after.pairs {
+      pair.id == pair_id and after.pairs.get(at + 1)?.id == before_id
+    }
+  }
+
   var saved = game_in_sign_up(db, game_id)
   from = saved.pairs.find_where(pair => pair.id == pair_id)
     else fail calls.invalid("That pair has withdrawn.")
