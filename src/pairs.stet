@@ -91,7 +91,13 @@ export mutation move(_: Staff, edit db: State, game_id: Text, pair_id: Text, bef
   from = saved.pairs.find_where(pair => pair.id == pair_id)
     else fail calls.invalid("That pair has withdrawn.")
   moved = saved.pairs.remove(from)
-  to = saved.pairs.find_where(pair => pair.id == before_id) else saved.pairs.size
+  to = if before_id is none {
+    saved.pairs.size
+  } else {
+    saved.pairs.find_where(pair => pair.id == before_id)
+      else fail calls.invalid("The pairs have just changed. Please move them again.")
+  }
+
   saved.pairs.insert(to, moved)
   db.games.put(game_id, saved)
 }
