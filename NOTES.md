@@ -3,9 +3,13 @@ A *game* is one evening's play, and a *board* is a numbered deal. A board's *tra
 
 ## Open questions
 - **Does a deal stay hidden once play has ended?** The brief hides it from a pair until their own result is confirmed, which never happens if they didn't play it. We open every deal to the whole club when play ends, since no pair can enter a result after that.
-- **May the director see the standings during play?** We say no. They see each deal's results, which they need in order to correct them.
-- **What if the director is playing?** We treat them as a pair first: they can't see or correct a deal until their own result on it is confirmed, or play has ended. After that they can correct it at any table, including their own, and the record shows that they did.
-- **Should a deal that was played fewer times count for as much as the others?** We follow the brief, so its maximum is smaller. Many clubs scale it up (the Neuberg formula), and award 60% or 40% for a deal that was lost through someone's fault. We do neither.
+- **May the director see the standings during play?** We say no. They see each deal's results and who made them, which they need in order to correct them, so they could add the standings up by hand. A pair who keep watching a traveller can also tell who made each later result, from when it appears. Showing a pair only the results that came before their own would stop that.
+- **What if the director is playing?** We treat them as a pair first: they can't see or correct a deal until their own result on it is confirmed, or play has ended. After that they can correct it at any table, including their own, and the record shows that they did. Any member can name a director as their partner, and if nobody notices before the first result, that director counts as playing all evening. Should a partner have to agree?
+- **Should a deal that was played fewer times count for as much as the others?** We follow the brief, so its maximum is smaller. Many clubs scale it up (the Neuberg formula), and award 60% or 40% for a deal that was lost through someone's fault. We do neither. A short Howell can also have a few deals that only one table plays, and those count for nothing.
+- **May a table enter a deal from a round that they haven't reached?** We allow it, since the app doesn't track the room's round. So two pairs who agree a made-up score see the deal's other results before they play it, though the made-up score then stands.
+- **Should a director be able to clear a result?** We say no. One that's set at the wrong table opens that deal to its two pairs, and they can't then enter their own, so the director has to.
+- **What if an invitation is deleted while that person is in a pair?** The pair keeps their name, but a new invitation makes a new account, which can't act for it. Before play, the director can add the pair again. We could refuse the deletion instead.
+- **Should members' names be unique?** We allow two to be the same. Two directors with one name then look alike in the record of changes, though it saves their accounts.
 
 ## Who may see and do what
 - **A visitor** can only join or sign in.
