@@ -227,6 +227,9 @@ fn set_up_users(name: Str) -> Customer {
   sign_up(user, game_id, "{name}'s guest")
   user.send(Server.pairs.remove(game_id, user.send(Server.games.overview(game_id)).pairs[0].id))
   sign_up(user, game_id, "{name}'s guest")
+  admin.send(Server.pairs.add(game_id, :guest("Ed"), :guest("Eve")))
+  listed = admin.send(Server.games.overview(game_id)).pairs
+  admin.send(Server.pairs.move(game_id, listed[1].id, listed[0].id))
 
   // Starting play and correcting a result each work only once. The test has the members try them
   // first, but only if they come last here.
