@@ -2,14 +2,8 @@
 A *game* is one evening's play, and a *board* is a numbered deal. A board's *traveller* is the list of its results.
 
 ## Open questions
-- **Does a deal stay hidden once play has ended?** The brief hides it from a pair until their own result is confirmed, which never happens if they didn't play it. We open every deal to the whole club when play ends, since no pair can enter a result after that.
-- **May the director see the standings during play?** We say no. They see each deal's results and who made them, which they need in order to correct them, so they could add the standings up by hand. A pair who keep watching a traveller can also tell who made each later result, from when it appears. Showing a pair only the results that came before their own would stop that.
-- **What if the director is playing?** We treat them as a pair first: they can't see or correct a deal until their own result on it is confirmed, or play has ended. After that they can correct it at any table, including their own, and the record shows that they did. Any member can name a director as their partner, and if nobody notices before the first result, that director counts as playing all evening. Should a partner have to agree?
-- **Should a deal that was played fewer times count for as much as the others?** We follow the brief, so its maximum is smaller. Many clubs scale it up (the Neuberg formula), and award 60% or 40% for a deal that was lost through someone's fault. We do neither. A short Howell can also have a few deals that only one table plays, and those count for nothing.
-- **May a table enter a deal from a round that they haven't reached?** We allow it, since the app doesn't track the room's round. So two pairs who agree a made-up score see the deal's other results before they play it, though the made-up score then stands.
 - **Should a director be able to clear a result?** We say no. One that's set at the wrong table opens that deal to its two pairs, and they can't then enter their own, so the director has to.
 - **What if an invitation is deleted while that person is in a pair?** The pair keeps their name, but a new invitation makes a new account, which can't act for it. Before play, the director can add the pair again. We could refuse the deletion instead.
-- **Should members' names be unique?** We allow two to be the same. Two directors with one name then look alike in the record of changes, though it saves their accounts.
 
 ## Who may see and do what
 - **A visitor** can only join or sign in.
@@ -26,25 +20,29 @@ A *game* is one evening's play, and a *board* is a numbered deal. A board's *tra
 5. A result counts only once the opponents have confirmed it, or a director has set it. Nobody confirms their own pair's entry, and what's confirmed is just what was entered.
 6. Only the two pairs at a table can enter its result, and only during play.
 7. Once a result counts, only a director can change it. Every such change is recorded, with who made it, when, and the score before and after, and the record is never altered.
-8. During play, a pair can't see a deal's other results until their own is confirmed. An unconfirmed entry is only ever shown to its own table and to directors, even in the record of a change that replaced it.
-9. Nobody sees the standings until play ends, and play that has ended never starts again.
+8. During play, a pair can't see a deal's other results until their own is confirmed. Every deal opens to the club when play ends. An unconfirmed entry is only ever shown to its own table and to directors, even in the record of a change that replaced it.
+9. Nobody sees the standings until play ends, not even a director, and play that has ended never starts again. What someone can work out by watching is an accepted limit.
 10. Nobody is in two pairs in one game, and no pair or table plays a deal twice.
 11. The pairs, their seats and the movement don't change during or after play, and a result is never deleted.
 12. Only a director can set up, start, end or delete a game. A member can add or remove only their own pair.
+13. A director who is playing is a pair first. They can't see or correct a deal until their own result on it counts, or play has ended. After that they can correct it at any table, including their own.
 
 ## Other rules
-- During play, a pair's traveller doesn't say who made the other results, since the standings could be added up from that. A director's does, and with very few tables a pair can work it out from the seating.
+- During play, a pair's traveller doesn't say who made the other results, since the standings could be added up from that. A director's does. A pair may still work it out, from the seating or from when each result appears.
 - Other pairs' scorecards open when play ends.
 - The record of a change gives the director's present name, and the one that they had at the time if that differs.
 - A result is entered as points, or as a contract that the app scores by the board's usual vulnerability. Points are a multiple of 10, up to 7,600 either way, and 0 is a deal that was passed out.
+- A table may enter a board from any round, since tables run early and late.
 - A pair can change their own entry until it's confirmed. To replace their opponents', they dispute it first. They can still confirm an entry that they've disputed.
 - The director can end play while results are missing or unconfirmed. Those are left out, and the standings say how many, until a director has settled them.
 - All the pairs are ranked together. In a Mitchell, each also has a place in their own direction.
 - Once the director has marked a deal as not played, only a director can give it a result.
-- A deal with just one result has no points available. A pair with no points available at all has no percentage and no place.
+- A deal that was played fewer times has a smaller maximum. It isn't scaled up, and there are no 60% or 40% awards.
+- A deal with just one result has no points available, so those that only one table plays in a short Howell count for nothing. A pair with no points available at all has no percentage and no place.
 - A game has 4 to 36 pairs and at most 36 boards, and is planned for more than half of its movement's rounds. With an odd number of pairs, one sits out each round.
 - A Mitchell needs at least 5 pairs, and at least 3 rounds if a pair sits out. With an even number of tables, East–West skip one halfway. A Howell takes up to 16 pairs, and with two or three tables they share each round's boards.
-- A member can name any free member as their partner, and either can withdraw the pair. A game keeps the names that they had when they signed up.
+- A member can name any free member as their partner, who doesn't have to agree, and either can withdraw the pair. A game keeps the names that they had when they signed up.
+- Names needn't be unique. A director who shares one can add an initial, and old records then show it.
 - Typing a member's whole name picks that member, so a guest needs a different one. Members who share a name have to be picked from the list, which gives the order in which they joined.
 - A partner can be a guest with no account. If both are guests, the director settles their results.
 - The director can go back from play to sign-up until the first result is entered. A result from a screen that still shows other pairs at that table is refused. Only a game that's in sign-up can be deleted.
