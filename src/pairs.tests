@@ -5,7 +5,7 @@ import server/scenarios { TestClient, becomes_true }
 import ./account { joined, signed_in }
 import ./games { monday_pairs }
 import ./main { play }
-import ./people { invited }
+import ./people { id_of, invited }
 
 with scenarios
 
@@ -166,5 +166,25 @@ test "a pair isn't sent to the end if the one that they were put in front of has
     expect director.send(Server.pairs.move(id, listed[2].id, listed[0].id)) fails e
       and e.message == "The pairs have just changed. Please move them again."
     expect names_in(director, id) == ["Bea & Gil", "Cas & Gil", "Dot & Gil"]
+  })
+}
+
+// Invites someone who hasn't yet accepted, and returns their account's id.
+fn invite(director: TestClient, name: Str) -> Text {
+  director.send(Server.people.invite(name, "{name}@example.com", :member))
+  id_of(director, name)
+}
+
+test "a pair is marked as guests once its only invitation is deleted" with test_tabs {
+  play(() => {
+    (director, id) = new_game()
+    eve_id = invite(director, "Eve")
+    director.send(Server.pairs.add(id, :member(eve_id), :guest("Gus")))
+    desk = director.open_tab("/games/{id}")
+    expect desk.texts(css(".names")) == ["Eve & Gus"] and not desk.is_visible("Guests")
+
+    director.send(Server.people.withdraw(eve_id))
+    desk.reload()
+    expect desk.texts(css(".names")) == ["Eve & Gus"] and desk.is_visible("Guests")
   })
 }
