@@ -3,9 +3,12 @@ import tasks
 import test_tabs { css }
 import server/scenarios { TestClient, becomes_true }
 import ./account { joined, signed_in }
+import ./evening { signed_up, small_howell }
+import ./game { Stage }
 import ./games { monday_pairs }
 import ./main { play }
 import ./people { id_of, invited }
+import ./stages
 
 with scenarios
 
@@ -186,5 +189,41 @@ test "a pair is marked as guests once its only invitation is deleted" with test_
     director.send(Server.people.withdraw(eve_id))
     desk.reload()
     expect desk.texts(css(".names")) == ["Eve & Gus"] and desk.is_visible("Guests")
+  })
+}
+
+type Account = never_had | accepted | pending | deleted | deleted_and_invited_again
+
+fn entrant_with(account: Account, director: TestClient, name: Str) -> Entrant {
+  match account {
+    :never_had => :guest(name)
+    :accepted => :member(invited(name).1)
+    else => :member(invite(director, name))
+  }
+}
+
+test "at any stage, a pair is guests just when neither player's account is on the People screen" {
+  (accounts, stage) = ([each(Account.all), each(Account.all)], each(Stage.all))
+  play(() => {
+    (club, names) = (signed_up(), ["eve", "gus"])
+    (director, overview) = (club.director, Server.games.overview(club.id))
+    entrants = List.filled_by(2, at => entrant_with(accounts[at], director, names[at]))
+    director.send(Server.pairs.add(club.id, entrants[0], entrants[1]))
+    if stage is not :signing_up { director.send(club.starting(small_howell)) }
+    if stage is :ended { director.send(Server.stages.end_play(club.id)) }
+
+    var expected = director.send(overview)
+    for at, name in names {
+      if accounts[at] is :deleted | :deleted_and_invited_again {
+        director.send(Server.people.withdraw(id_of(director, name)))
+      }
+
+      if accounts[at] is :deleted_and_invited_again { _ = invite(director, name) }
+    }
+
+    // Nothing else about the game changes, such as the pair's names, number or seats.
+    expected.pairs[4].has_account =
+      director.send(Server.people.list()).any(person => entrants.has(:member(person.id)))
+    expect director.send(overview) == expected
   })
 }
