@@ -3,7 +3,6 @@ A *game* is one evening's play, and a *board* is a numbered deal. A board's *tra
 
 ## Open questions
 - **Should a director be able to clear a result?** We say no. One that's set at the wrong table opens that deal to its two pairs, and they can't then enter their own, so the director has to.
-- **What if an invitation is deleted while that person is in a pair?** The pair keeps their name, but a new invitation makes a new account, which can't act for it. Before play, the director can add the pair again. We could refuse the deletion instead.
 
 ## Who may see and do what
 - **A visitor** can only join or sign in.
@@ -45,5 +44,6 @@ A *game* is one evening's play, and a *board* is a numbered deal. A board's *tra
 - Names needn't be unique. A director who shares one can add an initial, and old records then show it.
 - Typing a member's whole name picks that member, so a guest needs a different one. Members who share a name have to be picked from the list, which gives the order in which they joined.
 - A partner can be a guest with no account. If both are guests, the director settles their results.
+- Someone whose invitation is deleted is a guest, under the same name, in any pair that they're in. Inviting them again makes a new account, which isn't in that pair.
 - The director can go back from play to sign-up until the first result is entered. A result from a screen that still shows other pairs at that table is refused. Only a game that's in sign-up can be deleted.
 - A game's date is only a label. The director starts and ends play, whatever the date.

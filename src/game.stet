@@ -12,7 +12,7 @@ pub data Details { title: Title, date: time.Date }
 
 pub type Stage = signing_up | playing | ended
 
-// A guest has no account. The name is as it was on the day.
+// A guest has no account, or one whose invitation was deleted. The name is as it was on the day.
 pub data Player { name: Text, member_id: Text? = none }
 
 pub data Pair { id: Text, first: Player, second: Player }

@@ -3,7 +3,7 @@ import calls { Edit }
 import server/backend { Staff, Tx, User }
 import ../share/movement { Meeting, Plan }
 import ./access { Viewer }
-import ./game { Details, Game, Stage }
+import ./game { Details, Game, Player, Stage }
 import ./standings { Standing }
 import ./state { State }
 
@@ -84,7 +84,7 @@ export query overview(user: User, db: State, id: Text) -> Overview {
     pairs: saved.pairs.map(pair => ListedPair {
       id: pair.id,
       names: pair.names(),
-      has_account: pair.first.member_id is not none or pair.second.member_id is not none,
+      has_account: has_account(db, pair.first) or has_account(db, pair.second),
       may_remove: saved.stage is :signing_up and access.may_change_pair(user, pair),
     }),
     plan: saved.plan,
@@ -92,6 +92,11 @@ export query overview(user: User, db: State, id: Text) -> Overview {
     my_pair: saved.pair_of(user.id),
     is_director: access.is_director(user),
   }
+}
+
+// A pair keeps the id of someone whose invitation is deleted, but `names` doesn't.
+fn has_account(db: State, player: Player) -> Bool {
+  player.member_id is some(id) and db.names.has(id)
 }
 
 export mutation create(_: Staff, edit db: State, edit tx: Tx, details: Details) -> Text {

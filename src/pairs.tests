@@ -8,6 +8,7 @@ import ./game { Stage }
 import ./games { monday_pairs }
 import ./main { play }
 import ./people { id_of, invited }
+import ./scorecards
 import ./stages
 
 with scenarios
@@ -189,6 +190,22 @@ test "a pair is marked as guests once its only invitation is deleted" with test_
     director.send(Server.people.withdraw(eve_id))
     desk.reload()
     expect desk.texts(css(".names")) == ["Eve & Gus"] and desk.is_visible("Guests")
+  })
+}
+
+test "a member still enters results once their partner's invitation is deleted" {
+  play(() => {
+    (club, (flo, flo_id)) = (signed_up(), invited("flo"))
+    eve_id = invite(club.director, "Eve")
+    club.director.send(Server.pairs.add(club.id, :member(eve_id), :member(flo_id)))
+    club.director.send(club.starting(small_howell))
+    club.director.send(Server.people.withdraw(eve_id))
+
+    card = flo.send(Server.scorecards.mine(club.id))
+    expect card.pair.number == 5 and card.pair.names == "Eve & flo"
+    board = card.rounds[0].lines[0].entry.board
+    club.enter(flo, board, 420)
+    expect club.entry(flo, board).score == :points(420)
   })
 }
 
