@@ -1,10 +1,12 @@
-import test_tabs { css }
+import test_tabs { BrowserTab, css }
 import server/scenarios
 import ../share/movement { Movement }
+import ./account { joined }
 import ./evening { in_play, signed_up, small_howell }
 import ./games
 import ./main { play }
 import ./pairs
+import ./people { id_of }
 
 with scenarios
 
@@ -113,5 +115,32 @@ test "the summary that a director is shown describes the schedule that's then sa
     schedule = club.ann.send(Server.games.overview(club.id)).schedule
     expect summary[0].starts_with("{Set.of(schedule.map(it => it.table)).size} tables ")
     expect summary[0].contains("boards 1 to {Set.of(schedule.flat_map(it => it.boards)).size}.")
+  })
+}
+
+// The warnings that a director is given as they choose the movement.
+fn notices(desk: BrowserTab) -> List<Text> { desk.texts(css("dialog .alert")) }
+
+fn playing_in(names: Str) -> Text {
+  "You're playing in {names}. You can't see or correct a board until your own result on it is confirmed."
+}
+
+test "a director whom a member named as partner is told so, and can still start" with test_tabs {
+  play(() => {
+    (club, dee) = (signed_up(), joined("Dee"))
+    (ann_id, dee_id) = (id_of(club.director, "Ann"), id_of(club.director, "Dee"))
+    club.director.send(Server.people.set_role(dee_id, :director))
+    anns_pair = club.ann.send(Server.games.overview(club.id)).pairs[0]
+    club.ann.send(Server.pairs.remove(club.id, anns_pair.id))
+    club.ann.send(Server.pairs.add(club.id, :member(ann_id), :member(dee_id)))
+
+    (desk, dees_desk) =
+      (club.director.open_tab("/games/{club.id}"), dee.open_tab("/games/{club.id}"))
+    desk.click("Start play")
+    expect notices(desk).is_empty()
+    dees_desk.click("Start play")
+    expect notices(dees_desk) == [playing_in("Ann & Dee")]
+    dees_desk.click("Seat the pairs")
+    expect dee.send(Server.games.overview(club.id)).stage is :playing
   })
 }
