@@ -1,12 +1,13 @@
 import test_tabs { BrowserTab, css }
-import server/scenarios
+import server/scenarios { wait }
 import ../share/movement { Movement }
 import ./account { joined }
 import ./evening { in_play, signed_up, small_howell }
 import ./games
 import ./main { play }
-import ./pairs
-import ./people { id_of }
+import ./pairs { Entrant }
+import ./people { id_of, invited }
+import ./travellers
 
 with scenarios
 
@@ -142,5 +143,47 @@ test "a director whom a member named as partner is told so, and can still start"
     expect notices(dees_desk) == [playing_in("Ann & Dee")]
     dees_desk.click("Seat the pairs")
     expect dee.send(Server.games.overview(club.id)).stage is :playing
+  })
+}
+
+type Place = first | second | namesake_of_a_guest | withdrawn
+
+test "whenever a director starts play, they've been warned just if the boards are closed to them"
+    with test_tabs {
+  (place, is_dialog_open, is_moved) = (each(Place.all), each(false, true), each(false, true))
+  play(() => {
+    club = signed_up()
+    (overview, desk) = (Server.games.overview(club.id), club.director.open_tab("/games/{club.id}"))
+    if is_dialog_open { desk.click("Start play") }
+
+    // One pair comes and one goes, so their number doesn't give the change away.
+    (kim, kim_id) = invited("kim")
+    (partner, admin) = (Entrant.member(kim_id), Entrant.member(id_of(club.director, "admin")))
+    (first, second, names) = match place {
+      :first => (admin, partner, "Admin & kim")
+      :second | :withdrawn => (partner, admin, "kim & Admin")
+      :namesake_of_a_guest => (partner, Entrant.guest("Admin"), "kim & Admin")
+    }
+
+    kim.send(Server.pairs.add(club.id, first, second))
+    listed = kim.send(overview).pairs
+    if is_moved {
+      club.director.send(Server.pairs.move(club.id, listed[4].id, listed[0].id))
+    }
+
+    club.director.send(
+      Server.pairs.remove(club.id, listed[if place is :withdrawn { 4 } else { 3 }].id)
+    )
+    wait(20s)
+    if not is_dialog_open { desk.click("Start play") }
+
+    // The first press is stopped if the pairs changed while the dialog was open.
+    shown = notices(desk)
+    desk.click("Seat the pairs")
+    if kim.send(overview).stage is :signing_up { desk.click("Seat the pairs") }
+    expect kim.send(overview).stage is :playing
+    may_correct = club.director.send(Server.travellers.of_board(club.id, 1)).may_correct
+    expected: List<Text> = if may_correct { [] } else { [playing_in(names)] }
+    expect shown == expected
   })
 }
