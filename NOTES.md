@@ -41,6 +41,7 @@ A *game* is one evening's play, and a *board* is a numbered deal. A board's *tra
 - A game has 4 to 36 pairs and at most 36 boards, and is planned for more than half of its movement's rounds. With an odd number of pairs, one sits out each round.
 - A Mitchell needs at least 5 pairs, and at least 3 rounds if a pair sits out. With an even number of tables, East–West skip one halfway. A Howell takes up to 16 pairs, and with two or three tables they share each round's boards.
 - A member can name any free member as their partner, who doesn't have to agree, and either can withdraw the pair. A game keeps the names that they had when they signed up.
+- A director who is in a pair is told which, and what that limits, as they choose the movement. They can still start.
 - Names needn't be unique. A director who shares one can add an initial, and old records then show it.
 - Typing a member's whole name picks that member, so a guest needs a different one. Members who share a name have to be picked from the list, which gives the order in which they joined.
 - A partner can be a guest with no account. If both are guests, the director settles their results.

@@ -34,6 +34,11 @@ pub view StartDialog(overview: Overview, on.close) {
       }
     >
       <h2>"Choose a movement for {@pairs} pairs"</h2>
+      if overview.my_pair is some(number) {
+        <p class="alert warning">
+          "You're playing in {overview.pairs[number - 1].names}. You can't see or correct a board until your own result on it is confirmed."
+        </p>
+      }
       <div class="segmented" role="group" aria-label="Movement">
         for choice in Movement.all.filter(it => it.suits(@pairs)) key choice {
           <button
