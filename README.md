@@ -20,7 +20,7 @@ The proofs are about calls that don't panic. They trust Stet's store, and that s
 | Only two functions can read a saved score or correction. A table sees its own score. During play, a pair sees another table's only once their own result on that deal counts. An unconfirmed entry is only for its table and directors | That no query gives a score away in some other way, such as the order of a list, or the record of a change that replaced an unconfirmed entry |
 | Entering, confirming, disputing or correcting a result gets the same answer whatever a hidden score is, so nobody can test a guess | The same for the other writes. Timing isn't checked at all |
 | During play, nobody gets the standings or another pair's scorecard, and only a director's traveller names another table's pairs or lists its corrections. Ended play never restarts | That no other reply tells a pair who made a result, and no other screen shows a total. Neither rule covers what someone can work out by watching, which is an accepted limit |
-| Only a pair at the table enters a result, and only during play. Only their opponents confirm it, with the score that they saw. After that only a director changes it, and nobody deletes it. A valid first entry, confirmation or dispute is accepted | That other valid calls are accepted, and that an entry or a correction from an out-of-date screen is refused, even if only the seating has changed |
+| Only a pair at the table enters a result, and only during play. Only their opponents confirm it, with the score that they saw. After that only a director changes or clears it. A valid first entry, confirmation or dispute is accepted | That other valid calls are accepted, and that an entry or a correction from an out-of-date screen is refused, even if only the seating has changed |
 | A director's change saves the score that they asked for, and adds a record with their account and name, the time, and the score before and after. No record is altered | The record's reason, and that a traveller lists the records, in order |
 | Only a director runs a game, and a member changes only a pair that they're in. No member is put in two pairs, and a name that's typed picks a member only if it fits just one. A pair that's moved lands where the director put them. Pairs, seats and the movement are fixed once play starts, unless it returns to sign-up with no results | Accounts, invitations and roles, and that only directors see email addresses |
 | In any plan that a director can choose, no table and no pair meets a board twice | That each round seats all who can play, nobody meets the same opponents or sits out twice, each pair is compared on some board, and a board is at one table at a time unless it's shared. Every plan is tried |

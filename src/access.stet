@@ -207,6 +207,12 @@ pub fn entry_to_correct(db: State, who: Viewer, board: BoardNumber, table: Int) 
   entry(db, who, board, table)
 }
 
+pub fn may_clear(db: State, who: Viewer, board: Int, table: Int) -> Bool {
+  who.game.stage is :playing
+    and may_correct(db, who, board)
+    and status(db, who, board, table)?.is_settled() == true
+}
+
 // This is the only way to read a saved ruling, which tells a result and who made it.
 pub fn rulings(db: State, who: Viewer, board: Int, table: Int) -> List<ShownRuling> {
   claim if is_hidden(db, who, board) or is_source_hidden(who, board, table) { result.is_empty() }
@@ -243,6 +249,7 @@ fn shown_ruling(db: State, who: Viewer, board: Int, table: Int, ruling: Ruling) 
     old_score: if is_shown { ruling.old_score } else { none },
     is_old_score_hidden: not is_shown and ruling.old_score is not none,
     new_score: ruling.new_score,
+    is_clearing: ruling.is_clearing,
     reason: ruling.reason,
   }
 }

@@ -80,7 +80,8 @@ pub fn is_a_pairs_step(
   }
 }
 
-// A director may settle any result, but during play that's no way to confirm their own.
+// A director may settle any result, and during play they may clear one that's settled. Until play
+// ends, they can change their own only while it counts, so that's no way to confirm it.
 pub fn is_a_ruling(
   game: Game,
   key: ResultKey,
@@ -90,7 +91,8 @@ pub fn is_a_ruling(
 ) -> Bool {
   (_, board, table) = key
   is_playing_it = game.stage is :playing and game.side_of(user_id, board, table) is not none
+  is_a_clearing = after is none and game.stage is :playing and before?.status.is_settled() == true
   game.meeting_at(board, table) is not none
-    and after?.status is some(:ruled | :not_played)
+    and (after?.status is some(:ruled | :not_played) or is_a_clearing)
     and (not is_playing_it or before?.status is some(:confirmed | :ruled))
 }

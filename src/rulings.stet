@@ -1,4 +1,4 @@
-// A director sets or corrects a result, during play or after it.
+// A director sets, corrects or clears a result.
 import calls { Seen }
 import server/backend { Tx, User }
 import server/private_rows { Private }
@@ -8,6 +8,8 @@ import ./access
 import ./account
 import ./state { State }
 import ./table_result { Reason, Ruling, TableResult }
+
+const just_changed = "This result has just changed. Please look at it again."
 
 // With no `new_score`, this marks the board as not played at that table.
 export mutation set_result(
@@ -30,22 +32,63 @@ export mutation set_result(
   viewer = access.viewer(db, user, game_id)
   (board, table) = (seen.value.board, seen.value.table)
   current = access.entry_to_correct(db, viewer, board, table)
-  seen.check_unchanged(current, "This result has just changed. Please look at it again.")
+  seen.check_unchanged(current, just_changed)
 
-  ruling = Ruling {
-    director: account.name_of(db, user.id),
-    at: tx.now,
-    old_score: current.score,
-    new_score,
-    reason,
-    old_score_counted: current.status?.counts() == true,
-    director_id: user.id,
-  }
-
-  earlier = db.rulings.count_under((game_id, board, table))
-  db.rulings.insert((game_id, board, table, earlier + 1), Private(game_id, ruling))
+  record(edit db, tx, user, game_id, current, new_score, reason)
   db.results.put((game_id, board, table), match new_score {
     some(ruled) => TableResult { status: :ruled, score: Private(game_id, ruled) }
     none => TableResult { status: :not_played, score: none }
   })
+}
+
+// Leaves the table with no result on that board, so that its pairs can enter one.
+export mutation clear_result(
+  user: User,
+  edit db: State,
+  edit tx: Tx,
+  game_id: Text,
+  seen: Seen<Entry>,
+  reason: Reason,
+) {
+  viewer = access.viewer(db, user, game_id)
+  (board, table) = (seen.value.board, seen.value.table)
+  current = access.entry_to_correct(db, viewer, board, table)
+  seen.check_unchanged(current, just_changed)
+  if not access.may_clear(db, viewer, board, table) {
+    fail calls.invalid(
+      if viewer.game.stage is :ended {
+        "Play has ended, so a result can be corrected but not cleared."
+      } else {
+        "Only a result that's settled can be cleared."
+      }
+    )
+  }
+
+  record(edit db, tx, user, game_id, current, none, reason, is_clearing: true)
+  db.results.remove((game_id, board, table))
+}
+
+fn record(
+  edit db: State,
+  tx: Tx,
+  user: User,
+  game_id: Text,
+  before: Entry,
+  new_score: Score?,
+  reason: Reason,
+  is_clearing: Bool = false,
+) {
+  ruling = Ruling {
+    director: account.name_of(db, user.id),
+    at: tx.now,
+    old_score: before.score,
+    new_score,
+    reason,
+    old_score_counted: before.status?.counts() == true,
+    director_id: user.id,
+    is_clearing,
+  }
+
+  earlier = db.rulings.count_under((game_id, before.board, before.table))
+  db.rulings.insert((game_id, before.board, before.table, earlier + 1), Private(game_id, ruling))
 }

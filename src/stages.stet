@@ -33,7 +33,9 @@ export mutation start_play(
 export mutation return_to_sign_up(_: Staff, edit db: State, id: Text) {
   saved = access.game(db, id)
   if saved.stage is :ended { fail calls.invalid("Play has ended, and can't start again.") }
-  if db.results.count_under(id) > 0 {
+
+  // A result that was cleared has left a record.
+  if db.results.count_under(id) > 0 or db.rulings.count_under(id) > 0 {
     fail calls.invalid("Results have been entered, so it's too late to change the pairs.")
   }
 

@@ -51,7 +51,8 @@ pub spec fn State.saved_score(self, key: ResultKey) -> Score? {
 }
 
 // Each record that a change adds has the account and the name of the director who made it, the
-// time, and the score before and after. It comes last among that result's records.
+// time, the score before and after, and whether it cleared the result. It comes last among that
+// result's records.
 spec fn State.has_true_records_since(
   self,
   before: State,
@@ -70,6 +71,7 @@ spec fn State.has_true_records_since(
         and ruling.old_score == before.saved_score((game_id, board, table))
         and ruling.old_score_counted == before.counts((game_id, board, table))
         and ruling.new_score == @saved_score((game_id, board, table))
+        and ruling.is_clearing == (@results.row((game_id, board, table)) is none)
         and number == before.rulings.count_under((game_id, board, table)) + 1
     }
   }
@@ -130,11 +132,14 @@ pub State is saved_state.Stored {
     kept_seats = tx.keeps_rule("pairs and seats are fixed once play starts", seats_stay)
     proved require kept_seats
 
+    // A result that was cleared has left a record.
     results_stay = games.all_changes(before.games, (id, was, now) => {
-      was?.stage != :playing or now?.stage != :signing_up or results.count_under(id) == 0
+      was?.stage != :playing
+        or now?.stage != :signing_up
+        or (results.count_under(id) == 0 and rulings.count_under(id) == 0)
     })
 
-    kept_results = tx.keeps_rule("a game that has results doesn't go back to sign-up", results_stay)
+    kept_results = tx.keeps_rule("a game that had results doesn't go back to sign-up", results_stay)
     proved require kept_results
 
     one_pair_each =
@@ -152,9 +157,10 @@ pub State is saved_state.Stored {
       tx.keeps_rule("a result is agreed by both pairs, or set by a director", is_agreed_or_ruled)
     proved require kept_steps
 
-    is_recorded = results.all_changes(before.results, (key, _, now) => {
-      now?.status is not some(:ruled | :not_played)
-        or rulings.count_under(key) > before.rulings.count_under(key)
+    is_recorded = results.all_changes(before.results, (key, was, now) => {
+      needs_record = was?.status is some(:confirmed | :ruled | :not_played)
+        or now?.status is none | some(:ruled | :not_played)
+      not needs_record or rulings.count_under(key) > before.rulings.count_under(key)
     })
 
     kept_recording = tx.keeps_rule("a director's change is recorded", is_recorded)

@@ -132,11 +132,11 @@ test "only the opponents confirm a result, and just as it was entered" {
   expect not may_save(entered, each("ann", "ed"), :disputed(:north_south))
 }
 
-test "a pair can't change a result that counts, and nobody deletes one" {
+test "a pair can't change a result that counts, and nobody deletes one without a record" {
   settled = with_result(each(:confirmed, :ruled))
   expect not may_save(settled, "ann", :entered(:east_west))
   expect broken_rule(settled, each("ann", "di"), db => db.results.remove(first_key)) != ""
-  expect rule_against(settled, "di", it => { it.stage = :signing_up }).contains("has results")
+  expect rule_against(settled, "di", it => { it.stage = :signing_up }).contains("had results")
 }
 
 fn put_ruling(edit db: State, reason: Str = "") {

@@ -23,6 +23,9 @@ pub data Ruling {
   // The oldest records have neither of these, so their old scores stay private.
   old_score_counted: Bool = false,
   director_id: Text? = none,
+
+  // Any other record with no new score marks the board as not played.
+  is_clearing: Bool = false,
 }
 
 // A ruling as one person may see it. A director can change their name at will, so this has both the
@@ -34,5 +37,6 @@ pub data ShownRuling {
   old_score: Score?,
   is_old_score_hidden: Bool,
   new_score: Score?,
+  is_clearing: Bool,
   reason: Reason,
 }

@@ -19,6 +19,7 @@ pub data Source {
   north_south: NamedPair,
   east_west: NamedPair,
   rulings: List<ShownRuling>,
+  may_clear: Bool,
 }
 
 pub data TravellerLine { score: Score?, north_south: Tally, east_west: Tally, source: Source? }
@@ -165,6 +166,7 @@ fn source_of(db: State, viewer: Viewer, board: BoardNumber, meeting: Meeting) ->
     north_south: viewer.game.named_pair(meeting.north_south),
     east_west: viewer.game.named_pair(meeting.east_west),
     rulings: access.rulings(db, viewer, board, meeting.table),
+    may_clear: access.may_clear(db, viewer, board, meeting.table),
   }
 }
 

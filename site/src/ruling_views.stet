@@ -7,6 +7,7 @@ import ../../share/board { BoardNumber }
 import ../../share/entry { Entry }
 import ../../share/score { Score }
 import ../../src/rulings
+import ../../src/table_result { ShownRuling }
 import ../../src/travellers { Source }
 import ./layout { Field }
 import ./parts { ContractText, signed }
@@ -29,15 +30,23 @@ pub view RulingDialog(game_id: Text, source: Source, on.close) {
   live seen = source.entry
   var draft = if @seen.score is some(saved) { ScoreDraft.of(saved) } else { ScoreDraft {} }
   var is_unplayed = @seen.status == :not_played
+  var is_clearing = false
 
   <dialog.Dialog aria-label="Set a result" on.close={on.close()}>
     <form
       data-never-store=""
       on.submit={
-        new_score = if @is_unplayed { none } else { some(@draft.finish()) }
+        outcome = if @is_clearing { "cleared" } else { "saved" }
         // allow(unchecked-edit): `seen` is a copy from when the dialog opened.
-        await Server.rulings.set_result(game_id, Seen.of(@seen), new_score, form)
-        toasts.show("Board {@seen.board} at table {@seen.table} is saved.", kind: :success)
+        as_opened = Seen.of(@seen)
+        if @is_clearing {
+          await Server.rulings.clear_result(game_id, as_opened, form)
+        } else {
+          new_score = if @is_unplayed { none } else { some(@draft.finish()) }
+          await Server.rulings.set_result(game_id, as_opened, new_score, form)
+        }
+
+        toasts.show("Board {@seen.board} at table {@seen.table} is {outcome}.", kind: :success)
         on.close()
       }
     >
@@ -45,16 +54,25 @@ pub view RulingDialog(game_id: Text, source: Source, on.close) {
         <h2>"Board {@seen.board} at table {@seen.table}"</h2>
         <p>"{source.north_south.names} (N–S) against {source.east_west.names}"</p>
       </hgroup>
-      <label>
-        <input type="checkbox" checked={edit @is_unplayed}/>"They didn't play this board"
-      </label>
-      if not @is_unplayed {
-        <ScoreFields draft={edit @draft} board={@seen.board} side={none}/>
+      if source.may_clear {
+        <label><input type="checkbox" checked={edit @is_clearing}/>"Clear this result"</label>
+      }
+      if @is_clearing {
+        <p class="muted">
+          "This table will have no result. The board is closed to its pairs until they've entered and confirmed one."
+        </p>
+      } else {
+        <label>
+          <input type="checkbox" checked={edit @is_unplayed}/>"They didn't play this board"
+        </label>
+        if not @is_unplayed {
+          <ScoreFields draft={edit @draft} board={@seen.board} side={none}/>
+        }
       }
       <Field label="Reason (optional)" name="reason" autocomplete="off"/>
       <footer>
         <button type="button" on.click={on.close()}>"Cancel"</button>
-        <button class="primary">"Save result"</button>
+        <button class="primary">if @is_clearing { "Clear result" } else { "Save result" }</button>
       </footer>
     </form>
   </dialog.Dialog>
@@ -74,15 +92,13 @@ pub view RulingList(sources: List<Source>) {
                 <RuledScore
                   score={ruling.old_score}
                   board={source.entry.board}
-                  otherwise={
-                    if ruling.is_old_score_hidden { "an earlier entry" } else { "no result" }
-                  }
+                  otherwise={without_old_score(ruling)}
                 />
                 " → "
                 <RuledScore
                   score={ruling.new_score}
                   board={source.entry.board}
-                  otherwise="not played"
+                  otherwise={if ruling.is_clearing { "cleared" } else { "not played" }}
                 />
                 if not ruling.reason.is_blank() { ". {ruling.reason}" }
               </p>
@@ -99,6 +115,12 @@ pub view RulingList(sources: List<Source>) {
       }
     </ul>
   </section>
+}
+
+// Only a settled result is cleared, so one that had no score was marked as not played.
+fn without_old_score(ruling: ShownRuling) -> Str {
+  if ruling.is_old_score_hidden { return "an earlier entry" }
+  if ruling.is_clearing { "not played" } else { "no result" }
 }
 
 view RuledScore(score: Score?, board: BoardNumber, otherwise: Str) {
