@@ -2,16 +2,20 @@
 //
 //   Boards   Table 1 (N–S v E–W)   Table 2        Table 3
 //   1, 2     1 Ann v 4 Di          2 Bo v 6 Flo   3 Cy v 5 Ed
+import calls { Seen }
 import test_tabs { BrowserTab, css }
-import server/scenarios { TestClient }
+import server/scenarios { TestClient, kill, start }
 import ../share/entry { Status }
 import ../share/movement { Plan }
 import ./account { joined }
 import ./evening { Evening, signed_up }
 import ./main { play }
 import ./pairs { sign_up }
+import ./people { invited }
 import ./progress { Progress }
+import ./rulings { records_at }
 import ./scorecards { Scorecard }
+import ./stages
 import ./travellers { Traveller, table_rows }
 
 with scenarios
@@ -27,6 +31,10 @@ fn six_pairs() -> (Evening, TestClient, TestClient) {
 
 fn open_board(club: Evening, viewer: TestClient, board: Int) -> BrowserTab {
   viewer.open_tab("/games/{club.id}/boards/{board}")
+}
+
+fn changes(club: Evening, viewer: TestClient, board: Int) -> List<Text> {
+  open_board(club, viewer, board).texts(css(".rulings p"))
 }
 
 fn clear_on_page(desk: BrowserTab, table: Int, reason: Str = "") {
@@ -96,5 +104,116 @@ test "however a result was settled, clearing it leaves every pair as if it had n
     expect screens(club, players) == before
     club.agree(1, east, north, -50)
     expect club.entry(north, 1).status == :confirmed
+  })
+}
+
+test "the result that follows a clearing counts, and the record stays, even after a restart"
+    with test_tabs {
+  play(() => {
+    (club, _, flo) = six_pairs()
+    club.agree(1, club.ann, club.di, 420)
+    club.rule(club.bo, 1, :points(450))
+    clear_on_page(open_board(club, club.director, 1), 2, "Wrong table")
+    club.agree(1, club.bo, flo, -50)
+
+    record: List<Text> = [
+      "Table 2: no result → N–S +450",
+      "Table 2: N–S +450 → cleared. Wrong table",
+    ]
+    for is_restarted in [false, true] {
+      if is_restarted {
+        kill()
+        start([])
+      }
+
+      expect [copy club.ann, copy flo, copy club.bo, copy club.di].map(it => first_tally(club, it))
+        == [(2, 2), (2, 2), (0, 2), (0, 2)]
+      expect changes(club, club.bo, 1) == record and changes(club, club.ann, 1).is_empty()
+    }
+
+    club.director.send(Server.stages.end_play(club.id))
+    expect changes(club, club.ann, 1) == record
+  })
+}
+
+// A player's matchpoints on board 1, and how many were available.
+fn first_tally(club: Evening, player: TestClient) -> (Int, Int) {
+  lines = player.send(Server.scorecards.mine(club.id)).rounds.flat_map(round => round.lines)
+  tally = (lines.first_where(line => line.entry.board == 1) else panic("they play it")).tally
+  (tally.earned, tally.available)
+}
+
+test "the record tells a cleared board from one that wasn't played" with test_tabs {
+  play(() => {
+    (club, _, _) = six_pairs()
+    club.rule(club.ann, 2, none)
+    clear_on_page(open_board(club, club.director, 2), 1)
+    club.agree(2, club.di, club.ann, 110)
+    expect changes(club, club.ann, 2)
+      == ["Table 1: no result → not played", "Table 1: not played → cleared"]
+    club.rule(club.bo, 2, :points(90))
+    expect table_rows(open_board(club, club.ann, 2))[0] == "1|1 Ann & Al|4 Di & Dot|–|+110|2|0"
+  })
+}
+
+test "only a director clears a result, once it's settled, as they saw it and during play" {
+  play(() => {
+    ((club, _, _), (kim, _)) = (six_pairs(), invited("kim", :director))
+    unsettled = "Only a result that's settled can be cleared."
+    expect club.director.send(club.clearing(club.ann, 1)) fails e and e.message == unsettled
+    club.enter(club.ann, 1, 420)
+    expect club.director.send(club.clearing(club.ann, 1)) fails e and e.message == unsettled
+    club.dispute(club.di, 1)
+    expect club.director.send(club.clearing(club.ann, 1)) fails e and e.message == unsettled
+    club.confirm(club.di, 1)
+    as_it_was = club.clearing(club.ann, 1)
+    expect club.ann.send(as_it_was) fails e and e.kind is :forbidden
+    expect records_at(club, 1).is_empty()
+
+    kim.send(Server.rulings.set_result(club.id, Seen.of(club.entry(club.ann, 1)), :points(450), ""))
+    expect club.director.send(as_it_was) fails e and e.message.contains("has just changed")
+    club.director.send(Server.stages.end_play(club.id))
+    expect club.director.send(club.clearing(club.ann, 1)) fails e
+      and e.message == "Play has ended, so a result can be corrected but not cleared."
+    expect records_at(club, 1).map(it => it.director) == ["kim"]
+    expect club.entry(club.ann, 1).score == :points(450)
+  })
+}
+
+test "the page offers to clear only a settled result, and only during play" with test_tabs {
+  play(() => {
+    (club, _, _) = six_pairs()
+    club.agree(1, club.ann, club.di, 420)
+    club.enter(club.bo, 1, 450)
+    desk = open_board(club, club.director, 1)
+    for button in ["Correct table 1", "Settle table 2", "Enter table 3"] {
+      desk.click(button)
+      expect desk.is_visible("Clear this result") == (button == "Correct table 1")
+      desk.click("Cancel")
+    }
+
+    club.director.send(Server.stages.end_play(club.id))
+    desk.reload()
+    desk.click("Correct table 1")
+    expect desk.is_visible("Save result") and not desk.is_visible("Clear this result")
+  })
+}
+
+test "a game whose only result was cleared can't go back to sign-up, and ends with all missing"
+    with test_tabs {
+  play(() => {
+    ((club, _, _), onlooker) = (six_pairs(), joined("Kim"))
+    club.agree(1, club.ann, club.di, 420)
+    club.director.send(club.clearing(club.ann, 1))
+    expect club.director.send(Server.stages.return_to_sign_up(club.id)) fails e
+      and e.message == "Results have been entered, so it's too late to change the pairs."
+
+    club.director.send(Server.stages.end_play(club.id))
+    tab = onlooker.open_tab("/games/{club.id}/standings")
+    expect tab.has_text(css("main"), "18 results are missing.")
+    expect tab.texts(css(".with-bar")) == List.filled(6, Text("–"))
+    for member in [copy club.ann, copy club.bo, copy onlooker] {
+      expect changes(club, member, 1) == ["Table 1: N–S +420 → cleared"]
+    }
   })
 }

@@ -99,6 +99,11 @@ pub fn Evening.agree(
   @confirm(second, board)
 }
 
+// The call that clears the result that's on a player's scorecard.
+pub fn Evening.clearing(self, player: TestClient, board: BoardNumber) -> ExportCall<()> {
+  Server.rulings.clear_result(@id, Seen.of(@entry(player, board)), "")
+}
+
 // Has the director set the result that's on a player's scorecard.
 pub fn Evening.rule(self, player: TestClient, board: BoardNumber, new_score: Score?) {
   @director.send(Server.rulings.set_result(@id, Seen.of(@entry(player, board)), new_score, ""))

@@ -64,7 +64,7 @@ test "each record says who changed what and when, in order, even past the ninth"
 }
 
 // The records of board 1 at this table, as the director is shown them.
-fn records_at(club: Evening, table: Int) -> List<ShownRuling> {
+pub fn records_at(club: Evening, table: Int) -> List<ShownRuling> {
   lines = club.director.send(Server.travellers.of_board(club.id, 1)).lines else []
   sources = lines.filter_map(line => line.source)
   sources.filter(source => source.entry.table == table).flat_map(source => source.rulings)

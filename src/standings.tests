@@ -50,7 +50,7 @@ test "the standings appear when play ends, and follow a later correction" with t
       "4th|4 Di & Dot|4|1 of 6|16.67%",
     ]
     expect ann.has_text(css("main"), "leave out 1 result that")
-      and ann.has_text(css("main"), "4 results were never")
+      and ann.has_text(css("main"), "4 results are missing.")
 
     club.rule(club.cy, 4, :points(50))
     expect becomes_true(15s, () => ann.is_visible("Joint winners, with 62.50%"))

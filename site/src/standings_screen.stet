@@ -49,7 +49,7 @@ view LeftOut(counts: Counts) {
   }
   if counts.missing > 0 {
     <p class="muted">
-      "{counts.missing.with_noun("result was", "results were")} never entered. An unplayed deal is left out of a pair's percentage."
+      "{counts.missing.with_noun("result is", "results are")} missing. An unplayed deal is left out of a pair's percentage."
     </p>
   }
 }
