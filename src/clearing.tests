@@ -1,17 +1,18 @@
-// A director clears a result. These tests use a Mitchell for six pairs.
+// A director clears a result. Most of these tests use a Mitchell for six pairs.
 //
 //   Boards   Table 1 (N–S v E–W)   Table 2        Table 3
 //   1, 2     1 Ann v 4 Di          2 Bo v 6 Flo   3 Cy v 5 Ed
 import calls { Seen }
+import tasks
 import test_tabs { BrowserTab, css }
-import server/scenarios { TestClient, kill, start }
+import server/scenarios { TestClient, becomes_true, kill, start, wait }
 import ../share/entry { Status }
 import ../share/movement { Plan }
 import ./account { joined }
-import ./evening { Evening, signed_up }
+import ./evening { Evening, in_play, signed_up }
 import ./main { play }
 import ./pairs { sign_up }
-import ./people { invited }
+import ./people { id_of, invited }
 import ./progress { Progress }
 import ./rulings { records_at }
 import ./scorecards { Scorecard }
@@ -215,5 +216,70 @@ test "a game whose only result was cleared can't go back to sign-up, and ends wi
     for member in [copy club.ann, copy club.bo, copy onlooker] {
       expect changes(club, member, 1) == ["Table 1: N–S +420 → cleared"]
     }
+  })
+}
+
+test "a director who is playing clears a board's results only while their own counts"
+    with test_tabs {
+  is_reply_lost = each(false, true)
+  play(() => {
+    (club, _, flo) = six_pairs()
+    club.director.send(Server.people.set_role(id_of(club.director, "Ann"), :director))
+    club.agree(1, club.bo, flo, 450)
+    club.enter(club.ann, 1, 420)
+    expect_board_closed_to_ann(club)
+    club.confirm(club.di, 1)
+    club.ann.send(club.clearing(club.bo, 1))
+    club.agree(1, club.bo, flo, -50)
+
+    desk = open_board(club, club.ann, 1)
+    desk.click("Correct table 1")
+    desk.click("Clear this result")
+    desk.set_network(if is_reply_lost { :lost_reply(3) } else { :ok })
+    desk.click("Clear result")
+    wait(20s)
+    expect desk.has_text(css("main"), "once yours is confirmed")
+    expect_board_closed_to_ann(club)
+
+    // The dialog went with the board, and mustn't come back with it.
+    club.agree(1, club.ann, club.di, 450)
+    expect becomes_true(15s, () => desk.is_visible("Table 1: N–S +420 → cleared"))
+    expect desk.count(css("dialog[open]")) == 0
+    clear_on_page(desk, 2)
+    expect club.entry(club.bo, 1).status is none
+  })
+}
+
+fn expect_board_closed_to_ann(club: Evening) {
+  expect club.ann.send(Server.travellers.of_board(club.id, 1)).lines is none
+  for player in [copy club.ann, copy club.bo] {
+    setting = Server.rulings.set_result(club.id, Seen.of(club.entry(player, 1)), :points(0), "")
+    for call in [setting, club.clearing(player, 1)] {
+      expect club.ann.send(call) fails e and e.message.contains("You're playing")
+    }
+  }
+}
+
+test "if one director clears a result as another changes it, only one of them is kept and recorded" {
+  is_other_clearing = each(false, true)
+  play(() => {
+    (club, (kim, _)) = (in_play(), invited("kim", :director))
+    club.agree(1, club.ann, club.di, 420)
+    directors = [copy club.director, kim]
+    setting = Server.rulings.set_result(club.id, Seen.of(club.entry(club.ann, 1)), :points(450), "")
+    sent = [
+      club.clearing(club.ann, 1),
+      if is_other_clearing { club.clearing(club.ann, 1) } else { setting },
+    ]
+    simulate(only: [], () => {
+      replies = tasks.map_index(2, i => directors[i].post_call(sent[i]))
+      expect replies.count(reply => reply.contains("has just changed")) == 1
+      kept = if replies[0].status() == 200 { 0 } else { 1 }
+      is_cleared = kept == 0 or is_other_clearing
+      expect club.entry(club.ann, 1).score == if is_cleared { none } else { some(:points(450)) }
+      expect records_at(club, 1) is [only]
+        and only.director == ["Admin", "kim"][kept]
+        and only.is_clearing == is_cleared
+    })
   })
 }
