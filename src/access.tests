@@ -58,6 +58,7 @@ test "only directors can tell what a member's email address is" with scenarios {
     expect bo.send(ruling) fails e and e.kind is :forbidden
     expect anonymous().send(ruling) fails e and e.kind is :signed_out
     admin.send(ruling)
+    expect bo.send(club.clearing(bo, 1)) fails e and e.kind is :forbidden
     use_and_withdraw_invitations(club, [copy bo, anonymous()])
   })
 }
@@ -89,15 +90,50 @@ test "nothing tells a result to a pair whose own isn't confirmed, a playing dire
         _ = outsider.post_call(Server.results.confirm(club.id, guess))
         _ = outsider.post_call(Server.results.dispute(club.id, guess))
         _ = outsider.post_call(Server.rulings.set_result(club.id, guess, none, ""))
+        _ = outsider.post_call(Server.rulings.clear_result(club.id, guess, ""))
       }
 
       // Nor may a call that works, such as correcting a board that she can see.
       ruling =
         Server.rulings.set_result(club.id, Seen.of(club.entry(club.ann, 2)), :points(120), "")
       expect club.ann.post_call(ruling).status() == if role is :director { 200 } else { 403 }
+      expect club.ann.post_call(club.clearing(club.ann, 2)).status()
+        == if role is :director { 200 } else { 403 }
       club.enter(club.bo, 5, 100)
       club.dispute(club.ann, 5)
       use_and_withdraw_invitations(club, [copy club.ann, onlooker])
+    },
+    except: ["POST /_calls/stages/end_play"],
+  )
+}
+
+test "once a pair's result is cleared, nothing tells them another table's, even if they direct"
+    with scenarios {
+  set_time_limit(5m)
+  role = each(Role.member, Role.director)
+  two_worlds.run(
+    play,
+    worlds => {
+      club = in_play()
+      club.director.send(Server.people.set_role(id_of(club.director, "Ann"), role))
+      for board in [1, 2] { club.agree(board, club.ann, club.di, 420) }
+      club.director.send(club.clearing(club.ann, 1))
+      _ = worlds.secretly_either(
+        owner: club.director,
+        outsiders: [copy club.ann],
+        () => set_first_board(club, club.bo, :points(450)),
+        () => set_first_board(club, club.bo, :points(-50)),
+      )
+
+      // Her own writes have to work too.
+      club.enter(club.ann, 1, 420)
+      club.enter(club.bo, 5, 100)
+      club.dispute(club.ann, 5)
+      club.confirm(club.ann, 5)
+      setting = Server.rulings.set_result(club.id, Seen.of(club.entry(club.ann, 2)), :points(0), "")
+      _ = club.ann.post_call(setting)
+      _ = club.ann.post_call(club.clearing(club.ann, 2))
+      use_and_withdraw_invitations(club, [copy club.ann])
     },
     except: ["POST /_calls/stages/end_play"],
   )
@@ -137,17 +173,18 @@ fn enter_four_boards(club: Evening, points: Points) -> Reply {
   club.ann.post_call(club.entering(club.ann, 4, points))
 }
 
+const four_spades = Score.contract(Contract {
+  level: 4,
+  strain: :spades,
+  doubling: :undoubled,
+  declarer: :north,
+  tricks: 10,
+})
+
 test "nothing tells a pair which of the others did better on a board" with scenarios {
   set_time_limit(5m)
-  four_spades = Score.contract(Contract {
-    level: 4,
-    strain: :spades,
-    doubling: :undoubled,
-    declarer: :north,
-    tricks: 10,
-  })
 
-  // The second ties with that contract.
+  // The second ties with four spades.
   other = Score.points(each(-50, 420))
   two_worlds.run(play, worlds => {
     club = signed_up()
@@ -231,7 +268,7 @@ fn set_up_users(name: Str) -> Customer {
   listed = admin.send(Server.games.overview(game_id)).pairs
   admin.send(Server.pairs.move(game_id, listed[1].id, listed[0].id))
 
-  // Starting play and correcting a result each work only once. The test has the members try them
+  // Starting play and changing a result each work only once. The test has the members try them
   // first, but only if they come last here.
   start_a_game(name, admin, user, rival)
   Customer {
@@ -263,9 +300,12 @@ fn start_a_game(name: Str, director: TestClient, user: TestClient, rival: TestCl
   club.enter(rival, 1, 420)
   club.dispute(user, 1)
   club.confirm(user, 1)
+  user.send(Server.results.enter(id, Seen.of(club.entry(user, 2)), four_spades))
   club.enter(user, 2, 50)
   _ = user.send(Server.travellers.of_board(id, 1))
+  club.rule(rival, 3, none)
   director.send(
     Server.rulings.set_result(id, Seen.of(club.entry(user, 1)), :points(450), "{name} revoked")
   )
+  director.send(club.clearing(rival, 3))
 }

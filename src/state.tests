@@ -167,3 +167,26 @@ test "a director who is playing can't settle their own result" {
   _ = entered.games.update("g", it => { it.pairs[0] = pair_with("di") })
   expect broken_rule(entered, "di", db => put_ruling(edit db)).contains("agreed by both pairs")
 }
+
+fn clear_result(edit db: State) {
+  put_ruling(edit db)
+  db.results.remove(first_key)
+}
+
+test "only a director clears a result, once it's settled and during play, and that's recorded" {
+  var settled = with_result(each(:confirmed, :ruled))
+  expect broken_rule(settled, "di", db => clear_result(edit db)) == ""
+  expect broken_rule(settled, each("ann", "bo"), db => clear_result(edit db))
+    .contains("set by a director")
+  expect broken_rule(settled, "di", db => db.results.remove(first_key)).contains("is recorded")
+  for fixed in [
+    with_result(:entered(:east_west)),
+    with_result(:disputed(:east_west)),
+    with_result(:confirmed, :ended),
+  ] {
+    expect broken_rule(fixed, "di", db => clear_result(edit db)).contains("set by a director")
+  }
+
+  clear_result(edit settled)
+  expect rule_against(settled, "di", it => { it.stage = :signing_up }).contains("had results")
+}
