@@ -208,6 +208,13 @@ pub fn entry_to_correct(db: State, who: Viewer, board: BoardNumber, table: Int) 
 }
 
 pub fn may_clear(db: State, who: Viewer, board: Int, table: Int) -> Bool {
+  claim result
+    == (who.is_director
+      and who.game.stage is :playing
+      and not is_hidden(db, who, board)
+      and db.results.row((who.game_id, board, table))?.status
+        is some(:confirmed | :ruled | :not_played))
+
   who.game.stage is :playing
     and may_correct(db, who, board)
     and status(db, who, board, table)?.is_settled() == true

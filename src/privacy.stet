@@ -84,3 +84,22 @@ pub fn a_correction_tells_no_hidden_score(
 
   proof_only(identical(first, second))
 }
+
+pub fn a_clearing_tells_no_hidden_score(
+  user: User,
+  edit db: State,
+  edit tx: Tx,
+  game_id: Text,
+  guess: Seen<Entry>,
+  reason: Reason,
+  swap: Swap,
+) -> ProofOnly<Bool> fails nothing {
+  claim result
+
+  var changed = swapped(db, user, swap)
+  first = refusal(() => rulings.clear_result(user, edit db, edit tx, game_id, guess, reason))
+
+  // allow(lost-edit): only the refusals are compared.
+  second = refusal(() => rulings.clear_result(user, edit changed, edit tx, game_id, guess, reason))
+  proof_only(identical(first, second))
+}

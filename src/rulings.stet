@@ -7,7 +7,7 @@ import ../share/score { Score }
 import ./access
 import ./account
 import ./state { State }
-import ./table_result { Reason, Ruling, TableResult }
+import ./table_result { Reason, ResultKey, Ruling, TableResult }
 
 const just_changed = "This result has just changed. Please look at it again."
 
@@ -50,6 +50,18 @@ export mutation clear_result(
   seen: Seen<Entry>,
   reason: Reason,
 ) {
+  // Just the result that was on their screen goes.
+  spec key = (game_id, seen.value.board, seen.value.table)
+  claim if succeeds {
+    db.results.row(key) is none
+      and (old db).results.row(key)?.status == seen.value.status
+      and (old db).saved_score(key) == seen.value.score
+  }
+
+  claim every other: ResultKey {
+    other == key or identical(db.results.row(other), (old db).results.row(other))
+  }
+
   viewer = access.viewer(db, user, game_id)
   (board, table) = (seen.value.board, seen.value.table)
   current = access.entry_to_correct(db, viewer, board, table)

@@ -10,6 +10,7 @@ import ../share/tally { Tally }
 import ./access { Viewer }
 import ./game { NamedPair }
 import ./matchpoints { Deal, Played, award_to }
+import ./rules
 import ./state { State }
 import ./table_result { ShownRuling }
 
@@ -86,6 +87,23 @@ pub proof fn each_result_counts_once(db: State, viewer: Viewer, board: BoardNumb
 
   no_line_is_lost(db, viewer.game_id, board, viewer.game.schedule)
   no_pair_has_two_lines(db, viewer.game_id, board, viewer.game.schedule)
+}
+
+// A table with no result, as after a clearing, gives its pairs neither points nor a look at the
+// deal.
+pub proof fn no_result_earns_or_opens_nothing(
+  db: State,
+  viewer: Viewer,
+  board: BoardNumber,
+  table: Int,
+) {
+  require rules.is_well_seated(viewer.game) and access.sits_at(viewer, board, table)
+  require db.results.row((viewer.game_id, board, table)) is none
+
+  claim viewer.game.stage is :ended or access.is_hidden(db, viewer, board)
+  claim every line in saved_deal(db, viewer, board) {
+    viewer.pair() != line.north_south and viewer.pair() != line.east_west
+  }
 }
 
 // The results that count on a board. There are none if it's hidden from the viewer.

@@ -72,7 +72,9 @@ pub view RulingDialog(game_id: Text, source: Source, on.close) {
       <Field label="Reason (optional)" name="reason" autocomplete="off"/>
       <footer>
         <button type="button" on.click={on.close()}>"Cancel"</button>
-        <button class="primary">if @is_clearing { "Clear result" } else { "Save result" }</button>
+        <button class="primary">
+          if @is_clearing { "Clear result" } else { "Save result" }
+        </button>
       </footer>
     </form>
   </dialog.Dialog>
