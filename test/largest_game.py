@@ -42,7 +42,7 @@ def start_game():
 
 
 def play(game):
-    """Returns each pair's points, by board and direction. One result in ten is never entered."""
+    """Returns each pair's points, by board and direction. Some results are never entered, or are cleared."""
     dice, scores = random.Random(1), defaultdict(dict)
     overview = call("games/overview", id=game)
     for meeting in overview["schedule"]:
@@ -53,6 +53,10 @@ def play(game):
             points = dice.choice([-7600, -620, -100, 0, 110, 140, 420, 450, 7600])
             seen = {"board": board, "table": meeting["table"], "seats": seats}
             call("rulings/set_result", game_id=game, seen=seen, new_score={"points": points}, reason="")
+            if dice.random() < 0.1:
+                seen |= {"status": "ruled", "score": {"points": points}}
+                call("rulings/clear_result", game_id=game, seen=seen, reason="é" * 200)
+                continue
             scores[board, "NS"][meeting["north_south"]] = points
             scores[board, "EW"][meeting["east_west"]] = -points
     return scores
