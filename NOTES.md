@@ -2,7 +2,8 @@
 A *game* is one evening's play, and a *board* is a numbered deal. A board's *traveller* is the list of its results.
 
 ## Open questions
-None.
+- **Should a disabled member count as a guest?** We say no, since they can be enabled again. So a pair of a disabled member and a guest isn't marked "Guests", though neither can enter a score.
+- **Should the record say "not played" when a director gives such a board a score?** It says that the board had "no result", as saved records always have. Only a clearing's line starts from "not played".
 
 ## Who may see and do what
 - **A visitor** can only join or sign in.
@@ -42,7 +43,7 @@ None.
 - A game has 4 to 36 pairs and at most 36 boards, and is planned for more than half of its movement's rounds. With an odd number of pairs, one sits out each round.
 - A Mitchell needs at least 5 pairs, and at least 3 rounds if a pair sits out. With an even number of tables, East–West skip one halfway. A Howell takes up to 16 pairs, and with two or three tables they share each round's boards.
 - A member can name any free member as their partner, who doesn't have to agree, and either can withdraw the pair. A game keeps the names that they had when they signed up.
-- A director who is in a pair is told which, and what that limits, as they choose the movement. They can still start.
+- A director who is in a pair is told which, and what that limits, as they choose the movement. They can still start. They aren't warned if another director starts play.
 - Names needn't be unique. A director who shares one can add an initial, and old records then show it.
 - Typing a member's whole name picks that member, so a guest needs a different one. Members who share a name have to be picked from the list, which gives the order in which they joined.
 - A partner can be a guest with no account. If both are guests, the director settles their results.
