@@ -30,6 +30,7 @@
 .games li { position: relative }
 .games li a { color: var(--primary-text); font-size: 1.125rem; font-weight: 600 }
 .games li a::after { content: ""; position: absolute; inset: 0 }
+.games li small { white-space: normal; overflow-wrap: anywhere }
 
 .with-bar { display: inline-grid; grid-template-columns: 7rem 4.75rem; white-space: nowrap; align-items: center; gap: 0.5rem }
 .with-bar > :last-child { grid-column: -2 }

@@ -50,6 +50,20 @@ test "the first screen leads a pair to their table, and later gives their result
   })
 }
 
+test "on a phone, the list of games shows each line whole" with scenarios, test_tabs {
+  set_time_limit(2m)
+  play(() => {
+    club = after_four_boards()
+    club.director.send(Server.stages.end_play(club.id))
+    ann = club.ann.open_tab("/")
+    for width in [320, 390] {
+      ann.resize(width, 700)
+      expect ann.has_text(css(".games"), "4 pairs")
+      expect not ann.overflows_horizontally(css("html, .games small"))
+    }
+  })
+}
+
 test "games whose dates have passed can be played, and are listed latest first"
     with scenarios, test_tabs {
   play(() => {

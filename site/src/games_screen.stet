@@ -81,7 +81,8 @@ view GameRow(game: ListedGame) {
         <a href="/games/{game.id}">{game.details.title}</a>
       }
       <small>
-        "{locale.date(game.details.date, :full)} · {game.pair_count.with_noun("pair", "pairs")}"
+        "{locale.date(game.details.date, :full)} · "
+        <span style.white-space="nowrap">{game.pair_count.with_noun("pair", "pairs")}</span>
       </small>
       if game.winners.first() is some(best) {
         <small>
