@@ -213,6 +213,23 @@ test "nothing tells a pair which of the others did better on a board" with scena
   })
 }
 
+test "a record that an older release saved starts from \"not played\" only if it's a clearing" {
+  (db, played) = (State {}, Game { details: monday_pairs() })
+  who = Viewer { game_id: "g", game: played, member_id: "di", is_director: true }
+  is_clearing = each(false, true)
+  older = Ruling {
+    director: "Di",
+    at: Moment.epoch(),
+    old_score: none,
+    new_score: none,
+    reason: "",
+    is_clearing,
+  }
+
+  expect shown_ruling(db, who, 1, 1, older).was_not_played == is_clearing
+  expect not shown_ruling(db, who, 1, 1, Ruling { ..older, old_score: :points(90) }).was_not_played
+}
+
 // The proofs say nothing of a call that panics, so this looks for one. All 128 seeds take about
 // 50 minutes of processor time. To try them, make `seed: request_search.Seed` the test's parameter.
 test "no request panics or breaks a rule" with scenarios {

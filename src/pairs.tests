@@ -193,6 +193,16 @@ test "a pair is marked as guests once its only invitation is deleted" with test_
   })
 }
 
+test "a disabled member isn't a guest" with test_tabs {
+  play(() => {
+    (club, (_, flo_id)) = (signed_up(), invited("flo"))
+    club.director.send(Server.pairs.add(club.id, :member(flo_id), :guest("Gus")))
+    club.director.send(Server.people.set_disabled(flo_id, true))
+    desk = club.director.open_tab("/games/{club.id}")
+    expect desk.is_visible("flo & Gus") and not desk.is_visible("Guests")
+  })
+}
+
 test "a member still enters results once their partner's invitation is deleted" {
   play(() => {
     (club, (flo, flo_id)) = (signed_up(), invited("flo"))

@@ -99,6 +99,7 @@ fn record(
     old_score_counted: before.status?.counts() == true,
     director_id: user.id,
     is_clearing,
+    was_not_played: before.status == :not_played,
   }
 
   earlier = db.rulings.count_under((game_id, before.board, before.table))

@@ -115,6 +115,21 @@ test "a pair can't enter or look at a board that's marked as not played" {
   })
 }
 
+test "a change to a board that's marked as not played is recorded as starting from that"
+    with test_tabs {
+  play(() => {
+    club = in_play()
+    changes: List<Score?> = [none, none, :points(90), none]
+    for new_score in changes { club.rule(club.ann, 1, new_score) }
+    expect club.director.open_tab("/games/{club.id}/boards/1").texts(css(".rulings p")) == [
+      "Table 1: no result → not played",
+      "Table 1: not played → not played",
+      "Table 1: not played → N–S +90",
+      "Table 1: N–S +90 → not played",
+    ]
+  })
+}
+
 test "a director who is playing waits for their own result to be confirmed" {
   play(() => {
     club = in_play()

@@ -51,8 +51,8 @@ pub spec fn State.saved_score(self, key: ResultKey) -> Score? {
 }
 
 // Each record that a change adds has the account and the name of the director who made it, the
-// time, the score before and after, and whether it cleared the result. It comes last among that
-// result's records.
+// time, the score before and after, whether the board had been marked as not played, and whether it
+// cleared the result. It comes last among that result's records.
 spec fn State.has_true_records_since(
   self,
   before: State,
@@ -70,6 +70,8 @@ spec fn State.has_true_records_since(
         and ruling.at == now
         and ruling.old_score == before.saved_score((game_id, board, table))
         and ruling.old_score_counted == before.counts((game_id, board, table))
+        and ruling.was_not_played
+          == (before.results.row((game_id, board, table))?.status == :not_played)
         and ruling.new_score == @saved_score((game_id, board, table))
         and ruling.is_clearing == (@results.row((game_id, board, table)) is none)
         and number == before.rulings.count_under((game_id, board, table)) + 1

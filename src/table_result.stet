@@ -26,6 +26,9 @@ pub data Ruling {
 
   // Any other record with no new score marks the board as not played.
   is_clearing: Bool = false,
+
+  // Whether the board had been marked as not played. Older records don't say.
+  was_not_played: Bool = false,
 }
 
 // A ruling as one person may see it. A director can change their name at will, so this has both the
@@ -36,6 +39,7 @@ pub data ShownRuling {
   at: Moment,
   old_score: Score?,
   is_old_score_hidden: Bool,
+  was_not_played: Bool,
   new_score: Score?,
   is_clearing: Bool,
   reason: Reason,

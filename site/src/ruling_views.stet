@@ -119,10 +119,9 @@ pub view RulingList(sources: List<Source>) {
   </section>
 }
 
-// Only a settled result is cleared, so one that had no score was marked as not played.
 fn without_old_score(ruling: ShownRuling) -> Str {
   if ruling.is_old_score_hidden { return "an earlier entry" }
-  if ruling.is_clearing { "not played" } else { "no result" }
+  if ruling.was_not_played { "not played" } else { "no result" }
 }
 
 view RuledScore(score: Score?, board: BoardNumber, otherwise: Str) {
