@@ -16,7 +16,7 @@ fn Played.points_for(self, side: Side) -> Int {
 fn Played.has(self, pair: Int) -> Bool { @north_south == pair or @east_west == pair }
 
 // What the pair who sat on `side` at the table `deal[at]` get for the deal.
-pub fn award(deal: [Played], at: Size, side: Side) -> Tally {
+pub fn tally_at(deal: [Played], at: Size, side: Side) -> Tally {
   require at < deal.size
 
   // They get two points for each other pair in their direction that they beat, and one for a tie.
@@ -38,8 +38,8 @@ pub fn award(deal: [Played], at: Size, side: Side) -> Tally {
 
 pub proof fn opponents_share_the_maximum(deal: [Played], at: Size) {
   require at < deal.size
-  claim award(deal, at, :north_south).earned + award(deal, at, :east_west).earned
-    == award(deal, at, :north_south).available
+  claim tally_at(deal, at, :north_south).earned + tally_at(deal, at, :east_west).earned
+    == tally_at(deal, at, :north_south).available
 }
 
 pub spec fn took_part(pair: Int, deal: [Played]) -> Bool {
@@ -73,27 +73,27 @@ pub spec fn lists_each_pair_once(deal: [Played]) -> Bool {
 }
 
 // This is 0 out of 0 if the pair didn't play the deal.
-pub fn award_to(pair: Int, deal: [Played]) -> Tally {
+pub fn tally_of(pair: Int, deal: [Played]) -> Tally {
   claim result.earned == points_due(pair, deal) and result.available == points_at_stake(pair, deal)
 
-  // They get the award for their own line, and for their own side of it.
+  // They get the points for their own line, and for their own side of it.
   claim if lists_each_pair_once(deal) {
     every line, played in deal {
-      (if played.north_south == pair { result == award(deal, line, :north_south) })
-        and (if played.east_west == pair { result == award(deal, line, :east_west) })
+      (if played.north_south == pair { result == tally_at(deal, line, :north_south) })
+        and (if played.east_west == pair { result == tally_at(deal, line, :east_west) })
     }
   }
 
   at = deal.find_where(played => played.has(pair)) else return Tally {}
-  award(deal, at, if deal[at].north_south == pair { :north_south } else { :east_west })
+  tally_at(deal, at, if deal[at].north_south == pair { :north_south } else { :east_west })
 }
 
 // The same for the figures that the screens get, where the maximum is two for each other table.
-pub proof fn opponents_are_awarded_the_maximum(deal: [Played], at: Size) {
+pub proof fn opponents_are_given_the_maximum(deal: [Played], at: Size) {
   require at < deal.size and lists_each_pair_once(deal)
 
-  spec ours = award_to(deal[at].north_south, deal)
-  spec theirs = award_to(deal[at].east_west, deal)
+  spec ours = tally_of(deal[at].north_south, deal)
+  spec theirs = tally_of(deal[at].east_west, deal)
   claim ours.earned + theirs.earned == ours.available == theirs.available == 2 * (deal.size - 1)
 }
 
@@ -102,8 +102,8 @@ pub fn total(pair: Int, deals: [Deal]) -> Tally {
   claim result.available == deals.sum(deal => points_at_stake(pair, deal))
 
   Tally {
-    earned: deals.sum(deal => award_to(pair, deal).earned),
-    available: deals.sum(deal => award_to(pair, deal).available),
+    earned: deals.sum(deal => tally_of(pair, deal).earned),
+    available: deals.sum(deal => tally_of(pair, deal).available),
   }
 }
 

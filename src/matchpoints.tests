@@ -8,14 +8,14 @@ fn deal_of(scores: [Points]) -> Deal {
 }
 
 fn earned_by(side: Side, deal: Deal) -> List<Int> {
-  List.filled_by(deal.size, at => Int(award(deal, at, side).earned))
+  List.filled_by(deal.size, at => Int(tally_at(deal, at, side).earned))
 }
 
 test "a pair gets two points for each pair beaten, and one for each tie" {
   deal = deal_of([420, 450, 420, -50, 170])
   expect earned_by(:north_south, deal) == [5, 8, 5, 0, 2]
   expect earned_by(:east_west, deal) == [3, 0, 3, 8, 6]
-  expect award(deal, 0, :east_west).available == 8
+  expect tally_at(deal, 0, :east_west).available == 8
 }
 
 test "losing the least on a poor hand earns the maximum" {

@@ -74,7 +74,7 @@ fn scorecard(db: State, viewer: Viewer, pair: Int) -> Scorecard {
       opponents: viewer.game.named_pair(meeting.pair_on(side.opposite())),
       lines: meeting.boards.map(board => Line {
         entry: access.entry(db, viewer, board, meeting.table),
-        tally: matchpoints.award_to(pair, travellers.counted(db, viewer, board)),
+        tally: matchpoints.tally_of(pair, travellers.counted(db, viewer, board)),
       }),
     })
   })

@@ -9,7 +9,7 @@ import ../share/score { Score }
 import ../share/tally { Tally }
 import ./access { Viewer }
 import ./game { NamedPair }
-import ./matchpoints { Deal, Played, award_to }
+import ./matchpoints { Deal, Played, tally_of }
 import ./rules
 import ./state { State }
 import ./table_result { ShownRuling }
@@ -140,8 +140,8 @@ fn lines_of(db: State, viewer: Viewer, board: BoardNumber) -> List<TravellerLine
   meetings = viewer.game.meetings_on(board)
   lines = meetings.map(meeting => TravellerLine {
     score: access.score(db, viewer, board, meeting.table),
-    north_south: award_to(meeting.north_south, deal),
-    east_west: award_to(meeting.east_west, deal),
+    north_south: tally_of(meeting.north_south, deal),
+    east_west: tally_of(meeting.east_west, deal),
     source: source_of(db, viewer, board, meeting),
   })
 
