@@ -255,7 +255,7 @@ fn shown_ruling(db: State, who: Viewer, board: Int, table: Int, ruling: Ruling) 
     at: ruling.at,
     old_score: if is_shown { ruling.old_score } else { none },
     is_old_score_hidden: not is_shown and ruling.old_score is not none,
-    // An older record can only tell this if it's a clearing, since just a settled result is cleared.
+    // An older record only tells this if it's a clearing, as what's cleared was settled.
     was_not_played: ruling.was_not_played or (ruling.is_clearing and ruling.old_score is none),
     new_score: ruling.new_score,
     is_clearing: ruling.is_clearing,

@@ -8,9 +8,11 @@ import test_tabs { BrowserTab, css }
 import server/scenarios { TestClient, becomes_true, kill, start, wait }
 import ../share/entry { Status }
 import ../share/movement { Plan }
+import ../share/tally { Tally }
 import ./account { joined }
 import ./evening { Evening, in_play, signed_up }
 import ./main { play }
+import ./matchpoints { whole }
 import ./pairs { sign_up }
 import ./people { id_of, invited }
 import ./progress { Progress }
@@ -128,7 +130,7 @@ test "the result that follows a clearing counts, and the record stays, even afte
       }
 
       expect [copy club.ann, copy flo, copy club.bo, copy club.di].map(it => first_tally(club, it))
-        == [(2, 2), (2, 2), (0, 2), (0, 2)]
+        == [whole(2, 2), whole(2, 2), whole(0, 2), whole(0, 2)]
       expect changes(club, club.bo, 1) == record and changes(club, club.ann, 1).is_empty()
     }
 
@@ -138,10 +140,9 @@ test "the result that follows a clearing counts, and the record stays, even afte
 }
 
 // A player's matchpoints on board 1, and how many were available.
-fn first_tally(club: Evening, player: TestClient) -> (Int, Int) {
+fn first_tally(club: Evening, player: TestClient) -> Tally {
   lines = player.send(Server.scorecards.mine(club.id)).rounds.flat_map(round => round.lines)
-  tally = (lines.first_where(line => line.entry.board == 1) else panic("they play it")).tally
-  (tally.earned, tally.available)
+  (lines.first_where(line => line.entry.board == 1) else panic("they play it")).tally
 }
 
 test "the record tells a cleared board from one that wasn't played" with test_tabs {

@@ -1,7 +1,7 @@
 // Compares the pairs who held the same cards, and ranks them. Pairs go by their numbers here.
 import ../share/board { Side }
 import ../share/score { Points }
-import ../share/tally { Tally }
+import ../share/tally { Tally, parts_per_point }
 
 // One table's result on a deal. `points` is what North–South won.
 pub data Played { north_south: Int, east_west: Int, points: Points }
@@ -27,19 +27,20 @@ pub fn tally_at(deal: [Played], at: Size, side: Side) -> Tally {
     others.count(other => other.points > deal[at].points)
   }
 
-  claim result.earned == 2 * beaten + others.count(other => other.points == deal[at].points)
+  claim result.earned_parts
+    == (2 * beaten + others.count(other => other.points == deal[at].points)) * parts_per_point
   claim result.available == 2 * others.size
 
   own = deal[at].points_for(side)
   lower = deal.count(other => other.points_for(side) < own)
   tied = deal.count(other => other.points_for(side) == own) - 1
-  Tally { earned: 2 * lower + tied, available: 2 * (deal.size - 1) }
+  Tally { earned_parts: (2 * lower + tied) * parts_per_point, available: 2 * (deal.size - 1) }
 }
 
 pub proof fn opponents_share_the_maximum(deal: [Played], at: Size) {
   require at < deal.size
-  claim tally_at(deal, at, :north_south).earned + tally_at(deal, at, :east_west).earned
-    == tally_at(deal, at, :north_south).available
+  claim tally_at(deal, at, :north_south).earned_parts + tally_at(deal, at, :east_west).earned_parts
+    == tally_at(deal, at, :north_south).available * parts_per_point
 }
 
 pub spec fn took_part(pair: Int, deal: [Played]) -> Bool {
@@ -47,7 +48,7 @@ pub spec fn took_part(pair: Int, deal: [Played]) -> Bool {
 }
 
 // The brief's scoring of a deal, which the claims about each screen's figures go by.
-pub spec fn points_due(pair: Int, deal: [Played]) -> Int {
+pub spec fn parts_due(pair: Int, deal: [Played]) -> Int {
   at = deal.find_where(played => played.north_south == pair or played.east_west == pair)
     else return 0
   beaten = if deal[at].north_south == pair {
@@ -56,7 +57,7 @@ pub spec fn points_due(pair: Int, deal: [Played]) -> Int {
     deal.count(other => other.points > deal[at].points)
   }
 
-  2 * beaten + deal.count(other => other.points == deal[at].points) - 1
+  (2 * beaten + deal.count(other => other.points == deal[at].points) - 1) * parts_per_point
 }
 
 pub spec fn points_at_stake(pair: Int, deal: [Played]) -> Int {
@@ -74,7 +75,8 @@ pub spec fn lists_each_pair_once(deal: [Played]) -> Bool {
 
 // This is 0 out of 0 if the pair didn't play the deal.
 pub fn tally_of(pair: Int, deal: [Played]) -> Tally {
-  claim result.earned == points_due(pair, deal) and result.available == points_at_stake(pair, deal)
+  claim result.earned_parts == parts_due(pair, deal)
+    and result.available == points_at_stake(pair, deal)
 
   // They get the points for their own line, and for their own side of it.
   claim if lists_each_pair_once(deal) {
@@ -94,15 +96,16 @@ pub proof fn opponents_are_given_the_maximum(deal: [Played], at: Size) {
 
   spec ours = tally_of(deal[at].north_south, deal)
   spec theirs = tally_of(deal[at].east_west, deal)
-  claim ours.earned + theirs.earned == ours.available == theirs.available == 2 * (deal.size - 1)
+  claim ours.earned_parts + theirs.earned_parts == ours.available * parts_per_point
+  claim ours.available == theirs.available == 2 * (deal.size - 1)
 }
 
 pub fn total(pair: Int, deals: [Deal]) -> Tally {
-  claim result.earned == deals.sum(deal => points_due(pair, deal))
+  claim result.earned_parts == deals.sum(deal => parts_due(pair, deal))
   claim result.available == deals.sum(deal => points_at_stake(pair, deal))
 
   Tally {
-    earned: deals.sum(deal => tally_of(pair, deal).earned),
+    earned_parts: deals.sum(deal => tally_of(pair, deal).earned_parts),
     available: deals.sum(deal => tally_of(pair, deal).available),
   }
 }
@@ -123,7 +126,9 @@ pub fn deals_played(pair: Int, deals: [Deal]) -> Int {
 }
 
 pub spec fn has_higher_percentage(a: Tally, b: Tally) -> Bool {
-  a.available > 0 and b.available > 0 and a.earned * b.available - b.earned * a.available > 0
+  a.available > 0
+    and b.available > 0
+    and a.earned_parts * b.available - b.earned_parts * a.available > 0
 }
 
 // A pair that had no points available has no place.
@@ -141,7 +146,8 @@ pub fn place(own: Tally, field: [Tally]) -> Int? {
 pub proof fn places_follow_percentages(field: [Tally], a: Size, b: Size) {
   require a < field.size and b < field.size
 
-  spec lead = field[a].earned * field[b].available - field[b].earned * field[a].available
+  spec lead =
+    field[a].earned_parts * field[b].available - field[b].earned_parts * field[a].available
   claim if place(field[a], field) is some(first) and place(field[b], field) is some(second) {
     (if lead > 0 { first < second }) and (if lead == 0 { first == second })
   }

@@ -6,7 +6,7 @@ import ../share/board { Side }
 import ../share/tally { Tally }
 import ./access { Viewer }
 import ./game { Game, NamedPair }
-import ./matchpoints { Deal, has_higher_percentage, points_at_stake, points_due, took_part }
+import ./matchpoints { Deal, has_higher_percentage, points_at_stake, parts_due, took_part }
 import ./progress { Counts }
 import ./state { State }
 import ./travellers { saved_deal }
@@ -56,7 +56,7 @@ fn in_pair_order(played: Game, deals: [Deal]) -> List<Standing> {
   claim has_right_places(result, played)
   claim every row in result {
     row.pair.names == played.pairs.get(row.pair.number - 1)?.names()
-      and row.tally.earned == deals.sum(deal => points_due(row.pair.number, deal))
+      and row.tally.earned_parts == deals.sum(deal => parts_due(row.pair.number, deal))
       and row.tally.available == deals.sum(deal => points_at_stake(row.pair.number, deal))
       and row.boards == deals.count(deal => took_part(row.pair.number, deal))
   }
@@ -144,7 +144,8 @@ spec fn has_each_pair_once(rows: [Standing], played: Game) -> Bool {
 pub spec fn has_own_results(row: Standing, db: State, viewer: Viewer) -> Bool {
   (pair, boards) = (row.pair.number, viewer.game.boards())
   row.pair.names == viewer.game.pairs.get(pair - 1)?.names()
-    and row.tally.earned == boards.sum(board => points_due(pair, saved_deal(db, viewer, board)))
+    and row.tally.earned_parts
+      == boards.sum(board => parts_due(pair, saved_deal(db, viewer, board)))
     and row.tally.available
       == boards.sum(board => points_at_stake(pair, saved_deal(db, viewer, board)))
     and row.boards == boards.count(board => took_part(pair, saved_deal(db, viewer, board)))
@@ -183,7 +184,9 @@ spec fn is_placed_among(place: Place?, own: Tally, field: [Tally]) -> Bool {
 }
 
 spec fn has_same_percentage(a: Tally, b: Tally) -> Bool {
-  a.available > 0 and b.available > 0 and a.earned * b.available == b.earned * a.available
+  a.available > 0
+    and b.available > 0
+    and a.earned_parts * b.available == b.earned_parts * a.available
 }
 
 spec fn is_best_first(rows: [Standing]) -> Bool {

@@ -71,7 +71,7 @@ spec fn saved_line(db: State, game_id: Text, board: BoardNumber, meeting: Meetin
 // hidden.
 pub spec fn is_due(tally: Tally, pair: Int, db: State, viewer: Viewer, board: BoardNumber) -> Bool {
   if access.is_hidden(db, viewer, board) { return tally.available == 0 }
-  tally.earned == matchpoints.points_due(pair, saved_deal(db, viewer, board))
+  tally.earned_parts == matchpoints.parts_due(pair, saved_deal(db, viewer, board))
     and tally.available == matchpoints.points_at_stake(pair, saved_deal(db, viewer, board))
 }
 

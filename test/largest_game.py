@@ -6,6 +6,7 @@ from fractions import Fraction
 
 URL = os.environ["URL"]
 PAIRS = 36
+PARTS_PER_POINT = 12_252_240
 ADMIN = {"ADMIN_EMAIL": "admin@example.com", "ADMIN_PASSWORD": "a-password"}
 browser = urllib.request.build_opener(
     urllib.request.ProxyHandler({}),
@@ -91,7 +92,12 @@ try:
     rows = call("standings/of_game", game_id=game)["rows"]
     print(f"The standings took {time.monotonic() - started:.3f} s.")
     shown = [
-        (row["place"]["number"], row["pair"]["number"], row["tally"]["earned"], row["tally"]["available"])
+        (
+            row["place"]["number"],
+            row["pair"]["number"],
+            Fraction(row["tally"]["earned_parts"], PARTS_PER_POINT),
+            row["tally"]["available"],
+        )
         for row in rows
     ]
     assert len(shown) == PAIRS and shown == expected_standings(scores), shown

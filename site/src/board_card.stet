@@ -8,6 +8,7 @@ import ../../src/scorecards { Line }
 import ./parts { BoardFace, ContractText, TallyBar, board_facts, signed }
 import ./score_draft { Mode, ScoreDraft }
 import ./score_fields { ScoreFields }
+import ./wording { out_of }
 
 // Most people enter every board in the same way.
 var usual_mode = Mode.contract
@@ -90,7 +91,7 @@ view Comparison(game_id: Text, line: Line, label: Str) {
       if line.tally.available == 0 {
         "No other table has a result yet."
       } else {
-        "{line.tally.earned} of {line.tally.available} matchpoints so far"
+        "{out_of(line.tally)} matchpoints so far"
       }
     </small>
   </div>

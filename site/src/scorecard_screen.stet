@@ -5,7 +5,7 @@ import ../../src/scorecards { Line, Scorecard }
 import ./game_frame { GameFrame }
 import ./parts { Outcome, PairName, TallyBar, signed }
 import ./sheet { Sheet, column }
-import ./wording { ordinal, percent }
+import ./wording { ordinal, out_of, percent }
 
 view ScorecardScreen(id: Text, pair: Int) at "/games/{id}/scorecards/{pair}" in GameFrame {
   live card = await Server.scorecards.of_pair(id, pair)
@@ -16,7 +16,7 @@ view ScorecardScreen(id: Text, pair: Int) at "/games/{id}/scorecards/{pair}" in 
       <div><dt>"Place"</dt><dd>{standing.place.map(place => ordinal(place)) else "–"}</dd></div>
       <div><dt>"Score"</dt><dd>{percent(standing.tally)}</dd></div>
       <div>
-        <dt>"Matchpoints"</dt><dd>"{standing.tally.earned} of {standing.tally.available}"</dd>
+        <dt>"Matchpoints"</dt><dd>{out_of(standing.tally)}</dd>
       </div>
       <div><dt>"Boards played"</dt><dd>{standing.boards}</dd></div>
     </dl>
@@ -61,7 +61,7 @@ view Results(game_id: Text, card: Scorecard) {
         }
         else => if tally.available > 0 {
           <span class="with-bar">
-            <TallyBar tally={tally}/><strong>"{tally.earned} of {tally.available}"</strong>
+            <TallyBar tally={tally}/><strong>{out_of(tally)}</strong>
           </span>
         }
       }

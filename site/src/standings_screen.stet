@@ -6,7 +6,7 @@ import ../../src/standings { Standing }
 import ./game_frame { GameFrame }
 import ./parts { PairName, TallyBar }
 import ./sheet { Sheet, column }
-import ./wording { ordinal, percent }
+import ./wording { ordinal, out_of, percent }
 
 view StandingsScreen(id: Text) at "/games/{id}/standings" in GameFrame {
   live overview = await Server.games.overview(id)
@@ -80,7 +80,7 @@ view Ranking(game_id: Text, rows: List<Standing>, my_pair: Int?) {
           "{ordinal(place)} {side.short}"
         }
         "boards" => "{row.boards}"
-        "matchpoints" => "{row.tally.earned} of {row.tally.available}"
+        "matchpoints" => "{out_of(row.tally)}"
         else => <span class="with-bar">
           <TallyBar tally={row.tally}/><strong>{percent(row.tally)}</strong>
         </span>

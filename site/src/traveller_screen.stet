@@ -7,6 +7,7 @@ import ./game_frame { GameFrame }
 import ./parts { BoardFace, ContractText, Outcome, PairName, board_facts, signed }
 import ./ruling_views { RulingButton, RulingDialog, RulingList }
 import ./sheet { Sheet, column }
+import ./wording { earned }
 
 view TravellerScreen(id: Text, number: BoardNumber) at "/games/{id}/boards/{number}" in GameFrame {
   live traveller = await Server.travellers.of_board(id, number)
@@ -102,8 +103,8 @@ view Lines(
         "points" => if line.score is some(shown) {
           <strong>{signed(shown.points_for(:north_south, number))}</strong>
         }
-        "north_south_earned" => if line.north_south.available > 0 { "{line.north_south.earned}" }
-        "east_west_earned" => if line.east_west.available > 0 { "{line.east_west.earned}" }
+        "north_south_earned" => if line.north_south.available > 0 { {earned(line.north_south)} }
+        "east_west_earned" => if line.east_west.available > 0 { {earned(line.east_west)} }
         else => if line.source is some(source) {
           <RulingButton entry={source.entry} on.click={on.correct(source)}/>
         }

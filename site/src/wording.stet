@@ -1,5 +1,5 @@
 // How figures are written.
-import ../../share/tally { Tally }
+import ../../share/tally { Tally, parts_per_point }
 import ../../src/standings { Place }
 
 pub fn percent(tally: Tally) -> Text {
@@ -7,7 +7,32 @@ pub fn percent(tally: Tally) -> Text {
   "{hundredths / 100}.{(hundredths % 100).zero_pad(2)}%"
 }
 
-expect percent(Tally { earned: 1, available: 99 }) == "1.01%"
+expect percent(Tally { earned_parts: parts_per_point, available: 99 }) == "1.01%"
+
+// To two decimals at most, without trailing zeros.
+pub fn earned(tally: Tally) -> Text {
+  hundredths = tally.earned_hundredths()
+  (whole, rest) = (hundredths / 100, hundredths % 100)
+  if rest == 0 {
+    "{whole}"
+  } else if rest % 10 == 0 {
+    "{whole}.{rest / 10}"
+  } else {
+    "{whole}.{rest.zero_pad(2)}"
+  }
+}
+
+pub fn out_of(tally: Tally) -> Text { "{earned(tally)} of {tally.available}" }
+
+test "points have no trailing zeros, and a half goes to the even digit" {
+  fractions = [(0, 1), (10, 1), (24, 5), (2, 3), (17, 16), (1, 8), (127, 8), (19, 8), (109, 8)]
+  shown = fractions.map(((top, bottom)) => {
+    earned(Tally { earned_parts: top * parts_per_point / bottom, available: 16 })
+  })
+
+  expect shown == ["0", "10", "4.8", "0.67", "1.06", "0.12", "15.88", "2.38", "13.62"]
+  expect out_of(Tally { earned_parts: 2 * parts_per_point - 1, available: 24 }) == "2 of 24"
+}
 
 pub fn nth(number: Int) -> Text {
   suffix = match (number % 100, number % 10) {

@@ -23,8 +23,8 @@ proof fn sums_agree(
 ) {
   require deals.size == boards.size
   require every at, board in boards { identical(deals[at], saved_deal(db, viewer, board)) }
-  claim deals.sum(deal => points_due(pair, deal))
-    == boards.sum(board => points_due(pair, saved_deal(db, viewer, board)))
+  claim deals.sum(deal => parts_due(pair, deal))
+    == boards.sum(board => parts_due(pair, saved_deal(db, viewer, board)))
   claim deals.sum(deal => points_at_stake(pair, deal))
     == boards.sum(board => points_at_stake(pair, saved_deal(db, viewer, board)))
   claim deals.count(deal => took_part(pair, deal))
