@@ -42,7 +42,7 @@ fn changes(club: Evening, viewer: TestClient, board: Int) -> List<Text> {
 
 fn clear_on_page(desk: BrowserTab, table: Int, reason: Str = "") {
   desk.click("Correct table {table}")
-  desk.click("Clear this result")
+  desk.click("Clear")
   desk.type("Reason (optional)", reason)
   desk.click("Clear result")
 }
@@ -190,14 +190,14 @@ test "the page offers to clear only a settled result, and only during play" with
     desk = open_board(club, club.director, 1)
     for button in ["Correct table 1", "Settle table 2", "Enter table 3"] {
       desk.click(button)
-      expect desk.is_visible("Clear this result") == (button == "Correct table 1")
+      expect desk.is_visible("Clear") == (button == "Correct table 1")
       desk.click("Cancel")
     }
 
     club.director.send(Server.stages.end_play(club.id))
     desk.reload()
     desk.click("Correct table 1")
-    expect desk.is_visible("Save result") and not desk.is_visible("Clear this result")
+    expect desk.is_visible("Save result") and not desk.is_visible("Clear")
   })
 }
 
@@ -235,7 +235,7 @@ test "a director who is playing clears a board's results only while their own co
 
     desk = open_board(club, club.ann, 1)
     desk.click("Correct table 1")
-    desk.click("Clear this result")
+    desk.click("Clear")
     desk.set_network(if is_reply_lost { :lost_reply(3) } else { :ok })
     desk.click("Clear result")
     wait(20s)

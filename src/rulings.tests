@@ -30,9 +30,33 @@ test "the director corrects a confirmed result, and the pair can see why" with t
     expect bo.texts(css(".rulings p")) == ["Table 2: N–S +450 → N–S −450. Wrong way round"]
     expect not bo.is_visible("Correct table 2")
     desk.click("Correct table 1")
-    desk.click("They didn't play this board")
+    desk.click("Not played")
     desk.click("Save result")
     expect club.entry(club.ann, 1).status == :not_played
+  })
+}
+
+test "the dialog has one choice, which starts at what's saved, and only that is sent"
+    with test_tabs {
+  play(() => {
+    club = in_play()
+    club.rule(club.ann, 1, none)
+    desk = club.director.open_tab("/games/{club.id}/boards/1")
+    chosen = css("dialog .segmented [aria-pressed=true]")
+    desk.click("Enter table 2")
+    expect desk.texts(css("dialog .segmented button")) == ["Score", "Not played"]
+    expect desk.texts(chosen) == ["Score"]
+    desk.click("Cancel")
+
+    desk.click("Correct table 1")
+    expect desk.texts(css("dialog .segmented button")) == ["Score", "Not played", "Clear"]
+    expect desk.texts(chosen) == ["Not played"] and desk.count(css("[type=checkbox]")) == 0
+    desk.click("Clear")
+    desk.click("Score")
+    desk.click("Passed out")
+    expect desk.texts(chosen) == ["Score"]
+    desk.click("Save result")
+    expect club.entry(club.ann, 1).score == :points(0)
   })
 }
 

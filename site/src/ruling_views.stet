@@ -11,7 +11,7 @@ import ../../src/table_result { ShownRuling }
 import ../../src/travellers { Source }
 import ./layout { Field }
 import ./parts { ContractText, signed }
-import ./score_draft { ScoreDraft }
+import ./ruling_draft { Choice, RulingDraft }
 import ./score_fields { ScoreFields }
 
 pub view RulingButton(entry: Entry, on.click) {
@@ -28,9 +28,8 @@ pub view RulingButton(entry: Entry, on.click) {
 // `source` is as it was when the dialog opened.
 pub view RulingDialog(game_id: Text, source: Source, on.close) {
   live seen = source.entry
-  var draft = if @seen.score is some(saved) { ScoreDraft.of(saved) } else { ScoreDraft {} }
-  var is_unplayed = @seen.status == :not_played
-  var is_clearing = false
+  var draft = if @seen.status is none { RulingDraft {} } else { RulingDraft.of(@seen.score) }
+  live is_clearing = @draft.choice is :clearing
 
   <dialog.Dialog aria-label="Set a result" on.close={on.close()}>
     <form
@@ -42,8 +41,7 @@ pub view RulingDialog(game_id: Text, source: Source, on.close) {
         if @is_clearing {
           await Server.rulings.clear_result(game_id, as_opened, form)
         } else {
-          new_score = if @is_unplayed { none } else { some(@draft.finish()) }
-          await Server.rulings.set_result(game_id, as_opened, new_score, form)
+          await Server.rulings.set_result(game_id, as_opened, @draft.finish(), form)
         }
 
         toasts.show("Board {@seen.board} at table {@seen.table} is {outcome}.", kind: :success)
@@ -54,20 +52,23 @@ pub view RulingDialog(game_id: Text, source: Source, on.close) {
         <h2>"Board {@seen.board} at table {@seen.table}"</h2>
         <p>"{source.north_south.names} (N–S) against {source.east_west.names}"</p>
       </hgroup>
-      if source.may_clear {
-        <label><input type="checkbox" checked={edit @is_clearing}/>"Clear this result"</label>
-      }
-      if @is_clearing {
-        <p class="muted">
+      <div class="segmented" role="group" aria-label="Kind of result">
+        for choice in Choice.all.filter(it => it is not :clearing or source.may_clear) key choice {
+          <button
+            type="button"
+            aria-pressed={choice == @draft.choice}
+            on.click={@draft.choice = choice}
+          >
+            {choice.label}
+          </button>
+        }
+      </div>
+      match @draft.choice {
+        :score => <ScoreFields draft={edit @draft.score} board={@seen.board} side={none}/>
+        :not_played => <p class="muted">"This board is left out of both pairs' percentages."</p>
+        :clearing => <p class="muted">
           "This table will have no result. The board is closed to its pairs until they've entered and confirmed one."
         </p>
-      } else {
-        <label>
-          <input type="checkbox" checked={edit @is_unplayed}/>"They didn't play this board"
-        </label>
-        if not @is_unplayed {
-          <ScoreFields draft={edit @draft} board={@seen.board} side={none}/>
-        }
       }
       <Field label="Reason (optional)" name="reason" autocomplete="off"/>
       <footer>
