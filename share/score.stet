@@ -31,6 +31,17 @@ pub data Contract {
   tricks: Tricks,
 }
 
+// The percentages of a deal's maximum that a director may award on a spoiled board.
+pub table Split | north_south: Size | east_west: Size {
+  sixty_forty   | 60                | 40
+  fifty_fifty   | 50                | 50
+  forty_sixty   | 40                | 60
+}
+
+pub fn Split.percent_for(self, side: Side) -> Size {
+  if side is :north_south { @north_south } else { @east_west }
+}
+
 // Points are North–South's, so they're negative if East–West won them.
 pub type Score = points(Points) | contract(Contract)
 

@@ -1,16 +1,21 @@
 // Compares the pairs who held the same cards, and ranks them. Pairs go by their numbers here.
 import ../share/board { Side }
-import ../share/score { Points }
+import ../share/score { Points, Split }
 import ../share/tally { Tally, parts_per_point }
 
-// One table's result on a deal. `points` is what North–South won.
-pub data Played { north_south: Int, east_west: Int, points: Points }
+// What North–South won, or how the director shared the deal's maximum.
+pub type Outcome = points(Points) | award(Split)
+
+// One table's result on a deal.
+pub data Played { north_south: Int, east_west: Int, outcome: Outcome }
 
 // All the results that count on one deal.
 pub type Deal = List<Played>
 
-fn Played.points_for(self, side: Side) -> Int {
-  if side is :north_south { @points } else { -@points }
+// Whether `side` did worse here than at a table where North–South won `points`.
+fn Played.is_beaten_by(self, points: Points, side: Side) -> Bool {
+  :points(own) = @outcome else return false
+  if side is :north_south { own < points } else { own > points }
 }
 
 fn Played.has(self, pair: Int) -> Bool { @north_south == pair or @east_west == pair }
@@ -18,50 +23,89 @@ fn Played.has(self, pair: Int) -> Bool { @north_south == pair or @east_west == p
 // What the pair who sat on `side` at the table `deal[at]` get for the deal.
 pub fn tally_at(deal: [Played], at: Size, side: Side) -> Tally {
   require at < deal.size
+  claim result.available == maximum(deal) and result.earned_parts == parts_at(deal, at, side)
 
-  // They get two points for each other pair in their direction that they beat, and one for a tie.
+  // A score gets two points for each other pair in its direction that it beats, and one for each
+  // tie or award.
   spec others = deal.without(at)
-  spec beaten = if side is :north_south {
-    others.count(other => other.points < deal[at].points)
-  } else {
-    others.count(other => other.points > deal[at].points)
+  claim result.available == 2 * others.size
+  claim if deal[at].outcome is :points(own) {
+    result.earned_parts
+      == (2 * beaten_count(others, own, side) + tie_count(others, own) + award_count(others))
+        * parts_per_point
   }
 
-  claim result.earned_parts
-    == (2 * beaten + others.count(other => other.points == deal[at].points)) * parts_per_point
-  claim result.available == 2 * others.size
+  available = 2 * (deal.size - 1)
+  earned_parts = match deal[at].outcome {
+    :award(split) => available * parts_per_point * split.percent_for(side) / 100
+    :points(own) => {
+      beaten = deal.count(other => other.is_beaten_by(own, side))
+      tied = deal.count(other => other.outcome == :points(own)) - 1
+      awards = deal.count(other => other.outcome is :award(_))
+      (2 * beaten + tied + awards) * parts_per_point
+    }
+  }
 
-  own = deal[at].points_for(side)
-  lower = deal.count(other => other.points_for(side) < own)
-  tied = deal.count(other => other.points_for(side) == own) - 1
-  Tally { earned_parts: (2 * lower + tied) * parts_per_point, available: 2 * (deal.size - 1) }
+  Tally { earned_parts, available }
 }
 
 pub proof fn opponents_share_the_maximum(deal: [Played], at: Size) {
   require at < deal.size
-  claim tally_at(deal, at, :north_south).earned_parts + tally_at(deal, at, :east_west).earned_parts
-    == tally_at(deal, at, :north_south).available * parts_per_point
+  claim parts_at(deal, at, :north_south) + parts_at(deal, at, :east_west)
+    == maximum(deal) * parts_per_point
+}
+
+// The club's scoring of a deal, which the claims about each screen's figures go by.
+spec fn maximum(deal: [Played]) -> Int {
+  if deal.size < 2 { 0 } else { 2 * (deal.size - 1) }
+}
+
+spec fn parts_at(deal: [Played], at: Int, side: Side) -> Int {
+  match deal[at].outcome {
+    :award(split) => maximum(deal) * parts_per_point * percent_due(split, side) / 100
+    :points(own) => (points_among_scores(deal, own, side) + award_count(deal)) * parts_per_point
+  }
+}
+
+// Two for each other pair in their direction that they beat, and one for a tie.
+spec fn points_among_scores(deal: [Played], own: Points, side: Side) -> Int {
+  2 * beaten_count(deal, own, side) + tie_count(deal, own) - 1
+}
+
+spec fn beaten_count(deal: [Played], own: Points, side: Side) -> Int {
+  if side is :north_south {
+    deal.count(other => other.outcome is :points(theirs) and theirs < own)
+  } else {
+    deal.count(other => other.outcome is :points(theirs) and theirs > own)
+  }
+}
+
+spec fn tie_count(deal: [Played], own: Points) -> Int {
+  deal.count(other => other.outcome == :points(own))
+}
+
+spec fn award_count(deal: [Played]) -> Int { deal.count(played => played.outcome is :award(_)) }
+
+spec fn percent_due(split: Split, side: Side) -> Int {
+  match (split, side) {
+    (:fifty_fifty, _) => 50
+    (:sixty_forty, :north_south) | (:forty_sixty, :east_west) => 60
+    (:forty_sixty, :north_south) | (:sixty_forty, :east_west) => 40
+  }
 }
 
 pub spec fn took_part(pair: Int, deal: [Played]) -> Bool {
   any played in deal { played.north_south == pair or played.east_west == pair }
 }
 
-// The brief's scoring of a deal, which the claims about each screen's figures go by.
 pub spec fn parts_due(pair: Int, deal: [Played]) -> Int {
   at = deal.find_where(played => played.north_south == pair or played.east_west == pair)
     else return 0
-  beaten = if deal[at].north_south == pair {
-    deal.count(other => other.points < deal[at].points)
-  } else {
-    deal.count(other => other.points > deal[at].points)
-  }
-
-  (2 * beaten + deal.count(other => other.points == deal[at].points) - 1) * parts_per_point
+  parts_at(deal, at, if deal[at].north_south == pair { :north_south } else { :east_west })
 }
 
 pub spec fn points_at_stake(pair: Int, deal: [Played]) -> Int {
-  if took_part(pair, deal) { 2 * (deal.size - 1) } else { 0 }
+  if took_part(pair, deal) { maximum(deal) } else { 0 }
 }
 
 pub spec fn lists_each_pair_once(deal: [Played]) -> Bool {

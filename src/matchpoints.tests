@@ -1,9 +1,10 @@
-// Pairs 1, 2, 3 and so on sit North–South, against 11, 12, 13 and so on.
-fn deal_of(scores: [Points]) -> Deal {
-  List.filled_by(scores.size, at => Played {
+// Pairs 1, 2, 3 and so on sit North–South, against 101, 102, 103 and so on.
+fn deal_of(scores: [Points], awards: [Split] = []) -> Deal {
+  outcomes = scores.map(it => Outcome.points(it)) + awards.map(it => Outcome.award(it))
+  List.filled_by(outcomes.size, at => Played {
     north_south: at + 1,
-    east_west: at + 11,
-    points: scores[at],
+    east_west: at + 101,
+    outcome: outcomes[at],
   })
 }
 
@@ -32,11 +33,29 @@ test "a deal that was played once has no points available" {
   expect alone == Tally {} and alone.percentage() is none and place(alone, [alone]) is none
 }
 
+test "an award is a share of the maximum, and a tie for each pair with a score" {
+  deal = deal_of([450, 420, 420, -50], [:sixty_forty])
+  expect earned_by(:north_south, deal) == [7_00, 4_00, 4_00, 1_00, 4_80]
+  expect earned_by(:east_west, deal) == [1_00, 4_00, 4_00, 7_00, 3_20]
+  expect total(5, [deal]).percentage() == 60_00 and deals_played(5, [deal]) == 1
+
+  awards_alone = deal_of([], [:forty_sixty, :fifty_fifty, :forty_sixty])
+  expect earned_by(:north_south, awards_alone) == [1_60, 2_00, 1_60]
+  expect earned_by(:east_west, awards_alone) == [2_40, 2_00, 2_40]
+}
+
+test "one award alone has no points available, but with one score it has" {
+  expect total(1, [deal_of([], [:sixty_forty])]) == Tally {}
+  deal = deal_of([420], [:sixty_forty])
+  expect earned_by(:north_south, deal) == [1_00, 1_20] and earned_by(:east_west, deal) == [1_00, 80]
+  expect total(1, [deal]).available == 2
+}
+
 test "a deal that a pair didn't play doesn't count for or against them" {
   deals = [deal_of([100, 50, 200]), deal_of([90, 120]), deal_of([])]
   expect total(3, deals) == whole(4, 4) and deals_played(3, deals) == 1
   expect total(1, deals).percentage() == 33_33
-  expect total(11, deals).percentage() == 66_67
+  expect total(101, deals).percentage() == 66_67
 }
 
 test "places go by exact percentage, and a tie shares one" {

@@ -63,7 +63,7 @@ spec fn saved_line(db: State, game_id: Text, board: BoardNumber, meeting: Meetin
   Played {
     north_south: meeting.north_south,
     east_west: meeting.east_west,
-    points: (try db.saved_score(key)).points_for(:north_south, board),
+    outcome: :points((try db.saved_score(key)).points_for(:north_south, board)),
   }
 }
 
@@ -117,8 +117,8 @@ pub fn counted(db: State, viewer: Viewer, board: BoardNumber) -> Deal {
   viewer.game.meetings_on(board).filter_map(meeting => {
     Entry { status, score, .. } = access.entry(db, viewer, board, meeting.table)
     if not (try status).counts() { return none }
-    points = (try score).points_for(:north_south, board)
-    some(Played { north_south: meeting.north_south, east_west: meeting.east_west, points })
+    outcome = matchpoints.Outcome.points((try score).points_for(:north_south, board))
+    some(Played { north_south: meeting.north_south, east_west: meeting.east_west, outcome })
   })
 }
 
