@@ -6,7 +6,7 @@ pub type Status =
   | entered(by: Side)
   | disputed(entered_by: Side)
   | confirmed
-  | ruled       // A director set the score.
+  | ruled       // A director set the score, or gave an award.
   | not_played  // A director said so.
 
 pub fn Status.counts(self) -> Bool { self is :confirmed | :ruled }

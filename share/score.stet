@@ -42,15 +42,18 @@ pub fn Split.percent_for(self, side: Side) -> Size {
   if side is :north_south { @north_south } else { @east_west }
 }
 
-// Points are North–South's, so they're negative if East–West won them.
-pub type Score = points(Points) | contract(Contract)
+// Points are North–South's, so they're negative if East–West won them. A director's award stands in
+// for a score, so it's saved, hidden and corrected as one.
+pub type Score = points(Points) | contract(Contract) | award(Split)
 
-// What `side` won on the deal, which is negative if they lost.
-pub fn Score.points_for(self, side: Side, board: BoardNumber) -> Points {
+// What `side` won on the deal, which is negative if they lost. An award has no such points.
+pub fn Score.points_for(self, side: Side, board: BoardNumber) -> Points? {
   claim match self {
     :points(entered) => result == if side is :north_south { entered } else { -entered }
-    :contract(bid) =>
-      result != 0 and (result > 0) == ((bid.tricks >= bid.level + 6) == (bid.declarer.side == side))
+    :contract(bid) => result is some(won)
+      and won != 0
+      and (won > 0) == ((bid.tricks >= bid.level + 6) == (bid.declarer.side == side))
+    :award(_) => result is none
   }
 
   claim if self is :contract(bid) and bid.declarer.side == side {
@@ -63,13 +66,29 @@ pub fn Score.points_for(self, side: Side, board: BoardNumber) -> Points {
       contract.declarers_points(is_vulnerable(board, contract.declarer.side)),
       contract.declarer.side,
     )
+    :award(_) => return none
   }
 
   if side == scorer { points } else { -points }
 }
 
 pub proof fn one_side_wins_what_the_other_loses(score: Score, board: BoardNumber) {
-  claim score.points_for(:north_south, board) + score.points_for(:east_west, board) == 0
+  claim (score.points_for(:north_south, board) else 0)
+      + (score.points_for(:east_west, board) else 0)
+    == 0
+}
+
+// What a table's result is compared by: the points that North–South won, or an award's split.
+pub type Outcome = points(Points) | award(Split)
+
+pub fn Score.outcome(self, board: BoardNumber) -> Outcome {
+  claim match result {
+    :points(won) => @points_for(:north_south, board) == won
+    :award(split) => self == :award(split)
+  }
+
+  if self is :award(split) { return :award(split) }
+  :points(@points_for(:north_south, board) else never)
 }
 
 // This is negative if the contract went down.

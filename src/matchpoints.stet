@@ -1,10 +1,7 @@
 // Compares the pairs who held the same cards, and ranks them. Pairs go by their numbers here.
 import ../share/board { Side }
-import ../share/score { Points, Split }
+import ../share/score { Outcome, Points, Split }
 import ../share/tally { Tally, parts_per_point }
-
-// What North–South won, or how the director shared the deal's maximum.
-pub type Outcome = points(Points) | award(Split)
 
 // One table's result on a deal.
 pub data Played { north_south: Int, east_west: Int, outcome: Outcome }

@@ -44,12 +44,12 @@ test "the dialog has one choice, which starts at what's saved, and only that is 
     desk = club.director.open_tab("/games/{club.id}/boards/1")
     chosen = css("dialog .segmented [aria-pressed=true]")
     desk.click("Enter table 2")
-    expect desk.texts(css("dialog .segmented button")) == ["Score", "Not played"]
+    expect desk.texts(css("dialog .segmented button")) == ["Score", "Award", "Not played"]
     expect desk.texts(chosen) == ["Score"]
     desk.click("Cancel")
 
     desk.click("Correct table 1")
-    expect desk.texts(css("dialog .segmented button")) == ["Score", "Not played", "Clear"]
+    expect desk.texts(css("dialog .segmented button")) == ["Score", "Award", "Not played", "Clear"]
     expect desk.texts(chosen) == ["Not played"] and desk.count(css("[type=checkbox]")) == 0
     desk.click("Clear")
     desk.click("Score")

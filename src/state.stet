@@ -50,6 +50,13 @@ pub spec fn State.saved_score(self, key: ResultKey) -> Score? {
   (try @results.row(key)?.score).read(private_rows.read_as(key.0))
 }
 
+// An award is never a pair's entry, confirmed or not.
+spec fn State.awards_are_ruled(self) -> Bool {
+  every key: ResultKey {
+    if @saved_score(key) is some(:award(_)) { @results.row(key)?.status == :ruled }
+  }
+}
+
 // Each record that a change adds has the account and the name of the director who made it, the
 // time, the score before and after, whether the board had been marked as not played, and whether it
 // cleared the result. It comes last among that result's records.
@@ -168,9 +175,10 @@ pub State is saved_state.Stored {
     kept_recording = tx.keeps_rule("a director's change is recorded", is_recorded)
     proved require kept_recording
 
-    // Looking inside a record or a score is for access.stet alone, so this is proved, and not run.
+    // Looking inside a record or a score is for access.stet alone, so these are proved, and not run.
     if not tx.skips_proof {
       proved require after.has_true_records_since(before, tx.user_id, tx.now, is_director)
+      proved require if before.awards_are_ruled() { after.awards_are_ruled() }
     }
 
     record_is_fixed = rulings.all_old_rows(before.rulings, _ => false)

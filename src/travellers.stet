@@ -63,7 +63,7 @@ spec fn saved_line(db: State, game_id: Text, board: BoardNumber, meeting: Meetin
   Played {
     north_south: meeting.north_south,
     east_west: meeting.east_west,
-    outcome: :points((try db.saved_score(key)).points_for(:north_south, board)),
+    outcome: (try db.saved_score(key)).outcome(board),
   }
 }
 
@@ -117,7 +117,7 @@ pub fn counted(db: State, viewer: Viewer, board: BoardNumber) -> Deal {
   viewer.game.meetings_on(board).filter_map(meeting => {
     Entry { status, score, .. } = access.entry(db, viewer, board, meeting.table)
     if not (try status).counts() { return none }
-    outcome = matchpoints.Outcome.points((try score).points_for(:north_south, board))
+    outcome = (try score).outcome(board)
     some(Played { north_south: meeting.north_south, east_west: meeting.east_west, outcome })
   })
 }
@@ -188,14 +188,17 @@ fn source_of(db: State, viewer: Viewer, board: BoardNumber, meeting: Meeting) ->
   }
 }
 
-// Ties go by their contracts, and then a pair's own line comes first, since the order of play would
-// give away who made the others.
-fn best_first(line: TravellerLine, board: BoardNumber) -> (Bool, Int, List<Int>, Bool) {
-  known = line.score else return (true, 0, [], false)
+// The scores come first, and then the awards. Ties go by their contracts, and then a pair's own line
+// comes first, since the order of play would give away who made the others.
+fn best_first(line: TravellerLine, board: BoardNumber) -> (Int, Int, List<Int>, Bool) {
+  known = line.score else return (2, 0, [], false)
   tie_break: List<Int> = match known {
-    :points(_) => []
+    :points(_) | :award(_) => []
     :contract(bid) => [bid.level, Int(bid.strain), Int(bid.doubling), Int(bid.declarer), bid.tricks]
   }
 
-  (false, -known.points_for(:north_south, board), tie_break, line.source is none)
+  match known.outcome(board) {
+    :points(won) => (0, -won, tie_break, line.source is none)
+    :award(split) => (1, -split.north_south, tie_break, line.source is none)
+  }
 }

@@ -5,7 +5,7 @@ import ../../share/board { Side }
 import ../../share/entry { Entry }
 import ../../src/results
 import ../../src/scorecards { Line }
-import ./parts { BoardFace, ContractText, TallyBar, board_facts, signed }
+import ./parts { BoardFace, ContractText, TallyBar, board_facts, figure_for }
 import ./score_draft { Mode, ScoreDraft }
 import ./score_fields { ScoreFields }
 import ./wording { out_of }
@@ -30,7 +30,7 @@ pub view BoardCard(game_id: Text, side: Side, line: Line) {
       <div>
         <h3>"Board {@number}"</h3>
         <p class="muted">
-          if @entry.score is some(saved) and saved is :contract(_) | :points(0) {
+          if @entry.score is some(saved) and saved is :contract(_) | :points(0) | :award(_) {
             <ContractText score={saved}/>
           } else {
             {board_facts(@number)}
@@ -38,7 +38,7 @@ pub view BoardCard(game_id: Text, side: Side, line: Line) {
         </p>
       </div>
       if @entry.score is some(saved) {
-        <strong class="points">{signed(saved.points_for(side, @number))}</strong>
+        <strong class="points">{figure_for(side, saved, @number)}</strong>
       }
     </div>
     match @entry.status {

@@ -1,8 +1,8 @@
 // Small things that several of a game's screens show.
 import widgets/tabs
-import ../../share/board { BoardNumber, Seat, dealer, is_vulnerable }
+import ../../share/board { BoardNumber, Seat, Side, dealer, is_vulnerable }
 import ../../share/entry { Entry, Status }
-import ../../share/score { Score, Strain }
+import ../../share/score { Score, Split, Strain }
 import ../../share/tally { Tally }
 import ../../src/game { NamedPair }
 
@@ -20,8 +20,17 @@ pub fn board_range(boards: [BoardNumber]) -> Text {
   }
 }
 
-pub fn signed(number: Int) -> Text {
+fn signed(number: Int) -> Text {
   if number > 0 { "+{number}" } else if number < 0 { "−{-number}" } else { "0" }
+}
+
+// North–South's share comes first, as in "60%/40%".
+pub fn split_text(split: Split) -> Text { "{split.north_south}%/{split.east_west}%" }
+
+// What one side got, as in "+420", or "60%" for an award.
+pub fn figure_for(side: Side, score: Score, board: BoardNumber) -> Text {
+  if score is :award(split) { return "{split.percent_for(side)}%" }
+  signed(score.points_for(side, board) else panic("only an award has no points"))
 }
 
 pub view StrainSymbol(strain: Strain) {
@@ -35,6 +44,7 @@ pub view ContractText(score: Score) {
   match score {
     :points(0) => "Passed out"
     :points(_) => "–"
+    :award(split) => "Award {split_text(split)}"
     :contract(contract) => {
       outcome = if contract.overtricks() == 0 { "=" } else { signed(contract.overtricks()) }
       <span>

@@ -5,14 +5,14 @@ import widgets/dialog
 import widgets/toasts
 import ../../share/board { BoardNumber }
 import ../../share/entry { Entry }
-import ../../share/score { Score }
+import ../../share/score { Score, Split }
 import ../../src/rulings
 import ../../src/table_result { ShownRuling }
 import ../../src/travellers { Source }
 import ./layout { Field }
-import ./parts { ContractText, signed }
+import ./parts { ContractText, figure_for, split_text }
 import ./ruling_draft { Choice, RulingDraft }
-import ./score_fields { ScoreFields }
+import ./score_fields { Choices, ScoreFields }
 
 pub view RulingButton(entry: Entry, on.click) {
   live verb = match entry.status {
@@ -65,6 +65,7 @@ pub view RulingDialog(game_id: Text, source: Source, on.close) {
       </div>
       match @draft.choice {
         :score => <ScoreFields draft={edit @draft.score} board={@seen.board} side={none}/>
+        :award => <AwardFields split={edit @draft.split}/>
         :not_played => <p class="muted">"This board is left out of both pairs' percentages."</p>
         :clearing => <p class="muted">
           "This table will have no result. The board is closed to its pairs until they've entered and confirmed one."
@@ -79,6 +80,13 @@ pub view RulingDialog(game_id: Text, source: Source, on.close) {
       </footer>
     </form>
   </dialog.Dialog>
+}
+
+view AwardFields(edit split: Split?) {
+  <Choices label="Split" options={Split.all} chosen={@split} on.choose={@split = value}>
+    view option(choice) { {split_text(choice)} }
+  </Choices>
+  <p class="muted">"Each pair gets that share of the board's maximum. North–South's comes first."</p>
 }
 
 pub view RulingList(sources: List<Source>) {
@@ -126,8 +134,10 @@ fn without_old_score(ruling: ShownRuling) -> Str {
 }
 
 view RuledScore(score: Score?, board: BoardNumber, otherwise: Str) {
-  if score is some(known) {
-    "N–S {signed(known.points_for(:north_south, board))}"
+  if score is some(:award(split)) {
+    {split_text(split)}
+  } else if score is some(known) {
+    "N–S {figure_for(:north_south, known, board)}"
     if known is :contract(_) { " (" <ContractText score={known}/> ")" }
   } else {
     {otherwise}

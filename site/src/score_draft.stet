@@ -35,6 +35,7 @@ pub fn ScoreDraft.of(saved: Score) -> ScoreDraft {
       declarer: contract.declarer,
       overtricks: contract.overtricks(),
     }
+    :award(_) => ScoreDraft {}
   }
 }
 
@@ -71,5 +72,9 @@ fn ScoreDraft.north_souths_points(self) -> Points {
 }
 
 test "a saved score comes back from its form unchanged" (saved: Score) {
-  expect ScoreDraft.of(saved).finish() == saved
+  if saved is :award(_) {
+    expect ScoreDraft.of(saved) == ScoreDraft {}  // These fields can't make an award.
+  } else {
+    expect ScoreDraft.of(saved).finish() == saved
+  }
 }

@@ -33,7 +33,7 @@ pub view ScoreFields(edit draft: ScoreDraft, board: BoardNumber, side: Side?) {
 
 fn preview(draft: ScoreDraft, board: BoardNumber, side: Side?) -> Text {
   finished = draft.finish() catch _ { return "" }
-  points = finished.points_for(side else :north_south, board)
+  points = finished.points_for(side else :north_south, board) else return ""
   who = if side is none { Side.north_south.label } else { "You" }
   if points == 0 {
     "Nobody scores"
@@ -142,7 +142,7 @@ view PointsFields(edit draft: ScoreDraft, side: Side?) {
   </label>
 }
 
-view Choices<T: Equal + Owned + Copy>(
+pub view Choices<T: Equal + Owned + Copy>(
   label: Str,
   options: [T],
   chosen: T?,

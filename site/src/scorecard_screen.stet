@@ -3,7 +3,7 @@ import ../../share/board { Side }
 import ../../src/game { NamedPair }
 import ../../src/scorecards { Line, Scorecard }
 import ./game_frame { GameFrame }
-import ./parts { Outcome, PairName, TallyBar, signed }
+import ./parts { Outcome, PairName, TallyBar, figure_for }
 import ./sheet { Sheet, column }
 import ./wording { ordinal, out_of, percent }
 
@@ -57,7 +57,7 @@ view Results(game_id: Text, card: Scorecard) {
         "against" => <PairName pair={row.opponents}/>
         "contract" => <Outcome entry={entry}/>
         "points" => if entry.score is some(shown) {
-          {signed(shown.points_for(row.side, entry.board))}
+          {figure_for(row.side, shown, entry.board)}
         }
         else => if tally.available > 0 {
           <span class="with-bar">

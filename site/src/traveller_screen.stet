@@ -4,7 +4,7 @@ import extra/data_table
 import ../../share/board { BoardNumber, Side }
 import ../../src/travellers { BoardLink, Source, TravellerLine }
 import ./game_frame { GameFrame }
-import ./parts { BoardFace, ContractText, Outcome, PairName, board_facts, signed }
+import ./parts { BoardFace, ContractText, Outcome, PairName, board_facts, figure_for }
 import ./ruling_views { RulingButton, RulingDialog, RulingList }
 import ./sheet { Sheet, column }
 import ./wording { earned }
@@ -29,7 +29,11 @@ view TravellerScreen(id: Text, number: BoardNumber) at "/games/{id}/boards/{numb
     most = lines.map(line => line.north_south.available).max() else 0
     if most > 0 {
       <p class="muted">
-        "A pair gets 2 matchpoints (MPs) for each pair that they beat in their direction, and 1 for a tie. The maximum here is {most}."
+        "A pair gets 2 matchpoints (MPs) for each pair that they beat in their direction, and 1 for a tie. "
+        if lines.any(line => line.score is some(:award(_))) {
+          "An award is a share of the maximum, and counts as a tie for the other pairs. "
+        }
+        "The maximum here is {most}."
       </p>
     }
     <RulingList sources={lines.filter_map(line => line.source)}/>
@@ -101,7 +105,7 @@ view Lines(
           <ContractText score={shown}/>
         }
         "points" => if line.score is some(shown) {
-          <strong>{signed(shown.points_for(:north_south, number))}</strong>
+          <strong>{figure_for(:north_south, shown, number)}</strong>
         }
         "north_south_earned" => if line.north_south.available > 0 { {earned(line.north_south)} }
         "east_west_earned" => if line.east_west.available > 0 { {earned(line.east_west)} }
