@@ -67,6 +67,10 @@ test "nothing tells a result to a pair whose own isn't confirmed, a playing dire
     with scenarios {
   set_time_limit(5m)
   role = each(Role.member, Role.director)
+  (one, other) = each(
+    (Score.points(450), Score.points(-50)),
+    (Score.award(:sixty_forty), Score.award(:forty_sixty)),
+  )
 
   // Ending play is meant to show every result.
   two_worlds.run(
@@ -79,12 +83,12 @@ test "nothing tells a result to a pair whose own isn't confirmed, a playing dire
       _ = worlds.secretly_either(
         owner: club.director,
         outsiders: [copy club.ann, copy onlooker],
-        () => set_first_board(club, club.bo, :points(450)),
-        () => set_first_board(club, club.bo, :points(-50)),
+        () => set_first_board(club, club.bo, one),
+        () => set_first_board(club, club.bo, other),
       )
 
       // A right guess mustn't get a different refusal from a wrong one.
-      guess = Seen.of(Entry { ..club.entry(club.bo, 1), score: :points(450) })
+      guess = Seen.of(Entry { ..club.entry(club.bo, 1), score: one })
       for outsider in [copy club.ann, copy onlooker] {
         _ = outsider.post_call(Server.results.enter(club.id, guess, :points(0)))
         _ = outsider.post_call(Server.results.confirm(club.id, guess))
@@ -185,7 +189,7 @@ test "nothing tells a pair which of the others did better on a board" with scena
   set_time_limit(5m)
 
   // The second ties with four spades.
-  other = Score.points(each(-50, 420))
+  other = each(Score.points(-50), Score.points(420), Score.award(:sixty_forty))
   two_worlds.run(play, worlds => {
     club = signed_up()
     for name in ["Ed", "Flo"] {
@@ -321,6 +325,8 @@ fn start_a_game(name: Str, director: TestClient, user: TestClient, rival: TestCl
   club.enter(user, 2, 50)
   _ = user.send(Server.travellers.of_board(id, 1))
   club.rule(rival, 3, none)
+  club.rule(rival, 4, four_spades)
+  club.rule(rival, 4, :award(:sixty_forty))
   director.send(
     Server.rulings.set_result(id, Seen.of(club.entry(user, 1)), :points(450), "{name} revoked")
   )

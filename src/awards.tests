@@ -1,9 +1,15 @@
 // A director awards a share of the maximum on a spoiled board.
+import calls { Seen }
 import test_tabs { css }
 import server/scenarios
 import ./main { play }
+import ./people { id_of, invited }
+import ./results
+import ./rulings { records_at }
+import ./stages
 import ./ten_pairs { ten_in_play }
 import ./travellers { table_rows }
+import ../share/score { Score }
 
 with scenarios, test_tabs
 
@@ -51,5 +57,135 @@ test "a pair's table and scorecard show the split, and their own share of it" {
     ivy.click("Round 2")
     expect ivy.texts(css("#board-1 :is(p, .points, small)"))
       == ["Award 60%/40%", "40%", "3.2 of 8 matchpoints so far"]
+  })
+}
+
+test "a traveller lists awards straight after the scores, with the highest North–South share first" {
+  play(() => {
+    room = ten_in_play()
+    room.club.rule(room.pair(1), 1, none)
+    room.club.rule(room.pair(2), 1, :award(:forty_sixty))
+    room.club.rule(room.pair(3), 1, :award(:fifty_fifty))
+    room.club.rule(room.pair(4), 1, :award(:sixty_forty))
+    room.agree(1, 5, -7600)
+    expect room.matchpoints(1) == ["5: 3 v 3", "4: 3.6 v 2.4", "3: 3 v 3", "2: 2.4 v 3.6", "1:  v "]
+  })
+}
+
+test "an award opens the deal to its pairs, and is recorded, hidden and cleared as a score is" {
+  play(() => {
+    room = ten_in_play()
+    club = room.club
+    room.agree(1, 5, 420)
+    desk = room.open(club.director, "boards/1")
+    desk.click("Correct table 5")
+    desk.click("Award")
+    desk.click("60%/40%")
+    desk.type("Reason (optional)", "Saw the wrong hand")
+    desk.click("Save result")
+
+    awarded = "Table 5: N–S +420 → 60%/40%. Saw the wrong hand"
+    for pair in [5, 9] {
+      expect table_rows(room.open(room.pair(pair), "boards/1"))
+        == ["5|5 Ed & Pat|9 Ivy & Pat|Award 60%/40% By director|60%||"]
+      expect room.records(room.pair(pair)) == [awarded]
+    }
+
+    expect room.open(club.ann, "boards/1").has_text(css("main"), "once yours is confirmed")
+    room.agree(1, 1, 420)
+    expect table_rows(room.open(club.ann, "boards/1")) == [
+      "1|1 Ann & Al|6 Flo & Pat|–|+420|1|1",
+      "|Another pair|Another pair|Award 60%/40%|60%|1.2|0.8",
+    ]
+    expect room.records(club.ann).is_empty()
+
+    desk.click("Correct table 5")
+    desk.click("Clear")
+    desk.click("Clear result")
+    expect room.records(club.director) == [awarded, "Table 5: 60%/40% → cleared"]
+    for pair in [5, 9] {
+      expect room.pair(pair).send(Server.travellers.of_board(club.id, 1)).lines is none
+    }
+
+    room.agree(1, 5, 450)
+    expect room.matchpoints(1) == ["5: 2 v 0", "1: 0 v 2", "4:  v ", "3:  v ", "2:  v "]
+  })
+}
+
+test "a pair can't give an award, or enter a score over one" {
+  play(() => {
+    room = ten_in_play()
+    (club, award) = (room.club, Score.award(:sixty_forty))
+    blank = Seen.of(club.entry(club.ann, 1))
+    expect club.ann.send(Server.rulings.set_result(club.id, blank, award, "")) fails e
+      and e.message == "Only a director can correct a result."
+    expect club.ann.send(Server.results.enter(club.id, blank, award)) fails e
+      and e.message == "A pair can't enter an award. Call the director."
+    expect club.entry(club.ann, 1).status is none and records_at(club, 1).is_empty()
+
+    club.rule(club.ann, 1, award)
+    expect club.enter(club.ann, 1, 420) fails e and e.message.contains("already settled")
+    expect club.entry(club.ann, 1).score == award and records_at(club, 1).size == 1
+  })
+}
+
+test "there are no other splits" {
+  play(() => {
+    club = ten_in_play().club
+    seen = Seen.of(club.entry(club.ann, 1))
+    valid =
+      club.director.new_call(Server.rulings.set_result(club.id, seen, :award(:sixty_forty), ""))
+    for split in [`"sixty_sixty"`, `"seventy_thirty"`, "[60,60]", "70"] {
+      body = valid.body.replace(`"sixty_forty"`, split)
+      expect scenarios.Call { ..valid, body }.send().status() == 400
+    }
+
+    expect records_at(club, 1).is_empty()
+    expect valid.send().status() == 200
+  })
+}
+
+test "a screen that shows a split which has since changed can't correct or clear it" {
+  play(() => {
+    (club, (kim, _)) = (ten_in_play().club, invited("kim", :director))
+    club.rule(club.ann, 1, :award(:sixty_forty))
+    desk = kim.open_tab("/games/{club.id}/boards/1")
+    desk.click("Correct table 1")
+    club.rule(club.ann, 1, :award(:fifty_fifty))
+    for (choice, button) in [("40%/60%", "Save result"), ("Clear", "Clear result")] {
+      desk.click(choice)
+      desk.click(button)
+      expect desk.is_visible("This result has just changed. Please look at it again.")
+    }
+
+    expect club.entry(club.ann, 1).score == :award(:fifty_fifty) and records_at(club, 1).size == 2
+  })
+}
+
+test "a director who is playing gives an award only once their own result counts, or after play" {
+  is_awarded = each(false, true)
+  play(() => {
+    club = ten_in_play().club
+    club.director.send(Server.people.set_role(id_of(club.director, "Ann"), :director))
+    club.enter(club.ann, 1, 420)
+    awardings = [copy club.ann, copy club.bo].map(player => {
+      Server.rulings.set_result(club.id, Seen.of(club.entry(player, 1)), :award(:sixty_forty), "")
+    })
+
+    for awarding in awardings {
+      expect club.ann.send(awarding) fails e and e.message.contains("You're playing")
+    }
+
+    expect records_at(club, 1).is_empty() and records_at(club, 2).is_empty()
+
+    // An award from another director counts as her result.
+    if is_awarded {
+      club.rule(club.ann, 1, :award(:fifty_fifty))
+    } else {
+      club.director.send(Server.stages.end_play(club.id))
+    }
+
+    club.ann.send(awardings[1])
+    expect club.entry(club.bo, 1).score == :award(:sixty_forty)
   })
 }

@@ -188,8 +188,8 @@ fn source_of(db: State, viewer: Viewer, board: BoardNumber, meeting: Meeting) ->
   }
 }
 
-// The scores come first, and then the awards. Ties go by their contracts, and then a pair's own line
-// comes first, since the order of play would give away who made the others.
+// The scores come first, and then the awards. Ties go by their contracts, and then a pair's own
+// line comes first, since the order of play would give away who made the others.
 fn best_first(line: TravellerLine, board: BoardNumber) -> (Int, Int, List<Int>, Bool) {
   known = line.score else return (2, 0, [], false)
   tie_break: List<Int> = match known {

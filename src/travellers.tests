@@ -81,8 +81,15 @@ test "during play, a pair's traveller is the same if the other tables swap their
     tricks: 10,
   }
 
-  scores: List<Score?> = [:points(420), :contract(four_spades), :points(-50), none]
-  (seat, own) = (each(0..3), each(scores[..2]))
+  scores: List<Score?> = [
+    :points(420),
+    :contract(four_spades),
+    :points(-50),
+    :award(:sixty_forty),
+    :award(:forty_sixty),
+    none,
+  ]
+  (seat, own) = (each(0..3), each(scores[..4]))
   play(() => {
     club = three_tables()
     var others: List<TestClient> = [copy club.ann, copy club.cy, copy club.bo]
