@@ -11,10 +11,17 @@ pub table Movement | label: Str {
 // It takes two tables to compare a result, and each table needs two boards.
 pub const min_pairs = 4
 pub const max_pairs = 36
+pub const max_tables = max_pairs / 2
 
 pub type Count = Int where 1 <= it <= max_boards
 
-pub data Plan { movement: Movement, rounds: Count, boards_per_round: Count }
+// In a scaled game, a board that's played fewer times weighs as much as any other.
+pub data Plan {
+  movement: Movement,
+  rounds: Count,
+  boards_per_round: Count,
+  is_scaled: Bool = false,
+}
 
 // One round at one table. Pairs go by their numbers.
 pub data Meeting {
@@ -77,6 +84,15 @@ fn Meeting.repeats(self, other: Meeting) -> Bool {
       or @side_of(other.north_south) is not none
       or @side_of(other.east_west) is not none)
     and @boards.any(board => other.plays(board))
+}
+
+// The most tables that play any one board.
+pub fn most_tables(schedule: [Meeting]) -> Size {
+  claim every board in 1..=max_boards { schedule.count(meeting => meeting.plays(board)) <= result }
+  claim any board in 1..=max_boards { schedule.count(meeting => meeting.plays(board)) == result }
+
+  List.filled_by(max_boards, at => schedule.count(meeting => meeting.plays(at + 1))).max()
+    else never
 }
 
 pub fn table_count(pairs: Size) -> Size { (pairs + 1) / 2 }

@@ -42,6 +42,13 @@ test "in every plan, no pair meets a board or an opponent twice, or sits out twi
   }
 }
 
+test "no plan gives a board to more tables than scaling can divide by" {
+  (movement, pairs) = (each(Movement.all), each(min_pairs..=max_pairs))
+  for plan in accepted_plans(movement, pairs) {
+    expect 2 <= most_tables(plan.schedule(pairs)) <= max_tables
+  }
+}
+
 test "in every plan, each round seats all who can play, and no table meets a board twice" {
   (movement, pairs) = (each(Movement.all), each(min_pairs..=max_pairs))
   for plan in accepted_plans(movement, pairs) {

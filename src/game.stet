@@ -2,7 +2,7 @@
 import time
 import ../share/board { BoardNumber, Side }
 import ../share/entry { Seats }
-import ../share/movement { Meeting, Plan }
+import ../share/movement { Meeting, Plan, most_tables }
 
 // A form shows the message that follows each `where`.
 pub type Title = Text
@@ -63,6 +63,13 @@ pub fn Game.boards(self) -> List<BoardNumber> {
   var numbers = @schedule.flat_map(meeting => meeting.boards).sorted()
   numbers.dedup()
   numbers
+}
+
+// The number of tables that each board is scaled to, or none in an unscaled game.
+pub fn Game.scale(self) -> Size? {
+  claim result == if @plan is some(plan) and plan.is_scaled { some(most_tables(@schedule)) } else { none }
+
+  if @plan?.is_scaled == true { most_tables(@schedule) } else { none }
 }
 
 pub fn Game.meetings_on(self, board: Int) -> List<Meeting> {

@@ -1,5 +1,6 @@
 // Compares the pairs who held the same cards, and ranks them. Pairs go by their numbers here.
 import ../share/board { Side }
+import ../share/movement { max_tables }
 import ../share/score { Outcome, Points, Split }
 import ../share/tally { Tally, parts_per_point }
 
@@ -8,6 +9,16 @@ pub data Played { north_south: Int, east_west: Int, outcome: Outcome }
 
 // All the results that count on one deal.
 pub type Deal = List<Played>
+
+// The number of tables that a game's deals are scaled to, or none if they aren't.
+pub type Scale = Size?
+
+pub fn suits(deal: [Played], scale: Scale) -> Bool {
+  if scale is some(tables) { deal.size <= tables <= max_tables } else { true }
+}
+
+// So scaling never has to round.
+claim every scores in 1..=max_tables { parts_per_point % scores == 0 }
 
 // Whether `side` did worse here than at a table where North–South won `points`.
 fn Played.is_beaten_by(self, points: Points, side: Side) -> Bool {
@@ -18,49 +29,66 @@ fn Played.is_beaten_by(self, points: Points, side: Side) -> Bool {
 fn Played.has(self, pair: Int) -> Bool { @north_south == pair or @east_west == pair }
 
 // What the pair who sat on `side` at the table `deal[at]` get for the deal.
-pub fn tally_at(deal: [Played], at: Size, side: Side) -> Tally {
-  require at < deal.size
-  claim result.available == maximum(deal) and result.earned_parts == parts_at(deal, at, side)
+pub fn tally_at(deal: [Played], at: Size, side: Side, scale: Scale) -> Tally {
+  require at < deal.size and suits(deal, scale)
+  claim result.available == maximum(deal, scale)
+  claim result.earned_parts == parts_at(deal, at, side, scale)
 
-  // A score gets two points for each other pair in its direction that it beats, and one for each
-  // tie or award.
+  // Unscaled, a score gets two points for each other pair in its direction that it beats, and one
+  // for each tie or award.
   spec others = deal.without(at)
-  claim result.available == 2 * others.size
-  claim if deal[at].outcome is :points(own) {
+  claim if scale is none { result.available == 2 * others.size }
+  claim if scale is none and deal[at].outcome is :points(own) {
     result.earned_parts
       == (2 * beaten_count(others, own, side) + tie_count(others, own) + award_count(others))
         * parts_per_point
   }
 
-  available = 2 * (deal.size - 1)
+  if deal.size < 2 { return Tally {} }
+  available = 2 * ((scale else deal.size) - 1)
   earned_parts = match deal[at].outcome {
     :award(split) => available * parts_per_point * split.percent_for(side) / 100
-    :points(own) => {
-      beaten = deal.count(other => other.is_beaten_by(own, side))
-      tied = deal.count(other => other.outcome == :points(own)) - 1
-      awards = deal.count(other => other.outcome is :award(_))
-      (2 * beaten + tied + awards) * parts_per_point
-    }
+    :points(own) => parts_for_score(deal, own, side, scale)
   }
 
   Tally { earned_parts, available }
 }
 
-pub proof fn opponents_share_the_maximum(deal: [Played], at: Size) {
-  require at < deal.size
-  claim parts_at(deal, at, :north_south) + parts_at(deal, at, :east_west)
-    == maximum(deal) * parts_per_point
+fn parts_for_score(deal: [Played], own: Points, side: Side, scale: Scale) -> Int {
+  beaten = deal.count(other => other.is_beaten_by(own, side))
+  tied = deal.count(other => other.outcome == :points(own)) - 1
+  awards = deal.count(other => other.outcome is :award(_))
+  points = 2 * beaten + tied
+  tables = scale else return (points + awards) * parts_per_point
+
+  // This is Neuberg's formula.
+  (points + 1) * tables * (parts_per_point / (deal.size - awards)) - parts_per_point
+}
+
+pub proof fn opponents_share_the_maximum(deal: [Played], at: Size, scale: Scale) {
+  require at < deal.size and suits(deal, scale)
+  claim parts_at(deal, at, :north_south, scale) + parts_at(deal, at, :east_west, scale)
+    == maximum(deal, scale) * parts_per_point
 }
 
 // The club's scoring of a deal, which the claims about each screen's figures go by.
-spec fn maximum(deal: [Played]) -> Int {
-  if deal.size < 2 { 0 } else { 2 * (deal.size - 1) }
+spec fn maximum(deal: [Played], scale: Scale) -> Int {
+  if deal.size < 2 { return 0 }
+  if scale is some(tables) { 2 * (tables - 1) } else { 2 * (deal.size - 1) }
 }
 
-spec fn parts_at(deal: [Played], at: Int, side: Side) -> Int {
+spec fn parts_at(deal: [Played], at: Int, side: Side, scale: Scale) -> Int {
+  if deal.size < 2 { return 0 }
   match deal[at].outcome {
-    :award(split) => maximum(deal) * parts_per_point * percent_due(split, side) / 100
-    :points(own) => (points_among_scores(deal, own, side) + award_count(deal)) * parts_per_point
+    :award(split) => maximum(deal, scale) * parts_per_point * percent_due(split, side) / 100
+    :points(own) => {
+      points = points_among_scores(deal, own, side)
+      if scale is some(tables) {
+        (points + 1) * tables * parts_per_point / score_count(deal) - parts_per_point
+      } else {
+        (points + award_count(deal)) * parts_per_point
+      }
+    }
   }
 }
 
@@ -81,6 +109,8 @@ spec fn tie_count(deal: [Played], own: Points) -> Int {
   deal.count(other => other.outcome == :points(own))
 }
 
+spec fn score_count(deal: [Played]) -> Int { deal.count(played => played.outcome is :points(_)) }
+
 spec fn award_count(deal: [Played]) -> Int { deal.count(played => played.outcome is :award(_)) }
 
 spec fn percent_due(split: Split, side: Side) -> Int {
@@ -95,14 +125,14 @@ pub spec fn took_part(pair: Int, deal: [Played]) -> Bool {
   any played in deal { played.north_south == pair or played.east_west == pair }
 }
 
-pub spec fn parts_due(pair: Int, deal: [Played]) -> Int {
+pub spec fn parts_due(pair: Int, deal: [Played], scale: Scale) -> Int {
   at = deal.find_where(played => played.north_south == pair or played.east_west == pair)
     else return 0
-  parts_at(deal, at, if deal[at].north_south == pair { :north_south } else { :east_west })
+  parts_at(deal, at, if deal[at].north_south == pair { :north_south } else { :east_west }, scale)
 }
 
-pub spec fn points_at_stake(pair: Int, deal: [Played]) -> Int {
-  if took_part(pair, deal) { maximum(deal) } else { 0 }
+pub spec fn points_at_stake(pair: Int, deal: [Played], scale: Scale) -> Int {
+  if took_part(pair, deal) { maximum(deal, scale) } else { 0 }
 }
 
 pub spec fn lists_each_pair_once(deal: [Played]) -> Bool {
@@ -115,48 +145,55 @@ pub spec fn lists_each_pair_once(deal: [Played]) -> Bool {
 }
 
 // This is 0 out of 0 if the pair didn't play the deal.
-pub fn tally_of(pair: Int, deal: [Played]) -> Tally {
-  claim result.earned_parts == parts_due(pair, deal)
-    and result.available == points_at_stake(pair, deal)
+pub fn tally_of(pair: Int, deal: [Played], scale: Scale) -> Tally {
+  claim result.earned_parts == parts_due(pair, deal, scale)
+    and result.available == points_at_stake(pair, deal, scale)
 
   // They get the points for their own line, and for their own side of it.
   claim if lists_each_pair_once(deal) {
     every line, played in deal {
-      (if played.north_south == pair { result == tally_at(deal, line, :north_south) })
-        and (if played.east_west == pair { result == tally_at(deal, line, :east_west) })
+      (if played.north_south == pair { result == tally_at(deal, line, :north_south, scale) })
+        and (if played.east_west == pair { result == tally_at(deal, line, :east_west, scale) })
     }
   }
 
   at = deal.find_where(played => played.has(pair)) else return Tally {}
-  tally_at(deal, at, if deal[at].north_south == pair { :north_south } else { :east_west })
+  tally_at(deal, at, if deal[at].north_south == pair { :north_south } else { :east_west }, scale)
 }
 
-// The same for the figures that the screens get, where the maximum is two for each other table.
-pub proof fn opponents_are_given_the_maximum(deal: [Played], at: Size) {
-  require at < deal.size and lists_each_pair_once(deal)
+// The same for the figures that the screens get, both exactly and as they're shown.
+pub proof fn opponents_are_given_the_maximum(deal: [Played], at: Size, scale: Scale) {
+  require at < deal.size and lists_each_pair_once(deal) and suits(deal, scale)
 
-  spec ours = tally_of(deal[at].north_south, deal)
-  spec theirs = tally_of(deal[at].east_west, deal)
+  spec ours = tally_of(deal[at].north_south, deal, scale)
+  spec theirs = tally_of(deal[at].east_west, deal, scale)
+  claim ours.available == theirs.available == maximum(deal, scale)
   claim ours.earned_parts + theirs.earned_parts == ours.available * parts_per_point
-  claim ours.available == theirs.available == 2 * (deal.size - 1)
+  claim ours.earned_hundredths() + theirs.earned_hundredths() == 100 * ours.available
 }
 
-pub fn total(pair: Int, deals: [Deal]) -> Tally {
-  claim result.earned_parts == deals.sum(deal => parts_due(pair, deal))
-  claim result.available == deals.sum(deal => points_at_stake(pair, deal))
+pub fn total(pair: Int, deals: [Deal], scale: Scale) -> Tally {
+  claim result.earned_parts == deals.sum(deal => parts_due(pair, deal, scale))
+  claim result.available == deals.sum(deal => points_at_stake(pair, deal, scale))
 
   Tally {
-    earned_parts: deals.sum(deal => tally_of(pair, deal).earned_parts),
-    available: deals.sum(deal => tally_of(pair, deal).available),
+    earned_parts: deals.sum(deal => tally_of(pair, deal, scale).earned_parts),
+    available: deals.sum(deal => tally_of(pair, deal, scale).available),
   }
 }
 
 // `others` is `deals` without one that the pair didn't play.
-pub proof fn an_unplayed_deal_is_left_out(pair: Int, deals: [Deal], at: Size, others: [Deal]) {
+pub proof fn an_unplayed_deal_is_left_out(
+  pair: Int,
+  deals: [Deal],
+  at: Size,
+  others: [Deal],
+  scale: Scale,
+) {
   require at < deals.size and identical(others, deals.without(at))
   require every played in deals[at] { played.north_south != pair and played.east_west != pair }
-  claim if total(pair, deals) returns with_it {
-    if total(pair, others) returns without_it { with_it == without_it }
+  claim if total(pair, deals, scale) returns with_it {
+    if total(pair, others, scale) returns without_it { with_it == without_it }
   }
 }
 

@@ -13,15 +13,15 @@ pub fn whole(earned: Size, available: Size) -> Tally {
 }
 
 // As the page shows them, in hundredths.
-fn earned_by(side: Side, deal: Deal) -> List<Int> {
-  List.filled_by(deal.size, at => tally_at(deal, at, side).earned_hundredths())
+fn earned_by(side: Side, deal: Deal, scale: Scale = none) -> List<Int> {
+  List.filled_by(deal.size, at => tally_at(deal, at, side, scale).earned_hundredths())
 }
 
 test "a pair gets two points for each pair beaten, and one for each tie" {
   deal = deal_of([420, 450, 420, -50, 170])
   expect earned_by(:north_south, deal) == [5_00, 8_00, 5_00, 0, 2_00]
   expect earned_by(:east_west, deal) == [3_00, 0, 3_00, 8_00, 6_00]
-  expect tally_at(deal, 0, :east_west).available == 8
+  expect tally_at(deal, 0, :east_west, none).available == 8
 }
 
 test "losing the least on a poor hand earns the maximum" {
@@ -29,7 +29,7 @@ test "losing the least on a poor hand earns the maximum" {
 }
 
 test "a deal that was played once has no points available" {
-  alone = total(1, [deal_of([620])])
+  alone = total(1, [deal_of([620])], none)
   expect alone == Tally {} and alone.percentage() is none and place(alone, [alone]) is none
 }
 
@@ -37,7 +37,7 @@ test "an award is a share of the maximum, and a tie for each pair with a score" 
   deal = deal_of([450, 420, 420, -50], [:sixty_forty])
   expect earned_by(:north_south, deal) == [7_00, 4_00, 4_00, 1_00, 4_80]
   expect earned_by(:east_west, deal) == [1_00, 4_00, 4_00, 7_00, 3_20]
-  expect total(5, [deal]).percentage() == 60_00 and deals_played(5, [deal]) == 1
+  expect total(5, [deal], none).percentage() == 60_00 and deals_played(5, [deal]) == 1
 
   awards_alone = deal_of([], [:forty_sixty, :fifty_fifty, :forty_sixty])
   expect earned_by(:north_south, awards_alone) == [1_60, 2_00, 1_60]
@@ -45,17 +45,42 @@ test "an award is a share of the maximum, and a tie for each pair with a score" 
 }
 
 test "one award alone has no points available, but with one score it has" {
-  expect total(1, [deal_of([], [:sixty_forty])]) == Tally {}
+  expect total(1, [deal_of([], [:sixty_forty])], none) == Tally {}
   deal = deal_of([420], [:sixty_forty])
   expect earned_by(:north_south, deal) == [1_00, 1_20] and earned_by(:east_west, deal) == [1_00, 80]
-  expect total(1, [deal]).available == 2
+  expect total(1, [deal], none).available == 2
+}
+
+test "scaling spreads the scores over the game's maximum, and an award doesn't move them" {
+  scores: List<Points> = [450, 420, 420, -50]
+  expect earned_by(:north_south, deal_of(scores), 5) == [7_75, 4_00, 4_00, 25]
+  expect earned_by(:north_south, deal_of(scores, [:sixty_forty]), 5) == [7_75, 4_00, 4_00, 25, 4_80]
+  expect earned_by(:east_west, deal_of(scores, [:sixty_forty]), 5) == [25, 4_00, 4_00, 7_75, 3_20]
+  expect earned_by(:north_south, deal_of(scores), 4) == earned_by(:north_south, deal_of(scores))
+}
+
+test "scaled, one result alone has no points available, and one score beside an award gets half" {
+  expect total(1, [deal_of([420]), deal_of([], [:sixty_forty])], 5) == Tally {}
+  deal = deal_of([420], [:sixty_forty])
+  expect earned_by(:north_south, deal, 5) == [4_00, 4_80]
+  expect earned_by(:east_west, deal, 5) == [4_00, 3_20] and total(1, [deal], 5).available == 8
+}
+
+test "a total is exact, and opponents' halves are rounded in opposite ways" {
+  bottom = deal_of([-100, 110, 140])
+  expect earned_by(:north_south, bottom, 5) == [67, 4_00, 7_33]
+  expect total(1, [copy bottom, copy bottom, bottom], 5) == whole(2, 24)
+
+  eight = deal_of([10, 20, 30, 40, 50, 60, 70, 80])
+  expect earned_by(:north_south, eight, 9)[..2] == [12, 2_38]
+  expect earned_by(:east_west, eight, 9)[..2] == [15_88, 13_62]
 }
 
 test "a deal that a pair didn't play doesn't count for or against them" {
   deals = [deal_of([100, 50, 200]), deal_of([90, 120]), deal_of([])]
-  expect total(3, deals) == whole(4, 4) and deals_played(3, deals) == 1
-  expect total(1, deals).percentage() == 33_33
-  expect total(101, deals).percentage() == 66_67
+  expect total(3, deals, none) == whole(4, 4) and deals_played(3, deals) == 1
+  expect total(1, deals, none).percentage() == 33_33
+  expect total(101, deals, none).percentage() == 66_67
 }
 
 test "places go by exact percentage, and a tie shares one" {

@@ -65,6 +65,7 @@ fn scorecard(db: State, viewer: Viewer, pair: Int) -> Scorecard {
       and standings.has_own_results(row, db, viewer)
   }
 
+  scale = viewer.game.scale()
   rounds = viewer.game.schedule.filter_map(meeting => {
     side = try meeting.side_of(pair)
     some(Round {
@@ -74,7 +75,7 @@ fn scorecard(db: State, viewer: Viewer, pair: Int) -> Scorecard {
       opponents: viewer.game.named_pair(meeting.pair_on(side.opposite())),
       lines: meeting.boards.map(board => Line {
         entry: access.entry(db, viewer, board, meeting.table),
-        tally: matchpoints.tally_of(pair, travellers.counted(db, viewer, board)),
+        tally: matchpoints.tally_of(pair, travellers.counted(db, viewer, board), scale),
       }),
     })
   })

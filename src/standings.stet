@@ -45,7 +45,7 @@ pub fn ranked(db: State, viewer: Viewer) -> List<Standing>? {
   deals = viewer.game.boards().map(board => travellers.counted(db, viewer, board))
   rows = in_pair_order(viewer.game, deals)
   prove every row in rows { has_own_results(row, db, viewer) } by {
-    sums_agree(db, viewer, viewer.game.boards(), deals, row.pair.number)
+    sums_agree(db, viewer, viewer.game.boards(), deals, row.pair.number, viewer.game.scale())
   }
 
   best_first(rows, viewer.game)
@@ -56,13 +56,16 @@ fn in_pair_order(played: Game, deals: [Deal]) -> List<Standing> {
   claim has_right_places(result, played)
   claim every row in result {
     row.pair.names == played.pairs.get(row.pair.number - 1)?.names()
-      and row.tally.earned_parts == deals.sum(deal => parts_due(row.pair.number, deal))
-      and row.tally.available == deals.sum(deal => points_at_stake(row.pair.number, deal))
+      and row.tally.earned_parts
+        == deals.sum(deal => parts_due(row.pair.number, deal, played.scale()))
+      and row.tally.available
+        == deals.sum(deal => points_at_stake(row.pair.number, deal, played.scale()))
       and row.boards == deals.count(deal => took_part(row.pair.number, deal))
   }
 
   numbers = List.filled_by(played.pairs.size, at => Int(at + 1))
-  tallies = numbers.map(number => matchpoints.total(number, deals))
+  scale = played.scale()
+  tallies = numbers.map(number => matchpoints.total(number, deals, scale))
   rows = numbers.map(number => Standing {
     pair: played.named_pair(number),
     place: place_among(tallies, tallies[number - 1]),
@@ -142,12 +145,12 @@ spec fn has_each_pair_once(rows: [Standing], played: Game) -> Bool {
 
 // The row's names and figures are those of its own pair, from the saved results of every board.
 pub spec fn has_own_results(row: Standing, db: State, viewer: Viewer) -> Bool {
-  (pair, boards) = (row.pair.number, viewer.game.boards())
+  (pair, boards, scale) = (row.pair.number, viewer.game.boards(), viewer.game.scale())
   row.pair.names == viewer.game.pairs.get(pair - 1)?.names()
     and row.tally.earned_parts
-      == boards.sum(board => parts_due(pair, saved_deal(db, viewer, board)))
+      == boards.sum(board => parts_due(pair, saved_deal(db, viewer, board), scale))
     and row.tally.available
-      == boards.sum(board => points_at_stake(pair, saved_deal(db, viewer, board)))
+      == boards.sum(board => points_at_stake(pair, saved_deal(db, viewer, board), scale))
     and row.boards == boards.count(board => took_part(pair, saved_deal(db, viewer, board)))
 }
 

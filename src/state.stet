@@ -175,7 +175,8 @@ pub State is saved_state.Stored {
     kept_recording = tx.keeps_rule("a director's change is recorded", is_recorded)
     proved require kept_recording
 
-    // Looking inside a record or a score is for access.stet alone, so these are proved, and not run.
+    // Looking inside a record or a score is for access.stet alone, so these are proved, and not
+    // run.
     if not tx.skips_proof {
       proved require after.has_true_records_since(before, tx.user_id, tx.now, is_director)
       proved require if before.awards_are_ruled() { after.awards_are_ruled() }

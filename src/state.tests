@@ -85,6 +85,10 @@ test "pairs and seats are fixed once play starts" {
   expect rule_against(db, "di", it => it.pairs.swap(0, 1)).contains("are fixed")
   expect rule_against(db, "di", it => it.schedule.truncate(1)).contains("are fixed")
   expect rule_against(db, "di", it => { it.plan = none }).contains("are fixed")
+  expect rule_against(db, "di", it => {
+    it.plan = it.plan.map(plan => Plan { ..plan, is_scaled: true })
+  }).contains("are fixed")
+
   expect rule_against(db, "di", it => { it.details.title = "Tuesday Pairs" }) == ""
 }
 

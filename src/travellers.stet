@@ -71,8 +71,8 @@ spec fn saved_line(db: State, game_id: Text, board: BoardNumber, meeting: Meetin
 // hidden.
 pub spec fn is_due(tally: Tally, pair: Int, db: State, viewer: Viewer, board: BoardNumber) -> Bool {
   if access.is_hidden(db, viewer, board) { return tally.available == 0 }
-  tally.earned_parts == matchpoints.parts_due(pair, saved_deal(db, viewer, board))
-    and tally.available == matchpoints.points_at_stake(pair, saved_deal(db, viewer, board))
+  tally.earned_parts == matchpoints.parts_due(pair, saved_deal(db, viewer, board), viewer.game.scale())
+    and tally.available == matchpoints.points_at_stake(pair, saved_deal(db, viewer, board), viewer.game.scale())
 }
 
 // In the rows that the server saves, no result that counts is lost, and no pair has two.
@@ -136,12 +136,12 @@ fn lines_of(db: State, viewer: Viewer, board: BoardNumber) -> List<TravellerLine
     }
   }
 
-  deal = counted(db, viewer, board)
+  (deal, scale) = (counted(db, viewer, board), viewer.game.scale())
   meetings = viewer.game.meetings_on(board)
   lines = meetings.map(meeting => TravellerLine {
     score: access.score(db, viewer, board, meeting.table),
-    north_south: tally_of(meeting.north_south, deal),
-    east_west: tally_of(meeting.east_west, deal),
+    north_south: tally_of(meeting.north_south, deal, scale),
+    east_west: tally_of(meeting.east_west, deal, scale),
     source: source_of(db, viewer, board, meeting),
   })
 

@@ -20,18 +20,19 @@ proof fn sums_agree(
   boards: [board.BoardNumber],
   deals: [Deal],
   pair: Int,
+  scale: matchpoints.Scale,
 ) {
   require deals.size == boards.size
   require every at, board in boards { identical(deals[at], saved_deal(db, viewer, board)) }
-  claim deals.sum(deal => parts_due(pair, deal))
-    == boards.sum(board => parts_due(pair, saved_deal(db, viewer, board)))
-  claim deals.sum(deal => points_at_stake(pair, deal))
-    == boards.sum(board => points_at_stake(pair, saved_deal(db, viewer, board)))
+  claim deals.sum(deal => parts_due(pair, deal, scale))
+    == boards.sum(board => parts_due(pair, saved_deal(db, viewer, board), scale))
+  claim deals.sum(deal => points_at_stake(pair, deal, scale))
+    == boards.sum(board => points_at_stake(pair, saved_deal(db, viewer, board), scale))
   claim deals.count(deal => took_part(pair, deal))
     == boards.count(board => took_part(pair, saved_deal(db, viewer, board)))
 
   if boards.size > 0 {
-    sums_agree(db, viewer, boards[..boards.size - 1], deals[..deals.size - 1], pair)
+    sums_agree(db, viewer, boards[..boards.size - 1], deals[..deals.size - 1], pair, scale)
   }
 }
 
