@@ -3,7 +3,7 @@ import calls
 import router
 import widgets/dialog
 import ../../share/board { max_boards }
-import ../../share/movement { Count, Meeting, Movement, Plan, table_count }
+import ../../share/movement { Count, Meeting, Movement, Plan, most_tables, table_count }
 import ../../src/games { Overview }
 import ../../src/stages
 
@@ -44,7 +44,7 @@ pub view StartDialog(overview: Overview, on.close) {
           <button
             type="button"
             aria-pressed={choice == @plan.movement}
-            on.click={@plan = usual_plan(choice, @pairs)}
+            on.click={@plan = Plan { ..usual_plan(choice, @pairs), is_scaled: @plan.is_scaled }}
           >
             {choice.label}
           </button>
@@ -65,6 +65,9 @@ pub view StartDialog(overview: Overview, on.close) {
             <option value={count}>{count}</option>
           }
         </select>
+      </label>
+      <label>
+        <input type="checkbox" checked={edit @plan.is_scaled}/>"Scale boards played fewer times (Neuberg)"
       </label>
       if @plan.problem(@pairs) is none {
         <PlanSummary plan={@plan} pairs={@pairs} schedule={@plan.schedule(@pairs)}/>
@@ -100,6 +103,9 @@ pub view PlanSummary(plan: Plan, pairs: Size, schedule: List<Meeting>) {
     }
     if plan.movement.shares_boards(pairs) { <li>"The tables share each round's boards."</li> }
     if pairs % 2 == 1 { <li>"One pair sits out each round."</li> }
+    if plan.is_scaled {
+      <li>"This game is scaled (Neuberg), so each board's maximum is {2 * (most_tables(schedule) - 1)}."</li>
+    }
   </ul>
 }
 

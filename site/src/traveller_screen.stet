@@ -2,6 +2,7 @@
 import icons { Icon }
 import extra/data_table
 import ../../share/board { BoardNumber, Side }
+import ../../src/games
 import ../../src/travellers { BoardLink, Source, TravellerLine }
 import ./game_frame { GameFrame }
 import ./parts { BoardFace, ContractText, Outcome, PairName, board_facts, figure_for }
@@ -10,6 +11,7 @@ import ./sheet { Sheet, column }
 import ./wording { earned }
 
 view TravellerScreen(id: Text, number: BoardNumber) at "/games/{id}/boards/{number}" in GameFrame {
+  live overview = await Server.games.overview(id)
   live traveller = await Server.travellers.of_board(id, number)
   var correcting: Source? = none
 
@@ -26,16 +28,7 @@ view TravellerScreen(id: Text, number: BoardNumber) at "/games/{id}/boards/{numb
       may_correct={@traveller.may_correct}
       on.correct={@correcting = value}
     />
-    most = lines.map(line => line.north_south.available).max() else 0
-    if most > 0 {
-      <p class="muted">
-        "A pair gets 2 matchpoints (MPs) for each pair that they beat in their direction, and 1 for a tie. "
-        if lines.any(line => line.score is some(:award(_))) {
-          "An award is a share of the maximum, and counts as a tie for the other pairs. "
-        }
-        "The maximum here is {most}."
-      </p>
-    }
+    <Scoring lines={lines} is_scaled={@overview.plan?.is_scaled == true}/>
     <RulingList sources={lines.filter_map(line => line.source)}/>
     if @correcting is some(source) {
       <RulingDialog game_id={id} source={source} on.close={@correcting = none}/>
@@ -50,6 +43,23 @@ view TravellerScreen(id: Text, number: BoardNumber) at "/games/{id}/boards/{numb
       }
     </div>
   }
+}
+
+view Scoring(lines: List<TravellerLine>, is_scaled: Bool) {
+  most = lines.map(line => line.north_south.available).max() else 0
+  has_award = lines.any(line => line.score is some(:award(_)))
+
+  if most == 0 { return }
+  <p class="muted">
+    "A pair gets 2 matchpoints (MPs) for each pair that they beat in their direction, and 1 for a tie. "
+    if is_scaled {
+      "Those are then scaled, so that every board weighs the same. "
+      if has_award { "An award is a share of the maximum. " }
+    } else if has_award {
+      "An award is a share of the maximum, and counts as a tie for the other pairs. "
+    }
+    "The maximum here is {most}."
+  </p>
 }
 
 view BoardStrip(game_id: Text, boards: List<BoardLink>, current: Int) {
