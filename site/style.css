@@ -32,7 +32,7 @@
 .games li a::after { content: ""; position: absolute; inset: 0 }
 .games li small { white-space: normal; overflow-wrap: anywhere }
 
-.with-bar { display: inline-grid; grid-template-columns: 7rem 4.75rem; white-space: nowrap; align-items: center; gap: 0.5rem }
+.with-bar { display: inline-grid; grid-template-columns: 7rem 5.75rem; white-space: nowrap; align-items: center; gap: 0.5rem }
 .with-bar > :last-child { grid-column: -2 }
 
 .pairs { counter-reset: pair }
@@ -96,6 +96,7 @@ tr:has(.mine) { --row-background: color-mix(in srgb, var(--primary) 11%, var(--b
   .scoresheet :is(th, td):not(:first-child) { padding-inline-start: 0.25rem }
   .scoresheet :is(th, td):not(:last-child) { padding-inline-end: 0.25rem }
   .scoresheet th { font-size: 0.8125rem }
+  .segmented button { padding-inline: 0.25rem; flex-basis: auto }
   .with-bar { display: inline }
   .with-bar > span.tally-bar, .numbered .pair-names, .named .pair-number { display: none }
 }

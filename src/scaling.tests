@@ -149,6 +149,28 @@ test "a half goes to the even digit, so that opponents' figures add up" {
   })
 }
 
+test "the longer figures and the dialog's four choices fit a phone and a wide screen" {
+  set_time_limit(2m)
+  play(() => {
+    club = with_guests(18, Plan { ..scaled, rounds: 9 })
+    for board in [1, 2] { score_board(club, board, 9) }
+    for board in [1, 2] { club.rule(club.ann, board, :points(7600)) }
+    club.rule(club.bo, 1, :award(:sixty_forty))
+    (desk, ann) = (club.director.open_tab("/games/{club.id}/boards/1"), club.ann.open_tab("/"))
+    desk.click("Correct table 1")
+    for width in [360, 1100] {
+      desk.resize(width, 740)
+      expect not desk.overflows_horizontally(css("dialog .segmented"))
+      ann.resize(width, 740)
+      for screen in ["boards/1", "scorecards/1"] {
+        ann.visit("/games/{club.id}/{screen}")
+        expect ann.has_text(css("main"), "15.88")
+        expect not ann.overflows_horizontally(css("html, .scoresheet, .with-bar"))
+      }
+    }
+  })
+}
+
 test "in a Howell of 13 pairs, the maximums run from 6 to 10 unless it's scaled" {
   set_time_limit(2m)
   is_scaled = each(false, true)
