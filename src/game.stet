@@ -67,7 +67,8 @@ pub fn Game.boards(self) -> List<BoardNumber> {
 
 // The number of tables that each board is scaled to, or none in an unscaled game.
 pub fn Game.scale(self) -> Size? {
-  claim result == if @plan is some(plan) and plan.is_scaled { some(most_tables(@schedule)) } else { none }
+  claim result
+    == if @plan is some(plan) and plan.is_scaled { some(most_tables(@schedule)) } else { none }
 
   if @plan?.is_scaled == true { most_tables(@schedule) } else { none }
 }

@@ -1,4 +1,6 @@
 // Compares the pairs who held the same cards, and ranks them. Pairs go by their numbers here.
+part proofs/matchpoints
+
 import ../share/board { Side }
 import ../share/movement { max_tables }
 import ../share/score { Outcome, Points, Split }
@@ -13,12 +15,10 @@ pub type Deal = List<Played>
 // The number of tables that a game's deals are scaled to, or none if they aren't.
 pub type Scale = Size?
 
+// A scale is never below a deal's number of results, or above what a point's parts divide by.
 pub fn suits(deal: [Played], scale: Scale) -> Bool {
   if scale is some(tables) { deal.size <= tables <= max_tables } else { true }
 }
-
-// So scaling never has to round.
-claim every scores in 1..=max_tables { parts_per_point % scores == 0 }
 
 // Whether `side` did worse here than at a table where North–South won `points`.
 fn Played.is_beaten_by(self, points: Points, side: Side) -> Bool {
@@ -44,7 +44,15 @@ pub fn tally_at(deal: [Played], at: Size, side: Side, scale: Scale) -> Tally {
         * parts_per_point
   }
 
+  // Scaled, it gets (p + 1) × N ÷ n − 1, with nothing lost to rounding.
+  claim if scale is some(tables) and deal.size >= 2 and deal[at].outcome is :points(own) {
+    (result.earned_parts + parts_per_point) * score_count(deal)
+      == (points_among_scores(deal, own, side) + 1) * tables * parts_per_point
+  }
+
   if deal.size < 2 { return Tally {} }
+  proof a_score_is_among_the_scores(deal, at)
+  proof scaling_is_exact(deal, at, side, scale)
   available = 2 * ((scale else deal.size) - 1)
   earned_parts = match deal[at].outcome {
     :award(split) => available * parts_per_point * split.percent_for(side) / 100
@@ -69,6 +77,35 @@ pub proof fn opponents_share_the_maximum(deal: [Played], at: Size, scale: Scale)
   require at < deal.size and suits(deal, scale)
   claim parts_at(deal, at, :north_south, scale) + parts_at(deal, at, :east_west, scale)
     == maximum(deal, scale) * parts_per_point
+
+  a_score_is_among_the_scores(deal, at)
+  scaling_is_exact(deal, at, :north_south, scale)
+  scaling_is_exact(deal, at, :east_west, scale)
+}
+
+pub proof fn nobody_gets_less_than_nothing_or_more_than_the_maximum(
+  pair: Int,
+  deal: [Played],
+  scale: Scale,
+) {
+  require suits(deal, scale)
+  claim 0 <= parts_due(pair, deal, scale) <= points_at_stake(pair, deal, scale) * parts_per_point
+
+  at = deal.find_where(played => played.north_south == pair or played.east_west == pair) else return
+  opponents_share_the_maximum(deal, at, scale)
+  no_side_gets_less_than_nothing(deal, at, :north_south, scale)
+  no_side_gets_less_than_nothing(deal, at, :east_west, scale)
+}
+
+pub proof fn scaled_deals_weigh_the_same(
+  a: Int,
+  one: [Played],
+  b: Int,
+  other: [Played],
+  tables: Size,
+) {
+  spec (first, second) = (points_at_stake(a, one, tables), points_at_stake(b, other, tables))
+  claim first == 0 or second == 0 or first == second
 }
 
 // The club's scoring of a deal, which the claims about each screen's figures go by.
@@ -162,14 +199,27 @@ pub fn tally_of(pair: Int, deal: [Played], scale: Scale) -> Tally {
 }
 
 // The same for the figures that the screens get, both exactly and as they're shown.
-pub proof fn opponents_are_given_the_maximum(deal: [Played], at: Size, scale: Scale) {
+pub proof fn opponents_are_given_the_maximum(
+  deal: [Played],
+  at: Size,
+  scale: Scale,
+  ours: Tally,
+  theirs: Tally,
+) {
   require at < deal.size and lists_each_pair_once(deal) and suits(deal, scale)
+  require ours.earned_parts == parts_due(deal[at].north_south, deal, scale)
+  require ours.available == points_at_stake(deal[at].north_south, deal, scale)
+  require theirs.earned_parts == parts_due(deal[at].east_west, deal, scale)
+  require theirs.available == points_at_stake(deal[at].east_west, deal, scale)
 
-  spec ours = tally_of(deal[at].north_south, deal, scale)
-  spec theirs = tally_of(deal[at].east_west, deal, scale)
   claim ours.available == theirs.available == maximum(deal, scale)
   claim ours.earned_parts + theirs.earned_parts == ours.available * parts_per_point
   claim ours.earned_hundredths() + theirs.earned_hundredths() == 100 * ours.available
+
+  prove ours.earned_parts == parts_at(deal, at, :north_south, scale)
+  prove theirs.earned_parts == parts_at(deal, at, :east_west, scale)
+
+  opponents_share_the_maximum(deal, at, scale)
 }
 
 pub fn total(pair: Int, deals: [Deal], scale: Scale) -> Tally {

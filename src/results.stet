@@ -18,7 +18,9 @@ export mutation enter(
   new_score: Score,
 ) {
   spec seen_key = (game_id, seen.value.board, seen.value.table)
-  claim if succeeds { db.saved_score(seen_key) == new_score and new_score is not :award(_) }
+  claim if succeeds {
+    db.saved_score(seen_key) == new_score and new_score is not :award(_)
+  }
 
   // Either pair at the table can make the first entry.
   claim if acting_side(old db, user, game_id, seen.value) is not none
@@ -28,7 +30,10 @@ export mutation enter(
   }
 
   (key, side) = open_result(db, user, game_id, seen)
-  if new_score is :award(_) { fail calls.forbidden("A pair can't enter an award. Call the director.") }
+  if new_score is :award(_) {
+    fail calls.forbidden("A pair can't enter an award. Call the director.")
+  }
+
   if db.results.get(key)?.status == :entered(side.opposite()) {
     fail calls.invalid("Your opponents have entered this result. Confirm it, or dispute it first.")
   }

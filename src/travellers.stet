@@ -71,8 +71,10 @@ spec fn saved_line(db: State, game_id: Text, board: BoardNumber, meeting: Meetin
 // hidden.
 pub spec fn is_due(tally: Tally, pair: Int, db: State, viewer: Viewer, board: BoardNumber) -> Bool {
   if access.is_hidden(db, viewer, board) { return tally.available == 0 }
-  tally.earned_parts == matchpoints.parts_due(pair, saved_deal(db, viewer, board), viewer.game.scale())
-    and tally.available == matchpoints.points_at_stake(pair, saved_deal(db, viewer, board), viewer.game.scale())
+  tally.earned_parts
+      == matchpoints.parts_due(pair, saved_deal(db, viewer, board), viewer.game.scale())
+    and tally.available
+      == matchpoints.points_at_stake(pair, saved_deal(db, viewer, board), viewer.game.scale())
 }
 
 // In the rows that the server saves, no result that counts is lost, and no pair has two.
@@ -87,6 +89,11 @@ pub proof fn each_result_counts_once(db: State, viewer: Viewer, board: BoardNumb
 
   no_line_is_lost(db, viewer.game_id, board, viewer.game.schedule)
   no_pair_has_two_lines(db, viewer.game_id, board, viewer.game.schedule)
+}
+
+// Scaling only ever stretches a deal's points, since no board has more results than the scale.
+pub proof fn no_deal_outgrows_the_scale(db: State, viewer: Viewer, board: BoardNumber) {
+  claim if viewer.game.scale() is some(tables) { saved_deal(db, viewer, board).size <= tables }
 }
 
 // A table with no result, as after a clearing, gives its pairs neither points nor a look at the

@@ -86,7 +86,9 @@ view AwardFields(edit split: Split?) {
   <Choices label="Split" options={Split.all} chosen={@split} on.choose={@split = value}>
     view option(choice) { {split_text(choice)} }
   </Choices>
-  <p class="muted">"Each pair gets that share of the board's maximum. North–South's comes first."</p>
+  <p class="muted">
+    "Each pair gets that share of the board's maximum. North–South's comes first."
+  </p>
 }
 
 pub view RulingList(sources: List<Source>) {

@@ -56,9 +56,7 @@ view Results(game_id: Text, card: Scorecard) {
         "side" => "{row.side.short}"
         "against" => <PairName pair={row.opponents}/>
         "contract" => <Outcome entry={entry}/>
-        "points" => if entry.score is some(shown) {
-          {figure_for(row.side, shown, entry.board)}
-        }
+        "points" => if entry.score is some(shown) { {figure_for(row.side, shown, entry.board)} }
         else => if tally.available > 0 {
           <span class="with-bar">
             <TallyBar tally={tally}/><strong>{out_of(tally)}</strong>

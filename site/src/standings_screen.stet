@@ -16,7 +16,9 @@ view StandingsScreen(id: Text) at "/games/{id}/standings" in GameFrame {
     <Winners rows={shown.rows.filter(row => row.place?.number == 1)}/>
     <LeftOut counts={shown.counts}/>
     if @overview.plan?.is_scaled == true {
-      <p class="muted">"This game is scaled (Neuberg), so boards played fewer times weigh the same."</p>
+      <p class="muted">
+        "This game is scaled (Neuberg), so boards played fewer times weigh the same."
+      </p>
     }
     <Ranking game_id={id} rows={shown.rows} my_pair={@overview.my_pair}/>
   } else {

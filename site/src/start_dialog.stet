@@ -67,7 +67,8 @@ pub view StartDialog(overview: Overview, on.close) {
         </select>
       </label>
       <label>
-        <input type="checkbox" checked={edit @plan.is_scaled}/>"Scale boards played fewer times (Neuberg)"
+        <input type="checkbox" checked={edit @plan.is_scaled}/>
+        "Scale boards played fewer times (Neuberg)"
       </label>
       if @plan.problem(@pairs) is none {
         <PlanSummary plan={@plan} pairs={@pairs} schedule={@plan.schedule(@pairs)}/>
@@ -104,7 +105,9 @@ pub view PlanSummary(plan: Plan, pairs: Size, schedule: List<Meeting>) {
     if plan.movement.shares_boards(pairs) { <li>"The tables share each round's boards."</li> }
     if pairs % 2 == 1 { <li>"One pair sits out each round."</li> }
     if plan.is_scaled {
-      <li>"This game is scaled (Neuberg), so each board's maximum is {2 * (most_tables(schedule) - 1)}."</li>
+      <li>
+        "This game is scaled (Neuberg), so each board's maximum is {2 * (most_tables(schedule) - 1)}."
+      </li>
     }
   </ul>
 }
