@@ -96,7 +96,7 @@ tr:has(.mine) { --row-background: color-mix(in srgb, var(--primary) 11%, var(--b
   .scoresheet :is(th, td):not(:first-child) { padding-inline-start: 0.25rem }
   .scoresheet :is(th, td):not(:last-child) { padding-inline-end: 0.25rem }
   .scoresheet th { font-size: 0.8125rem }
-  .segmented button { padding-inline: 0.25rem; flex-basis: auto }
+  .segmented button { flex-basis: auto; padding-inline: 0.25rem; font-size: 0.875rem }
   .with-bar { display: inline }
   .with-bar > span.tally-bar, .numbered .pair-names, .named .pair-number { display: none }
 }

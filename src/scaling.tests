@@ -158,9 +158,12 @@ test "the longer figures and the dialog's four choices fit a phone and a wide sc
     club.rule(club.bo, 1, :award(:sixty_forty))
     (desk, ann) = (club.director.open_tab("/games/{club.id}/boards/1"), club.ann.open_tab("/"))
     desk.click("Correct table 1")
-    for width in [360, 1100] {
+    for width in [320, 360, 1100] {
       desk.resize(width, 740)
       expect not desk.overflows_horizontally(css("dialog .segmented"))
+    }
+
+    for width in [360, 1100] {
       ann.resize(width, 740)
       for screen in ["boards/1", "scorecards/1"] {
         ann.visit("/games/{club.id}/{screen}")
