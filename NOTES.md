@@ -2,7 +2,7 @@
 A *game* is one evening's play, and a *board* is a numbered deal. A board's *traveller* is the list of its results. A result that counts is a *score* or an *award*.
 
 ## Open questions
-None.
+- Should a pair see "Check declarer" before their result is confirmed? The ticket puts it on the card where they enter and confirm, but it tells them that two other tables played that suit the other way, and they could try each suit in turn. Rule 8 forbids that, so for now they see it once their result counts, and only a director can catch it sooner.
 
 ## Who may see and do what
 - **A visitor** can only join or sign in.
@@ -29,6 +29,8 @@ None.
 15. In a scaled game, every deal with points available has the maximum 2 × (N − 1), where N is the most tables that the movement gives any one board. If n scores count on a deal, without awards, a pair who'd get p points among just those gets (p + 1) × N ÷ n − 1. No pair gets less than nothing, or more than the maximum.
 16. A deal with fewer than two results that count, scores and awards together, has no points available.
 17. An unscaled game with no awards is scored by the brief's two points and one, and nothing else.
+18. Only a doubtful result is ever marked "Check declarer". A result is *doubtful* if it's a contract in a suit that a director didn't set, and of the other results that count on that deal, at least two are contracts in that suit by the other side, and none by the same side. It needn't count itself.
+19. The mark is only advice. It changes no points or places, and never stops anyone entering, confirming or correcting a result, or ending play.
 
 ## Other rules
 - During play, a pair's traveller doesn't say who made the other results, since the standings could be added up from that. A director's does. A pair may still work it out, from the seating or from when each result appears.
@@ -44,6 +46,9 @@ None.
 - A record of a change to a board that was marked as not played starts from "not played". In those saved before there were awards, only a clearing does, and the rest say "no result".
 - The correction dialog offers one choice among a score, an award, not played and clearing.
 - Travellers and scorecards show an award's split with North–South first, and a side's own share where its score would be. A traveller lists awards straight after the scores, with the highest North–South share first.
+- A doubtful result is marked on the traveller, the scorecard and the board's card, for anyone who may see both that result and the deal's others. So during play, a pair sees no mark on a deal until their own result on it counts, and nor does a director who is playing, even in the room.
+- The mark follows the results as they now stand, after play too. A director removes it by saving the result unchanged, which is recorded as any correction is.
+- The room lists doubtful results below any disputes, by table and then by board, and each links to its traveller. They don't affect its four counts.
 - A game is unscaled unless the director turns scaling on as they choose the movement. It's off again if they go back to sign-up. The seating and the standings say when a game is scaled, and every screen uses the scaled figures, during play too.
 - Points are shown to two decimals at most, without trailing zeros, and a half goes to the even digit. So a scorecard's lines may not add up to its total as shown. A percentage has two decimals, and its half goes up.
 - Deals that only one table plays in a short Howell count for nothing, even in a scaled game. A pair with no points available at all has no percentage and no place.
