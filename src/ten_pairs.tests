@@ -1,4 +1,4 @@
-// A game that the tests of awards and scaling share. It's a Mitchell for ten pairs, with five
+// A game that the tests of awards, scaling and doubts share. It's a Mitchell for ten pairs, with five
 // rounds of two boards, and its director isn't playing.
 //
 //   Boards   Table 1 (N–S v E–W)   Table 2   Table 3   Table 4   Table 5
@@ -38,9 +38,12 @@ pub fn ten_in_play(plan: Plan = five_rounds) -> TenPairs {
 
 pub fn TenPairs.pair(self, number: Int) -> TestClient { @players[number - 1] }
 
+// The pair who sit East–West at a table for boards 1 and 2.
+pub fn TenPairs.east_west(self, table: Int) -> TestClient { @pair([6, 8, 10, 7, 9][table - 1]) }
+
 // Has the pairs at a table agree on North–South's points for board 1 or 2.
 pub fn TenPairs.agree(self, board: BoardNumber, table: Int, points: Points) {
-  @club.agree(board, @pair(table), @pair([6, 8, 10, 7, 9][table - 1]), points)
+  @club.agree(board, @pair(table), @east_west(table), points)
 }
 
 // Tables 1 to 4 agree on scores for board 1, and the director awards 60%/40% at table 5.

@@ -8,6 +8,7 @@ import ../share/movement { Meeting }
 import ../share/score { Score }
 import ../share/tally { Tally }
 import ./access { Viewer }
+import ./doubts
 import ./game { NamedPair }
 import ./matchpoints { Deal, Played, tally_of }
 import ./rules
@@ -23,7 +24,13 @@ pub data Source {
   may_clear: Bool,
 }
 
-pub data TravellerLine { score: Score?, north_south: Tally, east_west: Tally, source: Source? }
+pub data TravellerLine {
+  score: Score?,
+  is_doubtful: Bool,
+  north_south: Tally,
+  east_west: Tally,
+  source: Source?,
+}
 
 pub data BoardLink { key number: BoardNumber, is_open: Bool }
 
@@ -145,8 +152,10 @@ fn lines_of(db: State, viewer: Viewer, board: BoardNumber) -> List<TravellerLine
 
   (deal, scale) = (counted(db, viewer, board), viewer.game.scale())
   meetings = viewer.game.meetings_on(board)
+  marked = doubts.marked_tables(db, viewer, board)
   lines = meetings.map(meeting => TravellerLine {
     score: access.score(db, viewer, board, meeting.table),
+    is_doubtful: marked.has(meeting.table),
     north_south: tally_of(meeting.north_south, deal, scale),
     east_west: tally_of(meeting.east_west, deal, scale),
     source: source_of(db, viewer, board, meeting),

@@ -81,12 +81,15 @@ pub view BoardFace(board: BoardNumber) {
   </svg>
 }
 
-pub view Outcome(entry: Entry) {
+pub view Outcome(entry: Entry, is_doubtful: Bool = false) {
   <span class="outcome">
     if entry.score is some(shown) { <ContractText score={shown}/> " " }
     <StatusBadge status={entry.status}/>
+    if is_doubtful { " " <DoubtBadge/> }
   </span>
 }
+
+pub view DoubtBadge() { <span class="badge warning doubt">"Check declarer"</span> }
 
 // A confirmed result is the usual case, so it needs no badge.
 view StatusBadge(status: Status?) {

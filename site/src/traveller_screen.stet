@@ -5,7 +5,7 @@ import ../../share/board { BoardNumber, Side }
 import ../../src/games
 import ../../src/travellers { BoardLink, Source, TravellerLine }
 import ./game_frame { GameFrame }
-import ./parts { BoardFace, ContractText, Outcome, PairName, board_facts, figure_for }
+import ./parts { BoardFace, ContractText, DoubtBadge, Outcome, PairName, board_facts, figure_for }
 import ./ruling_views { RulingButton, RulingDialog, RulingList }
 import ./sheet { Sheet, column }
 import ./wording { earned }
@@ -110,9 +110,12 @@ view Lines(
         "north_south" => <SeatedPair line={line} side={:north_south} my_pair={my_pair}/>
         "east_west" => <SeatedPair line={line} side={:east_west} my_pair={my_pair}/>
         "contract" => if line.source is some(source) {
-          <Outcome entry={source.entry}/>
+          <Outcome entry={source.entry} is_doubtful={line.is_doubtful}/>
         } else if line.score is some(shown) {
-          <ContractText score={shown}/>
+          <span class="outcome">
+            <ContractText score={shown}/>
+            if line.is_doubtful { " " <DoubtBadge/> }
+          </span>
         }
         "points" => if line.score is some(shown) {
           <strong>{figure_for(:north_south, shown, number)}</strong>

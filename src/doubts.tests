@@ -1,0 +1,170 @@
+// A result whose declarer looks wrong is pointed out.
+import calls { Seen }
+import test_tabs { css }
+import server/scenarios { TestClient, becomes_true }
+import ../share/board { Seat }
+import ../share/score { Contract, Doubling, Level, Score, Tricks }
+import ./main { play }
+import ./results
+import ./ten_pairs { TenPairs, ten_in_play }
+import ./travellers { table_rows }
+
+with scenarios, test_tabs
+
+fn contract(
+  level: Level,
+  strain: Strain,
+  declarer: Seat,
+  tricks: Tricks,
+  doubling: Doubling = :undoubled,
+) -> Score {
+  :contract(Contract { level, strain, doubling, declarer, tricks })
+}
+
+const by_north = contract(4, :spades, :north, 10)
+const by_south = contract(3, :spades, :south, 9)
+const by_east = contract(4, :spades, :east, 10)
+
+// Has North–South at a table enter a result for board 1 or 2.
+fn enter(room: TenPairs, table: Int, score: Score, board: BoardNumber = 1) {
+  seen = Seen.of(room.club.entry(room.pair(table), board))
+  room.pair(table).send(Server.results.enter(room.club.id, seen, score))
+}
+
+fn agree(room: TenPairs, table: Int, score: Score, board: BoardNumber = 1) {
+  enter(room, table, score, board)
+  room.club.confirm(room.east_west(table), board)
+}
+
+// The first tables agree on these for board 1.
+fn after_agreeing(scores: [Score]) -> TenPairs {
+  room = ten_in_play()
+  for at, score in scores { agree(room, at + 1, score) }
+  room
+}
+
+fn with_table_3_in_doubt() -> TenPairs { after_agreeing([by_north, by_south, by_east]) }
+
+fn traveller(room: TenPairs, viewer: TestClient) -> List<Text> {
+  table_rows(room.open(viewer, "boards/1"))
+}
+
+// The tables that are marked on the director's traveller for board 1.
+fn marked(room: TenPairs) -> List<Text> {
+  room.open(room.club.director, "boards/1").texts(css("tr:has(.doubt) td:first-child"))
+}
+
+test "the traveller marks a suit contract that two other tables played from the other side" {
+  play(() => {
+    room = with_table_3_in_doubt()
+    expect traveller(room, room.club.director) == [
+      "1|1 Ann & Al|6 Flo & Pat|4♠ = by N|+420|4|0|Correct",
+      "2|2 Bo & Bea|8 Hal & Pat|3♠ = by S|+140|2|2|Correct",
+      "3|3 Cy & Cas|10 Jo & Pat|4♠ = by E Check declarer|−420|0|4|Correct",
+      "5|5 Ed & Pat|9 Ivy & Pat|No result||||Enter",
+      "4|4 Di & Dot|7 Gil & Pat|No result||||Enter",
+    ]
+
+    for pair in [3, 10] {
+      expect traveller(room, room.pair(pair)) == [
+        "|Another pair|Another pair|4♠ = by N|+420|4|0",
+        "|Another pair|Another pair|3♠ = by S|+140|2|2",
+        "3|3 Cy & Cas|10 Jo & Pat|4♠ = by E Check declarer|−420|0|4",
+      ]
+    }
+
+    expect traveller(room, room.pair(1)) == [
+      "1|1 Ann & Al|6 Flo & Pat|4♠ = by N|+420|4|0",
+      "|Another pair|Another pair|3♠ = by S|+140|2|2",
+      "|Another pair|Another pair|4♠ = by E Check declarer|−420|0|4",
+    ]
+  })
+}
+
+test "it takes two other results that count, and an open traveller follows them" {
+  play(() => {
+    room = after_agreeing([by_north])
+    agree(room, 3, by_east)
+    expect marked(room).is_empty()
+    enter(room, 2, by_south)
+    expect marked(room).is_empty()
+    room.club.dispute(room.pair(8), 1)
+    expect marked(room).is_empty()
+
+    desk = room.open(room.club.director, "boards/1")
+    room.club.confirm(room.pair(8), 1)
+    expect becomes_true(15s, () => desk.is_visible("Check declarer"))
+    expect marked(room) == ["3"]
+  })
+}
+
+test "the doubt goes once another result in that suit by the same side counts" {
+  play(() => {
+    room = with_table_3_in_doubt()
+    enter(room, 4, contract(2, :spades, :west, 8, doubling: :doubled))
+    expect marked(room) == ["3"]
+    room.club.confirm(room.pair(7), 1)
+    expect marked(room).is_empty()
+  })
+}
+
+test "the director sees the mark on an entry that's waiting or disputed" {
+  play(() => {
+    room = after_agreeing([by_north, by_south])
+    enter(room, 3, by_east)
+    expect traveller(room, room.club.director)[2]
+      == "3|3 Cy & Cas|10 Jo & Pat|4♠ = by E Unconfirmed Check declarer|−420|||Settle"
+    room.club.dispute(room.pair(10), 1)
+    expect traveller(room, room.club.director)[2]
+      == "3|3 Cy & Cas|10 Jo & Pat|4♠ = by E Disputed Check declarer|−420|||Settle"
+    enter(room, 3, by_north)
+    expect marked(room).is_empty()
+  })
+}
+
+test "a result that the director saves unchanged is no longer in doubt, and still casts doubt" {
+  play(() => {
+    room = with_table_3_in_doubt()
+    desk = room.open(room.club.director, "boards/1")
+    desk.click("Correct table 2")
+    desk.click("Save result")
+    expect marked(room) == ["3"]
+    desk.click("Correct table 3")
+    desk.click("Save result")
+    expect marked(room).is_empty()
+    expect room.records(room.club.director) == [
+      "Table 2: N–S +140 (3♠ = by S) → N–S +140 (3♠ = by S)",
+      "Table 3: N–S −420 (4♠ = by E) → N–S −420 (4♠ = by E)",
+    ]
+  })
+}
+
+type Change = check_table_3 | clear_table_2 | award_table_2 | cancel_table_2
+
+test "the doubt goes if the director checks the result, or takes away one of the two against it" {
+  change = each(Change.all)
+  play(() => {
+    room = with_table_3_in_doubt()
+    match change {
+      :check_table_3 => room.club.rule(room.pair(3), 1, by_east)
+      :clear_table_2 => room.club.director.send(room.club.clearing(room.pair(2), 1))
+      :award_table_2 => room.club.rule(room.pair(2), 1, :award(:fifty_fifty))
+      :cancel_table_2 => room.club.rule(room.pair(2), 1, none)
+    }
+
+    expect marked(room).is_empty()
+  })
+}
+
+test "another suit, no trump, points and a passed-out deal play no part" {
+  no_trump = contract(3, :no_trump, :north, 9)
+  scores = each(
+    [by_north, by_south, contract(4, :hearts, :east, 10)],
+    [by_north, by_south, Score.points(-420)],
+    [Score.points(420), Score.points(420), by_east],
+    [by_north, Score.points(0), by_east],
+    [no_trump, no_trump, contract(3, :no_trump, :east, 9)],
+  )
+
+  play(() => { expect marked(after_agreeing(scores)).is_empty() })
+}
