@@ -1,11 +1,13 @@
 // A result whose declarer looks wrong is pointed out.
 import calls { Seen }
-import test_tabs { css }
-import server/scenarios { TestClient, becomes_true }
+import test_tabs { BrowserTab, css }
+import server/scenarios { TestClient, becomes_true, kill, start }
 import ../share/board { Seat }
 import ../share/score { Contract, Doubling, Level, Score, Tricks }
+import ./account { joined }
 import ./main { play }
 import ./results
+import ./scorecards
 import ./ten_pairs { TenPairs, ten_in_play }
 import ./travellers { table_rows }
 
@@ -52,6 +54,15 @@ fn traveller(room: TenPairs, viewer: TestClient) -> List<Text> {
 // The tables that are marked on the director's traveller for board 1.
 fn marked(room: TenPairs) -> List<Text> {
   room.open(room.club.director, "boards/1").texts(css("tr:has(.doubt) td:first-child"))
+}
+
+// A pair's own screen, at the round in which they play board 1.
+fn first_board_card(room: TenPairs, pair: Int) -> BrowserTab {
+  card = room.pair(pair).send(Server.scorecards.mine(room.club.id))
+  round = card.rounds.first_where(it => it.lines[0].entry.board == 1) else panic("all play it")
+  tab = room.open(room.pair(pair), "play")
+  tab.click("Round {round.number}")
+  tab
 }
 
 test "the traveller marks a suit contract that two other tables played from the other side" {
@@ -167,4 +178,48 @@ test "another suit, no trump, points and a passed-out deal play no part" {
   )
 
   play(() => { expect marked(after_agreeing(scores)).is_empty() })
+}
+
+test "both pairs see the mark on that board's card and on their scorecard" {
+  play(() => {
+    room = with_table_3_in_doubt()
+    agree(room, 3, by_east, board: 2)
+    for pair in [3, 10] {
+      tab = first_board_card(room, pair)
+      expect tab.texts(css(".board-card:has(.doubt) :is(h3, .doubt)"))
+        == ["Board 1", "Check declarer"]
+      tab.click("Scorecard")
+      expect tab.texts(css("tr:has(.doubt) :is(a, .outcome)")) == ["1", "4♠ = by E Check declarer"]
+    }
+
+    ann = first_board_card(room, 1)
+    expect ann.is_visible("4 of 4 matchpoints so far") and not ann.is_visible("Check declarer")
+    ann.click("Scorecard")
+    expect table_rows(ann)[0] == "1|N–S|6 Flo & Pat|4♠ = by N|+420|4 of 4"
+  })
+}
+
+test "the mark outlasts play and a restart, changes no place, and goes with a correction" {
+  play(() => {
+    (room, kim) = (with_table_3_in_doubt(), joined("Kim"))
+    desk = room.open(room.club.director, "room")
+    desk.click("End play")
+    desk.click("End play now")
+    for _ in 0..2 {
+      expect traveller(room, kim)[2] == "3|3 Cy & Cas|10 Jo & Pat|4♠ = by E Check declarer|−420|0|4"
+      expect table_rows(room.open(kim, "scorecards/3"))
+        .has("1|N–S|10 Jo & Pat|4♠ = by E Check declarer|−420|0 of 4")
+      for pair in [1, 10] {
+        expect room.open(kim, "scorecards/{pair}").texts(css("dd"))
+          == ["1st=", "100.00%", "4 of 4", "1"]
+      }
+
+      kill()
+      start([])
+    }
+
+    room.club.rule(room.pair(3), 1, by_north)
+    expect marked(room).is_empty()
+    expect room.matchpoints(1)[..3].sorted() == ["1: 3 v 1", "2: 0 v 4", "3: 3 v 1"]
+  })
 }

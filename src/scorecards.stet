@@ -5,13 +5,14 @@ import ../share/board { Side }
 import ../share/entry { Entry }
 import ../share/tally { Tally }
 import ./access { Viewer }
+import ./doubts
 import ./game { NamedPair }
 import ./matchpoints
 import ./standings { Standing }
 import ./state { State }
 import ./travellers
 
-pub data Line { entry: Entry, tally: Tally }
+pub data Line { entry: Entry, is_doubtful: Bool, tally: Tally }
 
 pub data Round { number: Int, table: Int, side: Side, opponents: NamedPair, lines: List<Line> }
 
@@ -75,6 +76,7 @@ fn scorecard(db: State, viewer: Viewer, pair: Int) -> Scorecard {
       opponents: viewer.game.named_pair(meeting.pair_on(side.opposite())),
       lines: meeting.boards.map(board => Line {
         entry: access.entry(db, viewer, board, meeting.table),
+        is_doubtful: doubts.marked_tables(db, viewer, board).has(meeting.table),
         tally: matchpoints.tally_of(pair, travellers.counted(db, viewer, board), scale),
       }),
     })

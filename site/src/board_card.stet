@@ -5,7 +5,7 @@ import ../../share/board { Side }
 import ../../share/entry { Entry }
 import ../../src/results
 import ../../src/scorecards { Line }
-import ./parts { BoardFace, ContractText, TallyBar, board_facts, figure_for }
+import ./parts { BoardFace, ContractText, DoubtBadge, TallyBar, board_facts, figure_for }
 import ./score_draft { Mode, ScoreDraft }
 import ./score_fields { ScoreFields }
 import ./wording { out_of }
@@ -36,6 +36,7 @@ pub view BoardCard(game_id: Text, side: Side, line: Line) {
             {board_facts(@number)}
           }
         </p>
+        if line.is_doubtful { <DoubtBadge/> }
       </div>
       if @entry.score is some(saved) {
         <strong class="points">{figure_for(side, saved, @number)}</strong>

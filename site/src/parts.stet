@@ -81,7 +81,7 @@ pub view BoardFace(board: BoardNumber) {
   </svg>
 }
 
-pub view Outcome(entry: Entry, is_doubtful: Bool = false) {
+pub view Outcome(entry: Entry, is_doubtful: Bool) {
   <span class="outcome">
     if entry.score is some(shown) { <ContractText score={shown}/> " " }
     <StatusBadge status={entry.status}/>

@@ -44,7 +44,7 @@ view Results(game_id: Text, card: Scorecard) {
 
   <Sheet rows={@rows} columns={@columns} label="Results" empty="Results appear once play starts.">
     view content(row, field) {
-      Line { entry, tally } = row.line
+      Line { entry, is_doubtful, tally } = row.line
       match field {
         "board" => <a
           class="row-link"
@@ -55,7 +55,7 @@ view Results(game_id: Text, card: Scorecard) {
         </a>
         "side" => "{row.side.short}"
         "against" => <PairName pair={row.opponents}/>
-        "contract" => <Outcome entry={entry}/>
+        "contract" => <Outcome entry={entry} is_doubtful={is_doubtful}/>
         "points" => if entry.score is some(shown) { {figure_for(row.side, shown, entry.board)} }
         else => if tally.available > 0 {
           <span class="with-bar">
