@@ -6,6 +6,7 @@ import ../share/board { Seat }
 import ../share/score { Contract, Doubling, Level, Score, Tricks }
 import ./account { joined }
 import ./main { play }
+import ./progress
 import ./results
 import ./scorecards
 import ./ten_pairs { TenPairs, ten_in_play }
@@ -27,7 +28,7 @@ const by_north = contract(4, :spades, :north, 10)
 const by_south = contract(3, :spades, :south, 9)
 const by_east = contract(4, :spades, :east, 10)
 
-// Has North–South at a table enter a result for board 1 or 2.
+// Has North–South at a table enter a result.
 fn enter(room: TenPairs, table: Int, score: Score, board: BoardNumber = 1) {
   seen = Seen.of(room.club.entry(room.pair(table), board))
   room.pair(table).send(Server.results.enter(room.club.id, seen, score))
@@ -54,6 +55,11 @@ fn traveller(room: TenPairs, viewer: TestClient) -> List<Text> {
 // The tables that are marked on the director's traveller for board 1.
 fn marked(room: TenPairs) -> List<Text> {
   room.open(room.club.director, "boards/1").texts(css("tr:has(.doubt) td:first-child"))
+}
+
+// What the room asks a director to look at.
+fn alerts(room: TenPairs, director: TestClient) -> List<Text> {
+  room.open(director, "room").texts(css(".alert"))
 }
 
 // A pair's own screen, at the round in which they play board 1.
@@ -115,7 +121,7 @@ test "the doubt goes once another result in that suit by the same side counts" {
     enter(room, 4, contract(2, :spades, :west, 8, doubling: :doubled))
     expect marked(room) == ["3"]
     room.club.confirm(room.pair(7), 1)
-    expect marked(room).is_empty()
+    expect marked(room).is_empty() and alerts(room, room.club.director).is_empty()
   })
 }
 
@@ -125,11 +131,14 @@ test "the director sees the mark on an entry that's waiting or disputed" {
     enter(room, 3, by_east)
     expect traveller(room, room.club.director)[2]
       == "3|3 Cy & Cas|10 Jo & Pat|4♠ = by E Unconfirmed Check declarer|−420|||Settle"
+    expect alerts(room, room.club.director) == ["Check the declarer at table 3 on board 1"]
     room.club.dispute(room.pair(10), 1)
     expect traveller(room, room.club.director)[2]
       == "3|3 Cy & Cas|10 Jo & Pat|4♠ = by E Disputed Check declarer|−420|||Settle"
+    expect alerts(room, room.club.director)
+      == ["Table 3 disputes board 1", "Check the declarer at table 3 on board 1"]
     enter(room, 3, by_north)
-    expect marked(room).is_empty()
+    expect marked(room).is_empty() and alerts(room, room.club.director).is_empty()
   })
 }
 
@@ -221,5 +230,33 @@ test "the mark outlasts play and a restart, changes no place, and goes with a co
     room.club.rule(room.pair(3), 1, by_north)
     expect marked(room).is_empty()
     expect room.matchpoints(1)[..3].sorted() == ["1: 3 v 1", "2: 0 v 4", "3: 3 v 1"]
+  })
+}
+
+test "the room lists doubtful results by table and then by board, each with a link" {
+  play(() => {
+    room = with_table_3_in_doubt()
+    desk = room.open(room.club.director, "room")
+    expect desk.texts(css("dd")) == ["3", "0", "0", "47"]
+    expect desk.texts(css(".alert")) == ["Check the declarer at table 3 on board 1"]
+    expect room.pair(3).send(Server.progress.doubtful(room.club.id)) fails e
+      and e.kind is :forbidden
+
+    agree(room, 4, contract(2, :diamonds, :west, 9), board: 2)
+    agree(room, 5, contract(5, :diamonds, :east, 9), board: 2)
+    agree(room, 1, contract(3, :diamonds, :south, 9), board: 2)
+    expect becomes_true(15s, () => desk.count(css(".alert")) == 2)
+    expect desk.texts(css(".alert"))
+      == ["Check the declarer at table 1 on board 2", "Check the declarer at table 3 on board 1"]
+
+    // Table 3 plays boards 5 and 6 first, and 1 and 2 later.
+    for table in [1, 2] { room.club.rule(room.pair(table), 5, by_north) }
+    enter(room, 3, by_east, board: 5)
+    expect alerts(room, room.club.director)[1..]
+      == ["Check the declarer at table 3 on board 1", "Check the declarer at table 3 on board 5"]
+
+    desk.click("Check the declarer at table 1 on board 2")
+    expect desk.address() == "/games/{room.club.id}/boards/2"
+    expect desk.texts(css("tr:has(.doubt) td:first-child")) == ["1"]
   })
 }

@@ -3,6 +3,7 @@ import server/backend { Staff, User }
 import ../share/board { BoardNumber }
 import ../share/entry { Status }
 import ./access { Viewer }
+import ./doubts
 import ./state { State }
 
 pub data Slot { table: Int, round: Int, board: BoardNumber, status: Status? }
@@ -13,6 +14,20 @@ pub data Progress { slots: List<Slot>, counts: Counts }
 
 export query of_game(director: Staff, db: State, game_id: Text) -> Progress {
   so_far(db, access.viewer(db, User.of_staff(director), game_id))
+}
+
+pub data Doubt { table: Int, board: BoardNumber }
+
+// By table and then by board. A mark tells something of a board's scores, so a director who is
+// playing only gets those on boards that are open to them.
+export query doubtful(director: Staff, db: State, game_id: Text) -> List<Doubt> {
+  doubts_in_room(db, access.viewer(db, User.of_staff(director), game_id))
+}
+
+fn doubts_in_room(db: State, viewer: Viewer) -> List<Doubt> {
+  viewer.game.boards()
+    .flat_map(board => doubts.marked_tables(db, viewer, board).map(table => Doubt { table, board }))
+    .sorted_by(doubt => (doubt.table, doubt.board))
 }
 
 pub fn so_far(db: State, viewer: Viewer) -> Progress {

@@ -6,6 +6,7 @@ import ./game_frame { GameFrame }
 
 view RoomScreen(id: Text) at "/games/{id}/room" in GameFrame {
   live room = await Server.progress.of_game(id)
+  live doubts = await Server.progress.doubtful(id)
   live tables = Set.of(@room.slots.map(slot => slot.table).sorted())
 
   if @room.slots.is_empty() {
@@ -21,6 +22,13 @@ view RoomScreen(id: Text) at "/games/{id}/room" in GameFrame {
   for at, slot in @room.slots.filter(it => it.status is some(:disputed(_))) key at {
     <p class="alert danger">
       <a href="/games/{id}/boards/{slot.board}">"Table {slot.table} disputes board {slot.board}"</a>
+    </p>
+  }
+  for at, doubt in @doubts key at {
+    <p class="alert warning">
+      <a href="/games/{id}/boards/{doubt.board}">
+        "Check the declarer at table {doubt.table} on board {doubt.board}"
+      </a>
     </p>
   }
   <ul class="list">
