@@ -217,6 +217,49 @@ test "nothing tells a pair which of the others did better on a board" with scena
   })
 }
 
+test "no mark on a pair's own entry tells them who declared at other tables, even if they direct"
+    with scenarios {
+  set_time_limit(5m)
+  role = each(Role.member, Role.director)
+  spades_by_east = Score.contract(Contract {
+    level: 4,
+    strain: :spades,
+    doubling: :undoubled,
+    declarer: :east,
+    tricks: 10,
+  })
+
+  two_worlds.run(
+    play,
+    worlds => {
+      club = signed_up()
+      for name in ["Ed", "Flo"] {
+        club.director.send(Server.pairs.add(club.id, :guest(name), :guest("Gil")))
+      }
+
+      plan = Plan { movement: :mitchell, rounds: 3, boards_per_round: 1 }
+      club.director.send(club.starting(plan))
+      club.director.send(Server.people.set_role(id_of(club.director, "Ann"), role))
+      club.ann.send(Server.results.enter(club.id, Seen.of(club.entry(club.ann, 1)), spades_by_east))
+      _ = set_first_board(club, club.bo, four_spades)
+
+      // Her entry is doubtful in the first world alone.
+      _ = worlds.secretly_either(
+        owner: club.director,
+        outsiders: [copy club.ann],
+        () => set_first_board(club, club.cy, four_spades),
+        () => set_first_board(club, club.cy, spades_by_east),
+      )
+
+      club.rule(club.ann, 2, four_spades)
+      expect club.ann.post_call(club.clearing(club.ann, 2)).status()
+        == if role is :director { 200 } else { 403 }
+      use_and_withdraw_invitations(club, [copy club.ann])
+    },
+    except: ["POST /_calls/stages/end_play"],
+  )
+}
+
 test "a record that an older release saved starts from \"not played\" only if it's a clearing" {
   (db, played) = (State {}, Game { details: monday_pairs() })
   who = Viewer { game_id: "g", game: played, member_id: "di", is_director: true }

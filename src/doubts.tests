@@ -6,9 +6,11 @@ import ../share/board { Seat }
 import ../share/score { Contract, Doubling, Level, Score, Tricks }
 import ./account { joined }
 import ./main { play }
+import ./people { id_of }
 import ./progress
 import ./results
 import ./scorecards
+import ./stages
 import ./ten_pairs { TenPairs, ten_in_play }
 import ./travellers { table_rows }
 
@@ -258,5 +260,65 @@ test "the room lists doubtful results by table and then by board, each with a li
     desk.click("Check the declarer at table 1 on board 2")
     expect desk.address() == "/games/{room.club.id}/boards/2"
     expect desk.texts(css("tr:has(.doubt) td:first-child")) == ["1"]
+  })
+}
+
+test "a pair sees no mark until their result counts, even if they direct" {
+  is_directing = each(false, true)
+  play(() => {
+    room = after_agreeing([by_north, by_south])
+    (club, cy) = (room.club, room.pair(3))
+    if is_directing {
+      club.director.send(Server.people.set_role(id_of(club.director, "Cy"), :director))
+    }
+
+    enter(room, 3, by_east)
+    for is_disputed in [false, true] {
+      if is_disputed { club.dispute(room.pair(10), 1) }
+      expect marked(room) == ["3"]
+      for pair in [3, 10] {
+        for tab in [first_board_card(room, pair), room.open(room.pair(pair), "scorecards/{pair}")] {
+          expect tab.has_text(css("main"), "4♠ = by E") and not tab.is_visible("Check declarer")
+        }
+      }
+
+      expect traveller(room, room.pair(1)).all(row => not row.contains("Check declarer"))
+      if is_directing { expect cy.send(Server.progress.doubtful(club.id)).is_empty() }
+    }
+
+    club.confirm(room.pair(10), 1)
+    expect first_board_card(room, 3).is_visible("Check declarer")
+    if is_directing {
+      expect alerts(room, cy) == ["Check the declarer at table 3 on board 1"]
+    }
+  })
+}
+
+test "after play, an entry that never counted is marked for its table and the director alone" {
+  play(() => {
+    (room, kim) = (after_agreeing([by_north, by_south]), joined("Kim"))
+    enter(room, 3, by_east)
+    room.club.director.send(Server.stages.end_play(room.club.id))
+    for screen in ["boards/1", "scorecards/3"] {
+      viewers = [copy room.club.director, room.pair(3), room.pair(10), room.pair(1), copy kim]
+      expect viewers.map(viewer => room.open(viewer, screen).is_visible("Check declarer"))
+        == [true, true, true, false, false]
+    }
+  })
+}
+
+test "a doubt that arises while a screen is open doesn't stop a confirmation or a correction" {
+  play(() => {
+    room = after_agreeing([by_north])
+    for table in [3, 4] { enter(room, table, by_east) }
+    (jo, desk) = (first_board_card(room, 10), room.open(room.club.director, "boards/1"))
+    desk.click("Settle table 4")
+    agree(room, 2, by_south)
+    expect marked(room).sorted() == ["3", "4"]
+
+    jo.click("Confirm board 1")
+    expect jo.is_visible("Confirmed") and jo.is_visible("Check declarer")
+    desk.click("Save result")
+    expect room.club.entry(room.pair(4), 1).status == :ruled and marked(room).is_empty()
   })
 }
