@@ -87,6 +87,7 @@ tr:has(.mine) { --row-background: color-mix(in srgb, var(--primary) 11%, var(--b
 .scoresheet td.figures { white-space: nowrap }
 .outcome { display: inline-flex; flex-wrap: wrap; align-items: center; gap: 0.125rem 0.5rem }
 .scoresheet .outcome .badge { margin: 0; font-size: 0.8125rem }
+.badge.doubt { max-width: 100%; white-space: normal }
 
 @media (max-width: 40rem) {
   .sign-up { order: -1 }

@@ -3,6 +3,7 @@ import calls { Seen }
 import test_tabs { BrowserTab, css }
 import server/scenarios { TestClient, becomes_true, kill, start }
 import ../share/board { Seat }
+import ../share/movement { Plan }
 import ../share/score { Contract, Doubling, Level, Score, Tricks }
 import ./account { joined }
 import ./main { play }
@@ -11,7 +12,7 @@ import ./progress
 import ./results
 import ./scorecards
 import ./stages
-import ./ten_pairs { TenPairs, ten_in_play }
+import ./ten_pairs { TenPairs, five_rounds, ten_in_play }
 import ./travellers { table_rows }
 
 with scenarios, test_tabs
@@ -321,4 +322,35 @@ test "a doubt that arises while a screen is open doesn't stop a confirmation or 
     desk.click("Save result")
     expect room.club.entry(room.pair(4), 1).status == :ruled and marked(room).is_empty()
   })
+}
+
+test "the mark fits a phone and a wide screen, beside the longest contract" {
+  set_time_limit(2m)
+  play(() => {
+    // Scaling gives the widest figures.
+    room = ten_in_play(Plan { ..five_rounds, is_scaled: true })
+    for table in [1, 2] { agree(room, table, by_north) }
+    enter(room, 3, contract(7, :spades, :west, 0, doubling: :redoubled))
+    expect_mark_to_fit(room.open(room.club.director, "boards/1"))
+
+    room.club.confirm(room.pair(10), 1)
+    tabs = [
+      first_board_card(room, 3),
+      room.open(room.pair(3), "scorecards/3"),
+      room.open(room.pair(3), "boards/1"),
+      room.open(room.pair(1), "boards/1"),
+      room.open(room.club.director, "room"),
+    ]
+    for tab in tabs { expect_mark_to_fit(tab) }
+  })
+}
+
+fn expect_mark_to_fit(tab: BrowserTab) {
+  expect tab.count(css(".doubt, .alert.warning")) == 1
+  for width in [320, 360, 1100] {
+    tab.resize(width, 740)
+    expect not tab.overflows_horizontally(
+      css("html, .scoresheet, td, .outcome, .board-card, .doubt, .alert")
+    )
+  }
 }
