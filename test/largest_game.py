@@ -1,5 +1,5 @@
 #!/usr/bin/env python3
-"""Plays the largest game on the built server, scaled and unscaled, and compares its figures with a plain model's."""
+"""Plays the largest game on the built server, scaled and unscaled, and compares its figures and marks with a plain model's."""
 import fcntl, http.cookiejar, json, os, random, subprocess, time, urllib.request, uuid
 from collections import Counter, defaultdict
 from fractions import Fraction
@@ -33,10 +33,13 @@ def wait_for_server():
     raise SystemExit("The server didn't start.")
 
 
-def start_game(is_scaled):
+def start_game(is_scaled, is_playing=False):
     game = call("games/create", details={"title": "Club Championship", "date": "2027-03-01"})
     for number in range(PAIRS):
-        call("pairs/add", game_id=game, first={"guest": f"A{number}"}, second={"guest": f"B{number}"})
+        first = {"guest": f"A{number}"}
+        if is_playing and number == 0:
+            first = {"member": call("pairs/members", game_id=game)[0]["id"]}
+        call("pairs/add", game_id=game, first=first, second={"guest": f"B{number}"})
     pair_ids = [pair["id"] for pair in call("games/overview", id=game)["pairs"]]
     plan = {"movement": "mitchell", "rounds": 17, "boards_per_round": 2, "is_scaled": is_scaled}
     call("stages/start_play", id=game, pair_ids=pair_ids, plan=plan)
@@ -127,6 +130,53 @@ def check_game(is_scaled, award_rate):
     assert len(shown) == PAIRS and shown == expected_standings(deals.values()), shown
 
 
+def is_doubtful(own, others):
+    """`own` is a pair's entry, and `others` are the contracts that count on its deal."""
+    declarers = [other["declarer"] for other in others if other["strain"] == own["strain"]]
+    partnership = ("north", "south") if own["declarer"] in ("north", "south") else ("east", "west")
+    return own["strain"] != "no_trump" and len(declarers) >= 2 and not set(declarers) & set(partnership)
+
+
+def check_doubts():
+    """The director plays at table 1, where nobody confirms, and sets all the other results after play."""
+    game, dice = start_game(is_scaled=False, is_playing=True), random.Random(2)
+    overview, entries, others = call("games/overview", id=game), {}, defaultdict(list)
+
+    def save(export, meeting, board, **more):
+        seats = {side: overview["pairs"][meeting[side] - 1]["id"] for side in ("north_south", "east_west")}
+        contract = {
+            "level": dice.randint(1, 7),
+            "strain": dice.choice(["clubs", "diamonds", "hearts", "spades", "no_trump"]),
+            "doubling": dice.choice(["undoubled", "doubled"]),
+            "declarer": dice.choice(["east", "west"] if meeting["table"] == 1 else ["north", "south"] * 4 + ["west"]),
+            "tricks": dice.randint(0, 13),
+        }
+        seen = {"board": board, "table": meeting["table"], "seats": seats}
+        call(export, game_id=game, seen=seen, new_score={"contract": contract}, **more)
+        return contract
+
+    slots = [(meeting, board) for meeting in overview["schedule"] for board in meeting["boards"]]
+    for meeting, board in slots:
+        if meeting["table"] == 1:
+            entries[board] = save("results/enter", meeting, board)
+    call("stages/end_play", id=game)
+    for meeting, board in slots:
+        if meeting["table"] != 1:
+            others[board].append(save("rulings/set_result", meeting, board, reason=""))
+    doubtful = sorted(board for board, own in entries.items() if is_doubtful(own, others[board]))
+    assert 0 < len(doubtful) < len(entries)
+
+    started = time.monotonic()
+    assert call("progress/doubtful", game_id=game) == [{"table": 1, "board": board} for board in doubtful]
+    print(f"The room's doubts took {time.monotonic() - started:.3f} s.")
+    card = [line for round in call("scorecards/mine", game_id=game)["rounds"] for line in round["lines"]]
+    assert sorted(line["entry"]["board"] for line in card if line["is_doubtful"]) == doubtful
+    for board in others:
+        lines = call("travellers/of_board", game_id=game, number=board)["lines"]
+        marked = [line["source"]["entry"]["table"] for line in lines if line["is_doubtful"]]
+        assert marked == ([1] if board in doubtful else []), board
+
+
 # This takes turns with play.sh. Beside this load, Chromium can still be writing to its profile when
 # that script removes the folder, which then fails.
 fcntl.flock(os.open(os.path.dirname(os.path.abspath(__file__)), os.O_RDONLY), fcntl.LOCK_EX)
@@ -138,6 +188,7 @@ try:
     check_game(is_scaled=False, award_rate=0)
     check_game(is_scaled=False, award_rate=0.15)
     check_game(is_scaled=True, award_rate=0.15)
+    check_doubts()
 finally:
     server.terminate()
     server.wait()
