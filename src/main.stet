@@ -13,13 +13,26 @@ import server/http
 import server/private_rows
 import server/saved_state
 import ./access
+import ./doubts
 import ./people
 import ./privacy
+import ./progress
 import ./routes
+import ./scorecards
 import ./state { database }
+import ./travellers
 
 // Only these functions can look inside a saved score or ruling.
 claim never uses private_rows.read_as except [access.score, access.rulings]
+
+// A doubt is only advice, so nothing that saves a result, ends play or ranks the pairs asks about
+// one.
+claim never uses doubts.marked_tables except [
+  progress.doubtful,
+  scorecards.mine,
+  scorecards.of_pair,
+  travellers.of_board,
+]
 
 fn main() {
   system.private_file_modes()  // so that this machine's other users can't read what it saves

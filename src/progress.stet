@@ -25,9 +25,31 @@ export query doubtful(director: Staff, db: State, game_id: Text) -> List<Doubt> 
 }
 
 fn doubts_in_room(db: State, viewer: Viewer) -> List<Doubt> {
-  viewer.game.boards()
-    .flat_map(board => doubts.marked_tables(db, viewer, board).map(table => Doubt { table, board }))
-    .sorted_by(doubt => (doubt.table, doubt.board))
+  claim every doubt: Doubt {
+    result.has(doubt) == doubts.is_marked(db, viewer, doubt.board, doubt.table)
+  }
+
+  claim every at in 1..result.size {
+    (result[at - 1].table, result[at - 1].board) <= (result[at].table, result[at].board)
+  }
+
+  boards = viewer.game.boards()
+  found = boards.flat_map(board => doubts_on(db, viewer, board))
+  prove every doubt: Doubt {
+    if doubts.is_marked(db, viewer, doubt.board, doubt.table) {
+      boards.has(doubt.board) and doubts_on(db, viewer, doubt.board).has(doubt) and found.has(doubt)
+    }
+  }
+
+  found.sorted_by(doubt => (doubt.table, doubt.board))
+}
+
+fn doubts_on(db: State, viewer: Viewer, board: BoardNumber) -> List<Doubt> {
+  claim every doubt: Doubt {
+    result.has(doubt) == (doubt.board == board and doubts.is_marked(db, viewer, board, doubt.table))
+  }
+
+  doubts.marked_tables(db, viewer, board).map(table => Doubt { table, board })
 }
 
 pub fn so_far(db: State, viewer: Viewer) -> Progress {

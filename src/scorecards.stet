@@ -60,6 +60,12 @@ fn scorecard(db: State, viewer: Viewer, pair: Int) -> Scorecard {
     }
   }
 
+  claim every round in result.rounds {
+    every line in round.lines {
+      line.is_doubtful == doubts.is_marked(db, viewer, line.entry.board, round.table)
+    }
+  }
+
   claim if result.standing is some(row) {
     viewer.game.stage is :ended
       and row.pair.number == pair

@@ -1,5 +1,5 @@
-// A game that the tests of awards, scaling and doubts share. It's a Mitchell for ten pairs, with five
-// rounds of two boards, and its director isn't playing.
+// A game that the tests of awards, scaling and doubts share. It's a Mitchell for ten pairs, with
+// five rounds of two boards, and its director isn't playing.
 //
 //   Boards   Table 1 (N–S v E–W)   Table 2   Table 3   Table 4   Table 5
 //   1, 2     1 v 6                 2 v 8     3 v 10    4 v 7     5 v 9

@@ -155,7 +155,7 @@ fn lines_of(db: State, viewer: Viewer, board: BoardNumber) -> List<TravellerLine
   marked = doubts.marked_tables(db, viewer, board)
   lines = meetings.map(meeting => TravellerLine {
     score: access.score(db, viewer, board, meeting.table),
-    is_doubtful: marked.has(meeting.table),
+    is_doubtful: marked.any(table => table == meeting.table),
     north_south: tally_of(meeting.north_south, deal, scale),
     east_west: tally_of(meeting.east_west, deal, scale),
     source: source_of(db, viewer, board, meeting),
@@ -173,7 +173,8 @@ fn lines_of(db: State, viewer: Viewer, board: BoardNumber) -> List<TravellerLine
   shown
 }
 
-// The line has that table's score, and its two pairs' points. It names them only if it may.
+// The line has that table's score and mark, and its two pairs' points. It names them only if it
+// may.
 spec fn is_line_for(
   line: TravellerLine,
   meeting: Meeting,
@@ -183,6 +184,7 @@ spec fn is_line_for(
 ) -> Bool {
   opaque
   line.score == access.score(db, viewer, board, meeting.table)
+    and line.is_doubtful == doubts.is_marked(db, viewer, board, meeting.table)
     and is_due(line.north_south, meeting.north_south, db, viewer, board)
     and is_due(line.east_west, meeting.east_west, db, viewer, board)
     and (line.source is none) == access.is_source_hidden(viewer, board, meeting.table)
