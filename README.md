@@ -1,6 +1,6 @@
 # Duplicate Bridge Scoresheet
 
-A scorer for a bridge club, written in Stet. Pairs sign up for a game, and the director seats them in a Howell or a Mitchell. At each table, one pair enters the contract or the points on a phone, and their opponents confirm. They then see how the others did with the same cards. The director follows the room, corrects or clears results, gives awards on spoiled boards and ends play, which reveals the standings. A game can be scaled, so that every board weighs the same. NOTES.md has the rules, and any open questions.
+A scorer for a bridge club, written in Stet. Pairs sign up for a game, and the director seats them in a Howell or a Mitchell. At each table, one pair enters the contract or the points on a phone, and their opponents confirm. They then see how the others did with the same cards. The director follows the room, corrects or clears results, gives awards on spoiled boards and ends play, which reveals the standings. A game can be scaled, so that every board weighs the same. A result whose declarer looks wrong is marked "Check declarer". NOTES.md has the rules, and any open questions.
 
     ADMIN_EMAIL=you@example.com ADMIN_PASSWORD=… stet run --watch    # then open http://127.0.0.1:8081
     stet prove --thorough && stet test --thorough --scripts          # needs Node 22.15, Python 3.9, flock and Chromium
@@ -17,6 +17,7 @@ The proofs are about calls that don't panic. They trust Stet's store, and that s
 | In a scaled game, a score gets (p + 1) × N ÷ n − 1 with no rounding, where N is the most tables that the schedule gives a board. Every deal with points available has the maximum 2 × (N − 1) | That the director's choice is the one that's saved. That N is at most 18, which exact points need: every plan is tried, and it's checked on every call |
 | In both kinds of game, no pair gets less than nothing or more than the maximum. Opponents' points add up to it, both exactly and when rounded to the nearest hundredth, with a half going to the even one | How those hundredths are written on the page |
 | A line on a traveller or a scorecard has its own table's score or award and its own pairs' points. A traveller leaves out no score or award that its reader may see | The order of the lines, the names beside them, and a scorecard's opponents and round numbers |
+| A result is marked on a traveller or a scorecard, and listed in the room, just when it's doubtful and its reader may see both it and the deal's other results. The room's list goes by table and then by board. Nothing that saves a result, ends play or ranks the pairs looks at a mark | That the page draws the mark there and on the board's card, and that it fits a phone. That the room lists each once, below the disputes |
 | The standings have each pair once, with their own exact points from every deal that they played, and none available from any other. A percentage is right to the nearest hundredth | How two names are joined. That the list of games has all the winners, and that a scorecard has its pair's standing |
 | A place is one more than the number of higher percentages, and is marked as shared just when it is. The same goes for a place in one direction, and the best come first | That a pair keeps one direction throughout a Mitchell |
 | Only two functions can read a saved score or correction, and an award's split is kept as a score. A table sees its own score. During play, a pair sees another table's only once their own result on that deal counts. An unconfirmed entry is only for its table and directors | That no query gives a score away in some other way, such as the order of a list, or the record of a change that replaced an unconfirmed entry |
@@ -30,11 +31,11 @@ The proofs are about calls that don't panic. They trust Stet's store, and that s
 
 That only a director sets someone else's name is checked on every change, and isn't proved. The other rules about saved data are both proved and checked on every change, apart from what a record says and that an award comes from a director, which are only proved. A new release also checks the saved rows when it starts, and won't start if a schedule is unplayable or a score can't be read.
 
-The page's tests read the figures back and compare them with answers worked out by hand. src/access.tests tries every route as other people, and sends generated requests to look for a panic. test/largest_game.py plays 36 pairs on the built server, with awards and scaling and without, and compares the travellers and the standings with a separate model's.
+The page's tests read the figures back and compare them with answers worked out by hand. src/access.tests tries every route as other people, and sends generated requests to look for a panic. test/largest_game.py plays 36 pairs on the built server, with awards and scaling and without, and compares the travellers, the standings and the doubtful results with a separate model's.
 
 ## Reading the code
 - share/ has the bridge that both sides need: boards, scores, movements and exact matchpoints.
-- src/ is the server. Start with matchpoints.stet, then state.stet and rules.stet for how data may change, and access.stet for who sees what.
+- src/ is the server. Start with matchpoints.stet, then state.stet and rules.stet for how data may change, and access.stet for who sees what. doubts.stet finds the results to mark.
 - Each claim is beside its code, apart from the three in src/privacy.stet. The lemmas are in share/proofs/ and src/proofs/, and proofs/ has the long searches that `stet prove` has saved.
 - site/ is the page, which starts in site/src/app.stet. It uses Stet's data table, sortable list, combobox, dialogs, tabs, menus, toasts and tooltips. It leaves out the combobox's SearchableSelect and MultiSelect, since a partner is one person who may not be on the list. A game's screens are links and not tabs, since each has an address.
 
