@@ -8,28 +8,54 @@ A scorer for a bridge club, written in Stet. Pairs sign up for a game, and the d
 The admin can direct games, and makes others directors on the People screen. Admins can demote or disable each other. Anyone can join, with a code that's mailed to them, unless share/joining.stet says otherwise. `stet run` prints the mail.
 
 ## What's proved, and what's only tested
-The proofs are about calls that don't panic. They trust Stet's store, and that signing in finds the right member. They stop at the functions that build a reply, so what the page shows is only tested.
+A *board* is a numbered deal, and its *traveller* lists its results. A result *counts* once the opponents confirm it or a director sets it. It's a score, or a director's *award* of a share of the points.
 
+The proofs are about calls that don't panic. They trust Stet's store, and that signing in finds the right member. They cover what the server works out. Passing that to the page, and what the page then shows or sends, is only tested.
+
+### Scoring
 | Proved | Only tested |
 |-|-|
 | A contract gets the score in the Laws' table, and one side wins what the other loses | Each board's vulnerability, and that we copied the table correctly |
-| A deal is scored from just the results that were confirmed or set by a director, each once. Unscaled, a pair gets two points for each pair beaten in their direction and one for each tie or award, out of two for each other result. An award gets its share of the maximum. A deal with fewer than two results has no points available | The counts of missing and unconfirmed results |
-| In a scaled game, a score gets (p + 1) × N ÷ n − 1 with no rounding, where N is the most tables that the schedule gives a board. Every deal with points available has the maximum 2 × (N − 1) | That the director's choice is the one that's saved. That N is at most 18, which exact points need: every plan is tried, and it's checked on every call |
-| In both kinds of game, no pair gets less than nothing or more than the maximum. Opponents' points add up to it, both exactly and when rounded to the nearest hundredth, with a half going to the even one | How those hundredths are written on the page |
-| A line on a traveller or a scorecard has its own table's score or award and its own pairs' points. A traveller leaves out no score or award that its reader may see | The order of the lines, the names beside them, and a scorecard's opponents and round numbers |
-| A result is marked on a traveller or a scorecard, and listed in the room, just when it's doubtful and its reader may see both it and the deal's other results. The room's list goes by table and then by board. Nothing that saves a result, ends play or ranks the pairs looks at a mark | That the page draws the mark there and on the board's card, and that it fits a phone. That the room lists each once, below the disputes |
-| The standings have each pair once, with their own exact points from every deal that they played, and none available from any other. A percentage is right to the nearest hundredth | How two names are joined. That the list of games has all the winners, and that a scorecard has its pair's standing |
-| A place is one more than the number of higher percentages, and is marked as shared just when it is. The same goes for a place in one direction, and the best come first | That a pair keeps one direction throughout a Mitchell |
-| Only two functions can read a saved score or correction, and an award's split is kept as a score. A table sees its own score. During play, a pair sees another table's only once their own result on that deal counts. An unconfirmed entry is only for its table and directors | That no query gives a score away in some other way, such as the order of a list, or the record of a change that replaced an unconfirmed entry |
-| Entering, confirming, disputing, correcting or clearing a result gets the same answer whatever a hidden score is, so nobody can test a guess | The same for the other writes. Timing isn't checked at all |
-| During play, nobody gets the standings or another pair's scorecard, and only a director's traveller names another table's pairs or lists its corrections. Ended play never restarts | That no other reply tells a pair who made a result, and no other screen shows a total. Neither rule covers what someone can work out by watching, which is an accepted limit |
-| Only a pair at the table enters a result, and only during play. Only their opponents confirm it, with the score that they saw. After that only a director changes or clears it, and only a director gives an award. A valid first entry, confirmation or dispute is accepted | That other valid calls are accepted, and that an entry or a correction from an out-of-date screen is refused, even if only the seating has changed |
-| A director's change saves the score or award that they asked for, and adds a record with their account and name, the time, the result before and after, whether the board had been marked as not played, and whether it was a clearing. No record is altered | The record's reason, how an older record reads, and that a traveller lists the records, in order |
-| A result goes only if a director clears it, during play and once it's settled, and that's recorded. Just the one that they saw goes. Its pairs then aren't scored on that deal, and during play it's closed to them | That a valid clearing is accepted, and that it's then counted as missing |
-| Only a director runs a game, and a member changes only a pair that they're in. No member is put in two pairs, and a name that's typed picks a member only if it fits just one. A pair that's moved lands where the director put them. Pairs, seats, the movement and its scaling are fixed once play starts, unless it returns to sign-up with no results and no record of any | Accounts, invitations and roles, and that only directors see email addresses. Which pairs are marked as guests, and the warning to a director who is in a pair |
-| In any plan that a director can choose, no table and no pair meets a board twice | That each round seats all who can play, nobody meets the same opponents or sits out twice, each pair is compared on some board, and a board is at one table at a time unless it's shared. Every plan is tried |
+| A deal is scored from just the results that count, each once. With fewer than two, it has no points available | The counts of missing and unconfirmed results |
+| Unscaled, a pair gets two points for each pair beaten in their direction, and one for each tie or award. The maximum is two for each other result | |
+| Scaled, a pair who'd get p points among a deal's n scores gets exactly (p + 1) × N ÷ n − 1, out of 2 × (N − 1). N is the most tables that play any one board | That the director's choice to scale is saved. That N is at most 18, which is also checked on every call |
+| An award gets its share of the maximum. No pair gets less than nothing or more than the maximum | |
+| Opponents' points add up to the maximum, both exactly and when rounded to hundredths | |
+| Each line on a traveller or a scorecard has its own table's result and its own pairs' points | The order of the lines and the names beside them. That a scorecard has each round once, with the right number and opponents |
+| Each score or award that a reader may see is on the traveller | That tables with the same result each get a line. For the lines that name no pairs during play, this isn't tested either |
+| The standings have each pair once, with their exact points from just the deals that they played. A percentage is right to the nearest hundredth | That the list of games has all the winners, and that a scorecard has its pair's standing |
+| The best percentage comes first, and only equal ones share a place. A place is one more than the number of pairs ahead, overall or in one direction | That a pair keeps one direction throughout a Mitchell |
 
-That only a director sets someone else's name is checked on every change, and isn't proved. The other rules about saved data are both proved and checked on every change, apart from what a record says and that an award comes from a director, which are only proved. A new release also checks the saved rows when it starts, and won't start if a schedule is unplayable or a score can't be read.
+### "Check declarer"
+| Proved | Only tested |
+|-|-|
+| A result is marked, and listed in the room, just when it's doubtful (rule 18 in NOTES.md) and the reader may see both it and the deal's other results | That the mark fits a phone |
+| The room's list goes by table and then by board | That it has each result once, below the disputes |
+| A mark changes no points or places, and never stops a first entry, a confirmation or a dispute | That it never stops a changed entry, a correction or the end of play |
+
+### Who sees what
+| Proved | Only tested |
+|-|-|
+| A table sees its own score. During play, a pair sees another table's only once their own result on that deal counts. An unconfirmed entry is only for its table and directors | That a score isn't given away indirectly, as by the order of a list, or the record of a change that replaced an unconfirmed entry |
+| Nobody can test a guess at a hidden score by entering, confirming, disputing, correcting or clearing a result | The same for other changes. Timing isn't checked at all |
+| During play, nobody gets the standings or another pair's scorecard. Only a director's traveller names another table's pairs or lists its corrections | That nothing else tells a pair who made a result, or shows a total. What someone can work out by watching is an accepted limit |
+
+### Who changes what
+| Proved | Only tested |
+|-|-|
+| Only a pair at the table enters a result, and only during play. Only their opponents confirm it, with the score that they saw | That an entry or a correction from an out-of-date screen is refused, even if only the seating has changed |
+| A valid first entry, confirmation or dispute is accepted | That other valid changes are accepted |
+| Only a director gives an award, or changes a result that's settled. What's saved is what they asked for | |
+| A director's change is recorded, with who made it, when, and the result before and after. No record is ever altered | The record's reason, how an older record reads, and that a traveller lists the records in order |
+| A result goes only if a director clears it, during play and once it's settled. Just the one that they saw goes. Its pairs then aren't scored on that deal, and during play it's closed to them | That it's then counted as missing |
+| Only a director runs a game, and play that has ended never restarts | Accounts, invitations and roles, and that only directors see email addresses |
+| A member changes only a pair that they're in, and nobody is put in two pairs | Which pairs are marked as guests, and the warning to a director who is in a pair |
+| A typed name picks nobody unless it fits just one of the members on offer | That it picks that member |
+| A pair that's moved lands where the director put them | That the other pairs keep their order |
+| Pairs, seats, the movement and its scaling are fixed once play starts. A game goes back to sign-up only if it has no results, and no record of any | |
+| In any movement that a director can choose, no table and no pair meets a board twice | That each round seats all who can play, nobody meets the same opponents or sits out twice, each pair is compared on some board, and a board is at one table at a time unless it's shared. Every choice of movement is tried |
+
+The server also checks the rules about saved data on every change, apart from what a record says and that an award comes from a director. One rule is checked that way and isn't proved: only a director sets someone else's name. A new release won't start if a saved schedule is unplayable or a score can't be read.
 
 The page's tests read the figures back and compare them with answers worked out by hand. src/access.tests tries every route as other people, and sends generated requests to look for a panic. test/largest_game.py plays 36 pairs on the built server, with awards and scaling and without, and compares the travellers, the standings and the doubtful results with a separate model's.
 
