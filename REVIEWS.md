@@ -1,5 +1,37 @@
 # Reviews
 
+## 2027-01-08, a second review, at 81e85a8
+I looked where the review below didn't: accounts, upgrades, bad networks, and changes while a dialog is open. I found three bugs, all on the page. I found no wrong arithmetic, no lost result, and no result shown to someone who shouldn't see it. The code hasn't changed since that review, so its bugs and questions are still open.
+
+### Bugs
+**1. If a pair signs up or withdraws while the director is choosing the movement, play starts with choices that the director didn't make.**
+- Input: with 17 pairs, the director opens "Start play", chooses seven rounds, and ticks "Scale boards played fewer times". A member then signs up on their own phone, and the director presses "Seat the pairs".
+- Right answer: a scaled game of seven rounds, which suits 18 pairs too, or a warning before play starts. NOTES.md says that a game is scaled if the director turns that on as they choose the movement. If the pairs are only reordered, the choices do stay, and the first press is stopped with a message.
+- What it did: the open dialog went back to its defaults with no message, and the first press started an unscaled game of nine rounds. With eight pairs and a withdrawal, a scaled Mitchell became an unscaled Howell. The director only knows if they read the dialog again. Once one result was entered, going back was refused, so the evening stays unscaled.
+
+**2. One pair's entry in the wrong round sends another pair to the wrong table.** This is another way to the first bug of the review below, with no award and no director.
+- Input: start a Mitchell of ten pairs, with five rounds of two boards. Before anyone has played, pair 1 taps round 4 by mistake and enters +420 on board 7. Pair 8 opens "My table", disputes it, and opens "My table" again.
+- Right answer: round 1, at table 3 against pair 3, as on the seating. Pair 8 has played nothing, and has said that the entry is wrong.
+- What it did: both times it opened at round 4, "Table 1, East–West, against pair 1". It went back to round 1 once the director had marked that board as not played and cleared it.
+
+**3. One long name pushes everyone's percentage off a phone's standings.**
+- Input: a player's name is "margaret.thompson@example.com", as when someone types their address for their name. Anyone opens that game's standings at 360 px.
+- Right answer: the name wraps, as it does in the list of pairs, and each pair's percentage shows.
+- What it did: every row showed just a place and names, and the percentages needed a sideways scroll. The seating overflowed too, by 107 px. "Margaret Featherstonehaugh" fits.
+
+### For the owner to decide
+NOTES.md allows each of these.
+- **A pair can't take back an entry on a board that they haven't played,** as in bug 2. A director can't clear it either, until they've settled it, and the dialog doesn't say so.
+- **A playing director who marks their own result as not played can't undo it during play,** since the board closes to them at once. The dialog warns of that for a clearing, but not for this.
+- **A phone doesn't show a pair's place in their own direction.** The standings drop that column, and the scorecard doesn't have it.
+
+### What I tried
+- Accounts: a director inviting, deleting and disabling equals, admins and active members, two admins demoting each other at once, and namesakes in the list of players. I also demoted and disabled a director who had a traveller open, and pressed Back after signing out.
+- Saved data: games from the first release (91735dd), killed during play and opened by this one. The standings were the same, the marks appeared, and an old unconfirmed entry stayed hidden. The older release, a second server on the folder and a journal cut in half each refused to start. Paging through 37 past games, with tied dates, gave each once.
+- In Chromium: lost replies, slow and dead networks, a server killed under an open page, an entry changed under "Confirm", two edits of one title, dragging pairs during a withdrawal, four time zones and odd addresses.
+- 36 pairs in their last round, with 72 callers refreshing scorecards without a pause. The slowest entry and its confirmation took 156 ms together.
+- The build from `stet release`, from entering results to the standings. I couldn't try `--verify`, `stet deploy docker` or out/backup, since this copy of Stet lacks their tools.
+
 ## 2027-01-08, at 27784a7
 I found two bugs, both in which round "My table" shows. I found no wrong score or place, no lost result, and no result shown to someone who shouldn't see it.
 
