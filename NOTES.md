@@ -2,7 +2,7 @@
 A *game* is one evening's play, and a *board* is a numbered deal. A board's *traveller* is the list of its results. A result that counts is a *score* or an *award*.
 
 ## Open questions
-- Should a pair see "Check declarer" before their result is confirmed? The ticket puts it on the card where they enter and confirm, but it tells them that two other tables played that suit the other way, and they could try each suit in turn. Rule 8 forbids that, so for now they see it once their result counts, and only a director can catch it sooner.
+None.
 
 ## Who may see and do what
 - **A visitor** can only join or sign in.
@@ -46,7 +46,7 @@ A *game* is one evening's play, and a *board* is a numbered deal. A board's *tra
 - A record of a change to a board that was marked as not played starts from "not played". In those saved before there were awards, only a clearing does, and the rest say "no result".
 - The correction dialog offers one choice among a score, an award, not played and clearing.
 - Travellers and scorecards show an award's split with North–South first, and a side's own share where its score would be. A traveller lists awards straight after the scores, with the highest North–South share first.
-- A doubtful result is marked on the traveller, the scorecard and the board's card, for anyone who may see both that result and the deal's others. So during play, a pair sees no mark on a deal until their own result on it counts, and nor does a director who is playing, even in the room.
+- A doubtful result is marked on the traveller, the scorecard and the board's card, for anyone who may see both that result and the deal's others. So during play, a pair sees no mark on a deal until their own result on it counts, and nor does a director who is playing, even in the room. It's accepted that a missing mark can show that a director set a line.
 - The mark follows the results as they now stand, after play too. A director removes it by saving the result unchanged, which is recorded as any correction is.
 - The room lists doubtful results below any disputes, by table and then by board, and each links to its traveller. They don't affect its four counts.
 - A game is unscaled unless the director turns scaling on as they choose the movement. It's off again if they go back to sign-up. The seating and the standings say when a game is scaled, and every screen uses the scaled figures, during play too.
