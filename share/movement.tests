@@ -5,7 +5,7 @@ fn full_schedule(movement: Movement, pairs: Size) -> List<Meeting> {
 fn are_distinct(numbers: [Int]) -> Bool { Set.of(numbers).size == numbers.size }
 
 // Every plan that a director can start play with.
-fn accepted_plans(movement: Movement, pairs: Size) -> List<Plan> {
+pub fn accepted_plans(movement: Movement, pairs: Size) -> List<Plan> {
   counts = List.filled_by(max_boards, at => Count(at + 1))
   counts
     .flat_map(rounds => counts.map(boards_per_round => Plan { movement, rounds, boards_per_round }))

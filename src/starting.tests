@@ -1,7 +1,7 @@
 // The director's choices in "Start play", while pairs come and go.
 import test_tabs { BrowserTab, css }
-import server/scenarios { becomes_true }
-import ../share/movement { Movement, Plan }
+import server/scenarios { becomes_true, wait }
+import ../share/movement { Count, Movement, Plan, accepted_plans, min_pairs }
 import ./evening { Evening, signed_up }
 import ./games
 import ./main { play }
@@ -40,8 +40,8 @@ fn shown_plan(desk: BrowserTab) -> Plan? {
   pressed = desk.texts(css("dialog [aria-pressed=true]"))
   Plan {
     movement: try Movement.all.first_where(it => pressed == [it.label]),
-    rounds: try movement.Count.of(try desk.value("Rounds").to_int()),
-    boards_per_round: try movement.Count.of(try desk.value("Boards in each round").to_int()),
+    rounds: try Count.of(try desk.value("Rounds").to_int()),
+    boards_per_round: try Count.of(try desk.value("Boards in each round").to_int()),
     is_scaled: desk.is_checked(switch),
   }
 }
@@ -87,5 +87,92 @@ test "a Howell becomes a Mitchell for a seventeenth pair, and the dialog says so
     expect_press_to_be_stopped(club, desk)
     desk.click("Seat the pairs")
     expect started_plan(club) == replacement
+  })
+}
+
+type Change = sign_up | withdrawal | reordering
+type Changes = List<Change> where 1 <= it.size <= 5
+
+// `before` was on show, and `after` is now that there are `count` pairs.
+fn expect_suitable_choices_to_stay(before: Plan, after: Plan, count: Int) {
+  allowed = accepted_plans(after.movement, count)
+  expect after.problem(count) is none and after.is_scaled == before.is_scaled
+  expect after.movement == before.movement or accepted_plans(before.movement, count).is_empty()
+  expect after.rounds == before.rounds or allowed.all(it => it.rounds != before.rounds)
+  expect after.boards_per_round == before.boards_per_round
+    or allowed.all(it => it.boards_per_round != before.boards_per_round)
+}
+
+// Has the director choose a plan, and try to start after these changes to the pairs.
+fn start_after(first_count: Int, chosen: Plan, changes: [Change]) {
+  play(() => {
+    (club, desk) = choosing_for(first_count)
+    choose(desk, chosen)
+    var count = first_count, shown = chosen, was_replaced = false
+    for change in changes {
+      match change {
+        :withdrawal if count > 2 => {
+          withdraw_last(club)
+          count -= 1
+        }
+        :reordering => {
+          first = club.director.send(Server.games.overview(club.id)).pairs[0]
+          club.director.send(Server.pairs.move(club.id, first.id, none))
+        }
+        else => {
+          add_pair(club)
+          count += 1
+        }
+      }
+
+      wait(5s)
+      if count < min_pairs { continue }
+      before = shown
+      shown = shown_plan(desk) else panic("the dialog has a plan")
+      expect_suitable_choices_to_stay(before, shown, count)
+      was_replaced = was_replaced or shown != before
+      expect says_it_changed(desk) == was_replaced
+    }
+
+    if count < min_pairs { return }
+    expect_press_to_be_stopped(club, desk)
+    expect shown_plan(desk) == shown
+    desk.click("Seat the pairs")
+    expect started_plan(club) == shown
+  })
+}
+
+test "however the pairs change, play starts as the director chose or was told" (
+  size: u8,
+  pick: u16,
+  is_scaled: Bool,
+  changes: Changes,
+) {
+  set_time_limit(2m)
+  count = min_pairs + size % 15
+  plans = accepted_plans(:howell, count) + accepted_plans(:mitchell, count)
+  start_after(count, Plan { ..plans[pick % plans.size], is_scaled }, changes)
+}
+
+test "that holds at each movement's limits, and when the pairs end up as they were" {
+  (count, movement) = each((4, Movement.howell), (5, :mitchell), (6, :mitchell), (16, :howell))
+  plans = accepted_plans(movement, count)
+  changes: List<Change> = each([:sign_up, :withdrawal], [:withdrawal, :sign_up])
+  start_after(count, Plan { ..plans[each(0, plans.size - 1)], is_scaled: true }, changes)
+}
+
+test "a press from a screen that hasn't heard of a new pair is stopped, and the choices stay" {
+  play(() => {
+    (club, desk) = choosing_for(10)
+    chosen = Plan { movement: :mitchell, rounds: 4, boards_per_round: 3, is_scaled: true }
+    choose(desk, chosen)
+    desk.set_network(:late_request(5s))
+    desk.click("Seat the pairs")
+    add_pair(club)
+    wait(10s)
+    expect started_plan(club) is none and desk.has_text(css("dialog"), "have just changed")
+    expect_dialog_for(desk, 11)
+    desk.click("Seat the pairs")
+    expect started_plan(club) == chosen
   })
 }
