@@ -31,6 +31,7 @@ None.
 17. An unscaled game with no awards is scored by the brief's two points and one, and nothing else.
 18. Only a doubtful result is ever marked "Check declarer". A result is *doubtful* if it's a contract in a suit that a director didn't set, and of the other results that count on that deal, at least two are contracts in that suit by the other side, and none by the same side. It needn't count itself.
 19. The mark is only advice. It changes no points or places, and never stops anyone entering, confirming or correcting a result, or ending play.
+20. Play starts only with a movement, rounds, boards and scaling that the director chose or was shown, for the pairs that they saw.
 
 ## Other rules
 - During play, a pair's traveller doesn't say who made the other results, since the standings could be added up from that. A director's does. A pair may still work it out, from the seating or from when each result appears.
@@ -55,6 +56,8 @@ None.
 - A game has 4 to 36 pairs and at most 36 boards, and is planned for more than half of its movement's rounds. With an odd number of pairs, one sits out each round.
 - A Mitchell needs at least 5 pairs, and at least 3 rounds if a pair sits out. With an even number of tables, East–West skip one halfway. A Howell takes up to 16 pairs, and with two or three tables they share each round's boards.
 - A member can name any free member as their partner, who doesn't have to agree, and either can withdraw the pair. A game keeps the names that they had when they signed up.
+- The director's choices in "Start play" stay while pairs come and go. One that no longer suits is replaced by the nearest that does, and the dialog says so until they choose again. It isn't put back if the pairs change back. Scaling always stays. With fewer than 4 pairs, the dialog stays open and can't start play.
+- The first press of "Seat the pairs" after any change to the pairs is stopped with a message.
 - A director who is in a pair is told which, and what that limits, as they choose the movement. They can still start. They aren't warned if another director starts play.
 - Names needn't be unique. A director who shares one can add an initial, and old records then show it.
 - Typing a member's whole name picks that member, so a guest needs a different one. Members who share a name have to be picked from the list, which gives the order in which they joined.

@@ -126,6 +126,7 @@ fn start_after(first_count: Int, chosen: Plan, changes: [Change]) {
       }
 
       wait(5s)
+      expect desk.is_disabled("Seat the pairs") == (count < min_pairs)
       if count < min_pairs { continue }
       before = shown
       shown = shown_plan(desk) else panic("the dialog has a plan")
@@ -174,5 +175,24 @@ test "a press from a screen that hasn't heard of a new pair is stopped, and the 
     expect_dialog_for(desk, 11)
     desk.click("Seat the pairs")
     expect started_plan(club) == chosen
+  })
+}
+
+test "the dialog says what a choice became, until the director makes another" {
+  play(() => {
+    (club, desk) = choosing_for(12)
+    choose(desk, Plan { movement: :howell, rounds: 6, boards_per_round: 3 })
+    add_pair(club)
+    expect_dialog_for(desk, 13)
+    expect desk.texts(css("dialog .alert")) == [
+      "Your choice had to change to suit the number of pairs. It's now a Howell of 7 rounds of 2 boards.",
+    ]
+    match each(0..3) {
+      0 => desk.click("Mitchell")
+      1 => desk.type("Rounds", "8")
+      else => desk.type("Boards in each round", "1")
+    }
+
+    expect not says_it_changed(desk)
   })
 }

@@ -77,11 +77,7 @@ view StartButton(overview: Overview) {
   <button class="primary" disabled={not @has_enough} on.click={@is_open = true}>
     "Start play"
   </button>
-
-  // The choices depend on how many pairs there are, so the dialog starts over if that changes.
-  if @is_open and @has_enough {
-    <StartDialog key={overview.pairs.size} overview={overview} on.close={@is_open = false}/>
-  }
+  if @is_open { <StartDialog overview={overview} on.close={@is_open = false}/> }
 }
 
 view DetailsDialog(overview: Overview, on.close) {
