@@ -1,8 +1,13 @@
 // Which round "My table" and the seating show.
 import test_tabs { BrowserTab, css }
 import server/scenarios
+import ../share/board { BoardNumber }
+import ../share/movement { Plan }
+import ./games
 import ./main { play }
-import ./ten_pairs { TenPairs, ten_in_play }
+import ./pairs
+import ./scorecards
+import ./ten_pairs { TenPairs, five_rounds, ten_in_play, ten_signed_up }
 
 with scenarios, test_tabs
 
@@ -69,4 +74,86 @@ test "a pair has reached a round once they enter a result in it, or one counts" 
     room.club.rule(room.pair(1), 4, :points(-50))
     expect opens_at(room, 1) == 3 and opens_at(room, 10) == 3
   })
+}
+
+// What has happened on one of a pair's boards.
+table Happening   | shows_arrival: Bool | settles: Bool {
+  nothing         | false               | false
+  own_entry       | true                | false
+  their_entry     | false               | false
+  own_disputed    | false               | false
+  theirs_disputed | false               | false
+  confirmed       | true                | true
+  set_by_director | true                | true
+  awarded         | false               | true
+  not_played      | false               | true
+  cleared         | false               | false
+}
+
+fn make_happen(room: TenPairs, what: Happening, board: BoardNumber, pair: Int, opponents: Int) {
+  (club, we, they) = (room.club, room.pair(pair), room.pair(opponents))
+  if what is :own_entry | :own_disputed { club.enter(we, board, 420) }
+  if what is :their_entry | :theirs_disputed { club.enter(they, board, 420) }
+  if what is :confirmed | :cleared { club.agree(board, they, we, 0) }
+  match what {
+    :own_disputed => club.dispute(they, board)
+    :theirs_disputed => club.dispute(we, board)
+    :set_by_director => club.rule(we, board, :points(420))
+    :awarded => club.rule(we, board, :award(:sixty_forty))
+    :not_played => club.rule(we, board, none)
+    :cleared => club.director.send(club.clearing(we, board))
+    :nothing | :own_entry | :their_entry | :confirmed => {}
+  }
+}
+
+// The ticket's rule. A round that they sit out has `nothing` on both boards.
+fn round_by_the_rule(evening: [(Happening, Happening)]) -> Int {
+  var at = evening.find_last_where(((a, b)) => a.shows_arrival or b.shows_arrival) else 0
+  while at < evening.size - 1 and evening[at].0.settles and evening[at].1.settles { at += 1 }
+  at + 1
+}
+
+// With nine pairs it's a Howell, so pairs change direction and sit out.
+fn five_rounds_for(count: Int) -> TenPairs {
+  if count == 10 { return ten_in_play() }
+  room = ten_signed_up()
+  club = room.club
+  club.director.send(
+    Server.pairs.remove(club.id, club.director.send(Server.games.overview(club.id)).pairs[9].id)
+  )
+  club.director.send(club.starting(Plan { ..five_rounds, movement: :howell }))
+  room
+}
+
+// Checks the opening round as these things happen, from the last round back to the first.
+fn follow_the_rule(count: Int, pair: Int, planned: [(Happening, Happening)]) {
+  play(() => {
+    room = five_rounds_for(count)
+    var evening = List.filled(5, (Happening.nothing, Happening.nothing))
+    for round in reverse room.pair(pair).send(Server.scorecards.mine(room.club.id)).rounds {
+      (first, second) = planned[round.number - 1]
+      for at, what in [first, second] {
+        make_happen(room, what, round.lines[at].entry.board, pair, round.opponents.number)
+      }
+
+      evening[round.number - 1] = (first, second)
+      expect opens_at(room, pair) == round_by_the_rule(evening)
+    }
+  })
+}
+
+test "whatever has happened on a pair's boards, they open at the round that the rule gives" (
+  has_sit_out: Bool,
+  seat_number: u8,
+  planned: [(Happening, Happening); 5],
+) {
+  set_time_limit(2m)
+  count = if has_sit_out { 9 } else { 10 }
+  follow_the_rule(count, 1 + seat_number % count, planned)
+}
+
+test "a pair goes on through settled rounds, as far as one that they sit out or the last" {
+  set_time_limit(2m)
+  (count, pair) = each((10, 1), (9, 1), (9, 3), (9, 5))
+  follow_the_rule(count, pair, List.filled(5, (Happening.awarded, Happening.not_played)))
 }

@@ -77,7 +77,9 @@ view StartButton(overview: Overview) {
   <button class="primary" disabled={not @has_enough} on.click={@is_open = true}>
     "Start play"
   </button>
-  if @is_open { <StartDialog overview={overview} on.close={@is_open = false}/> }
+  if @is_open {
+    <StartDialog overview={overview} on.close={@is_open = false}/>
+  }
 }
 
 view DetailsDialog(overview: Overview, on.close) {

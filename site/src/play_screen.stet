@@ -34,8 +34,36 @@ fn awaits_answer(round: Round) -> Bool {
   )
 }
 
+// Whether they've played in this round or a later one, going only by their own word or a score that
+// counts.
+spec fn has_got_to(card: Scorecard, number: Int) -> Bool {
+  any round in card.rounds {
+    round.number >= number and any line in round.lines {
+      match line.entry.status {
+        some(:entered(by)) => by == round.side
+        some(:confirmed | :ruled) => line.entry.score is not some(:award(_))
+        some(:disputed(_) | :not_played) | none => false
+      }
+    }
+  }
+}
+
 // A board that was skipped earlier doesn't hold the pair back.
 fn current_round(card: Scorecard, count: Int) -> Int {
+  // Nobody else takes them past a round that they sit out, or have still to play.
+  claim every passed in 1..result {
+    has_got_to(card, passed + 1) or any round in card.rounds {
+      round.number == passed and every line in round.lines {
+        line.entry.status is some(:confirmed | :ruled | :not_played)
+      }
+    }
+  }
+
+  // Nor are they held back.
+  claim not has_got_to(card, result + 1)
+  claim result >= count
+    or every round in card.rounds { round.number != result or not is_finished(round) }
+
   latest = card.rounds.last_where(has_begun) else return 1
   if is_finished(latest) { min(latest.number + 1, count) } else { latest.number }
 }

@@ -3,7 +3,9 @@ import calls
 import router
 import widgets/dialog
 import ../../share/board { max_boards }
-import ../../share/movement { Count, Meeting, Movement, Plan, max_pairs, min_pairs, most_tables, table_count }
+import ../../share/movement {
+  Count, Meeting, Movement, Plan, max_pairs, min_pairs, most_tables, table_count,
+}
 import ../../src/games { Overview }
 import ../../src/stages
 
@@ -14,7 +16,9 @@ fn most_boards_per_round(chosen: Movement, pairs: Size) -> Int {
   max_boards / chosen.board_sets(pairs)
 }
 
-fn usual_movement(pairs: Size) -> Movement { if pairs <= 12 { :howell } else { :mitchell } }
+fn usual_movement(pairs: Size) -> Movement {
+  if pairs <= 12 { :howell } else { :mitchell }
+}
 
 fn usual_plan(chosen: Movement, pairs: Size) -> Plan {
   rounds = chosen.most_rounds(pairs)
