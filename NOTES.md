@@ -32,6 +32,7 @@ None.
 18. Only a doubtful result is ever marked "Check declarer". A result is *doubtful* if it's a contract in a suit that a director didn't set, and of the other results that count on that deal, at least two are contracts in that suit by the other side, and none by the same side. It needn't count itself.
 19. The mark is only advice. It changes no points or places, and never stops anyone entering, confirming or correcting a result, or ending play.
 20. Play starts only with a movement, rounds, boards and scaling that the director chose or was shown, for the pairs that they saw.
+21. Neither another pair's entry nor an award on a later board takes "My table" past a round that a pair has still to play.
 
 ## Other rules
 - During play, a pair's traveller doesn't say who made the other results, since the standings could be added up from that. A director's does. A pair may still work it out, from the seating or from when each result appears.
@@ -39,6 +40,7 @@ None.
 - The record of a change gives the director's present name, and the one that they had at the time if that differs.
 - A result is entered as points, or as a contract that the app scores by the board's usual vulnerability. Points are a multiple of 10, up to 7,600 either way, and 0 is a deal that was passed out.
 - A table may enter a board from any round, since tables run early and late.
+- "My table" opens at the latest round in which the pair has a score that counts, or an undisputed entry of their own, or else at round 1. An award, a board that's marked as not played, the opponents' entry and a disputed entry don't show that they've reached a round. While all their boards in that round are settled, it goes on to the next, and it stops at a round that they sit out, or at the last.
 - A pair can change their own entry until it's confirmed. To replace their opponents', they dispute it first. They can still confirm an entry that they've disputed.
 - The director can end play while results are missing or unconfirmed. Those are left out, and the standings say how many, until a director has settled them.
 - All the pairs are ranked together. In a Mitchell, each also has a place in their own direction.

@@ -7,6 +7,8 @@ A scorer for a bridge club, written in Stet. Pairs sign up for a game, and the d
 
 The admin can direct games, and makes others directors on the People screen. Admins can demote or disable each other. Anyone can join, with a code that's mailed to them, unless share/joining.stet says otherwise. `stet run` prints the mail.
 
+The app can't know which round the room has got to, so "My table" opens at a round that it works out from the pair's own results. That can be wrong. A pair's own entry on a later board, or a score that counts there, takes them on to that round. After a round that they sat out or left unsettled, they stay at it until they have such a result in a later one. They can always tap the right round.
+
 ## What's proved, and what's only tested
 A *board* is a numbered deal, and its *traveller* lists its results. A result *counts* once the opponents confirm it or a director sets it. It's a score, or a director's *award* of a share of the points.
 

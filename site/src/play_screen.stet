@@ -25,7 +25,13 @@ fn is_finished(round: Round) -> Bool {
   round.lines.all(line => line.entry.status?.is_settled() == true)
 }
 
-fn has_begun(round: Round) -> Bool { round.lines.any(line => line.entry.score is not none) }
+// An award, the opponents' entry or a disputed one may be for a board that they haven't got to.
+fn has_begun(round: Round) -> Bool {
+  round.lines.any(
+    line => line.entry.status == :entered(round.side)
+      or (line.entry.status?.counts() == true and line.entry.score is not some(:award(_)))
+  )
+}
 
 fn awaits_answer(round: Round) -> Bool {
   round.lines.any(
@@ -50,6 +56,8 @@ spec fn has_got_to(card: Scorecard, number: Int) -> Bool {
 
 // A board that was skipped earlier doesn't hold the pair back.
 fn current_round(card: Scorecard, count: Int) -> Int {
+  claim if count >= 1 and card.rounds.all(round => 1 <= round.number <= count) { 1 <= result <= count }
+
   // Nobody else takes them past a round that they sit out, or have still to play.
   claim every passed in 1..result {
     has_got_to(card, passed + 1) or any round in card.rounds {
@@ -64,8 +72,12 @@ fn current_round(card: Scorecard, count: Int) -> Int {
   claim result >= count
     or every round in card.rounds { round.number != result or not is_finished(round) }
 
-  latest = card.rounds.last_where(has_begun) else return 1
-  if is_finished(latest) { min(latest.number + 1, count) } else { latest.number }
+  var number = card.rounds.filter(has_begun).map(round => round.number).max() else 1
+  while number < count and card.rounds.any(round => round.number == number and is_finished(round)) {
+    number += 1
+  }
+
+  number
 }
 
 // The round only changes when they ask, so that they have time to look at its results.
