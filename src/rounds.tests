@@ -1,12 +1,13 @@
 // Which round "My table" and the seating show.
 import test_tabs { BrowserTab, css }
-import server/scenarios
+import server/scenarios { wait }
 import ../share/board { BoardNumber }
 import ../share/movement { Plan }
 import ./games
 import ./main { play }
 import ./pairs
 import ./scorecards
+import ./stages
 import ./ten_pairs { TenPairs, five_rounds, ten_in_play, ten_signed_up }
 
 with scenarios, test_tabs
@@ -156,4 +157,29 @@ test "a pair goes on through settled rounds, as far as one that they sit out or 
   set_time_limit(2m)
   (count, pair) = each((10, 1), (9, 1), (9, 3), (9, 5))
   follow_the_rule(count, pair, List.filled(5, (Happening.awarded, Happening.not_played)))
+}
+
+// The director goes back to sign-up and starts again, while these tabs can't hear of it.
+fn restart_unseen(room: TenPairs, plan: Plan, tabs: [BrowserTab]) {
+  for tab in tabs { tab.set_network(:offline) }
+  room.club.director.send(Server.stages.return_to_sign_up(room.club.id))
+  room.club.director.send(room.club.starting(plan))
+}
+
+fn reconnect(tabs: [BrowserTab]) {
+  for tab in tabs { tab.set_network(:ok) }
+  wait(15s)
+}
+
+test "screens that were left at round 5 show round 1 of a game that now has four" {
+  play(() => {
+    room = ten_in_play()
+    (bo, seating) = (my_table(room, 2), room.open(room.pair(2), "seating"))
+    for tab in [bo, seating] { tab.click("Round 5") }
+    restart_unseen(room, Plan { ..five_rounds, rounds: 4 }, [bo, seating])
+    reconnect([bo, seating])
+    expect seat(bo) == ["Table 2, North–South", "against pair 7, Gil & Pat"]
+    expect round_on_show(bo) == 1 and round_on_show(seating) == 1
+    expect seating.texts(css(".pair-number")) == ["1", "6", "2", "7", "3", "8", "4", "9", "5", "10"]
+  })
 }
