@@ -183,3 +183,48 @@ test "screens that were left at round 5 show round 1 of a game that now has four
     expect seating.texts(css(".pair-number")) == ["1", "6", "2", "7", "3", "8", "4", "9", "5", "10"]
   })
 }
+
+test "after any restart, a screen keeps its round if the game has it, and else is as if just opened" {
+  set_time_limit(2m)
+  (screen, left_at, rounds) = (each("play", "seating"), each(3..=5), each(3..=5))
+  play(() => {
+    room = ten_in_play()
+    tab = room.open(room.pair(1), screen)
+    tab.click("Round {left_at}")
+    restart_unseen(room, Plan { ..five_rounds, rounds }, [tab])
+    for board in [1, 2] { room.club.rule(room.pair(1), board, :points(420)) }
+    reconnect([tab])
+
+    fresh = room.open(room.pair(1), screen)
+    if left_at <= rounds { fresh.click("Round {left_at}") }
+    expect tab.texts(css("main")) == fresh.texts(css("main"))
+
+    // It then stays there, so that they have time to look at the round's results.
+    shown = round_on_show(tab)
+    for board in [3, 4] { room.club.rule(room.pair(1), board, :points(420)) }
+    wait(15s)
+    expect round_on_show(tab) == shown
+  })
+}
+
+test "the round to go back to is right, even if one of the screen's queries is answered late" {
+  play(() => {
+    room = ten_in_play()
+    tab = my_table(room, 1)
+    tab.click("Round 5")
+    restart_unseen(room, Plan { ..five_rounds, rounds: 4 }, [tab])
+    for board in [1, 2] { room.club.rule(room.pair(1), board, :points(420)) }
+    tab.set_network(:late_reply(3s), only: each("scorecards/mine", "games/overview"))
+    wait(30s)
+    expect round_on_show(tab) == 2
+  })
+}
+
+test "a link to the seating of a round that isn't in the game shows round 1" {
+  (asked, shown) = each((-1, 1), (0, 1), (5, 5), (6, 1))
+  play(() => {
+    room = ten_in_play()
+    tab = room.open(room.pair(1), "seating?round={asked}")
+    expect round_on_show(tab) == shown and tab.count(css("tbody tr")) == 5
+  })
+}
