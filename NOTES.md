@@ -41,6 +41,7 @@ None.
 - A result is entered as points, or as a contract that the app scores by the board's usual vulnerability. Points are a multiple of 10, up to 7,600 either way, and 0 is a deal that was passed out.
 - A table may enter a board from any round, since tables run early and late.
 - "My table" opens at the latest round in which the pair has a score that counts, or an undisputed entry of their own, or else at round 1. An award, a board that's marked as not played, the opponents' entry and a disputed entry don't show that they've reached a round. While all their boards in that round are settled, it goes on to the next, and it stops at a round that they sit out, or at the last.
+- If the round on show isn't in the game, as after a restart with fewer rounds, "My table" and the seating each go to the round that they would open at. The seating opens at round 1.
 - A pair can change their own entry until it's confirmed. To replace their opponents', they dispute it first. They can still confirm an entry that they've disputed.
 - The director can end play while results are missing or unconfirmed. Those are left out, and the standings say how many, until a director has settled them.
 - All the pairs are ranked together. In a Mitchell, each also has a place in their own direction.

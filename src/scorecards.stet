@@ -3,6 +3,7 @@ import calls
 import server/backend { User }
 import ../share/board { Side }
 import ../share/entry { Entry }
+import ../share/movement { Count }
 import ../share/tally { Tally }
 import ./access { Viewer }
 import ./doubts
@@ -16,8 +17,15 @@ pub data Line { entry: Entry, is_doubtful: Bool, tally: Tally }
 
 pub data Round { number: Int, table: Int, side: Side, opponents: NamedPair, lines: List<Line> }
 
-// `rounds` leaves out any that the pair sits out.
-pub data Scorecard { pair: NamedPair, rounds: List<Round>, standing: Standing? }
+// `rounds` leaves out any that the pair sits out, and `round_count` is the game's, once play has
+// started. They come together so that the page never has one from before a restart and one from
+// after.
+pub data Scorecard {
+  pair: NamedPair,
+  round_count: Count?,
+  rounds: List<Round>,
+  standing: Standing?,
+}
 
 export query mine(user: User, db: State, game_id: Text) -> Scorecard {
   claim if succeeds {
@@ -90,5 +98,10 @@ fn scorecard(db: State, viewer: Viewer, pair: Int) -> Scorecard {
 
   ranked = standings.ranked(db, viewer) else []
   standing = ranked.first_where(row => row.pair.number == pair)
-  Scorecard { pair: viewer.game.named_pair(pair), rounds, standing }
+  Scorecard {
+    pair: viewer.game.named_pair(pair),
+    round_count: viewer.game.plan?.rounds,
+    rounds,
+    standing,
+  }
 }

@@ -113,7 +113,14 @@ pub view TallyBar(tally: Tally) {
 }
 
 // Only the chosen tab shows the word "Round", so that they all fit on a phone.
-pub view RoundTabs(count: Int, edit round: Int, children: view()) {
+pub view RoundTabs(count: Int, edit round: Int, opens_at: Int, children: view()) {
+  // The round may be from an old link, or from before the game was started again.
+  task leave_missing_round {
+    run while not (1 <= @round <= count)
+
+    @round = opens_at
+  }
+
   <tabs.Tabs
     id="rounds"
     class="round-tabs"

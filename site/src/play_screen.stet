@@ -14,8 +14,8 @@ view PlayScreen(id: Text) at "/games/{id}/play" in GameFrame {
       <h2>"That's the end of play"</h2>
       <a class="button primary" href="/games/{id}/standings">"See the standings"</a>
     </div>
-  } else if @overview.plan is some(plan) {
-    <Rounds game_id={id} card={@card} count={plan.rounds}/>
+  } else if @card.round_count is some(count) {
+    <Rounds game_id={id} card={@card} count={count}/>
   } else {
     <p class="empty">"You'll see where to sit when play starts."</p>
   }
@@ -85,7 +85,7 @@ view Rounds(game_id: Text, card: Scorecard, count: Int) {
   var shown = current_round(card, count)
   live round = card.rounds.first_where(it => it.number == @shown)
 
-  <RoundTabs count={count} round={edit @shown}>
+  <RoundTabs count={count} round={edit @shown} opens_at={current_round(card, count)}>
     for other in card.rounds.filter(it => it.number != @shown and awaits_answer(it))
         key other.number {
       <p class="alert warning row">

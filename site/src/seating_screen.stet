@@ -10,8 +10,8 @@ view SeatingScreen(id: Text, edit round: Int = 1) at "/games/{id}/seating" in Ga
   live overview = await Server.games.overview(id)
 
   if @overview.plan is some(plan) {
-    <RoundTabs count={plan.rounds} round={edit @round}>
-      if 1 <= @round <= plan.rounds { <RoundSeating overview={@overview} round={@round}/> }
+    <RoundTabs count={plan.rounds} round={edit @round} opens_at={1}>
+      <RoundSeating overview={@overview} round={@round}/>
     </RoundTabs>
     <h2>"{plan.movement.label} movement"</h2>
     <PlanSummary plan={plan} pairs={@overview.pairs.size} schedule={@overview.schedule}/>
