@@ -79,3 +79,100 @@ test "with an address and 100 letters for names, a phone needs no sideways scrol
     expect percentages.size == 10 and percentages.all(box => box.x + box.width <= 360.0)
   })
 }
+
+const name_holders =
+  "html, header, main, dialog, .scoresheet, td, .pair, li, p, h2, small, form, [role=listbox]"
+
+// Nothing on the screen spills out, is cut off or has to be scrolled to, on a phone or wider.
+fn expect_all_to_fit(tab: BrowserTab, name: Str) {
+  expect tab.has_text(css("body"), name)
+  for width in [360, 641, 770, 1100] {
+    tab.resize(width, 740)
+    expect not tab.overflows_horizontally(css(name_holders))
+  }
+}
+
+test "every screen that shows names has room for the longest" {
+  set_time_limit(3m)
+  name: Text = each("W".repeat(100), "{address} {address} {address}")
+  play(() => {
+    room = signed_up_as(List.filled(9, name))
+    (club, member) = (room.club, room.pair(1))
+    rename(club.director, name)
+    rename(joined("free"), name)
+    sign_up(club.director, club.id, name)
+    desk = club.director.open_tab("/people")
+    expect_all_to_fit(desk, name)
+    expect_all_to_fit(member.open_tab("/games/{club.id}"), name)
+    desk.visit("/games/{club.id}")
+    desk.type("Player", name)
+    expect_all_to_fit(desk, name)
+    desk.press("escape")
+    desk.click("Add pair")
+    expect desk.has_text(css("form"), "More than one member is called")
+    expect_all_to_fit(desk, name)
+    desk.click("Start play")
+    expect_all_to_fit(desk, name)
+
+    // That leaves nine pairs, so one sits out.
+    club.director.send(
+      Server.pairs.remove(club.id, member.send(Server.games.overview(club.id)).pairs[9].id)
+    )
+    start(room)
+    room.agree(1, 1, 420)
+    club.rule(room.pair(2), 1, :points(450))
+    rename(club.director, "Z{name[1..]}")
+    tab = member.open_tab("/")
+    for screen in ["play", "seating", "scorecards/1", "boards/1"] {
+      tab.visit("/games/{club.id}/{screen}")
+      expect_all_to_fit(tab, name)
+    }
+
+    desk.visit("/games/{club.id}/boards/1")
+    expect_all_to_fit(desk, name)
+    desk.click("Correct table 1")
+    expect_all_to_fit(desk, name)
+
+    end(room)
+    for path in ["/", "/games/{club.id}/standings", "/games/{club.id}/boards/1"] {
+      tab.visit(path)
+      expect_all_to_fit(tab, name)
+    }
+  })
+}
+
+// How many lines a pair's names take, when both are called `name`.
+fn lines_of(tab: BrowserTab, name: Str) -> F64 {
+  names = css("td .pair-names", text: "{name} & {name}")
+  one_line =
+    tab.bounding_boxes(css("td .pair-names")).map(box => box.height).min() else panic("no pairs")
+  (tab.bounding_boxes(names)[0].height / one_line).round()
+}
+
+test "a word that fits isn't split, whatever is in the other rows and columns" {
+  set_time_limit(3m)
+  (word, other, width) = each(
+    ("Featherstonehaugh", "Al B. de la Rue", 360),
+    ("Thompson", "W".repeat(100), 360),
+    ("Thompson", "W".repeat(100), 770),
+    ("Featherstonehaugh", "W".repeat(100), 1100),
+  )
+  play(() => {
+    room = signed_up_as(short_except([(1, word), (6, other)]))
+    start(room)
+    room.play_first_board()
+    end(room)
+    tab = room.open(room.pair(6), "seating")
+    tab.resize(width, 740)
+    for screen in ["seating", "standings", "boards/1", "scorecards/6"] {
+      tab.visit("/games/{room.club.id}/{screen}")
+      expect not scrolls_sideways(tab)
+
+      // A phone's traveller and scorecard have no names in their rows.
+      if width == 360 and screen.contains("/") { continue }
+
+      // Each word and the "&" may have a line. If the words were split, there would be four.
+      expect lines_of(tab, word) <= 3.0
+    }
+  })
+}
