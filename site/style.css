@@ -10,6 +10,11 @@
   --felt: #14503a;
 }
 
+/* These can have a name in them, which may be one word of 100 letters. */
+p, .list li small, [role=option], .my-name, .pair-names { white-space: normal; overflow-wrap: anywhere }
+.my-name { max-width: 30vw }
+.shell > header:has(.my-name) { height: auto; min-height: 3.25rem; padding-block: 0.25rem }
+
 /* The green cloth of a card table. */
 .felt {
   padding: 1.5rem;
@@ -30,7 +35,6 @@
 .games li { position: relative }
 .games li a { color: var(--primary-text); font-size: 1.125rem; font-weight: 600 }
 .games li a::after { content: ""; position: absolute; inset: 0 }
-.games li small { white-space: normal; overflow-wrap: anywhere }
 
 .with-bar { display: inline-grid; grid-template-columns: 7rem 5.75rem; white-space: nowrap; align-items: center; gap: 0.5rem }
 .with-bar > :last-child { grid-column: -2 }
@@ -54,6 +58,14 @@
 .pair { display: inline-flex; align-items: center; gap: 0.5rem }
 tr:has(.mine) { --row-background: color-mix(in srgb, var(--primary) 11%, var(--background)) }
 .mine { font-weight: 600 }
+
+/* A table would squeeze a column that can break anywhere, and split ordinary words. So a column insists
+   on room for its longest word, up to its share of the window, and an unseen copy of the names asks for more. */
+td .pair { display: flex }
+td .pair-names { flex: 1; --share: clamp(4rem, 50vw - 21rem, 12rem) }
+td .pair-names > span { display: block; width: min-content; min-width: 100%; max-width: var(--share); overflow-wrap: break-word }
+td .pair-names::after { content: attr(data-names); display: block; max-width: 25rem; height: 0; overflow: hidden; visibility: hidden }
+td .named .pair-names { --share: min(25vw, 12rem) }
 
 .game-nav { display: flex; flex-wrap: wrap; gap: 0.25rem }
 .game-nav a { padding: 0.5rem 0.875rem; border-radius: 2rem; color: var(--foreground); font-weight: 500; text-decoration: none }
@@ -100,6 +112,11 @@ tr:has(.mine) { --row-background: color-mix(in srgb, var(--primary) 11%, var(--b
   .segmented button { flex-basis: auto; padding-inline: 0.25rem; font-size: 0.875rem }
   .with-bar { display: inline }
   .with-bar > span.tally-bar, .numbered .pair-names, .named .pair-number { display: none }
+
+  /* The seating's two columns of names get all the room, and it goes first to their longest words. */
+  tr:has(.named) td:not(:has(.named)) { width: 1px }
+  td .named .pair-names { --share: calc(50vw - 5rem) }
+  .named .pair-names::after { display: grid; grid-template-columns: minmax(0, min-content); overflow-wrap: normal }
 }
 
 .plan { padding-inline-start: 1.25rem; list-style: disc }

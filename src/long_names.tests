@@ -86,9 +86,15 @@ const name_holders =
 // Nothing on the screen spills out, is cut off or has to be scrolled to, on a phone or wider.
 fn expect_all_to_fit(tab: BrowserTab, name: Str) {
   expect tab.has_text(css("body"), name)
-  for width in [360, 641, 770, 1100] {
+  for width in [360, 641, 769, 1056, 1920] {
     tab.resize(width, 740)
     expect not tab.overflows_horizontally(css(name_holders))
+
+    // The top bar has to grow with the name in it.
+    if tab.is_visible(css(".my-name")) {
+      expect tab.bounding_box(css(".my-name")).height
+        <= tab.bounding_box(css(".shell > header")).height
+    }
   }
 }
 
@@ -120,7 +126,8 @@ test "every screen that shows names has room for the longest" {
     )
     start(room)
     room.agree(1, 1, 420)
-    club.rule(room.pair(2), 1, :points(450))
+    club.rule(room.pair(2), 1, :award(:sixty_forty))
+    club.enter(room.pair(4), 1, -7600)
     rename(club.director, "Z{name[1..]}")
     tab = member.open_tab("/")
     for screen in ["play", "seating", "scorecards/1", "boards/1"] {

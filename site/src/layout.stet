@@ -49,7 +49,7 @@ pub view Shell(children: view()) in Layout {
       </nav>
       <div class="row">
         <Avatar name={@name}/>
-        <span class="wide-only">{@name}</span>
+        <span class="wide-only my-name">{@name}</span>
         <button class="ghost small" on.click={Server.sign_out("/")}>"Sign out"</button>
       </div>
     </header>

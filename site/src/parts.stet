@@ -9,7 +9,7 @@ import ../../src/game { NamedPair }
 pub view PairName(pair: NamedPair, is_mine: Bool = false) {
   <span class="pair" class.mine={is_mine}>
     <span class="pair-number">{pair.number}</span>
-    <span class="pair-names">" {pair.names}"</span>
+    <span class="pair-names" data-names={pair.names}><span>" {pair.names}"</span></span>
   </span>
 }
 
