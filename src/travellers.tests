@@ -6,6 +6,7 @@ import ./account { joined }
 import ./evening { Evening, in_play, signed_up }
 import ./main { play }
 import ./pairs
+import ./ten_pairs { ten_in_play }
 
 with scenarios
 
@@ -47,6 +48,19 @@ test "an unconfirmed result isn't compared, and only its table and the director 
     expect table_rows(club.director.open_tab("/games/{club.id}/boards/1")) == [
       "2|2 Bo & Bea|3 Cy & Cas|– Unconfirmed|+450|||Settle",
       "1|4 Di & Dot|1 Ann & Al|–|−50|||Correct",
+    ]
+  })
+}
+
+test "tables with the same result each have a line, though only the pair's own is named"
+    with test_tabs {
+  play(() => {
+    room = ten_in_play()
+    for table in [1, 2, 4] { room.agree(2, table, 420) }
+    expect table_rows(room.open(room.pair(1), "boards/2")) == [
+      "1|1 Ann & Al|6 Flo & Pat|–|+420|2|2",
+      "|Another pair|Another pair|–|+420|2|2",
+      "|Another pair|Another pair|–|+420|2|2",
     ]
   })
 }
