@@ -56,7 +56,9 @@ spec fn has_got_to(card: Scorecard, number: Int) -> Bool {
 
 // A board that was skipped earlier doesn't hold the pair back.
 fn current_round(card: Scorecard, count: Int) -> Int {
-  claim if count >= 1 and card.rounds.all(round => 1 <= round.number <= count) { 1 <= result <= count }
+  claim if count >= 1 and card.rounds.all(round => 1 <= round.number <= count) {
+    1 <= result <= count
+  }
 
   // Nobody else takes them past a round that they sit out, or have still to play.
   claim every passed in 1..result {
