@@ -33,6 +33,7 @@ None.
 19. The mark is only advice. It changes no points or places, and never stops anyone entering, confirming or correcting a result, or ending play.
 20. Play starts only with a movement, rounds, boards and scaling that the director chose or was shown, for the pairs that they saw.
 21. Neither another pair's entry nor an award on a later board takes "My table" past a round that a pair has still to play.
+22. A traveller has one line for each table whose result the reader may see, even where results are the same.
 
 ## Other rules
 - During play, a pair's traveller doesn't say who made the other results, since the standings could be added up from that. A director's does. A pair may still work it out, from the seating or from when each result appears.

@@ -24,7 +24,7 @@ The proofs are about calls that don't panic. They trust Stet's store, and that s
 | An award gets its share of the maximum. No pair gets less than nothing or more than the maximum | |
 | Opponents' points add up to the maximum, both exactly and when rounded to hundredths | |
 | Each line on a traveller or a scorecard has its own table's result and its own pairs' points | The order of the lines and the names beside them. That a scorecard has each round once, with the right number and opponents |
-| Each score or award that a reader may see is on the traveller | That tables with the same result each get a line. For the lines that name no pairs during play, this isn't tested either |
+| A traveller has one line for each table whose score or award the reader may see, even where they're the same | That the page draws each of those lines |
 | The standings have each pair once, with their exact points from just the deals that they played. A percentage is right to the nearest hundredth | That the list of games has all the winners, and that a scorecard has its pair's standing |
 | The best percentage comes first, and only equal ones share a place. A place is one more than the number of pairs ahead, overall or in one direction | That a pair keeps one direction throughout a Mitchell |
 

@@ -43,6 +43,14 @@ pub data Traveller {
 }
 
 export query of_board(user: User, db: State, game_id: Text, number: BoardNumber) -> Traveller {
+  claim if succeeds {
+    reader = access.viewer(db, user, game_id)
+    match result.lines {
+      some(lines) => has_a_line_for_each_result(lines, db, reader, number)
+      none => access.is_hidden(db, reader, number)
+    }
+  }
+
   viewer = access.viewer(db, user, game_id)
   Traveller {
     lines: if access.may_see_board(db, viewer, number) {
@@ -150,6 +158,8 @@ fn lines_of(db: State, viewer: Viewer, board: BoardNumber) -> List<TravellerLine
     }
   }
 
+  claim has_a_line_for_each_result(result, db, viewer, board)
+
   (deal, scale) = (counted(db, viewer, board), viewer.game.scale())
   meetings = viewer.game.meetings_on(board)
   marked = doubts.marked_tables(db, viewer, board)
@@ -170,7 +180,24 @@ fn lines_of(db: State, viewer: Viewer, board: BoardNumber) -> List<TravellerLine
     lines[at].score is none or any line in shown { is_line_for(line, meeting, db, viewer, board) }
   }
 
+  proof no_line_is_merged(shown, lines, db, viewer, board)
   shown
+}
+
+// Each score or award has as many lines as there are tables where the viewer may see it.
+spec fn has_a_line_for_each_result(
+  lines: [TravellerLine],
+  db: State,
+  viewer: Viewer,
+  board: BoardNumber,
+) -> Bool {
+  opaque
+  every made: Score {
+    lines.count(line => line.score == made)
+      == viewer.game.schedule
+        .filter(meeting => meeting.plays(board))
+        .count(meeting => access.score(db, viewer, board, meeting.table) == made)
+  }
 }
 
 // The line has that table's score and mark, and its two pairs' points. It names them only if it

@@ -65,6 +65,21 @@ test "tables with the same result each have a line, though only the pair's own i
   })
 }
 
+test "the page has a row for each table's result, however many are the same" with test_tabs {
+  set_time_limit(2m)
+  results: List<(Score, Text)> = [
+    (:points(420), "+420"), (:points(0), "0"), (:award(:fifty_fifty), "50%"),
+  ]
+  (common, rest, tables) = (each(results), each(results), each(2, 4))
+  play(() => {
+    room = ten_in_play()
+    made = List.filled(tables, common) + List.filled(5 - tables, rest)
+    for at, result in made { room.club.rule(room.pair(at + 1), 1, result.0) }
+    figures = room.open(room.pair(1), "boards/1").texts(css("td strong"))
+    expect figures.sorted() == made.map(result => result.1).sorted()
+  })
+}
+
 // Board 1 is played by Ann in round 1, Cy in round 2 and Bo in round 3.
 fn three_tables() -> Evening {
   club = signed_up()

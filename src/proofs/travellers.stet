@@ -1,4 +1,4 @@
-// The inductions over a schedule that `each_result_counts_once` needs.
+// The inductions over a schedule that `each_result_counts_once` and `lines_of` need.
 part of travellers
 
 spec fn saved_lines(db: State, game_id: Text, board: BoardNumber, meetings: [Meeting]) -> [Played] {
@@ -73,5 +73,58 @@ spec fn seats_each_pair_once(meetings: [Meeting], board: Int) -> Bool {
           and (i == j or (a.north_south != b.north_south and a.east_west != b.east_west))
       }
     }
+  }
+}
+
+// `lines` has one for each table, and `shown` leaves out only some that have no score.
+proof fn no_line_is_merged(
+  shown: [TravellerLine],
+  lines: [TravellerLine],
+  db: State,
+  viewer: Viewer,
+  board: BoardNumber,
+) {
+  spec meetings = viewer.game.schedule.filter(meeting => meeting.plays(board))
+
+  require lines.size == meetings.size
+  require every at, meeting in meetings {
+    lines[at].score == access.score(db, viewer, board, meeting.table)
+  }
+
+  require is_permutation(
+    shown,
+    lines.filter(line => line.score is not none or line.source is not none),
+  )
+
+  claim has_a_line_for_each_result(shown, db, viewer, board)
+
+  prove every made: Score {
+    shown.count(line => line.score == made)
+      == meetings.count(meeting => access.score(db, viewer, board, meeting.table) == made)
+  } by {
+    lines_match_tables(lines, meetings, db, viewer, board, made)
+  }
+}
+
+proof fn lines_match_tables(
+  lines: [TravellerLine],
+  meetings: [Meeting],
+  db: State,
+  viewer: Viewer,
+  board: BoardNumber,
+  made: Score,
+) {
+  require lines.size == meetings.size
+  require every at, meeting in meetings {
+    lines[at].score == access.score(db, viewer, board, meeting.table)
+  }
+
+  claim lines
+      .filter(line => line.score is not none or line.source is not none)
+      .count(line => line.score == made)
+    == meetings.count(meeting => access.score(db, viewer, board, meeting.table) == made)
+
+  if lines.size > 0 {
+    lines_match_tables(lines[..lines.size - 1], meetings[..lines.size - 1], db, viewer, board, made)
   }
 }
