@@ -12,7 +12,7 @@ The app can't know which round the room has got to, so "My table" opens at a rou
 ## What's proved, and what's only tested
 A *board* is a numbered deal, and its *traveller* lists its results. A result *counts* once the opponents confirm it or a director sets it. It's a score, or a director's *award* of a share of the points.
 
-The proofs are about calls that don't panic. They trust Stet's store, and that signing in finds the right member. They cover what the server works out. Passing that to the page, and what the page then shows or sends, is only tested.
+The proofs are about calls that don't panic. They trust Stet's store, and that signing in finds the right member. They cover what the server works out, and a few of the page's own rules. Passing things between the two, and what the page shows or sends, is only tested.
 
 ### Scoring
 | Proved | Only tested |
@@ -34,6 +34,12 @@ The proofs are about calls that don't panic. They trust Stet's store, and that s
 | A result is marked, and listed in the room, just when it's doubtful (rule 18 in NOTES.md) and the reader may see both it and the deal's other results | That the mark fits a phone |
 | The room's list goes by table and then by board | That it has each result once, below the disputes |
 | A mark changes no points or places, and never stops a first entry, a confirmation or a dispute | That it never stops a changed entry, a correction or the end of play |
+
+### Starting play, and finding your table
+| Proved | Only tested |
+|-|-|
+| When the director's choices are refitted to a new number of pairs, they can be played. Scaling stays, and so does each other choice that still suits | That the dialog refits them and says so, that a replacement is the nearest, and that the first press after a change is stopped |
+| Given a pair's scorecard, the round that "My table" opens at follows the rule in NOTES.md. It's past an unsettled round or a sit-out only if a later round has their own undisputed entry, or a score that counts | That the screen opens there, and that it and the seating leave a round that isn't in the game |
 
 ### Who sees what
 | Proved | Only tested |
@@ -59,7 +65,7 @@ The proofs are about calls that don't panic. They trust Stet's store, and that s
 
 The server also checks the rules about saved data on every change, apart from what a record says and that an award comes from a director. One rule is checked that way and isn't proved: only a director sets someone else's name. A new release won't start if a saved schedule is unplayable or a score can't be read.
 
-The page's tests read the figures back and compare them with answers worked out by hand. src/access.tests tries every route as other people, and sends generated requests to look for a panic. test/largest_game.py plays 36 pairs on the built server, with awards and scaling and without, and compares the travellers, the standings and the doubtful results with a separate model's.
+The page's tests read the figures back and compare them with answers worked out by hand. src/long_names.tests tries the longest names on each screen in Chromium, from 360 px up. src/access.tests tries every route as other people, and sends generated requests to look for a panic. test/largest_game.py plays 36 pairs on the built server, with awards and scaling and without, and compares the travellers, the standings and the doubtful results with a separate model's.
 
 ## Reading the code
 - share/ has the bridge that both sides need: boards, scores, movements and exact matchpoints.
