@@ -1,4 +1,4 @@
-// The inductions over a schedule that `each_result_counts_once` and `lines_of` need.
+// The lemmas that `each_result_counts_once` and `lines_of` need.
 part of travellers
 
 spec fn saved_lines(db: State, game_id: Text, board: BoardNumber, meetings: [Meeting]) -> [Played] {
@@ -101,30 +101,5 @@ proof fn no_line_is_merged(
   prove every made: Score {
     shown.count(line => line.score == made)
       == meetings.count(meeting => access.score(db, viewer, board, meeting.table) == made)
-  } by {
-    lines_match_tables(lines, meetings, db, viewer, board, made)
-  }
-}
-
-proof fn lines_match_tables(
-  lines: [TravellerLine],
-  meetings: [Meeting],
-  db: State,
-  viewer: Viewer,
-  board: BoardNumber,
-  made: Score,
-) {
-  require lines.size == meetings.size
-  require every at, meeting in meetings {
-    lines[at].score == access.score(db, viewer, board, meeting.table)
-  }
-
-  claim lines
-      .filter(line => line.score is not none or line.source is not none)
-      .count(line => line.score == made)
-    == meetings.count(meeting => access.score(db, viewer, board, meeting.table) == made)
-
-  if lines.size > 0 {
-    lines_match_tables(lines[..lines.size - 1], meetings[..lines.size - 1], db, viewer, board, made)
   }
 }
