@@ -63,7 +63,7 @@ None.
 - The director's choices in "Start play" stay while pairs come and go. One that no longer suits is replaced by the nearest that does, and the dialog says so until they choose again. It isn't put back if the pairs change back. Scaling always stays. With fewer than 4 pairs, the dialog stays open and can't start play.
 - The first press of "Seat the pairs" after any change to the pairs is stopped with a message.
 - A director who is in a pair is told which, and what that limits, as they choose the movement. They can still start. They aren't warned if another director starts play.
-- A name that can't fit wraps, on every screen that shows names. A word is split only if there's no room for it.
+- A name that can't fit wraps, on every screen that shows names. A word is split only if it's wider than its line or its column.
 - Names needn't be unique. A director who shares one can add an initial, and old records then show it.
 - Typing a member's whole name picks that member, so a guest needs a different one. Members who share a name have to be picked from the list, which gives the order in which they joined.
 - A partner can be a guest with no account. If both are guests, the director settles their results.

@@ -65,7 +65,7 @@ The proofs are about calls that don't panic. They trust Stet's store, and that s
 
 The server also checks the rules about saved data on every change, apart from what a record says and that an award comes from a director. One rule is checked that way and isn't proved: only a director sets someone else's name. A new release won't start if a saved schedule is unplayable or a score can't be read.
 
-The page's tests read the figures back and compare them with answers worked out by hand. src/long_names.tests tries the longest names on each screen in Chromium, from 360 px up. src/access.tests tries every route as other people, and sends generated requests to look for a panic. test/largest_game.py plays 36 pairs on the built server, with awards and scaling and without, and compares the travellers, the standings and the doubtful results with a separate model's.
+The page's tests read the figures back and compare them with answers worked out by hand. src/long_names.tests tries the longest names on each screen in Chromium, at five widths from 360 px. src/access.tests tries every route as other people, and sends generated requests to look for a panic. test/largest_game.py plays 36 pairs on the built server, with awards and scaling and without, and compares the travellers, the standings and the doubtful results with a separate model's.
 
 ## Reading the code
 - share/ has the bridge that both sides need: boards, scores, movements and exact matchpoints.

@@ -54,25 +54,26 @@ spec fn has_got_to(card: Scorecard, number: Int) -> Bool {
   }
 }
 
+spec fn is_all_settled(round: Round) -> Bool {
+  every line in round.lines { line.entry.status is some(:confirmed | :ruled | :not_played) }
+}
+
 // A board that was skipped earlier doesn't hold the pair back.
 fn current_round(card: Scorecard, count: Int) -> Int {
   claim if count >= 1 and card.rounds.all(round => 1 <= round.number <= count) {
     1 <= result <= count
   }
 
-  // Nobody else takes them past a round that they sit out, or have still to play.
+  // No award, and no other pair's entry, takes them past a round that they have still to play.
   claim every passed in 1..result {
-    has_got_to(card, passed + 1) or any round in card.rounds {
-      round.number == passed and every line in round.lines {
-        line.entry.status is some(:confirmed | :ruled | :not_played)
-      }
-    }
+    has_got_to(card, passed + 1)
+      or card.rounds.any(round => round.number == passed and is_all_settled(round))
   }
 
   // Nor are they held back.
   claim not has_got_to(card, result + 1)
   claim result >= count
-    or every round in card.rounds { round.number != result or not is_finished(round) }
+    or not card.rounds.any(round => round.number == result and is_all_settled(round))
 
   var number = card.rounds.filter(has_begun).map(round => round.number).max() else 1
   while number < count and card.rounds.any(round => round.number == number and is_finished(round)) {
