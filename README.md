@@ -9,9 +9,18 @@ The admin can direct games, and makes others directors on the People screen. Adm
 
 The app can't know which round the room has got to, so "My table" opens at a round that it works out from the pair's own results. That can be wrong. A pair's own entry on a later board, or a score that counts there, takes them on to that round. After a round that they sat out or left unsettled, they stay at it until they have such a result in a later one. They can always tap the right round.
 
-## What's proved, and what's only tested
-A *board* is a numbered deal, and its *traveller* lists its results. A result *counts* once the opponents confirm it or a director sets it. It's a score, or a director's *award* of a share of the points.
+## The words that it uses
+- A *game* is one evening's play, for 4 to 36 pairs. At each table, one pair sits North–South and the other East–West.
+- A *board* is a numbered deal of the cards. It's passed from table to table, and its *traveller* lists its results.
+- A result *counts* once the opponents confirm it or a director sets it. It's either a *score*, which is the points that one side won, or an *award*, which is a share of the matchpoints that a director gives when a board is spoiled.
+- *Matchpoints* are what a pair earns on a board: two for each pair in their direction who did worse, and one for each who did the same. A *scaled* game stretches them, so that a board that's played fewer times weighs as much as any other.
+- A *movement* says who meets whom in each round, and which boards they play. With an odd number of pairs, one sits out each round. The director chooses between two movements.
+  - In a *Howell*, pairs change both tables and directions, so that in a full game each pair meets every other. It takes 4 to 16 pairs.
+  - In a *Mitchell*, the North–South pairs stay where they are. After each round, the East–West pairs move up a table and the boards move down one. It takes 5 to 36 pairs.
+- A *member* has an account, and a *guest* is a player who has none. If both players in a pair are guests, the director settles their results.
+- A *director* runs games. An *admin* is a director who can also give out roles.
 
+## What's proved, and what's only tested
 The proofs are about calls that don't panic. They trust Stet's store, and that signing in finds the right member. They cover what the server works out, and a few of the page's own rules. Passing things between the two, and what the page shows or sends, is only tested.
 
 ### Scoring
@@ -31,7 +40,7 @@ The proofs are about calls that don't panic. They trust Stet's store, and that s
 ### "Check declarer"
 | Proved | Only tested |
 |-|-|
-| A result is marked, and listed in the room, just when it's doubtful (rule 18 in NOTES.md) and the reader may see both it and the deal's other results | That the mark fits a phone |
+| A result is marked, and listed in the room, just when it's doubtful (rule 14 in NOTES.md) and the reader may see both it and the deal's other results | That the mark fits a phone |
 | The room's list goes by table and then by board | That it has each result once, below the disputes |
 | A mark changes no points or places, and never stops a first entry, a confirmation or a dispute | That it never stops a changed entry, a correction or the end of play |
 
@@ -39,7 +48,7 @@ The proofs are about calls that don't panic. They trust Stet's store, and that s
 | Proved | Only tested |
 |-|-|
 | When the director's choices are refitted to a new number of pairs, they can be played. Scaling stays, and so does each other choice that still suits | That the dialog refits them and says so, that a replacement is the nearest, and that the first press after a change is stopped |
-| Given a pair's scorecard, the round that "My table" opens at follows the rule in NOTES.md. It's past an unsettled round or a sit-out only if a later round has their own undisputed entry, or a score that counts | That the screen opens there, and that it and the seating leave a round that isn't in the game |
+| Given a pair's scorecard, the round that "My table" opens at follows rule 13 in NOTES.md. It's past an unsettled round or a sit-out only if a later round has their own undisputed entry, or a score that counts | That the screen opens there, and that it and the seating leave a round that isn't in the game |
 
 ### Who sees what
 | Proved | Only tested |
