@@ -4,13 +4,15 @@ import server/request_search
 import server/scenarios { Reply, TestClient, anonymous, checkpoint }
 import server/two_worlds
 import ../share/movement { Plan }
-import ../share/score { Contract, Points }
-import ./account { joined, mailed_code, signed_in }
+import ../share/score { Points }
+import ./account
 import ./evening { Evening, in_play, signed_up, small_howell }
 import ./games { monday_pairs }
+import ./helpers/accounts { id_of, invited, joined, mailed_code, signed_in }
+import ./helpers/scores { contract, four_spades }
 import ./main { play }
 import ./pairs { sign_up }
-import ./people { id_of, invited }
+import ./people
 import ./reset
 import ./results
 import ./roles { Role }
@@ -177,14 +179,6 @@ fn enter_four_boards(club: Evening, points: Points) -> Reply {
   club.ann.post_call(club.entering(club.ann, 4, points))
 }
 
-const four_spades = Score.contract(Contract {
-  level: 4,
-  strain: :spades,
-  doubling: :undoubled,
-  declarer: :north,
-  tricks: 10,
-})
-
 test "nothing tells a pair which of the others did better on a board" with scenarios {
   set_time_limit(5m)
 
@@ -221,14 +215,7 @@ test "no mark on a pair's own entry tells them who declared at other tables, eve
     with scenarios {
   set_time_limit(5m)
   role = each(Role.member, Role.director)
-  spades_by_east = Score.contract(Contract {
-    level: 4,
-    strain: :spades,
-    doubling: :undoubled,
-    declarer: :east,
-    tricks: 10,
-  })
-
+  spades_by_east = contract(4, :spades, :east, 10)
   two_worlds.run(
     play,
     worlds => {

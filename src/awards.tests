@@ -2,13 +2,15 @@
 import calls { Seen }
 import test_tabs { css }
 import server/scenarios
+import ./helpers/accounts { id_of, invited }
+import ./helpers/screens { table_rows }
 import ./main { play }
-import ./people { id_of, invited }
+import ./people
 import ./results
 import ./rulings { records_at }
 import ./stages
 import ./ten_pairs { ten_in_play }
-import ./travellers { table_rows }
+import ./travellers
 import ../share/score { Score }
 
 with scenarios, test_tabs

@@ -9,17 +9,18 @@ import server/scenarios { TestClient, becomes_true, kill, start, wait }
 import ../share/entry { Status }
 import ../share/movement { Plan }
 import ../share/tally { Tally }
-import ./account { joined }
 import ./evening { Evening, in_play, signed_up }
+import ./helpers/accounts { id_of, invited, joined }
+import ./helpers/scores { whole }
+import ./helpers/screens { table_rows }
 import ./main { play }
-import ./matchpoints { whole }
 import ./pairs { sign_up }
-import ./people { id_of, invited }
+import ./people
 import ./progress { Progress }
 import ./rulings { records_at }
 import ./scorecards { Scorecard }
 import ./stages
-import ./travellers { Traveller, table_rows }
+import ./travellers { Traveller }
 
 with scenarios
 

@@ -2,32 +2,22 @@
 import calls { Seen }
 import test_tabs { BrowserTab, css }
 import server/scenarios { TestClient, becomes_true, kill, start }
-import ../share/board { Seat }
 import ../share/movement { Plan }
-import ../share/score { Contract, Doubling, Level, Score, Tricks }
-import ./account { joined }
+import ../share/score { Score }
+import ./helpers/accounts { id_of, joined }
+import ./helpers/scores { contract, four_spades }
+import ./helpers/screens { table_rows }
 import ./main { play }
-import ./people { id_of }
+import ./people
 import ./progress
 import ./results
 import ./scorecards
 import ./stages
 import ./ten_pairs { TenPairs, five_rounds, ten_in_play }
-import ./travellers { table_rows }
 
 with scenarios, test_tabs
 
-fn contract(
-  level: Level,
-  strain: Strain,
-  declarer: Seat,
-  tricks: Tricks,
-  doubling: Doubling = :undoubled,
-) -> Score {
-  :contract(Contract { level, strain, doubling, declarer, tricks })
-}
-
-const by_north = contract(4, :spades, :north, 10)
+const by_north = four_spades
 const by_south = contract(3, :spades, :south, 9)
 const by_east = contract(4, :spades, :east, 10)
 

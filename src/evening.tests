@@ -10,8 +10,8 @@ import ../share/board { BoardNumber }
 import ../share/entry { Entry }
 import ../share/movement { Plan }
 import ../share/score { Points, Score }
-import ./account { joined, signed_in }
 import ./games { monday_pairs }
+import ./helpers/accounts { joined, signed_in }
 import ./pairs { sign_up }
 import ./results
 import ./rulings

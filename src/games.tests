@@ -1,8 +1,8 @@
 import test_tabs { css, open_tab }
 import time
 import server/scenarios
-import ./account { join_by_form, joined, signed_in }
 import ./evening { small_howell }
+import ./helpers/accounts { join_by_form, joined, signed_in }
 import ./main { play }
 import ./pairs
 import ./stages

@@ -2,9 +2,10 @@
 import calls { Edit }
 import test_tabs { BrowserTab, css }
 import server/scenarios { TestClient }
-import ./account { UserName, joined, signed_in }
+import ./account { UserName }
 import ./evening { Evening }
 import ./games { monday_pairs }
+import ./helpers/accounts { joined, signed_in }
 import ./main { play }
 import ./pairs { sign_up }
 import ./stages

@@ -1,3 +1,5 @@
+import ./helpers/scores { whole }
+
 // Pairs 1, 2, 3 and so on sit North–South, against 101, 102, 103 and so on.
 fn deal_of(scores: [Points], awards: [Split] = []) -> Deal {
   outcomes = scores.map(it => Outcome.points(it)) + awards.map(it => Outcome.award(it))
@@ -6,10 +8,6 @@ fn deal_of(scores: [Points], awards: [Split] = []) -> Deal {
     east_west: at + 101,
     outcome: outcomes[at],
   })
-}
-
-pub fn whole(earned: Size, available: Size) -> Tally {
-  Tally { earned_parts: earned * parts_per_point, available }
 }
 
 // As the page shows them, in hundredths.

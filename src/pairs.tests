@@ -2,12 +2,13 @@ import calls { Edit }
 import tasks
 import test_tabs { css }
 import server/scenarios { TestClient, becomes_true }
-import ./account { joined, signed_in }
+import ./account
 import ./evening { signed_up, small_howell }
 import ./game { Stage }
 import ./games { monday_pairs }
+import ./helpers/accounts { id_of, invited, joined, signed_in }
 import ./main { play }
-import ./people { id_of, invited }
+import ./people
 import ./scorecards
 import ./stages
 

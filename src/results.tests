@@ -1,12 +1,11 @@
 import tasks
 import server/scenarios { anonymous, kill, start }
 import ../share/entry { Seats }
-import ./account { joined }
 import ./evening { Evening, in_play, signed_up, small_howell }
+import ./helpers/accounts { id_of, invited, joined }
 import ./main { play }
 import ./games
 import ./pairs
-import ./people { id_of, invited }
 import ./rulings
 import ./stages
 

@@ -3,11 +3,13 @@ import tasks
 import test_tabs { css }
 import server/scenarios { wait }
 import ./evening { Evening, in_play }
+import ./helpers/accounts { id_of, invited }
+import ./helpers/screens { table_rows }
 import ./main { play }
-import ./people { id_of, invited }
+import ./people
 import ./stages
 import ./table_result { ShownRuling }
-import ./travellers { table_rows }
+import ./travellers
 
 with scenarios
 

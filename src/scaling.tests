@@ -6,18 +6,18 @@ import ../share/board { BoardNumber }
 import ../share/movement { Plan }
 import ../share/score { Points }
 import ./evening { Evening, signed_up }
+import ./helpers/screens { scaling_switch, table_rows }
 import ./main { play }
 import ./pairs
 import ./rulings
 import ./stages
 import ./ten_pairs { five_rounds, ten_in_play, ten_signed_up }
-import ./travellers { table_rows }
+import ./travellers
 import ./games
 
 with scenarios, test_tabs
 
 const scaled = Plan { ..five_rounds, is_scaled: true }
-const switch = "Scale boards played fewer times (Neuberg)"
 
 fn says_scaled(tab: BrowserTab) -> Bool { tab.has_text(css("main"), "This game is scaled") }
 
@@ -196,11 +196,11 @@ test "scaling starts off, is chosen with the movement, and is chosen afresh afte
     room = ten_signed_up()
     desk = room.club.director.open_tab("/games/{room.club.id}")
     desk.click("Start play")
-    expect not desk.is_checked(switch)
-    desk.click(switch)
+    expect not desk.is_checked(scaling_switch)
+    desk.click(scaling_switch)
     desk.click("Mitchell")
     desk.type("Boards in each round", "2")
-    expect desk.is_checked(switch)
+    expect desk.is_checked(scaling_switch)
     desk.click("Seat the pairs")
     expect room.open(room.pair(1), "seating")
       .is_visible("This game is scaled (Neuberg), so each board's maximum is 8.")
@@ -208,7 +208,7 @@ test "scaling starts off, is chosen with the movement, and is chosen afresh afte
     desk.click("More")
     desk.click("Go back to sign-up")
     desk.click("Start play")
-    expect not desk.is_checked(switch)
+    expect not desk.is_checked(scaling_switch)
     desk.click("Mitchell")
     desk.type("Boards in each round", "2")
     desk.click("Seat the pairs")

@@ -1,11 +1,11 @@
 import test_tabs { BrowserTab, css }
 import server/scenarios { becomes_true, wait }
 import ./evening { in_play, signed_up, small_howell }
+import ./helpers/screens { table_rows }
 import ./main { play }
 import ./pairs
 import ./stages
 import ./standings { after_four_boards }
-import ./travellers { table_rows }
 
 with scenarios, test_tabs
 

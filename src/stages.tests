@@ -1,12 +1,12 @@
 import test_tabs { BrowserTab, css }
 import server/scenarios { wait }
 import ../share/movement { Movement }
-import ./account { joined }
 import ./evening { in_play, signed_up, small_howell }
 import ./games
+import ./helpers/accounts { id_of, invited, joined }
 import ./main { play }
 import ./pairs { Entrant }
-import ./people { id_of, invited }
+import ./people
 import ./travellers
 
 with scenarios

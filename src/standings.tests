@@ -4,11 +4,11 @@ import test_tabs { css }
 import server/scenarios { becomes_true }
 import ../share/movement { Plan }
 import ./evening { Evening, in_play, signed_up }
+import ./helpers/screens { table_rows }
 import ./main { play }
 import ./pairs
 import ./results
 import ./stages
-import ./travellers { table_rows }
 
 with scenarios
 

@@ -4,12 +4,11 @@ import server/scenarios { becomes_true, wait }
 import ../share/movement { Count, Movement, Plan, accepted_plans, min_pairs }
 import ./evening { Evening, signed_up }
 import ./games
+import ./helpers/screens { scaling_switch }
 import ./main { play }
 import ./pairs
 
 with scenarios, test_tabs
-
-const switch = "Scale boards played fewer times (Neuberg)"
 
 fn add_pair(club: Evening) {
   club.director.send(Server.pairs.add(club.id, :guest("Ed"), :guest("Eve")))
@@ -33,7 +32,7 @@ fn choose(desk: BrowserTab, plan: Plan) {
   desk.click(plan.movement.label)
   desk.type("Rounds", "{plan.rounds}")
   desk.type("Boards in each round", "{plan.boards_per_round}")
-  if desk.is_checked(switch) != plan.is_scaled { desk.click(switch) }
+  if desk.is_checked(scaling_switch) != plan.is_scaled { desk.click(scaling_switch) }
 }
 
 fn shown_plan(desk: BrowserTab) -> Plan? {
@@ -42,7 +41,7 @@ fn shown_plan(desk: BrowserTab) -> Plan? {
     movement: try Movement.all.first_where(it => pressed == [it.label]),
     rounds: try Count.of(try desk.value("Rounds").to_int()),
     boards_per_round: try Count.of(try desk.value("Boards in each round").to_int()),
-    is_scaled: desk.is_checked(switch),
+    is_scaled: desk.is_checked(scaling_switch),
   }
 }
 
@@ -79,7 +78,7 @@ test "a Howell becomes a Mitchell for a seventeenth pair, and the dialog says so
   play(() => {
     (club, desk) = choosing_for(16)
     desk.click("Howell")
-    desk.click(switch)
+    desk.click(scaling_switch)
     add_pair(club)
     expect_dialog_for(desk, 17)
     replacement = Plan { movement: :mitchell, rounds: 9, boards_per_round: 2, is_scaled: true }

@@ -8,10 +8,10 @@ import server/scenarios { TestClient }
 import ../share/board { BoardNumber }
 import ../share/movement { Plan }
 import ../share/score { Points }
-import ./account { joined }
 import ./evening { Evening, signed_up }
+import ./helpers/accounts { joined }
+import ./helpers/screens { table_rows }
 import ./pairs { sign_up }
-import ./travellers { table_rows }
 
 // `players` has one member of each pair.
 pub data TenPairs { club: Evening, players: List<TestClient> }

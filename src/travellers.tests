@@ -1,21 +1,15 @@
-import test_tabs { BrowserTab, css }
+import test_tabs { css }
 import server/scenarios { TestClient, becomes_true }
 import ../share/movement { Plan }
-import ../share/score { Contract }
-import ./account { joined }
 import ./evening { Evening, in_play, signed_up }
+import ./helpers/accounts { joined }
+import ./helpers/scores { four_spades }
+import ./helpers/screens { table_rows }
 import ./main { play }
 import ./pairs
 import ./ten_pairs { ten_in_play }
 
 with scenarios
-
-// Each row of the table on the screen, with a bar between its cells.
-pub fn table_rows(tab: BrowserTab) -> List<Text> {
-  cells = tab.texts(css("tbody td"))
-  width = tab.count(css("thead th"))
-  List.filled_by(cells.size / width, row => cells[row * width..(row + 1) * width].join("|"))
-}
 
 test "a pair sees a board's other results once their own is confirmed" with test_tabs {
   play(() => {
@@ -102,17 +96,9 @@ test "a pair's line comes first in a tie, whether the other table played before 
 }
 
 test "during play, a pair's traveller is the same if the other tables swap their results" {
-  four_spades = Contract {
-    level: 4,
-    strain: :spades,
-    doubling: :undoubled,
-    declarer: :north,
-    tricks: 10,
-  }
-
   scores: List<Score?> = [
     :points(420),
-    :contract(four_spades),
+    four_spades,
     :points(-50),
     :award(:sixty_forty),
     :award(:forty_sixty),
