@@ -1,19 +1,14 @@
 // A result whose declarer looks wrong is pointed out.
-import calls { Seen }
 import test_tabs { BrowserTab, css }
 import server/scenarios { TestClient, becomes_true, kill, start }
 import ../share/movement { Plan }
 import ../share/score { Score }
-import ./helpers/accounts { id_of, joined }
+import ./helpers/accounts { joined }
+import ./helpers/evening { Evening, five_rounds, ten_in_play }
 import ./helpers/scores { contract, four_spades }
 import ./helpers/screens { table_rows }
 import ./main { play }
-import ./people
 import ./progress
-import ./results
-import ./scorecards
-import ./stages
-import ./ten_pairs { TenPairs, five_rounds, ten_in_play }
 
 with scenarios, test_tabs
 
@@ -21,53 +16,40 @@ const by_north = four_spades
 const by_south = contract(3, :spades, :south, 9)
 const by_east = contract(4, :spades, :east, 10)
 
-// Has North–South at a table enter a result.
-fn enter(room: TenPairs, table: Int, score: Score, board: BoardNumber = 1) {
-  seen = Seen.of(room.club.entry(room.pair(table), board))
-  room.pair(table).send(Server.results.enter(room.club.id, seen, score))
+// Ten pairs, whose first tables agree on these for board 1.
+fn after_agreeing(scores: [Score]) -> Evening {
+  club = ten_in_play()
+  for at, score in scores { club.agree(pair: at + 1, board: 1, score) }
+  club
 }
 
-fn agree(room: TenPairs, table: Int, score: Score, board: BoardNumber = 1) {
-  enter(room, table, score, board)
-  room.club.confirm(room.east_west(table), board)
-}
+fn with_table_3_in_doubt() -> Evening { after_agreeing([by_north, by_south, by_east]) }
 
-// The first tables agree on these for board 1.
-fn after_agreeing(scores: [Score]) -> TenPairs {
-  room = ten_in_play()
-  for at, score in scores { agree(room, at + 1, score) }
-  room
-}
-
-fn with_table_3_in_doubt() -> TenPairs { after_agreeing([by_north, by_south, by_east]) }
-
-fn traveller(room: TenPairs, viewer: TestClient) -> List<Text> {
-  table_rows(room.open(viewer, "boards/1"))
+fn traveller(club: Evening, viewer: TestClient) -> List<Text> {
+  table_rows(club.open(viewer, "boards/1"))
 }
 
 // The tables that are marked on the director's traveller for board 1.
-fn marked(room: TenPairs) -> List<Text> {
-  room.open(room.club.director, "boards/1").texts(css("tr:has(.doubt) td:first-child"))
+fn marked(club: Evening) -> List<Text> {
+  club.open(club.director, "boards/1").texts(css("tr:has(.doubt) td:first-child"))
 }
 
 // What the room asks a director to look at.
-fn alerts(room: TenPairs, director: TestClient) -> List<Text> {
-  room.open(director, "room").texts(css(".alert"))
+fn alerts(club: Evening, director: TestClient) -> List<Text> {
+  club.open(director, "room").texts(css(".alert"))
 }
 
 // A pair's own screen, at the round in which they play board 1.
-fn first_board_card(room: TenPairs, pair: Int) -> BrowserTab {
-  card = room.pair(pair).send(Server.scorecards.mine(room.club.id))
-  round = card.rounds.first_where(it => it.lines[0].entry.board == 1) else panic("all play it")
-  tab = room.open(room.pair(pair), "play")
-  tab.click("Round {round.number}")
+fn first_board_card(club: Evening, pair: Int) -> BrowserTab {
+  tab = club.open(club.pair(pair), "play")
+  tab.click("Round {club.round_with(pair, board: 1).number}")
   tab
 }
 
 test "the traveller marks a suit contract that two other tables played from the other side" {
   play(() => {
-    room = with_table_3_in_doubt()
-    expect traveller(room, room.club.director) == [
+    club = with_table_3_in_doubt()
+    expect traveller(club, club.director) == [
       "1|1 Ann & Al|6 Flo & Pat|4♠ = by N|+420|4|0|Correct",
       "2|2 Bo & Bea|8 Hal & Pat|3♠ = by S|+140|2|2|Correct",
       "3|3 Cy & Cas|10 Jo & Pat|4♠ = by E Check declarer|−420|0|4|Correct",
@@ -76,14 +58,14 @@ test "the traveller marks a suit contract that two other tables played from the 
     ]
 
     for pair in [3, 10] {
-      expect traveller(room, room.pair(pair)) == [
+      expect traveller(club, club.pair(pair)) == [
         "|Another pair|Another pair|4♠ = by N|+420|4|0",
         "|Another pair|Another pair|3♠ = by S|+140|2|2",
         "3|3 Cy & Cas|10 Jo & Pat|4♠ = by E Check declarer|−420|0|4",
       ]
     }
 
-    expect traveller(room, room.pair(1)) == [
+    expect traveller(club, club.pair(1)) == [
       "1|1 Ann & Al|6 Flo & Pat|4♠ = by N|+420|4|0",
       "|Another pair|Another pair|3♠ = by S|+140|2|2",
       "|Another pair|Another pair|4♠ = by E Check declarer|−420|0|4",
@@ -93,59 +75,59 @@ test "the traveller marks a suit contract that two other tables played from the 
 
 test "it takes two other results that count, and an open traveller follows them" {
   play(() => {
-    room = after_agreeing([by_north])
-    agree(room, 3, by_east)
-    expect marked(room).is_empty()
-    enter(room, 2, by_south)
-    expect marked(room).is_empty()
-    room.club.dispute(room.pair(8), 1)
-    expect marked(room).is_empty()
+    club = after_agreeing([by_north])
+    club.agree(pair: 3, board: 1, by_east)
+    expect marked(club).is_empty()
+    club.enter(pair: 2, board: 1, by_south)
+    expect marked(club).is_empty()
+    club.dispute(pair: 8, board: 1)
+    expect marked(club).is_empty()
 
-    desk = room.open(room.club.director, "boards/1")
-    room.club.confirm(room.pair(8), 1)
+    desk = club.open(club.director, "boards/1")
+    club.confirm(pair: 8, board: 1)
     expect becomes_true(15s, () => desk.is_visible("Check declarer"))
-    expect marked(room) == ["3"]
+    expect marked(club) == ["3"]
   })
 }
 
 test "the doubt goes once another result in that suit by the same side counts" {
   play(() => {
-    room = with_table_3_in_doubt()
-    enter(room, 4, contract(2, :spades, :west, 8, doubling: :doubled))
-    expect marked(room) == ["3"]
-    room.club.confirm(room.pair(7), 1)
-    expect marked(room).is_empty() and alerts(room, room.club.director).is_empty()
+    club = with_table_3_in_doubt()
+    club.enter(pair: 4, board: 1, contract(2, :spades, :west, 8, doubling: :doubled))
+    expect marked(club) == ["3"]
+    club.confirm(pair: 7, board: 1)
+    expect marked(club).is_empty() and alerts(club, club.director).is_empty()
   })
 }
 
 test "the director sees the mark on an entry that's waiting or disputed" {
   play(() => {
-    room = after_agreeing([by_north, by_south])
-    enter(room, 3, by_east)
-    expect traveller(room, room.club.director)[2]
+    club = after_agreeing([by_north, by_south])
+    club.enter(pair: 3, board: 1, by_east)
+    expect traveller(club, club.director)[2]
       == "3|3 Cy & Cas|10 Jo & Pat|4♠ = by E Unconfirmed Check declarer|−420|||Settle"
-    expect alerts(room, room.club.director) == ["Check the declarer at table 3 on board 1"]
-    room.club.dispute(room.pair(10), 1)
-    expect traveller(room, room.club.director)[2]
+    expect alerts(club, club.director) == ["Check the declarer at table 3 on board 1"]
+    club.dispute(pair: 10, board: 1)
+    expect traveller(club, club.director)[2]
       == "3|3 Cy & Cas|10 Jo & Pat|4♠ = by E Disputed Check declarer|−420|||Settle"
-    expect alerts(room, room.club.director)
+    expect alerts(club, club.director)
       == ["Table 3 disputes board 1", "Check the declarer at table 3 on board 1"]
-    enter(room, 3, by_north)
-    expect marked(room).is_empty() and alerts(room, room.club.director).is_empty()
+    club.enter(pair: 3, board: 1, by_north)
+    expect marked(club).is_empty() and alerts(club, club.director).is_empty()
   })
 }
 
 test "a result that the director saves unchanged is no longer in doubt, and still casts doubt" {
   play(() => {
-    room = with_table_3_in_doubt()
-    desk = room.open(room.club.director, "boards/1")
+    club = with_table_3_in_doubt()
+    desk = club.open(club.director, "boards/1")
     desk.click("Correct table 2")
     desk.click("Save result")
-    expect marked(room) == ["3"]
+    expect marked(club) == ["3"]
     desk.click("Correct table 3")
     desk.click("Save result")
-    expect marked(room).is_empty()
-    expect room.records(room.club.director) == [
+    expect marked(club).is_empty()
+    expect club.records(club.director, board: 1) == [
       "Table 2: N–S +140 (3♠ = by S) → N–S +140 (3♠ = by S)",
       "Table 3: N–S −420 (4♠ = by E) → N–S −420 (4♠ = by E)",
     ]
@@ -157,15 +139,15 @@ type Change = check_table_3 | clear_table_2 | award_table_2 | cancel_table_2
 test "the doubt goes if the director checks the result, or takes away one of the two against it" {
   change = each(Change.all)
   play(() => {
-    room = with_table_3_in_doubt()
+    club = with_table_3_in_doubt()
     match change {
-      :check_table_3 => room.club.rule(room.pair(3), 1, by_east)
-      :clear_table_2 => room.club.director.send(room.club.clearing(room.pair(2), 1))
-      :award_table_2 => room.club.rule(room.pair(2), 1, :award(:fifty_fifty))
-      :cancel_table_2 => room.club.rule(room.pair(2), 1, none)
+      :check_table_3 => club.rule(pair: 3, board: 1, by_east)
+      :clear_table_2 => club.clear(pair: 2, board: 1)
+      :award_table_2 => club.rule(pair: 2, board: 1, :award(:fifty_fifty))
+      :cancel_table_2 => club.rule(pair: 2, board: 1, none)
     }
 
-    expect marked(room).is_empty()
+    expect marked(club).is_empty()
   })
 }
 
@@ -184,17 +166,17 @@ test "another suit, no trump, points and a passed-out deal play no part" {
 
 test "both pairs see the mark on that board's card and on their scorecard" {
   play(() => {
-    room = with_table_3_in_doubt()
-    agree(room, 3, by_east, board: 2)
+    club = with_table_3_in_doubt()
+    club.agree(pair: 3, board: 2, by_east)
     for pair in [3, 10] {
-      tab = first_board_card(room, pair)
+      tab = first_board_card(club, pair)
       expect tab.texts(css(".board-card:has(.doubt) :is(h3, .doubt)"))
         == ["Board 1", "Check declarer"]
       tab.click("Scorecard")
       expect tab.texts(css("tr:has(.doubt) :is(a, .outcome)")) == ["1", "4♠ = by E Check declarer"]
     }
 
-    ann = first_board_card(room, 1)
+    ann = first_board_card(club, 1)
     expect ann.is_visible("4 of 4 matchpoints so far") and not ann.is_visible("Check declarer")
     ann.click("Scorecard")
     expect table_rows(ann)[0] == "1|N–S|6 Flo & Pat|4♠ = by N|+420|4 of 4"
@@ -203,16 +185,16 @@ test "both pairs see the mark on that board's card and on their scorecard" {
 
 test "the mark outlasts play and a restart, changes no place, and goes with a correction" {
   play(() => {
-    (room, kim) = (with_table_3_in_doubt(), joined("Kim"))
-    desk = room.open(room.club.director, "room")
+    (club, kim) = (with_table_3_in_doubt(), joined("Kim"))
+    desk = club.open(club.director, "room")
     desk.click("End play")
     desk.click("End play now")
     for _ in 0..2 {
-      expect traveller(room, kim)[2] == "3|3 Cy & Cas|10 Jo & Pat|4♠ = by E Check declarer|−420|0|4"
-      expect table_rows(room.open(kim, "scorecards/3"))
+      expect traveller(club, kim)[2] == "3|3 Cy & Cas|10 Jo & Pat|4♠ = by E Check declarer|−420|0|4"
+      expect table_rows(club.open(kim, "scorecards/3"))
         .has("1|N–S|10 Jo & Pat|4♠ = by E Check declarer|−420|0 of 4")
       for pair in [1, 10] {
-        expect room.open(kim, "scorecards/{pair}").texts(css("dd"))
+        expect club.open(kim, "scorecards/{pair}").texts(css("dd"))
           == ["1st=", "100.00%", "4 of 4", "1"]
       }
 
@@ -220,36 +202,35 @@ test "the mark outlasts play and a restart, changes no place, and goes with a co
       start([])
     }
 
-    room.club.rule(room.pair(3), 1, by_north)
-    expect marked(room).is_empty()
-    expect room.matchpoints(1)[..3].sorted() == ["1: 3 v 1", "2: 0 v 4", "3: 3 v 1"]
+    club.rule(pair: 3, board: 1, by_north)
+    expect marked(club).is_empty()
+    expect club.matchpoints(1)[..3].sorted() == ["1: 3 v 1", "2: 0 v 4", "3: 3 v 1"]
   })
 }
 
 test "the room lists doubtful results by table and then by board, each with a link" {
   play(() => {
-    room = with_table_3_in_doubt()
-    desk = room.open(room.club.director, "room")
+    club = with_table_3_in_doubt()
+    desk = club.open(club.director, "room")
     expect desk.texts(css("dd")) == ["3", "0", "0", "47"]
     expect desk.texts(css(".alert")) == ["Check the declarer at table 3 on board 1"]
-    expect room.pair(3).send(Server.progress.doubtful(room.club.id)) fails e
-      and e.kind is :forbidden
+    expect club.pair(3).send(Server.progress.doubtful(club.id)) fails e and e.kind is :forbidden
 
-    agree(room, 4, contract(2, :diamonds, :west, 9), board: 2)
-    agree(room, 5, contract(5, :diamonds, :east, 9), board: 2)
-    agree(room, 1, contract(3, :diamonds, :south, 9), board: 2)
+    club.agree(pair: 4, board: 2, contract(2, :diamonds, :west, 9))
+    club.agree(pair: 5, board: 2, contract(5, :diamonds, :east, 9))
+    club.agree(pair: 1, board: 2, contract(3, :diamonds, :south, 9))
     expect becomes_true(15s, () => desk.count(css(".alert")) == 2)
     expect desk.texts(css(".alert"))
       == ["Check the declarer at table 1 on board 2", "Check the declarer at table 3 on board 1"]
 
     // Table 3 plays boards 5 and 6 first, and 1 and 2 later.
-    for table in [1, 2] { room.club.rule(room.pair(table), 5, by_north) }
-    enter(room, 3, by_east, board: 5)
-    expect alerts(room, room.club.director)[1..]
+    for table in [1, 2] { club.rule(pair: table, board: 5, by_north) }
+    club.enter(pair: 3, board: 5, by_east)
+    expect alerts(club, club.director)[1..]
       == ["Check the declarer at table 3 on board 1", "Check the declarer at table 3 on board 5"]
 
     desk.click("Check the declarer at table 1 on board 2")
-    expect desk.address() == "/games/{room.club.id}/boards/2"
+    expect desk.address() == "/games/{club.id}/boards/2"
     expect desk.texts(css("tr:has(.doubt) td:first-child")) == ["1"]
   })
 }
@@ -257,42 +238,40 @@ test "the room lists doubtful results by table and then by board, each with a li
 test "a pair sees no mark until their result counts, even if they direct" {
   is_directing = each(false, true)
   play(() => {
-    room = after_agreeing([by_north, by_south])
-    (club, cy) = (room.club, room.pair(3))
-    if is_directing {
-      club.director.send(Server.people.set_role(id_of(club.director, "Cy"), :director))
-    }
+    club = after_agreeing([by_north, by_south])
+    cy = club.pair(3)
+    if is_directing { club.set_role(pair: 3, :director) }
 
-    enter(room, 3, by_east)
+    club.enter(pair: 3, board: 1, by_east)
     for is_disputed in [false, true] {
-      if is_disputed { club.dispute(room.pair(10), 1) }
-      expect marked(room) == ["3"]
+      if is_disputed { club.dispute(pair: 10, board: 1) }
+      expect marked(club) == ["3"]
       for pair in [3, 10] {
-        for tab in [first_board_card(room, pair), room.open(room.pair(pair), "scorecards/{pair}")] {
+        for tab in [first_board_card(club, pair), club.open(club.pair(pair), "scorecards/{pair}")] {
           expect tab.has_text(css("main"), "4♠ = by E") and not tab.is_visible("Check declarer")
         }
       }
 
-      expect traveller(room, room.pair(1)).all(row => not row.contains("Check declarer"))
+      expect traveller(club, club.pair(1)).all(row => not row.contains("Check declarer"))
       if is_directing { expect cy.send(Server.progress.doubtful(club.id)).is_empty() }
     }
 
-    club.confirm(room.pair(10), 1)
-    expect first_board_card(room, 3).is_visible("Check declarer")
+    club.confirm(pair: 10, board: 1)
+    expect first_board_card(club, 3).is_visible("Check declarer")
     if is_directing {
-      expect alerts(room, cy) == ["Check the declarer at table 3 on board 1"]
+      expect alerts(club, cy) == ["Check the declarer at table 3 on board 1"]
     }
   })
 }
 
 test "after play, an entry that never counted is marked for its table and the director alone" {
   play(() => {
-    (room, kim) = (after_agreeing([by_north, by_south]), joined("Kim"))
-    enter(room, 3, by_east)
-    room.club.director.send(Server.stages.end_play(room.club.id))
+    (club, kim) = (after_agreeing([by_north, by_south]), joined("Kim"))
+    club.enter(pair: 3, board: 1, by_east)
+    club.end_play()
     for screen in ["boards/1", "scorecards/3"] {
-      viewers = [copy room.club.director, room.pair(3), room.pair(10), room.pair(1), copy kim]
-      expect viewers.map(viewer => room.open(viewer, screen).is_visible("Check declarer"))
+      viewers = [copy club.director, club.pair(3), club.pair(10), club.pair(1), copy kim]
+      expect viewers.map(viewer => club.open(viewer, screen).is_visible("Check declarer"))
         == [true, true, true, false, false]
     }
   })
@@ -300,17 +279,17 @@ test "after play, an entry that never counted is marked for its table and the di
 
 test "a doubt that arises while a screen is open doesn't stop a confirmation or a correction" {
   play(() => {
-    room = after_agreeing([by_north])
-    for table in [3, 4] { enter(room, table, by_east) }
-    (jo, desk) = (first_board_card(room, 10), room.open(room.club.director, "boards/1"))
+    club = after_agreeing([by_north])
+    for table in [3, 4] { club.enter(pair: table, board: 1, by_east) }
+    (jo, desk) = (first_board_card(club, 10), club.open(club.director, "boards/1"))
     desk.click("Settle table 4")
-    agree(room, 2, by_south)
-    expect marked(room).sorted() == ["3", "4"]
+    club.agree(pair: 2, board: 1, by_south)
+    expect marked(club).sorted() == ["3", "4"]
 
     jo.click("Confirm board 1")
     expect jo.is_visible("Confirmed") and jo.is_visible("Check declarer")
     desk.click("Save result")
-    expect room.club.entry(room.pair(4), 1).status == :ruled and marked(room).is_empty()
+    expect club.entry(pair: 4, board: 1).status == :ruled and marked(club).is_empty()
   })
 }
 
@@ -318,18 +297,18 @@ test "the mark fits a phone and a wide screen, beside the longest contract" {
   set_time_limit(2m)
   play(() => {
     // Scaling gives the widest figures.
-    room = ten_in_play(Plan { ..five_rounds, is_scaled: true })
-    for table in [1, 2] { agree(room, table, by_north) }
-    enter(room, 3, contract(7, :spades, :west, 0, doubling: :redoubled))
-    expect_mark_to_fit(room.open(room.club.director, "boards/1"))
+    club = ten_in_play(Plan { ..five_rounds, is_scaled: true })
+    for table in [1, 2] { club.agree(pair: table, board: 1, by_north) }
+    club.enter(pair: 3, board: 1, contract(7, :spades, :west, 0, doubling: :redoubled))
+    expect_mark_to_fit(club.open(club.director, "boards/1"))
 
-    room.club.confirm(room.pair(10), 1)
+    club.confirm(pair: 10, board: 1)
     tabs = [
-      first_board_card(room, 3),
-      room.open(room.pair(3), "scorecards/3"),
-      room.open(room.pair(3), "boards/1"),
-      room.open(room.pair(1), "boards/1"),
-      room.open(room.club.director, "room"),
+      first_board_card(club, 3),
+      club.open(club.pair(3), "scorecards/3"),
+      club.open(club.pair(3), "boards/1"),
+      club.open(club.pair(1), "boards/1"),
+      club.open(club.director, "room"),
     ]
     for tab in tabs { expect_mark_to_fit(tab) }
   })
