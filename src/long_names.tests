@@ -3,13 +3,9 @@ import calls { Edit }
 import test_tabs { BrowserTab, css }
 import server/scenarios { TestClient }
 import ./account { UserName }
-import ./evening { Evening }
-import ./games { monday_pairs }
 import ./helpers/accounts { joined, signed_in }
+import ./helpers/evening { Evening, five_rounds, new_game }
 import ./main { play }
-import ./pairs { sign_up }
-import ./stages
-import ./ten_pairs { TenPairs, five_rounds }
 
 with scenarios, test_tabs
 
@@ -23,19 +19,15 @@ fn rename(member: TestClient, name: Str) {
 }
 
 // A game in sign-up, where both players in pair N are called `names[N - 1]`.
-fn signed_up_as(names: [Text]) -> TenPairs {
-  director = signed_in("admin")
-  id = director.send(Server.games.create(monday_pairs()))
-  var players = List<TestClient>()
+fn signed_up_as(names: [Text]) -> Evening {
+  var club = new_game(signed_in("admin"))
   for at, name in names {
     player = joined("player{at + 1}")
     rename(player, name)
-    sign_up(player, id, name)
-    players.push(player)
+    club.sign_up(player, name)
   }
 
-  club = Evening { id, director, ann: players[0], bo: players[1], cy: players[2], di: players[3] }
-  TenPairs { club, players }
+  club
 }
 
 // Ten names, which are short apart from those of these pairs.
@@ -43,14 +35,8 @@ fn short_except(long: [(Int, Str)]) -> List<Text> {
   List.filled_by(10, at => Text(long.first_where(it => it.0 == at + 1)?.1 else "Ann"))
 }
 
-fn start(room: TenPairs) { room.club.director.send(room.club.starting(five_rounds)) }
-
-fn end(room: TenPairs) {
-  room.club.director.send(Server.stages.end_play(room.club.id))
-}
-
-fn on_phone(room: TenPairs, viewer: TestClient, screen: Str) -> BrowserTab {
-  tab = room.open(viewer, screen)
+fn on_phone(club: Evening, viewer: TestClient, screen: Str) -> BrowserTab {
+  tab = club.open(viewer, screen)
   tab.resize(360, 740)
   tab
 }
@@ -62,19 +48,19 @@ fn scrolls_sideways(tab: BrowserTab) -> Bool {
 test "with an address and 100 letters for names, a phone needs no sideways scroll" {
   set_time_limit(2m)
   play(() => {
-    room = signed_up_as(short_except([(1, address), (6, longest())]))
-    start(room)
-    room.play_first_board()
+    club = signed_up_as(short_except([(1, address), (6, longest())]))
+    club.start(five_rounds)
+    club.play_first_board()
     for screen in ["seating", "room", "boards/1"] {
-      expect not scrolls_sideways(on_phone(room, room.club.director, screen))
+      expect not scrolls_sideways(on_phone(club, club.director, screen))
     }
 
     for pair in [1, 6] {
-      expect not scrolls_sideways(on_phone(room, room.pair(pair), "scorecards/{pair}"))
+      expect not scrolls_sideways(on_phone(club, club.pair(pair), "scorecards/{pair}"))
     }
 
-    end(room)
-    standings = on_phone(room, room.pair(2), "standings")
+    club.end_play()
+    standings = on_phone(club, club.pair(2), "standings")
     expect not scrolls_sideways(standings)
     percentages = standings.bounding_boxes(css(".with-bar strong"))
     expect percentages.size == 10 and percentages.all(box => box.x + box.width <= 360.0)
@@ -103,14 +89,14 @@ test "every screen that shows names has room for the longest" {
   set_time_limit(3m)
   name: Text = each("W".repeat(100), "{address} {address} {address}")
   play(() => {
-    room = signed_up_as(List.filled(9, name))
-    (club, member) = (room.club, room.pair(1))
+    var club = signed_up_as(List.filled(9, name))
+    member = club.pair(1)
     rename(club.director, name)
     rename(joined("free"), name)
-    sign_up(club.director, club.id, name)
+    club.sign_up(copy club.director, name)
     desk = club.director.open_tab("/people")
     expect_all_to_fit(desk, name)
-    expect_all_to_fit(member.open_tab("/games/{club.id}"), name)
+    expect_all_to_fit(club.open(member), name)
     desk.visit("/games/{club.id}")
     desk.type("Player", name)
     expect_all_to_fit(desk, name)
@@ -122,13 +108,11 @@ test "every screen that shows names has room for the longest" {
     expect_all_to_fit(desk, name)
 
     // That leaves nine pairs, so one sits out.
-    club.director.send(
-      Server.pairs.remove(club.id, member.send(Server.games.overview(club.id)).pairs[9].id)
-    )
-    start(room)
-    room.agree(1, 1, 420)
-    club.rule(room.pair(2), 1, :award(:sixty_forty))
-    club.enter(room.pair(4), 1, -7600)
+    club.withdraw_last()
+    club.start(five_rounds)
+    club.agree(pair: 1, board: 1, :points(420))
+    club.rule(pair: 2, board: 1, :award(:sixty_forty))
+    club.enter(pair: 4, board: 1, :points(-7600))
     rename(club.director, "Z{name[1..]}")
     tab = member.open_tab("/")
     for screen in ["play", "seating", "scorecards/1", "boards/1"] {
@@ -141,7 +125,7 @@ test "every screen that shows names has room for the longest" {
     desk.click("Correct table 1")
     expect_all_to_fit(desk, name)
 
-    end(room)
+    club.end_play()
     for path in ["/", "/games/{club.id}/standings", "/games/{club.id}/boards/1"] {
       tab.visit(path)
       expect_all_to_fit(tab, name)
@@ -166,14 +150,14 @@ test "a word that fits isn't split, whatever is in the other rows and columns" {
     ("Featherstonehaugh", "W".repeat(100), 1100),
   )
   play(() => {
-    room = signed_up_as(short_except([(1, word), (6, other)]))
-    start(room)
-    room.play_first_board()
-    end(room)
-    tab = room.open(room.pair(6), "seating")
+    club = signed_up_as(short_except([(1, word), (6, other)]))
+    club.start(five_rounds)
+    club.play_first_board()
+    club.end_play()
+    tab = club.open(club.pair(6), "seating")
     tab.resize(width, 740)
     for screen in ["seating", "standings", "boards/1", "scorecards/6"] {
-      tab.visit("/games/{room.club.id}/{screen}")
+      tab.visit("/games/{club.id}/{screen}")
       expect not scrolls_sideways(tab)
 
       // A phone's traveller and scorecard have no names in their rows.
