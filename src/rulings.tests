@@ -2,13 +2,10 @@ import calls { Edit }
 import tasks
 import test_tabs { css }
 import server/scenarios { wait }
-import ./evening { Evening, in_play }
-import ./helpers/accounts { id_of, invited }
+import ./helpers/accounts { invited }
+import ./helpers/evening { in_play }
 import ./helpers/screens { table_rows }
 import ./main { play }
-import ./people
-import ./stages
-import ./table_result { ShownRuling }
 import ./travellers
 
 with scenarios
@@ -16,9 +13,9 @@ with scenarios
 test "the director corrects a confirmed result, and the pair can see why" with test_tabs {
   play(() => {
     club = in_play()
-    club.agree(1, club.bo, club.cy, 450)
-    club.agree(1, club.ann, club.di, 420)
-    desk = club.director.open_tab("/games/{club.id}/boards/1")
+    club.agree(pair: 2, board: 1, :points(450))
+    club.agree(pair: 1, board: 1, :points(420))
+    desk = club.open(club.director, "boards/1")
     desk.click("Correct table 2")
     desk.click("East–West won")
     desk.type("Reason (optional)", "Wrong way round")
@@ -28,13 +25,13 @@ test "the director corrects a confirmed result, and the pair can see why" with t
       "2|2 Bo & Bea|3 Cy & Cas|– By director|−450|0|2|Correct",
     ]
 
-    bo = club.bo.open_tab("/games/{club.id}/boards/1")
+    bo = club.open(club.pair(2), "boards/1")
     expect bo.texts(css(".rulings p")) == ["Table 2: N–S +450 → N–S −450. Wrong way round"]
     expect not bo.is_visible("Correct table 2")
     desk.click("Correct table 1")
     desk.click("Not played")
     desk.click("Save result")
-    expect club.entry(club.ann, 1).status == :not_played
+    expect club.entry(pair: 1, board: 1).status == :not_played
   })
 }
 
@@ -42,8 +39,8 @@ test "the dialog has one choice, which starts at what's saved, and only that is 
     with test_tabs {
   play(() => {
     club = in_play()
-    club.rule(club.ann, 1, none)
-    desk = club.director.open_tab("/games/{club.id}/boards/1")
+    club.rule(pair: 1, board: 1, none)
+    desk = club.open(club.director, "boards/1")
     chosen = css("dialog .segmented [aria-pressed=true]")
     desk.click("Enter table 2")
     expect desk.texts(css("dialog .segmented button")) == ["Score", "Award", "Not played"]
@@ -58,23 +55,21 @@ test "the dialog has one choice, which starts at what's saved, and only that is 
     desk.click("Passed out")
     expect desk.texts(chosen) == ["Score"]
     desk.click("Save result")
-    expect club.entry(club.ann, 1).score == :points(0)
+    expect club.entry(pair: 1, board: 1).score == :points(0)
   })
 }
 
 test "each record says who changed what and when, in order, even past the ninth" {
   play(() => {
     (club, (kim, _)) = (in_play(), invited("kim", :director))
-    club.enter(club.ann, 1, 420)
-    club.rule(club.ann, 1, none)
+    club.enter(pair: 1, board: 1, :points(420))
+    club.rule(pair: 1, board: 1, none)
     wait(1h)
-    kim.send(
-      Server.rulings.set_result(club.id, Seen.of(club.entry(club.ann, 1)), :points(0), "Late play")
-    )
-    for tens in 1..=9 { club.rule(club.ann, 1, :points(10 * tens)) }
-    club.rule(club.bo, 1, :points(-50))
+    kim.send(club.ruling(pair: 1, board: 1, :points(0), "Late play"))
+    for tens in 1..=9 { club.rule(pair: 1, board: 1, :points(10 * tens)) }
+    club.rule(pair: 2, board: 1, :points(-50))
 
-    records = records_at(club, 1)
+    records = club.records_at(table: 1)
     expect records[..3].map(it => (copy it.director, it.old_score, it.new_score, copy it.reason))
       == [
         ("Admin", some(:points(420)), none, ""),
@@ -84,33 +79,23 @@ test "each record says who changed what and when, in order, even past the ninth"
     expect 1h <= records[1].at - records[0].at < 61m
     expect records.size == 11 and records[10].new_score == :points(90)
     for at in 1..records.size { expect records[at].old_score == records[at - 1].new_score }
-    expect records_at(club, 2).map(it => (it.old_score, it.new_score))
+    expect club.records_at(table: 2).map(it => (it.old_score, it.new_score))
       == [(none, some(:points(-50)))]
   })
-}
-
-// The records of board 1 at this table, as the director is shown them.
-pub fn records_at(club: Evening, table: Int) -> List<ShownRuling> {
-  lines = club.director.send(Server.travellers.of_board(club.id, 1)).lines else []
-  sources = lines.filter_map(line => line.source)
-  sources.filter(source => source.entry.table == table).flat_map(source => source.rulings)
 }
 
 test "if two directors correct a result at once, only the one that's kept is recorded" {
   play(() => {
     (club, (kim, _)) = (in_play(), invited("kim", :director))
-    club.agree(1, club.ann, club.di, 420)
-    (directors, seen) = ([copy club.director, kim], club.entry(club.ann, 1))
-    scores = [Score.points(450), Score.points(-50)]
+    club.agree(pair: 1, board: 1, :points(420))
+    (directors, scores) = ([copy club.director, kim], [Score.points(450), Score.points(-50)])
+    sent = scores.map(score => club.ruling(pair: 1, board: 1, score))
     simulate(only: [], () => {
-      replies = tasks.map_index(2, i => {
-        directors[i].post_call(Server.rulings.set_result(club.id, Seen.of(seen), scores[i], ""))
-      })
-
+      replies = tasks.map_index(2, i => directors[i].post_call(sent[i]))
       expect replies.count(reply => reply.contains("has just changed")) == 1
       kept = if replies[0].status() == 200 { 0 } else { 1 }
-      expect club.entry(club.ann, 1).score == scores[kept]
-      expect records_at(club, 1) is [only]
+      expect club.entry(pair: 1, board: 1).score == scores[kept]
+      expect club.records_at(table: 1) is [only]
         and only.director == ["Admin", "kim"][kept]
         and only.old_score == :points(420)
         and only.new_score == scores[kept]
@@ -121,10 +106,10 @@ test "if two directors correct a result at once, only the one that's kept is rec
 test "only a director corrects a result, and only one that they've seen" {
   play(() => {
     club = in_play()
-    blank = club.entry(club.ann, 1)
-    ruling = Server.rulings.set_result(club.id, Seen.of(blank), :points(50), "")
-    expect club.ann.send(ruling) fails e and e.kind is :forbidden
-    club.agree(1, club.ann, club.di, 420)
+    blank = club.entry(pair: 1, board: 1)
+    ruling = club.ruling(pair: 1, board: 1, :points(50))
+    expect club.pair(1).send(ruling) fails e and e.kind is :forbidden
+    club.agree(pair: 1, board: 1, :points(420))
     expect club.director.send(ruling) fails e and e.message.contains("has just changed")
     expect club.director.send(
       Server.rulings.set_result(club.id, Seen.of(Entry { ..blank, table: 3 }), none, "")
@@ -135,9 +120,10 @@ test "only a director corrects a result, and only one that they've seen" {
 test "a pair can't enter or look at a board that's marked as not played" {
   play(() => {
     club = in_play()
-    club.rule(club.ann, 1, none)
-    expect club.enter(club.ann, 1, 420) fails e and e.message.contains("already settled")
-    expect club.ann.send(Server.travellers.of_board(club.id, 1)).lines is none
+    club.rule(pair: 1, board: 1, none)
+    expect club.enter(pair: 1, board: 1, :points(420)) fails e
+      and e.message.contains("already settled")
+    expect club.pair(1).send(Server.travellers.of_board(club.id, 1)).lines is none
   })
 }
 
@@ -146,8 +132,8 @@ test "a change to a board that's marked as not played is recorded as starting fr
   play(() => {
     club = in_play()
     changes: List<Score?> = [none, none, :points(90), none]
-    for new_score in changes { club.rule(club.ann, 1, new_score) }
-    expect club.director.open_tab("/games/{club.id}/boards/1").texts(css(".rulings p")) == [
+    for new_score in changes { club.rule(pair: 1, board: 1, new_score) }
+    expect club.records(club.director, board: 1) == [
       "Table 1: no result → not played",
       "Table 1: not played → not played",
       "Table 1: not played → N–S +90",
@@ -159,21 +145,19 @@ test "a change to a board that's marked as not played is recorded as starting fr
 test "a director who is playing waits for their own result to be confirmed" {
   play(() => {
     club = in_play()
-    club.director.send(Server.people.set_role(id_of(club.director, "Ann"), :director))
-    club.agree(1, club.bo, club.cy, 450)
-    club.enter(club.ann, 1, 420)
-    for player in [copy club.ann, copy club.bo] {
-      ruling = Server.rulings.set_result(club.id, Seen.of(club.entry(player, 1)), :points(420), "")
-      expect club.ann.send(ruling) fails e and e.message.contains("You're playing")
+    club.set_role(pair: 1, :director)
+    club.agree(pair: 2, board: 1, :points(450))
+    club.enter(pair: 1, board: 1, :points(420))
+    for pair in [1, 2] {
+      ruling = club.ruling(pair, board: 1, :points(420))
+      expect club.pair(1).send(ruling) fails e and e.message.contains("You're playing")
     }
 
-    expect club.ann.send(Server.travellers.of_board(club.id, 1)).lines is none
+    expect club.pair(1).send(Server.travellers.of_board(club.id, 1)).lines is none
 
-    club.confirm(club.di, 1)
-    club.ann.send(
-      Server.rulings.set_result(club.id, Seen.of(club.entry(club.bo, 1)), :points(480), "")
-    )
-    expect club.entry(club.bo, 1).score == :points(480)
+    club.confirm(pair: 4, board: 1)
+    club.pair(1).send(club.ruling(pair: 2, board: 1, :points(480)))
+    expect club.entry(pair: 2, board: 1).score == :points(480)
   })
 }
 
@@ -181,18 +165,16 @@ test "the record of a settled dispute doesn't show the club the entry that never
     with test_tabs {
   play(() => {
     club = in_play()
-    club.enter(club.ann, 1, 7600)
-    club.dispute(club.di, 1)
-    club.rule(club.ann, 1, :points(420))
-    club.rule(club.ann, 1, :points(450))
-    club.director.send(Server.stages.end_play(club.id))
+    club.enter(pair: 1, board: 1, :points(7600))
+    club.dispute(pair: 4, board: 1)
+    club.rule(pair: 1, board: 1, :points(420))
+    club.rule(pair: 1, board: 1, :points(450))
+    club.end_play()
 
-    (address, later) = ("/games/{club.id}/boards/1", "Table 1: N–S +420 → N–S +450")
-    expect club.bo.open_tab(address).texts(css(".rulings p"))
-      == ["Table 1: an earlier entry → N–S +420", later]
-    for insider in [copy club.ann, copy club.di, copy club.director] {
-      expect insider.open_tab(address).texts(css(".rulings p"))
-        == ["Table 1: N–S +7600 → N–S +420", later]
+    later = "Table 1: N–S +420 → N–S +450"
+    expect club.records(club.pair(2), board: 1) == ["Table 1: an earlier entry → N–S +420", later]
+    for insider in [club.pair(1), club.pair(4), copy club.director] {
+      expect club.records(insider, board: 1) == ["Table 1: N–S +7600 → N–S +420", later]
     }
   })
 }
@@ -201,16 +183,14 @@ test "a director can't put a correction down to someone else by borrowing their 
     with test_tabs {
   play(() => {
     club = in_play()
-    club.director.send(Server.people.set_role(id_of(club.director, "Ann"), :director))
-    club.agree(1, club.ann, club.di, 420)
-    _ = club.ann.send(Server.account.rename(Edit.of("Ann", "Admin")))
-    club.ann.send(
-      Server.rulings.set_result(club.id, Seen.of(club.entry(club.ann, 1)), :points(-420), "")
-    )
-    _ = club.ann.send(Server.account.rename(Edit.of("Admin", "Ann")))
-    club.rule(club.ann, 1, :points(420))
+    club.set_role(pair: 1, :director)
+    club.agree(pair: 1, board: 1, :points(420))
+    _ = club.pair(1).send(Server.account.rename(Edit.of("Ann", "Admin")))
+    club.pair(1).send(club.ruling(pair: 1, board: 1, :points(-420)))
+    _ = club.pair(1).send(Server.account.rename(Edit.of("Admin", "Ann")))
+    club.rule(pair: 1, board: 1, :points(420))
 
-    expect club.di.open_tab("/games/{club.id}/boards/1").texts(css(".rulings small"))
+    expect club.open(club.pair(4), "boards/1").texts(css(".rulings small"))
       == ["Ann (then called Admin), Mar 1, 2027, 9:00 AM", "Admin, Mar 1, 2027, 9:00 AM"]
   })
 }
@@ -219,14 +199,14 @@ test "a result that a director began for two pairs isn't saved for the two who t
     with test_tabs {
   play(() => {
     (club, (kim, _)) = (in_play(), invited("kim", :director))
-    desk = kim.open_tab("/games/{club.id}/boards/1")
+    desk = club.open(kim, "boards/1")
     desk.click("Enter table 1")
     desk.click("Passed out")
     club.reseat(0, none)
     wait(20s)
     expect desk.is_visible("Di & Dot (N–S) against Ann & Al")
     desk.click("Save result")
-    expect club.entry(club.bo, 1).status is none
+    expect club.entry(pair: 2, board: 1).status is none
     expect desk.is_visible("This result has just changed. Please look at it again.")
   })
 }
