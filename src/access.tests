@@ -3,21 +3,21 @@ import server/access_test { Customer }
 import server/request_search
 import server/scenarios { Reply, TestClient, anonymous, checkpoint }
 import server/two_worlds
-import ../share/movement { Plan }
 import ../share/score { Points }
 import ./account
-import ./evening { Evening, in_play, signed_up, small_howell }
-import ./games { monday_pairs }
+import ./games
 import ./helpers/accounts { id_of, invited, joined, mailed_code, signed_in }
+import ./helpers/evening {
+  Evening, in_play, monday_pairs, new_game, signed_up, small_howell, three_tables,
+}
 import ./helpers/scores { contract, four_spades }
 import ./main { play }
-import ./pairs { sign_up }
+import ./pairs
 import ./people
 import ./reset
 import ./results
 import ./roles { Role }
 import ./rulings
-import ./stages
 import ./travellers
 
 // This fails if a user can see or change what's another's, or use what's only for staff. It finds
@@ -42,7 +42,7 @@ test "only directors can tell what a member's email address is" with scenarios {
   set_time_limit(5m)
   two_worlds.run(play, worlds => {
     club = signed_up()
-    (admin, bo) = (club.director, club.bo)
+    (admin, bo) = (club.director, club.pair(2))
     _ = worlds.secretly_either(
       owner: admin,
       outsiders: [copy bo, anonymous()],
@@ -50,17 +50,17 @@ test "only directors can tell what a member's email address is" with scenarios {
       () => admin.post_call(Server.people.invite("Eve", "eva@example.com", :member)),
     )
 
-    last_pair = admin.send(Server.games.overview(club.id)).pairs[3]
+    last_pair = club.overview().pairs[3]
     admin.send(Server.pairs.move(club.id, last_pair.id, none))
-    admin.send(club.starting(small_howell))
-    club.enter(club.cy, 1, 420)
-    club.dispute(bo, 1)
-    club.confirm(bo, 1)
-    ruling = Server.rulings.set_result(club.id, Seen.of(club.entry(bo, 1)), :points(50), "")
+    club.start(small_howell)
+    club.enter(pair: 3, board: 1, :points(420))
+    club.dispute(pair: 2, board: 1)
+    club.confirm(pair: 2, board: 1)
+    ruling = club.ruling(pair: 2, board: 1, :points(50))
     expect bo.send(ruling) fails e and e.kind is :forbidden
     expect anonymous().send(ruling) fails e and e.kind is :signed_out
     admin.send(ruling)
-    expect bo.send(club.clearing(bo, 1)) fails e and e.kind is :forbidden
+    expect bo.send(club.clearing(pair: 2, board: 1)) fails e and e.kind is :forbidden
     use_and_withdraw_invitations(club, [copy bo, anonymous()])
   })
 }
@@ -79,19 +79,19 @@ test "nothing tells a result to a pair whose own isn't confirmed, a playing dire
     play,
     worlds => {
       (club, onlooker) = (in_play(), joined("Kim"))
-      club.director.send(Server.people.set_role(id_of(club.director, "Ann"), role))
-      club.enter(club.ann, 1, 420)
-      club.agree(2, club.ann, club.di, 90)
+      club.set_role(pair: 1, role)
+      club.enter(pair: 1, board: 1, :points(420))
+      club.agree(pair: 1, board: 2, :points(90))
       _ = worlds.secretly_either(
         owner: club.director,
-        outsiders: [copy club.ann, copy onlooker],
-        () => set_first_board(club, club.bo, one),
-        () => set_first_board(club, club.bo, other),
+        outsiders: [club.pair(1), copy onlooker],
+        () => set_first_board(club, pair: 2, one),
+        () => set_first_board(club, pair: 2, other),
       )
 
       // A right guess mustn't get a different refusal from a wrong one.
-      guess = Seen.of(Entry { ..club.entry(club.bo, 1), score: one })
-      for outsider in [copy club.ann, copy onlooker] {
+      guess = Seen.of(Entry { ..club.entry(pair: 2, board: 1), score: one })
+      for outsider in [club.pair(1), copy onlooker] {
         _ = outsider.post_call(Server.results.enter(club.id, guess, :points(0)))
         _ = outsider.post_call(Server.results.confirm(club.id, guess))
         _ = outsider.post_call(Server.results.dispute(club.id, guess))
@@ -100,14 +100,13 @@ test "nothing tells a result to a pair whose own isn't confirmed, a playing dire
       }
 
       // Nor may a call that works, such as correcting a board that she can see.
-      ruling =
-        Server.rulings.set_result(club.id, Seen.of(club.entry(club.ann, 2)), :points(120), "")
-      expect club.ann.post_call(ruling).status() == if role is :director { 200 } else { 403 }
-      expect club.ann.post_call(club.clearing(club.ann, 2)).status()
+      ruling = club.ruling(pair: 1, board: 2, :points(120))
+      expect club.pair(1).post_call(ruling).status() == if role is :director { 200 } else { 403 }
+      expect club.pair(1).post_call(club.clearing(pair: 1, board: 2)).status()
         == if role is :director { 200 } else { 403 }
-      club.enter(club.bo, 5, 100)
-      club.dispute(club.ann, 5)
-      use_and_withdraw_invitations(club, [copy club.ann, onlooker])
+      club.enter(pair: 2, board: 5, :points(100))
+      club.dispute(pair: 1, board: 5)
+      use_and_withdraw_invitations(club, [club.pair(1), onlooker])
     },
     except: ["POST /_calls/stages/end_play"],
   )
@@ -121,25 +120,25 @@ test "once a pair's result is cleared, nothing tells them another table's, even 
     play,
     worlds => {
       club = in_play()
-      club.director.send(Server.people.set_role(id_of(club.director, "Ann"), role))
-      for board in [1, 2] { club.agree(board, club.ann, club.di, 420) }
-      club.director.send(club.clearing(club.ann, 1))
+      club.set_role(pair: 1, role)
+      for board in [1, 2] { club.agree(pair: 1, board, :points(420)) }
+      club.clear(pair: 1, board: 1)
       _ = worlds.secretly_either(
         owner: club.director,
-        outsiders: [copy club.ann],
-        () => set_first_board(club, club.bo, :points(450)),
-        () => set_first_board(club, club.bo, :points(-50)),
+        outsiders: [club.pair(1)],
+        () => set_first_board(club, pair: 2, :points(450)),
+        () => set_first_board(club, pair: 2, :points(-50)),
       )
 
       // Her own writes have to work too.
-      club.enter(club.ann, 1, 420)
-      club.enter(club.bo, 5, 100)
-      club.dispute(club.ann, 5)
-      club.confirm(club.ann, 5)
-      setting = Server.rulings.set_result(club.id, Seen.of(club.entry(club.ann, 2)), :points(0), "")
-      _ = club.ann.post_call(setting)
-      _ = club.ann.post_call(club.clearing(club.ann, 2))
-      use_and_withdraw_invitations(club, [copy club.ann])
+      club.enter(pair: 1, board: 1, :points(420))
+      club.enter(pair: 2, board: 5, :points(100))
+      club.dispute(pair: 1, board: 5)
+      club.confirm(pair: 1, board: 5)
+      setting = club.ruling(pair: 1, board: 2, :points(0))
+      _ = club.pair(1).post_call(setting)
+      _ = club.pair(1).post_call(club.clearing(pair: 1, board: 2))
+      use_and_withdraw_invitations(club, [club.pair(1)])
     },
     except: ["POST /_calls/stages/end_play"],
   )
@@ -151,32 +150,32 @@ test "nothing tells other tables an entry that never counted, even after play" w
     (club, onlooker) = (in_play(), joined("Kim"))
 
     _ = worlds.secretly_either(
-      owner: club.ann,
-      outsiders: [copy club.bo, copy onlooker],
+      owner: club.pair(1),
+      outsiders: [club.pair(2), copy onlooker],
       () => enter_four_boards(club, 420),
       () => enter_four_boards(club, -50),
     )
 
     // The entry on board 1 is left unconfirmed, and the others meet each way of being settled.
-    club.rule(club.ann, 2, :points(90))
-    club.dispute(club.cy, 3)
-    club.rule(club.ann, 3, :points(90))
-    club.rule(club.ann, 4, none)
+    club.rule(pair: 1, board: 2, :points(90))
+    club.dispute(pair: 3, board: 3)
+    club.rule(pair: 1, board: 3, :points(90))
+    club.rule(pair: 1, board: 4, none)
 
     // Bo's own writes have to work too.
-    club.enter(club.cy, 1, 110)
-    club.dispute(club.bo, 1)
-    club.confirm(club.bo, 1)
-    club.enter(club.bo, 2, 110)
-    club.director.send(Server.stages.end_play(club.id))
-    use_and_withdraw_invitations(club, [copy club.bo, onlooker])
+    club.enter(pair: 3, board: 1, :points(110))
+    club.dispute(pair: 2, board: 1)
+    club.confirm(pair: 2, board: 1)
+    club.enter(pair: 2, board: 2, :points(110))
+    club.end_play()
+    use_and_withdraw_invitations(club, [club.pair(2), onlooker])
   })
 }
 
 // Bo is at the other table for each of these.
 fn enter_four_boards(club: Evening, points: Points) -> Reply {
-  for board in 1..=3 { club.enter(club.ann, board, points) }
-  club.ann.post_call(club.entering(club.ann, 4, points))
+  for board in 1..=3 { club.enter(pair: 1, board, :points(points)) }
+  club.pair(1).post_call(club.entering(pair: 1, board: 4, :points(points)))
 }
 
 test "nothing tells a pair which of the others did better on a board" with scenarios {
@@ -185,29 +184,24 @@ test "nothing tells a pair which of the others did better on a board" with scena
   // The second ties with four spades.
   other = each(Score.points(-50), Score.points(420), Score.award(:sixty_forty))
   two_worlds.run(play, worlds => {
-    club = signed_up()
-    for name in ["Ed", "Flo"] {
-      club.director.send(Server.pairs.add(club.id, :guest(name), :guest("Gil")))
-    }
-
-    club.director.send(club.starting(Plan { movement: :mitchell, rounds: 3, boards_per_round: 1 }))
-    club.enter(club.di, 1, 170)
+    club = three_tables()
+    club.enter(pair: 4, board: 1, :points(170))
     _ = worlds.secretly_either(
       owner: club.director,
-      outsiders: [copy club.ann],
+      outsiders: [club.pair(1)],
       () => {
-        _ = set_first_board(club, club.bo, four_spades)
-        set_first_board(club, club.cy, other)
+        _ = set_first_board(club, pair: 2, four_spades)
+        set_first_board(club, pair: 3, other)
       },
       () => {
-        _ = set_first_board(club, club.bo, other)
-        set_first_board(club, club.cy, four_spades)
+        _ = set_first_board(club, pair: 2, other)
+        set_first_board(club, pair: 3, four_spades)
       },
     )
-    club.dispute(club.ann, 1)
-    club.confirm(club.ann, 1)
-    expect club.ann.send(Server.travellers.of_board(club.id, 1)).lines?.size == 3
-    use_and_withdraw_invitations(club, [copy club.ann])
+    club.dispute(pair: 1, board: 1)
+    club.confirm(pair: 1, board: 1)
+    expect club.pair(1).send(Server.travellers.of_board(club.id, 1)).lines?.size == 3
+    use_and_withdraw_invitations(club, [club.pair(1)])
   })
 }
 
@@ -219,29 +213,23 @@ test "no mark on a pair's own entry tells them who declared at other tables, eve
   two_worlds.run(
     play,
     worlds => {
-      club = signed_up()
-      for name in ["Ed", "Flo"] {
-        club.director.send(Server.pairs.add(club.id, :guest(name), :guest("Gil")))
-      }
-
-      plan = Plan { movement: :mitchell, rounds: 3, boards_per_round: 1 }
-      club.director.send(club.starting(plan))
-      club.director.send(Server.people.set_role(id_of(club.director, "Ann"), role))
-      club.ann.send(Server.results.enter(club.id, Seen.of(club.entry(club.ann, 1)), spades_by_east))
-      _ = set_first_board(club, club.bo, four_spades)
+      club = three_tables()
+      club.set_role(pair: 1, role)
+      club.enter(pair: 1, board: 1, spades_by_east)
+      _ = set_first_board(club, pair: 2, four_spades)
 
       // Her entry is doubtful in the first world alone.
       _ = worlds.secretly_either(
         owner: club.director,
-        outsiders: [copy club.ann],
-        () => set_first_board(club, club.cy, four_spades),
-        () => set_first_board(club, club.cy, spades_by_east),
+        outsiders: [club.pair(1)],
+        () => set_first_board(club, pair: 3, four_spades),
+        () => set_first_board(club, pair: 3, spades_by_east),
       )
 
-      club.rule(club.ann, 2, four_spades)
-      expect club.ann.post_call(club.clearing(club.ann, 2)).status()
+      club.rule(pair: 1, board: 2, four_spades)
+      expect club.pair(1).post_call(club.clearing(pair: 1, board: 2)).status()
         == if role is :director { 200 } else { 403 }
-      use_and_withdraw_invitations(club, [copy club.ann])
+      use_and_withdraw_invitations(club, [club.pair(1)])
     },
     except: ["POST /_calls/stages/end_play"],
   )
@@ -291,9 +279,8 @@ fn use_and_withdraw_invitations(club: Evening, outsiders: [TestClient]) {
   }
 }
 
-fn set_first_board(club: Evening, player: TestClient, new_score: Score) -> Reply {
-  seen = Seen.of(club.entry(player, 1))
-  club.director.post_call(Server.rulings.set_result(club.id, seen, new_score, ""))
+fn set_first_board(club: Evening, pair: Int, new_score: Score) -> Reply {
+  club.director.post_call(club.ruling(pair, board: 1, new_score))
 }
 
 // List what a lower role may use after `except`, so that a route that's added later is refused too.
@@ -311,13 +298,13 @@ fn set_up_users(name: Str) -> Customer {
     (invited("clerk-{name}"), invited("left-{name}", :director))
   admin.send(Server.people.set_role(clerk_id, :director))
   rival = joined("rival-{name}")
-  game_id = admin.send(Server.games.create(monday_pairs()))
-  sign_up(user, game_id, "{name}'s guest")
-  user.send(Server.pairs.remove(game_id, user.send(Server.games.overview(game_id)).pairs[0].id))
-  sign_up(user, game_id, "{name}'s guest")
-  admin.send(Server.pairs.add(game_id, :guest("Ed"), :guest("Eve")))
-  listed = admin.send(Server.games.overview(game_id)).pairs
-  admin.send(Server.pairs.move(game_id, listed[1].id, listed[0].id))
+  var club = new_game(admin)
+  club.sign_up(user, "{name}'s guest")
+  user.send(Server.pairs.remove(club.id, user.send(Server.games.overview(club.id)).pairs[0].id))
+  club.sign_up(user, "{name}'s guest")
+  club.add_guests()
+  listed = club.overview().pairs
+  admin.send(Server.pairs.move(club.id, listed[1].id, listed[0].id))
 
   // Starting play and changing a result each work only once. The test has the members try them
   // first, but only if they come last here.
@@ -338,27 +325,21 @@ fn set_up_users(name: Str) -> Customer {
 
 // The two members meet in the first round, and use each of a pair's mutations.
 fn start_a_game(name: Str, director: TestClient, user: TestClient, rival: TestClient) {
-  id = director.send(Server.games.create(monday_pairs()))
-  sign_up(user, id, "Al")
-  for _ in 0..2 {
-    director.send(Server.pairs.add(id, :guest("Ed"), :guest("Eve")))
-  }
+  var club = new_game(director)
+  club.sign_up(user, "Al")
+  club.add_guests(2)
+  club.sign_up(rival, "Dot")
+  club.start(small_howell)
 
-  sign_up(rival, id, "Dot")
-
-  club = Evening { id, director, ann: user, bo: anonymous(), cy: anonymous(), di: rival }
-  director.send(club.starting(small_howell))
-  club.enter(rival, 1, 420)
-  club.dispute(user, 1)
-  club.confirm(user, 1)
-  user.send(Server.results.enter(id, Seen.of(club.entry(user, 2)), four_spades))
-  club.enter(user, 2, 50)
-  _ = user.send(Server.travellers.of_board(id, 1))
-  club.rule(rival, 3, none)
-  club.rule(rival, 4, four_spades)
-  club.rule(rival, 4, :award(:sixty_forty))
-  director.send(
-    Server.rulings.set_result(id, Seen.of(club.entry(user, 1)), :points(450), "{name} revoked")
-  )
-  director.send(club.clearing(rival, 3))
+  club.enter(pair: 4, board: 1, :points(420))
+  club.dispute(pair: 1, board: 1)
+  club.confirm(pair: 1, board: 1)
+  club.enter(pair: 1, board: 2, four_spades)
+  club.enter(pair: 1, board: 2, :points(50))
+  _ = user.send(Server.travellers.of_board(club.id, 1))
+  club.rule(pair: 4, board: 3, none)
+  club.rule(pair: 4, board: 4, four_spades)
+  club.rule(pair: 4, board: 4, :award(:sixty_forty))
+  director.send(club.ruling(pair: 1, board: 1, :points(450), "{name} revoked"))
+  club.clear(pair: 4, board: 3)
 }

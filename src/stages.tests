@@ -1,9 +1,9 @@
 import test_tabs { BrowserTab, css }
 import server/scenarios { wait }
 import ../share/movement { Movement }
-import ./evening { in_play, signed_up, small_howell }
 import ./games
 import ./helpers/accounts { id_of, invited, joined }
+import ./helpers/evening { in_play, signed_up, small_howell }
 import ./main { play }
 import ./pairs { Entrant }
 import ./people
@@ -15,15 +15,14 @@ test "only a director starts play, with a plan that suits the pairs that they sa
   play(() => {
     club = signed_up()
     for_four = club.starting(small_howell)
-    expect club.ann.send(for_four) fails e and e.kind is :forbidden
-    expect club.director.send(club.starting(Plan { ..small_howell, movement: :mitchell })) fails e
+    expect club.pair(1).send(for_four) fails e and e.kind is :forbidden
+    expect club.start(Plan { ..small_howell, movement: :mitchell }) fails e
       and e.message == "A Mitchell doesn't suit 4 pairs."
-    club.director.send(Server.pairs.add(club.id, :guest("Ed"), :guest("Eve")))
+    club.add_guests()
     expect club.director.send(for_four) fails e
       and e.message.contains("The pairs have just changed.")
-    club.director.send(club.starting(small_howell))
-    expect club.director.send(club.starting(small_howell)) fails e
-      and e.message == "Play has already started."
+    club.start(small_howell)
+    expect club.start(small_howell) fails e and e.message == "Play has already started."
   })
 }
 
@@ -31,25 +30,25 @@ test "a game in play keeps its pairs and can't be deleted, unless it goes back t
   play(() => {
     club = in_play()
     leaving =
-      Server.pairs.remove(club.id, club.ann.send(Server.games.overview(club.id)).pairs[0].id)
-    expect club.ann.send(leaving) fails e
+      Server.pairs.remove(club.id, club.pair(1).send(Server.games.overview(club.id)).pairs[0].id)
+    expect club.pair(1).send(leaving) fails e
       and e.message == "Play has started, so the pairs can't change."
     expect club.director.send(Server.games.delete(club.id)) fails e
       and e.message == "A game can't be deleted once play has started."
-    expect club.ann.send(Server.stages.return_to_sign_up(club.id)) fails e and e.kind is :forbidden
+    expect club.pair(1).send(Server.stages.return_to_sign_up(club.id)) fails e
+      and e.kind is :forbidden
 
     club.director.send(Server.stages.return_to_sign_up(club.id))
-    club.ann.send(leaving)
+    club.pair(1).send(leaving)
     club.director.send(Server.games.delete(club.id))
-    expect club.ann.send(Server.games.overview(club.id)) fails e and e.kind is :not_found
+    expect club.pair(1).send(Server.games.overview(club.id)) fails e and e.kind is :not_found
   })
 }
 
 test "the director seats five pairs, and everyone sees who sits where" with test_tabs {
   play(() => {
-    club = signed_up()
-    club.director.send(Server.pairs.add(club.id, :guest("Ed"), :guest("Eve")))
-    desk = club.director.open_tab("/games/{club.id}")
+    club = signed_up(guests: 1)
+    desk = club.open(club.director)
     desk.click("Start play")
     desk.click("Mitchell")
     desk.type("Boards in each round", "3")
@@ -61,10 +60,10 @@ test "the director seats five pairs, and everyone sees who sits where" with test
     desk.click("Seat the pairs")
     expect desk.address() == "/games/{club.id}/seating"
 
-    tab = club.ann.open_tab("/games/{club.id}/seating")
+    tab = club.open(club.pair(1), "seating")
     tab.click("Round 2")
     expect tab.texts(css("tbody td"))
-      == ["2", "2 Bo & Bea", "4 Di & Dot", "7–9", "3", "3 Cy & Cas", "5 Ed & Eve", "1–3"]
+      == ["2", "2 Bo & Bea", "4 Di & Dot", "7–9", "3", "3 Cy & Cas", "5 Ed & Pat", "1–3"]
     expect tab.is_visible("Ann & Al sit out.") and not tab.is_visible("More")
   })
 }
@@ -72,7 +71,7 @@ test "the director seats five pairs, and everyone sees who sits where" with test
 test "the director renames a game, and deletes it" with test_tabs {
   play(() => {
     club = signed_up()
-    desk = club.director.open_tab("/games/{club.id}")
+    desk = club.open(club.director)
     desk.click("More")
     desk.click("Edit title or date")
     desk.type("Title", "Spring Cup")
@@ -88,10 +87,8 @@ test "the director renames a game, and deletes it" with test_tabs {
 test "five pairs in a short Howell aren't told of a table or boards that they never use"
     with test_tabs {
   play(() => {
-    club = signed_up()
-    club.director.send(Server.pairs.add(club.id, :guest("Ed"), :guest("Eve")))
-    club.director.send(club.starting(small_howell))
-    summary = club.ann.open_tab("/games/{club.id}/seating").texts(css(".plan li"))
+    club = in_play(guests: 1)
+    summary = club.open(club.pair(1), "seating").texts(css(".plan li"))
     expect summary[0].starts_with("2 tables ") and summary[0].contains("boards 1 to 6.")
   })
 }
@@ -100,12 +97,8 @@ test "the summary that a director is shown describes the schedule that's then sa
     with test_tabs {
   (movement, pairs, is_short) = (each(Movement.all), each(5..=8), each(false, true))
   play(() => {
-    club = signed_up()
-    for _ in 4..pairs {
-      club.director.send(Server.pairs.add(club.id, :guest("Ed"), :guest("Eve")))
-    }
-
-    desk = club.director.open_tab("/games/{club.id}")
+    club = signed_up(guests: pairs - 4)
+    desk = club.open(club.director)
     desk.click("Start play")
     desk.click(movement.label)
     if is_short { desk.type("Rounds", "{movement.fewest_rounds(pairs)}") }
@@ -113,7 +106,7 @@ test "the summary that a director is shown describes the schedule that's then sa
     desk.click("Seat the pairs")
     expect desk.texts(css(".plan li")) == summary
 
-    schedule = club.ann.send(Server.games.overview(club.id)).schedule
+    schedule = club.pair(1).send(Server.games.overview(club.id)).schedule
     expect summary[0].starts_with("{Set.of(schedule.map(it => it.table)).size} tables ")
     expect summary[0].contains("boards 1 to {Set.of(schedule.flat_map(it => it.boards)).size}.")
   })
@@ -131,12 +124,11 @@ test "a director whom a member named as partner is told so, and can still start"
     (club, dee) = (signed_up(), joined("Dee"))
     (ann_id, dee_id) = (id_of(club.director, "Ann"), id_of(club.director, "Dee"))
     club.director.send(Server.people.set_role(dee_id, :director))
-    anns_pair = club.ann.send(Server.games.overview(club.id)).pairs[0]
-    club.ann.send(Server.pairs.remove(club.id, anns_pair.id))
-    club.ann.send(Server.pairs.add(club.id, :member(ann_id), :member(dee_id)))
+    anns_pair = club.pair(1).send(Server.games.overview(club.id)).pairs[0]
+    club.pair(1).send(Server.pairs.remove(club.id, anns_pair.id))
+    club.pair(1).send(Server.pairs.add(club.id, :member(ann_id), :member(dee_id)))
 
-    (desk, dees_desk) =
-      (club.director.open_tab("/games/{club.id}"), dee.open_tab("/games/{club.id}"))
+    (desk, dees_desk) = (club.open(club.director), club.open(dee))
     desk.click("Start play")
     expect notices(desk).is_empty()
     dees_desk.click("Start play")
@@ -153,7 +145,7 @@ test "whenever a director starts play, they've been warned just if the boards ar
   (place, is_dialog_open, is_moved) = (each(Place.all), each(false, true), each(false, true))
   play(() => {
     club = signed_up()
-    (overview, desk) = (Server.games.overview(club.id), club.director.open_tab("/games/{club.id}"))
+    (overview, desk) = (Server.games.overview(club.id), club.open(club.director))
     if is_dialog_open { desk.click("Start play") }
 
     // One pair comes and one goes, so their number doesn't give the change away.

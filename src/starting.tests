@@ -2,28 +2,17 @@
 import test_tabs { BrowserTab, css }
 import server/scenarios { becomes_true, wait }
 import ../share/movement { Count, Movement, Plan, accepted_plans, min_pairs }
-import ./evening { Evening, signed_up }
-import ./games
+import ./helpers/evening { Evening, signed_up }
 import ./helpers/screens { scaling_switch }
 import ./main { play }
 import ./pairs
 
 with scenarios, test_tabs
 
-fn add_pair(club: Evening) {
-  club.director.send(Server.pairs.add(club.id, :guest("Ed"), :guest("Eve")))
-}
-
-fn withdraw_last(club: Evening) {
-  last = club.director.send(Server.games.overview(club.id)).pairs.last() else panic("no pairs")
-  club.director.send(Server.pairs.remove(club.id, last.id))
-}
-
 // A game in sign-up, and the director's tab with the dialog open.
 fn choosing_for(count: Int) -> (Evening, BrowserTab) {
-  club = signed_up()
-  for _ in 4..count { add_pair(club) }
-  desk = club.director.open_tab("/games/{club.id}")
+  club = signed_up(guests: count - 4)
+  desk = club.open(club.director)
   desk.click("Start play")
   (club, desk)
 }
@@ -51,7 +40,7 @@ fn expect_dialog_for(desk: BrowserTab, count: Int) {
 
 fn says_it_changed(desk: BrowserTab) -> Bool { desk.has_text(css("dialog"), "had to change") }
 
-fn started_plan(club: Evening) -> Plan? { club.director.send(Server.games.overview(club.id)).plan }
+fn started_plan(club: Evening) -> Plan? { club.overview().plan }
 
 fn expect_press_to_be_stopped(club: Evening, desk: BrowserTab) {
   desk.click("Seat the pairs")
@@ -65,7 +54,7 @@ test "the director's choices stay when a pair signs up or withdraws" {
     (club, desk) = choosing_for(10)
     chosen = Plan { movement: :mitchell, rounds: 4, boards_per_round: 3, is_scaled: true }
     choose(desk, chosen)
-    if count == 11 { add_pair(club) } else { withdraw_last(club) }
+    if count == 11 { club.add_guests() } else { club.withdraw_last() }
     expect_dialog_for(desk, count)
     expect shown_plan(desk) == chosen and not says_it_changed(desk)
     expect_press_to_be_stopped(club, desk)
@@ -79,7 +68,7 @@ test "a Howell becomes a Mitchell for a seventeenth pair, and the dialog says so
     (club, desk) = choosing_for(16)
     desk.click("Howell")
     desk.click(scaling_switch)
-    add_pair(club)
+    club.add_guests()
     expect_dialog_for(desk, 17)
     replacement = Plan { movement: :mitchell, rounds: 9, boards_per_round: 2, is_scaled: true }
     expect shown_plan(desk) == replacement and says_it_changed(desk)
@@ -111,15 +100,15 @@ fn start_after(first_count: Int, chosen: Plan, changes: [Change]) {
     for change in changes {
       match change {
         :withdrawal if count > 2 => {
-          withdraw_last(club)
+          club.withdraw_last()
           count -= 1
         }
         :reordering => {
-          first = club.director.send(Server.games.overview(club.id)).pairs[0]
+          first = club.overview().pairs[0]
           club.director.send(Server.pairs.move(club.id, first.id, none))
         }
         else => {
-          add_pair(club)
+          club.add_guests()
           count += 1
         }
       }
@@ -168,7 +157,7 @@ test "a press from a screen that hasn't heard of a new pair is stopped, and the 
     choose(desk, chosen)
     desk.set_network(:late_request(5s))
     desk.click("Seat the pairs")
-    add_pair(club)
+    club.add_guests()
     wait(10s)
     expect started_plan(club) is none and desk.has_text(css("dialog"), "have just changed")
     expect_dialog_for(desk, 11)
@@ -181,7 +170,7 @@ test "the dialog says what a choice became, until the director makes another" {
   play(() => {
     (club, desk) = choosing_for(12)
     choose(desk, Plan { movement: :howell, rounds: 6, boards_per_round: 3 })
-    add_pair(club)
+    club.add_guests()
     expect_dialog_for(desk, 13)
     expect desk.texts(css("dialog .alert")) == [
       "Your choice had to change to suit the number of pairs. It's now a Howell of 7 rounds of 2 boards.",
