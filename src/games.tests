@@ -1,16 +1,8 @@
 import test_tabs { css, open_tab }
-import time
 import server/scenarios
-import ./evening { small_howell }
 import ./helpers/accounts { join_by_form, joined, signed_in }
+import ./helpers/evening { after_four_boards, monday_pairs, new_game, small_howell }
 import ./main { play }
-import ./pairs
-import ./stages
-import ./standings { after_four_boards }
-
-pub fn monday_pairs() -> Details {
-  Details { title: "Monday Pairs", date: time.Date.parse("2027-03-01") else panic("it's a date") }
-}
 
 test "a director sets up a game, and a member sees it" with scenarios, test_tabs {
   play(() => {
@@ -40,11 +32,11 @@ test "the first screen leads a pair to their table, and later gives their result
     with scenarios, test_tabs {
   play(() => {
     club = after_four_boards()
-    ann = club.ann.open_tab("/")
+    ann = club.pair(1).open_tab("/")
     expect ann.is_visible("In play, with 4 pairs") and not ann.has_text(css("main"), "%")
     ann.click("Go to my table")
     expect ann.is_visible("Confirm board 4")
-    club.director.send(Server.stages.end_play(club.id))
+    club.end_play()
     ann.visit("/")
     expect ann.is_visible("Won by Bo & Bea with 83.33%") and ann.is_visible("You: 2nd=, 50.00%")
   })
@@ -54,8 +46,8 @@ test "on a phone, the list of games shows each line whole" with scenarios, test_
   set_time_limit(2m)
   play(() => {
     club = after_four_boards()
-    club.director.send(Server.stages.end_play(club.id))
-    ann = club.ann.open_tab("/")
+    club.end_play()
+    ann = club.pair(1).open_tab("/")
     for width in [320, 390] {
       ann.resize(width, 700)
       expect ann.has_text(css(".games"), "4 pairs")
@@ -70,14 +62,10 @@ test "games whose dates have passed can be played, and are listed latest first"
     director = signed_in("admin")
     for days in 1..=11 {
       date = monday_pairs().date.plus_days(-days) else panic("it's a date")
-      id = director.send(Server.games.create(Details { title: "{days}", date }))
-      for _ in 0..4 {
-        director.send(Server.pairs.add(id, :guest("Ed"), :guest("Eve")))
-      }
-
-      pair_ids = director.send(Server.games.overview(id)).pairs.map(pair => pair.id)
-      director.send(Server.stages.start_play(id, calls.Seen.of(pair_ids), small_howell))
-      director.send(Server.stages.end_play(id))
+      club = new_game(director, Details { title: "{days}", date })
+      club.add_guests(4)
+      club.start(small_howell)
+      club.end_play()
     }
 
     tab = director.open_tab("/")

@@ -1,11 +1,8 @@
 import test_tabs { BrowserTab, css }
 import server/scenarios { becomes_true, wait }
-import ./evening { in_play, signed_up, small_howell }
+import ./helpers/evening { after_four_boards, in_play, signed_up, small_howell }
 import ./helpers/screens { table_rows }
 import ./main { play }
-import ./pairs
-import ./stages
-import ./standings { after_four_boards }
 
 with scenarios, test_tabs
 
@@ -18,8 +15,7 @@ fn fill_in_points(tab: BrowserTab, outcome: Str, points: Str) {
 test "a pair enters a contract, and their opponents confirm it from the other side" {
   play(() => {
     club = in_play()
-    (bo, di) =
-      (club.bo.open_tab("/games/{club.id}/play"), club.di.open_tab("/games/{club.id}/play"))
+    (bo, di) = (club.open(club.pair(2), "play"), club.open(club.pair(4), "play"))
     bo.click("Round 2")
     expect bo.is_visible("Table 1, East–West") and bo.is_visible("against pair 4, Di & Dot")
     expect bo.texts(css("#board-3 .vulnerable")) == ["E", "W"]
@@ -44,8 +40,8 @@ test "a pair enters a contract, and their opponents confirm it from the other si
 test "points that were entered the wrong way round are disputed, and entered again" {
   play(() => {
     club = in_play()
-    club.enter(club.di, 1, -140)
-    ann = club.ann.open_tab("/games/{club.id}/play")
+    club.enter(pair: 4, board: 1, :points(-140))
+    ann = club.open(club.pair(1), "play")
     expect ann.is_visible("+140")
     ann.click("Dispute board 1")
     ann.click("Enter again board 1")
@@ -55,34 +51,34 @@ test "points that were entered the wrong way round are disputed, and entered aga
     ann.type("How many points", "140")
     expect ann.is_visible("You lose 140")
     ann.click("Send to opponents")
-    expect club.entry(club.di, 1).score == :points(140)
+    expect club.entry(pair: 4, board: 1).score == :points(140)
   })
 }
 
 test "a pair is stopped from confirming an entry that changed while they looked" {
   play(() => {
     club = in_play()
-    club.enter(club.di, 1, 110)
-    ann = club.ann.open_tab("/games/{club.id}/play")
-    club.enter(club.di, 1, 1100)
+    club.enter(pair: 4, board: 1, :points(110))
+    ann = club.open(club.pair(1), "play")
+    club.enter(pair: 4, board: 1, :points(1100))
     expect becomes_true(15s, () => ann.is_visible("−1100"))
     ann.click("Confirm board 1")
-    expect club.entry(club.di, 1).status == :entered(:north_south)
+    expect club.entry(pair: 4, board: 1).status == :entered(:north_south)
     ann.click("Confirm board 1")
-    expect club.entry(club.di, 1).status == :confirmed
+    expect club.entry(pair: 4, board: 1).status == :confirmed
   })
 }
 
 test "an entry gets through a bad network" {
   play(() => {
     club = in_play()
-    ann = club.ann.open_tab("/games/{club.id}/play")
+    ann = club.open(club.pair(1), "play")
     ann.click("Enter result of board 1")
     fill_in_points(ann, "We won", "50")
     ann.set_network(each(:lost_request(1), :lost_reply(1), :repeat(5s)))
     ann.click("Send to opponents")
     wait(45s)
-    expect club.entry(club.di, 1).score == :points(-50)
+    expect club.entry(pair: 4, board: 1).score == :points(-50)
     expect ann.is_visible("Change board 1") and not ann.is_visible("Send to opponents")
   })
 }
@@ -90,12 +86,8 @@ test "an entry gets through a bad network" {
 test "the screen opens at the round that the pair has reached, even if they skipped a board" {
   play(() => {
     club = in_play()
-    for board in [1, 3, 4] {
-      club.enter(club.ann, board, 100)
-      club.confirm(if board == 1 { club.di } else { club.cy }, board)
-    }
-
-    ann = club.ann.open_tab("/games/{club.id}/play")
+    for board in [1, 3, 4] { club.agree(pair: 1, board, :points(100)) }
+    ann = club.open(club.pair(1), "play")
     expect ann.is_visible("Table 2, North–South") and ann.texts(css("h3")) == ["Board 5", "Board 6"]
   })
 }
@@ -103,12 +95,12 @@ test "the screen opens at the round that the pair has reached, even if they skip
 test "a scorecard is from its pair's side, and others can open it when play ends" {
   play(() => {
     club = after_four_boards()
-    expect club.bo.send(Server.scorecards.of_pair(club.id, 1)) fails e and e.kind is :forbidden
-    expect club.bo.send(Server.scorecards.of_pair(club.id, 2)).standing is none
-    club.director.send(Server.stages.end_play(club.id))
-    expect club.bo.send(Server.scorecards.of_pair(club.id, 5)) fails e and e.kind is :not_found
+    expect club.pair(2).send(Server.scorecards.of_pair(club.id, 1)) fails e and e.kind is :forbidden
+    expect club.pair(2).send(Server.scorecards.of_pair(club.id, 2)).standing is none
+    club.end_play()
+    expect club.pair(2).send(Server.scorecards.of_pair(club.id, 5)) fails e and e.kind is :not_found
 
-    bo = club.bo.open_tab("/games/{club.id}/play")
+    bo = club.open(club.pair(2), "play")
     bo.click("See the standings")
     bo.click("1 Ann & Al")
     expect bo.texts(css("dd")) == ["2nd=", "50.00%", "3 of 6", "3"]
@@ -131,9 +123,9 @@ test "a scorecard is from its pair's side, and others can open it when play ends
 test "a pair is told when play starts, and when they sit out" {
   play(() => {
     club = signed_up()
-    ann = club.ann.open_tab("/games/{club.id}")
-    club.director.send(Server.pairs.add(club.id, :guest("Ed"), :guest("Eve")))
-    club.director.send(club.starting(small_howell))
+    ann = club.open(club.pair(1))
+    club.add_guests()
+    club.start(small_howell)
     expect becomes_true(15s, () => ann.is_visible("Go to my table"))
     ann.click("Go to my table")
     expect ann.is_visible("You sit out this round")

@@ -5,7 +5,7 @@ import ../share/entry { Status }
 import ../share/movement { Plan }
 import ../share/score { Points, Score }
 import ./game { Pair, Player, Stage }
-import ./games { monday_pairs }
+import ./helpers/evening { monday_pairs }
 
 // Returns the name of the rule that stops `user_id` from making this edit, or "". Di is a director.
 fn broken_rule(before: State, user_id: Str, make_edit: fn(edit State)) -> Text {
