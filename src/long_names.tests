@@ -4,7 +4,7 @@ import test_tabs { BrowserTab, css }
 import server/scenarios { TestClient }
 import ./account { UserName }
 import ./helpers/accounts { joined, signed_in }
-import ./helpers/evening { Evening, five_rounds, new_game }
+import ./helpers/evening { Evening, five_rounds, new_game, ten_in_play }
 import ./main { play }
 
 with scenarios, test_tabs
@@ -167,4 +167,23 @@ test "a word that fits isn't split, whatever is in the other rows and columns" {
       expect lines_of(tab, word) <= 3.0
     }
   })
+}
+
+test "a phone's seating has just the pairs' names, and its traveller just their numbers" {
+  set_time_limit(2m)
+  play(() => {
+    club = ten_in_play()
+    club.rule(pair: 1, board: 1, :points(420))
+    for (screen, shown) in [("seating", "Ann & Al|Flo & Pat"), ("boards/1", "1|6")] {
+      tab = on_phone(club, club.pair(1), screen)
+      expect first_two_pairs(tab) == shown
+      tab.resize(1100, 740)
+      expect first_two_pairs(tab) == "1|Ann & Al|6|Flo & Pat"
+    }
+  })
+}
+
+// The numbers and names that show in the first row.
+fn first_two_pairs(tab: BrowserTab) -> Text {
+  tab.texts(css("tbody tr:first-child :is(.pair-number, .pair-names)")).join("|")
 }

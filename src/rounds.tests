@@ -75,6 +75,22 @@ test "a pair has reached a round once they enter a result in it, or one counts" 
   })
 }
 
+test "a pair is told of the last round only once it's settled, and has none to go on to" {
+  last = "That was the last round. The standings appear when the director ends play."
+  play(() => {
+    club = ten_in_play()
+    club.rule(pair: 1, board: 9, :points(420))
+    before = my_table(club, 1)
+    expect round_on_show(before) == 5 and not before.has_text(css("main"), "last round")
+
+    club.rule(pair: 1, board: 10, none)
+    after = my_table(club, 1)
+    expect round_on_show(after) == 5 and after.is_visible(last)
+    expect after.has_text(css("#board-10"), "Not played, so it's left out of your percentage.")
+    expect not after.is_visible("On to round 6") and not after.is_visible("Round 6")
+  })
+}
+
 // What has happened on one of a pair's boards.
 table Happening   | shows_arrival: Bool | settles: Bool {
   nothing         | false               | false

@@ -3,7 +3,7 @@ import tasks
 import test_tabs { css }
 import server/scenarios { wait }
 import ./helpers/accounts { invited }
-import ./helpers/evening { in_play }
+import ./helpers/evening { in_play, ten_in_play }
 import ./helpers/screens { table_rows }
 import ./main { play }
 import ./travellers
@@ -176,6 +176,59 @@ test "the record of a settled dispute doesn't show the club the entry that never
     for insider in [club.pair(1), club.pair(4), copy club.director] {
       expect club.records(insider, board: 1) == ["Table 1: N–S +7600 → N–S +420", later]
     }
+  })
+}
+
+test "the record words each kind of change, and hides only an entry that never counted"
+    with test_tabs {
+  play(() => {
+    club = ten_in_play()
+    club.enter(pair: 1, board: 1, :points(420))
+    desk = club.open(club.director, "boards/1")
+    changes: List<(List<Text>, Text)> = [
+      (["Settle table 1", "Not played", "Save result"], "saved"),
+      (["Correct table 1", "Clear", "Clear result"], "cleared"),
+      (["Enter table 1", "Award", "60%/40%", "Save result"], "saved"),
+      (["Correct table 1", "Score", "Passed out", "Save result"], "saved"),
+    ]
+    for (buttons, done) in changes {
+      for button in buttons { desk.click(button) }
+      expect desk.is_visible("Board 1 at table 1 is {done}.")
+      wait(1m)  // so that the notice has gone before the next
+    }
+
+    club.end_play()
+    later: List<Text> = [
+      "Table 1: not played → cleared",
+      "Table 1: no result → 60%/40%",
+      "Table 1: 60%/40% → N–S 0",
+    ]
+    for (pair, first) in [(6, "N–S +420"), (2, "an earlier entry")] {
+      records = club.records(club.pair(pair), board: 1)
+      expect records[0] == "Table 1: {first} → not played" and records[1..] == later
+    }
+  })
+}
+
+test "a reason can have 200 letters, and no more" with test_tabs {
+  play(() => {
+    (club, reason) = (ten_in_play(), "x".repeat(200))
+    desk = club.open(club.director, "boards/1")
+    desk.click("Enter table 1")
+    desk.type("Reason (optional)", "{reason}x")
+
+    // With a mistake in both the score and the reason, the score's is pointed out first.
+    desk.click("Save result")
+    expect desk.has_text(css("dialog"), "Choose a level, a suit and a declarer.")
+
+    desk.click("Not played")
+    desk.click("Save result")
+    expect desk.has_text(css("dialog"), "Keep the reason to 200 characters.")
+    expect club.entry(pair: 1, board: 1).status is none and club.records_at(table: 1).is_empty()
+
+    desk.type("Reason (optional)", reason)
+    desk.click("Save result")
+    expect club.records(club.director, board: 1) == ["Table 1: no result → not played. {reason}"]
   })
 }
 

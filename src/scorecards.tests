@@ -1,6 +1,6 @@
 import test_tabs { BrowserTab, css }
 import server/scenarios { becomes_true, wait }
-import ./helpers/evening { after_four_boards, in_play, signed_up, small_howell }
+import ./helpers/evening { after_four_boards, in_play, signed_up, small_howell, ten_in_play }
 import ./helpers/screens { table_rows }
 import ./main { play }
 
@@ -52,6 +52,40 @@ test "points that were entered the wrong way round are disputed, and entered aga
     expect ann.is_visible("You lose 140")
     ann.click("Send to opponents")
     expect club.entry(pair: 4, board: 1).score == :points(140)
+  })
+}
+
+test "only the pair who disputed an entry can confirm it after all" {
+  play(() => {
+    club = ten_in_play()
+    club.enter(pair: 1, board: 1, :points(420))
+    club.dispute(pair: 6, board: 1)
+    (ann, flo) = (club.open(club.pair(1), "play"), club.open(club.pair(6), "play"))
+    expect ann.texts(css("#board-1 button")) == ["Enter again"]
+    expect flo.texts(css("#board-1 button")) == ["Enter again", "Confirm after all"]
+
+    flo.click("Confirm board 1")
+    expect becomes_true(15s, () => ann.is_visible("Confirmed"))
+    for (tab, points) in [(ann, "+420"), (flo, "−420")] {
+      expect tab.texts(css("#board-1 :is(.points, .status, small)"))
+        == [points, "Confirmed", "No other table has a result yet."]
+    }
+  })
+}
+
+test "a contract stays as many down when its level changes, and a passed-out deal scores nothing" {
+  play(() => {
+    club = ten_in_play()
+    ann = club.open(club.pair(1), "play")
+    ann.click("Enter result of board 2")
+    for choice in ["4", "♠", "Doubled", "North"] { ann.click(css("dialog button", text: choice)) }
+    for _ in 0..3 { ann.click("One trick fewer") }
+    figures = css("dialog :is(.stepper strong, .stepper small, .preview)")
+    expect ann.texts(figures) == ["Down 3", "7 tricks", "You lose 800"]
+    ann.click(css("dialog button", text: "6"))
+    expect ann.texts(figures) == ["Down 3", "9 tricks", "You lose 800"]
+    ann.click("Passed out")
+    expect ann.texts(figures) == ["Nobody scores"]
   })
 }
 

@@ -48,6 +48,20 @@ fn expect_press_to_be_stopped(club: Evening, desk: BrowserTab) {
   expect desk.has_text(css("dialog [role=alert]"), "changed")
 }
 
+test "the dialog opens with the usual plan for that many pairs, and sums it up" {
+  (count, movement, rounds, boards_per_round, summary) = each(
+    (4, Movement.howell, 3, 8, "The tables share each round's boards."),
+    (12, :howell, 11, 2, "6 tables use boards 1 to 22. Each pair plays 22."),
+    (13, :mitchell, 7, 3, "7 tables use boards 1 to 21. Each pair plays 18 or 21."),
+    (16, :mitchell, 7, 3, "East–West skip a table after round 4."),
+  )
+  play(() => {
+    (_, desk) = choosing_for(count)
+    expect shown_plan(desk) == Plan { movement, rounds, boards_per_round }
+    expect desk.is_visible(summary)
+  })
+}
+
 test "the director's choices stay when a pair signs up or withdraws" {
   count = each(11, 9)
   play(() => {
