@@ -237,14 +237,15 @@ fn shown_ruling(db: State, who: Viewer, board: Int, table: Int, ruling: Ruling) 
   }
 
   // Replacing an entry that never counted doesn't show it to anyone new.
-  claim result.old_score
-    == if ruling.old_score_counted or who.is_director or sits_at(who, board, table) {
-      ruling.old_score
-    } else {
-      none
-    }
+  spec may_see_old_score = ruling.old_score_counted or who.is_director or sits_at(who, board, table)
+  claim match ruling.old_score {
+    some(replaced) if may_see_old_score => result.before == :score(replaced)
+    some(_) => result.before is :hidden_entry
+    none => result.before is :not_played | :no_result and result.before == ruling.before()
+  }
 
   is_shown = ruling.old_score_counted or who.is_director or who.side_at(board, table) is not none
+  before = ruling.before()
   ShownRuling {
     director: if ruling.director_id is some(id) and db.names.get(id) is some(name) {
       name
@@ -253,12 +254,8 @@ fn shown_ruling(db: State, who: Viewer, board: Int, table: Int, ruling: Ruling) 
     },
     director_then: ruling.director,
     at: ruling.at,
-    old_score: if is_shown { ruling.old_score } else { none },
-    is_old_score_hidden: not is_shown and ruling.old_score is not none,
-    // An older record only tells this if it's a clearing, as what's cleared was settled.
-    was_not_played: ruling.was_not_played or (ruling.is_clearing and ruling.old_score is none),
-    new_score: ruling.new_score,
-    is_clearing: ruling.is_clearing,
+    before: if before is :score(_) and not is_shown { :hidden_entry } else { before },
+    after: ruling.after(),
     reason: ruling.reason,
   }
 }

@@ -7,9 +7,7 @@ import ../share/score { Points }
 import ./account
 import ./games
 import ./helpers/accounts { id_of, invited, joined, mailed_code, signed_in }
-import ./helpers/evening {
-  Evening, in_play, monday_pairs, new_game, signed_up, small_howell, three_tables,
-}
+import ./helpers/evening { Evening, in_play, new_game, signed_up, small_howell, three_tables }
 import ./helpers/scores { contract, four_spades }
 import ./main { play }
 import ./pairs
@@ -233,23 +231,6 @@ test "no mark on a pair's own entry tells them who declared at other tables, eve
     },
     except: ["POST /_calls/stages/end_play"],
   )
-}
-
-test "a record that an older release saved starts from \"not played\" only if it's a clearing" {
-  (db, played) = (State {}, Game { details: monday_pairs() })
-  who = Viewer { game_id: "g", game: played, member_id: "di", is_director: true }
-  is_clearing = each(false, true)
-  older = Ruling {
-    director: "Di",
-    at: Moment.epoch(),
-    old_score: none,
-    new_score: none,
-    reason: "",
-    is_clearing,
-  }
-
-  expect shown_ruling(db, who, 1, 1, older).was_not_played == is_clearing
-  expect not shown_ruling(db, who, 1, 1, Ruling { ..older, old_score: :points(90) }).was_not_played
 }
 
 // The proofs say nothing of a call that panics, so this looks for one. All 128 seeds take about

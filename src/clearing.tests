@@ -260,7 +260,7 @@ test "if one director clears a result as another changes it, only one of them is
         == if is_cleared { none } else { some(:points(450)) }
       expect club.records_at(table: 1) is [only]
         and only.director == ["Admin", "kim"][kept]
-        and only.is_clearing == is_cleared
+        and (only.after is :cleared) == is_cleared
     })
   })
 }

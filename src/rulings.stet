@@ -7,7 +7,7 @@ import ../share/score { Score }
 import ./access
 import ./account
 import ./state { State }
-import ./table_result { Reason, ResultKey, Ruling, TableResult }
+import ./table_result { NewResult, Reason, ResultKey, Ruling, TableResult }
 
 const just_changed = "This result has just changed. Please look at it again."
 
@@ -34,7 +34,8 @@ export mutation set_result(
   current = access.entry_to_correct(db, viewer, board, table)
   seen.check_unchanged(current, just_changed)
 
-  record(edit db, tx, user, game_id, current, new_score, reason)
+  after: NewResult = if new_score is some(ruled) { :score(ruled) } else { :not_played }
+  record(edit db, tx, user, game_id, current, after, reason)
   db.results.put((game_id, board, table), match new_score {
     some(ruled) => TableResult { status: :ruled, score: Private(game_id, ruled) }
     none => TableResult { status: :not_played, score: none }
@@ -76,7 +77,7 @@ export mutation clear_result(
     )
   }
 
-  record(edit db, tx, user, game_id, current, none, reason, is_clearing: true)
+  record(edit db, tx, user, game_id, current, :cleared, reason)
   db.results.remove((game_id, board, table))
 }
 
@@ -86,19 +87,18 @@ fn record(
   user: User,
   game_id: Text,
   before: Entry,
-  new_score: Score?,
+  after: NewResult,
   reason: Reason,
-  is_clearing: Bool = false,
 ) {
   ruling = Ruling {
     director: account.name_of(db, user.id),
     at: tx.now,
     old_score: before.score,
-    new_score,
+    new_score: if after is :score(ruled) { ruled } else { none },
     reason,
     old_score_counted: before.status?.counts() == true,
     director_id: user.id,
-    is_clearing,
+    is_clearing: after is :cleared,
     was_not_played: before.status == :not_played,
   }
 

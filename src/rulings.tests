@@ -70,17 +70,20 @@ test "each record says who changed what and when, in order, even past the ninth"
     club.rule(pair: 2, board: 1, :points(-50))
 
     records = club.records_at(table: 1)
-    expect records[..3].map(it => (copy it.director, it.old_score, it.new_score, copy it.reason))
-      == [
-        ("Admin", some(:points(420)), none, ""),
-        ("kim", none, some(:points(0)), "Late play"),
-        ("Admin", some(:points(0)), some(:points(10)), ""),
-      ]
+    expect records[..3].map(it => (copy it.director, it.before, it.after, copy it.reason)) == [
+      ("Admin", :score(:points(420)), :not_played, ""),
+      ("kim", :not_played, :score(:points(0)), "Late play"),
+      ("Admin", :score(:points(0)), :score(:points(10)), ""),
+    ]
     expect 1h <= records[1].at - records[0].at < 61m
-    expect records.size == 11 and records[10].new_score == :points(90)
-    for at in 1..records.size { expect records[at].old_score == records[at - 1].new_score }
-    expect club.records_at(table: 2).map(it => (it.old_score, it.new_score))
-      == [(none, some(:points(-50)))]
+    expect records.size == 11
+    for tens in 1..=9 {
+      expect records[tens + 1].before == :score(:points(10 * (tens - 1)))
+      expect records[tens + 1].after == :score(:points(10 * tens))
+    }
+
+    expect club.records_at(table: 2).map(it => (it.before, it.after))
+      == [(:no_result, :score(:points(-50)))]
   })
 }
 
@@ -97,8 +100,8 @@ test "if two directors correct a result at once, only the one that's kept is rec
       expect club.entry(pair: 1, board: 1).score == scores[kept]
       expect club.records_at(table: 1) is [only]
         and only.director == ["Admin", "kim"][kept]
-        and only.old_score == :points(420)
-        and only.new_score == scores[kept]
+        and only.before == :score(:points(420))
+        and only.after == :score(scores[kept])
     })
   })
 }

@@ -12,7 +12,8 @@ pub data TableResult { status: Status, score: Private<Score>? }
 
 pub type Reason = Text where it.char_count() <= 200, "Keep the reason to 200 characters."
 
-// The record of a director's change to a result.
+// The record of a director's change to a result, as it's saved. Its fields were added over several
+// releases, so read what changed with `before` and `after`.
 pub data Ruling {
   director: Text,
   at: Moment,
@@ -31,16 +32,32 @@ pub data Ruling {
   was_not_played: Bool = false,
 }
 
+// What a table had before a director's change. Only `access.rulings` gives `hidden_entry`, to a
+// reader who may not see the score.
+pub type OldResult = score(Score) | not_played | no_result | hidden_entry
+
+// What the director changed it to.
+pub type NewResult = score(Score) | not_played | cleared
+
+pub fn Ruling.before(self) -> OldResult {
+  if @old_score is some(replaced) { return :score(replaced) }
+
+  // An older record only tells this if it's a clearing, as what's cleared was settled.
+  if @was_not_played or @is_clearing { :not_played } else { :no_result }
+}
+
+pub fn Ruling.after(self) -> NewResult {
+  if @new_score is some(ruled) { return :score(ruled) }
+  if @is_clearing { :cleared } else { :not_played }
+}
+
 // A ruling as one person may see it. A director can change their name at will, so this has both the
 // one that they have now and the one that they had then.
 pub data ShownRuling {
   director: Text,
   director_then: Text,
   at: Moment,
-  old_score: Score?,
-  is_old_score_hidden: Bool,
-  was_not_played: Bool,
-  new_score: Score?,
-  is_clearing: Bool,
+  before: OldResult,
+  after: NewResult,
   reason: Reason,
 }

@@ -7,7 +7,7 @@ import ../../share/board { BoardNumber }
 import ../../share/entry { Entry }
 import ../../share/score { Score, Split }
 import ../../src/rulings
-import ../../src/table_result { ShownRuling }
+import ../../src/table_result { NewResult, OldResult }
 import ../../src/travellers { Source }
 import ./layout { Field }
 import ./parts { ContractText, figure_for, split_text }
@@ -102,17 +102,9 @@ pub view RulingList(sources: List<Source>) {
             <div>
               <p>
                 "Table {source.entry.table}: "
-                <RuledScore
-                  score={ruling.old_score}
-                  board={source.entry.board}
-                  otherwise={without_old_score(ruling)}
-                />
+                <Before result={ruling.before} board={source.entry.board}/>
                 " → "
-                <RuledScore
-                  score={ruling.new_score}
-                  board={source.entry.board}
-                  otherwise={if ruling.is_clearing { "cleared" } else { "not played" }}
-                />
+                <After result={ruling.after} board={source.entry.board}/>
                 if not ruling.reason.is_blank() { ". {ruling.reason}" }
               </p>
               <small>
@@ -130,18 +122,28 @@ pub view RulingList(sources: List<Source>) {
   </section>
 }
 
-fn without_old_score(ruling: ShownRuling) -> Str {
-  if ruling.is_old_score_hidden { return "an earlier entry" }
-  if ruling.was_not_played { "not played" } else { "no result" }
+view Before(result: OldResult, board: BoardNumber) {
+  match result {
+    :score(replaced) => <RuledScore score={replaced} board={board}/>
+    :not_played => "not played"
+    :no_result => "no result"
+    :hidden_entry => "an earlier entry"
+  }
 }
 
-view RuledScore(score: Score?, board: BoardNumber, otherwise: Str) {
-  if score is some(:award(split)) {
+view After(result: NewResult, board: BoardNumber) {
+  match result {
+    :score(ruled) => <RuledScore score={ruled} board={board}/>
+    :not_played => "not played"
+    :cleared => "cleared"
+  }
+}
+
+view RuledScore(score: Score, board: BoardNumber) {
+  if score is :award(split) {
     {split_text(split)}
-  } else if score is some(known) {
-    "N–S {figure_for(:north_south, known, board)}"
-    if known is :contract(_) { " (" <ContractText score={known}/> ")" }
   } else {
-    {otherwise}
+    "N–S {figure_for(:north_south, score, board)}"
+    if score is :contract(_) { " (" <ContractText score={score}/> ")" }
   }
 }
