@@ -11,7 +11,7 @@ import ../../src/table_result { NewResult, OldResult }
 import ../../src/travellers { Source }
 import ./layout { Field }
 import ./parts { ContractText, figure_for, split_text }
-import ./ruling_draft { Choice, RulingDraft }
+import ./ruling_draft { RulingDraft, RulingKind }
 import ./score_fields { Choices, ScoreFields }
 
 pub view RulingButton(entry: Entry, on.click) {
@@ -28,23 +28,22 @@ pub view RulingButton(entry: Entry, on.click) {
 // `source` is as it was when the dialog opened.
 pub view RulingDialog(game_id: Text, source: Source, on.close) {
   live seen = source.entry
-  var draft = if @seen.status is none { RulingDraft {} } else { RulingDraft.of(@seen.score) }
-  live is_clearing = @draft.choice is :clearing
+  var draft = RulingDraft.of(@seen)
 
   <dialog.Dialog aria-label="Set a result" on.close={on.close()}>
     <form
       data-never-store=""
       on.submit={
-        outcome = if @is_clearing { "cleared" } else { "saved" }
+        done = @draft.kind.done
         // allow(unchecked-edit): `seen` is a copy from when the dialog opened.
         as_opened = Seen.of(@seen)
-        if @is_clearing {
-          await Server.rulings.clear_result(game_id, as_opened, form)
-        } else {
-          await Server.rulings.set_result(game_id, as_opened, @draft.finish(), form)
+        match @draft.finish() {
+          :score(ruled) => await Server.rulings.set_result(game_id, as_opened, ruled, form)
+          :not_played => await Server.rulings.set_result(game_id, as_opened, none, form)
+          :cleared => await Server.rulings.clear_result(game_id, as_opened, form)
         }
 
-        toasts.show("Board {@seen.board} at table {@seen.table} is {outcome}.", kind: :success)
+        toasts.show("Board {@seen.board} at table {@seen.table} is {done}.", kind: :success)
         on.close()
       }
     >
@@ -53,17 +52,13 @@ pub view RulingDialog(game_id: Text, source: Source, on.close) {
         <p>"{source.north_south.names} (N–S) against {source.east_west.names}"</p>
       </hgroup>
       <div class="segmented" role="group" aria-label="Kind of result">
-        for choice in Choice.all.filter(it => it is not :clearing or source.may_clear) key choice {
-          <button
-            type="button"
-            aria-pressed={choice == @draft.choice}
-            on.click={@draft.choice = choice}
-          >
-            {choice.label}
+        for kind in RulingKind.all.filter(it => it is not :clearing or source.may_clear) key kind {
+          <button type="button" aria-pressed={kind == @draft.kind} on.click={@draft.kind = kind}>
+            {kind.label}
           </button>
         }
       </div>
-      match @draft.choice {
+      match @draft.kind {
         :score => <ScoreFields draft={edit @draft.score} board={@seen.board} side={none}/>
         :award => <AwardFields split={edit @draft.split}/>
         :not_played => <p class="muted">"This board is left out of both pairs' percentages."</p>
@@ -74,9 +69,7 @@ pub view RulingDialog(game_id: Text, source: Source, on.close) {
       <Field label="Reason (optional)" name="reason" autocomplete="off"/>
       <footer>
         <button type="button" on.click={on.close()}>"Cancel"</button>
-        <button class="primary">
-          if @is_clearing { "Clear result" } else { "Save result" }
-        </button>
+        <button class="primary">{@draft.kind.button}</button>
       </footer>
     </form>
   </dialog.Dialog>
