@@ -6,12 +6,12 @@ import ../share/entry { Entry }
 import ../share/movement { Count }
 import ../share/tally { Tally }
 import ./access { Viewer }
+import ./counting
 import ./doubts
 import ./game { NamedPair }
 import ./matchpoints
 import ./standings { Standing }
 import ./state { State }
-import ./travellers
 
 pub data Line { entry: Entry, is_doubtful: Bool, tally: Tally }
 
@@ -64,7 +64,7 @@ fn scorecard(db: State, viewer: Viewer, pair: Int) -> Scorecard {
   claim every round in result.rounds {
     every line in round.lines {
       line.entry.score == access.score(db, viewer, line.entry.board, round.table)
-        and travellers.is_due(line.tally, pair, db, viewer, line.entry.board)
+        and counting.is_due(line.tally, pair, db, viewer, line.entry.board)
     }
   }
 
@@ -91,7 +91,7 @@ fn scorecard(db: State, viewer: Viewer, pair: Int) -> Scorecard {
       lines: meeting.boards.map(board => Line {
         entry: access.entry(db, viewer, board, meeting.table),
         is_doubtful: doubts.marked_tables(db, viewer, board).has(meeting.table),
-        tally: matchpoints.tally_of(pair, travellers.counted(db, viewer, board), scale),
+        tally: matchpoints.tally_of(pair, counting.counted(db, viewer, board), scale),
       }),
     })
   })

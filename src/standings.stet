@@ -5,11 +5,11 @@ import server/backend { User }
 import ../share/board { Side }
 import ../share/tally { Tally }
 import ./access { Viewer }
+import ./counting { counted, saved_deal }
 import ./game { Game, NamedPair }
 import ./matchpoints { Deal, has_higher_percentage, points_at_stake, parts_due, took_part }
 import ./progress { Counts }
 import ./state { State }
-import ./travellers { saved_deal }
 
 pub data Place { number: Int, is_shared: Bool }
 
@@ -42,7 +42,7 @@ pub fn ranked(db: State, viewer: Viewer) -> List<Standing>? {
   }
 
   if not access.may_see_standings(viewer) { return none }
-  deals = viewer.game.boards().map(board => travellers.counted(db, viewer, board))
+  deals = viewer.game.boards().map(board => counted(db, viewer, board))
   rows = in_pair_order(viewer.game, deals)
   prove every row in rows { has_own_results(row, db, viewer) } by {
     sums_agree(db, viewer, viewer.game.boards(), deals, row.pair.number, viewer.game.scale())
