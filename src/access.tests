@@ -297,7 +297,7 @@ fn set_up_users(name: Str) -> Customer {
       "/_calls/people/*",
       "/_calls/games/create /_calls/games/update /_calls/games/delete",
       "/_calls/pairs/move",
-      "/_calls/stages/* /_calls/rulings/* /_calls/progress/*",
+      "/_calls/stages/* /_calls/rulings/* /_calls/progress/* /_calls/doubts/*",
     ],
     refused: [(signed_out, "/_calls/account/my_name"), (clerk, only_for_admins)],
     leavers: [(leaver, admin.new_call(Server.people.set_disabled(leaver_id, true)))],

@@ -3,6 +3,7 @@
 // or goes doesn't put anyone's screen out of date.
 part proofs/doubts
 
+import server/backend { Staff, User }
 import ../share/board { BoardNumber, Side }
 import ../share/entry { Status }
 import ../share/movement { Meeting }
@@ -55,6 +56,46 @@ fn Declared.is_doubtful_in(self, deal: [Declared]) -> Bool {
 fn Declared.is_compared_with(self, other: Declared) -> Bool {
   other.table != @table and other.suit == @suit and other.status.counts()
 }
+
+// ## The director's list
+
+pub data Doubt { table: Int, board: BoardNumber }
+
+// The room lists these by table and then by board. A mark tells something of a board's scores, so a
+// director who is playing only gets those on boards that are open to them.
+export query in_room(director: Staff, db: State, game_id: Text) -> List<Doubt> {
+  all_doubts(db, access.viewer(db, User.of_staff(director), game_id))
+}
+
+fn all_doubts(db: State, viewer: Viewer) -> List<Doubt> {
+  claim every doubt: Doubt {
+    result.has(doubt) == is_marked(db, viewer, doubt.board, doubt.table)
+  }
+
+  claim every at in 1..result.size {
+    (result[at - 1].table, result[at - 1].board) <= (result[at].table, result[at].board)
+  }
+
+  boards = viewer.game.boards()
+  found = boards.flat_map(board => doubts_on(db, viewer, board))
+  prove every doubt: Doubt {
+    if is_marked(db, viewer, doubt.board, doubt.table) {
+      boards.has(doubt.board) and doubts_on(db, viewer, doubt.board).has(doubt) and found.has(doubt)
+    }
+  }
+
+  found.sorted_by(doubt => (doubt.table, doubt.board))
+}
+
+fn doubts_on(db: State, viewer: Viewer, board: BoardNumber) -> List<Doubt> {
+  claim every doubt: Doubt {
+    result.has(doubt) == (doubt.board == board and is_marked(db, viewer, board, doubt.table))
+  }
+
+  marked_tables(db, viewer, board).map(table => Doubt { table, board })
+}
+
+// ## What the claims ask of a mark
 
 // A doubtful result is marked for anyone who may see both it and the deal's other results.
 pub spec fn is_marked(db: State, viewer: Viewer, board: BoardNumber, table: Int) -> Bool {

@@ -8,7 +8,6 @@ import ./helpers/evening { Evening, five_rounds, ten_in_play }
 import ./helpers/scores { contract, four_spades }
 import ./helpers/screens { table_rows }
 import ./main { play }
-import ./progress
 
 with scenarios, test_tabs
 
@@ -214,7 +213,7 @@ test "the room lists doubtful results by table and then by board, each with a li
     desk = club.open(club.director, "room")
     expect desk.texts(css("dd")) == ["3", "0", "0", "47"]
     expect desk.texts(css(".alert")) == ["Check the declarer at table 3 on board 1"]
-    expect club.pair(3).send(Server.progress.doubtful(club.id)) fails e and e.kind is :forbidden
+    expect club.pair(3).send(Server.doubts.in_room(club.id)) fails e and e.kind is :forbidden
 
     club.agree(pair: 4, board: 2, contract(2, :diamonds, :west, 9))
     club.agree(pair: 5, board: 2, contract(5, :diamonds, :east, 9))
@@ -253,7 +252,7 @@ test "a pair sees no mark until their result counts, even if they direct" {
       }
 
       expect traveller(club, club.pair(1)).all(row => not row.contains("Check declarer"))
-      if is_directing { expect cy.send(Server.progress.doubtful(club.id)).is_empty() }
+      if is_directing { expect cy.send(Server.doubts.in_room(club.id)).is_empty() }
     }
 
     club.confirm(pair: 10, board: 1)

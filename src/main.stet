@@ -16,7 +16,6 @@ import ./access
 import ./doubts
 import ./people
 import ./privacy
-import ./progress
 import ./routes
 import ./scorecards
 import ./state { database }
@@ -28,7 +27,7 @@ claim never uses private_rows.read_as except [access.score, access.rulings]
 // A doubt is only advice, so nothing that saves a result, ends play or ranks the pairs asks about
 // one.
 claim never uses doubts.marked_tables except [
-  progress.doubtful,
+  doubts.in_room,
   scorecards.mine,
   scorecards.of_pair,
   travellers.of_board,

@@ -3,7 +3,6 @@ import server/backend { Staff, User }
 import ../share/board { BoardNumber }
 import ../share/entry { Status }
 import ./access { Viewer }
-import ./doubts
 import ./state { State }
 
 pub data Slot { table: Int, round: Int, board: BoardNumber, status: Status? }
@@ -14,42 +13,6 @@ pub data Progress { slots: List<Slot>, counts: Counts }
 
 export query of_game(director: Staff, db: State, game_id: Text) -> Progress {
   so_far(db, access.viewer(db, User.of_staff(director), game_id))
-}
-
-pub data Doubt { table: Int, board: BoardNumber }
-
-// By table and then by board. A mark tells something of a board's scores, so a director who is
-// playing only gets those on boards that are open to them.
-export query doubtful(director: Staff, db: State, game_id: Text) -> List<Doubt> {
-  doubts_in_room(db, access.viewer(db, User.of_staff(director), game_id))
-}
-
-fn doubts_in_room(db: State, viewer: Viewer) -> List<Doubt> {
-  claim every doubt: Doubt {
-    result.has(doubt) == doubts.is_marked(db, viewer, doubt.board, doubt.table)
-  }
-
-  claim every at in 1..result.size {
-    (result[at - 1].table, result[at - 1].board) <= (result[at].table, result[at].board)
-  }
-
-  boards = viewer.game.boards()
-  found = boards.flat_map(board => doubts_on(db, viewer, board))
-  prove every doubt: Doubt {
-    if doubts.is_marked(db, viewer, doubt.board, doubt.table) {
-      boards.has(doubt.board) and doubts_on(db, viewer, doubt.board).has(doubt) and found.has(doubt)
-    }
-  }
-
-  found.sorted_by(doubt => (doubt.table, doubt.board))
-}
-
-fn doubts_on(db: State, viewer: Viewer, board: BoardNumber) -> List<Doubt> {
-  claim every doubt: Doubt {
-    result.has(doubt) == (doubt.board == board and doubts.is_marked(db, viewer, board, doubt.table))
-  }
-
-  doubts.marked_tables(db, viewer, board).map(table => Doubt { table, board })
 }
 
 pub fn so_far(db: State, viewer: Viewer) -> Progress {

@@ -3,6 +3,7 @@ import server/backend
 import server/http
 import ./account
 import ./account_mail
+import ./doubts
 import ./games
 import ./pairs
 import ./people
@@ -26,6 +27,7 @@ pub fn config() -> http.Config {
 // A file's add_routes serves its queries and mutations.
 pub fn add(edit router: backend.Router) {
   account.add_routes(edit router)
+  doubts.add_routes(edit router)
   games.add_routes(edit router)
   pairs.add_routes(edit router)
   people.add_routes(edit router)

@@ -167,7 +167,7 @@ def check_doubts():
     assert 0 < len(doubtful) < len(entries)
 
     started = time.monotonic()
-    assert call("progress/doubtful", game_id=game) == [{"table": 1, "board": board} for board in doubtful]
+    assert call("doubts/in_room", game_id=game) == [{"table": 1, "board": board} for board in doubtful]
     print(f"The room's doubts took {time.monotonic() - started:.3f} s.")
     card = [line for round in call("scorecards/mine", game_id=game)["rounds"] for line in round["lines"]]
     assert sorted(line["entry"]["board"] for line in card if line["is_doubtful"]) == doubtful

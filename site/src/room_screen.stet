@@ -1,12 +1,13 @@
 // The director's view of the room: how far each table has got, and where they're needed.
 import widgets/tooltips
 import ../../share/entry { Status }
+import ../../src/doubts
 import ../../src/progress { Slot }
 import ./game_frame { GameFrame }
 
 view RoomScreen(id: Text) at "/games/{id}/room" in GameFrame {
   live room = await Server.progress.of_game(id)
-  live doubts = await Server.progress.doubtful(id)
+  live doubtful = await Server.doubts.in_room(id)
   live tables = Set.of(@room.slots.map(slot => slot.table).sorted())
 
   if @room.slots.is_empty() {
@@ -24,7 +25,7 @@ view RoomScreen(id: Text) at "/games/{id}/room" in GameFrame {
       <a href="/games/{id}/boards/{slot.board}">"Table {slot.table} disputes board {slot.board}"</a>
     </p>
   }
-  for at, doubt in @doubts key at {
+  for at, doubt in @doubtful key at {
     <p class="alert warning">
       <a href="/games/{id}/boards/{doubt.board}">
         "Check the declarer at table {doubt.table} on board {doubt.board}"
