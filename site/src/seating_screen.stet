@@ -3,8 +3,8 @@ import ../../src/game { NamedPair }
 import ../../src/games { Overview }
 import ./game_frame { GameFrame }
 import ./parts { PairName, RoundTabs, board_range }
+import ./plan_summary { PlanSummary }
 import ./sheet { Sheet, column }
-import ./start_dialog { PlanSummary }
 
 view SeatingScreen(id: Text, edit round: Int = 1) at "/games/{id}/seating" in GameFrame {
   live overview = await Server.games.overview(id)

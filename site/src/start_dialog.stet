@@ -2,53 +2,11 @@
 import calls
 import router
 import widgets/dialog
-import ../../share/board { max_boards }
-import ../../share/movement {
-  Count, Meeting, Movement, Plan, max_pairs, min_pairs, most_tables, table_count,
-}
+import ../../share/movement { Movement, Plan, min_pairs }
 import ../../src/games { Overview }
 import ../../src/stages
-
-// Most clubs play about this many boards in an evening.
-const usual_boards = 24
-
-fn most_boards_per_round(chosen: Movement, pairs: Size) -> Int {
-  max_boards / chosen.board_sets(pairs)
-}
-
-fn usual_movement(pairs: Size) -> Movement {
-  if pairs <= 12 { :howell } else { :mitchell }
-}
-
-fn usual_plan(chosen: Movement, pairs: Size) -> Plan {
-  rounds = chosen.most_rounds(pairs)
-  boards = min((usual_boards + rounds / 2) / rounds, most_boards_per_round(chosen, pairs))
-  Plan { movement: chosen, rounds: Count(rounds), boards_per_round: Count(boards) }
-}
-
-// Replaces each choice that doesn't suit this many pairs with the nearest one that does.
-fn refitted(plan: Plan, pairs: Size) -> Plan {
-  require min_pairs <= pairs <= max_pairs
-  claim result.problem(pairs) is none and result.is_scaled == plan.is_scaled
-
-  // No choice is replaced if it could have stayed.
-  claim if plan.movement.suits(pairs) { result.movement == plan.movement }
-  claim if Plan { ..result, rounds: plan.rounds }.problem(pairs) is none {
-    result.rounds == plan.rounds
-  }
-
-  claim if Plan { ..result, boards_per_round: plan.boards_per_round }.problem(pairs) is none {
-    result.boards_per_round == plan.boards_per_round
-  }
-
-  fitting = if plan.movement.suits(pairs) { plan.movement } else { usual_movement(pairs) }
-  Plan {
-    ..plan,
-    movement: fitting,
-    rounds: Count(plan.rounds.clamp(fitting.fewest_rounds(pairs), fitting.most_rounds(pairs))),
-    boards_per_round: Count(min(plan.boards_per_round, most_boards_per_round(fitting, pairs))),
-  }
-}
+import ./plan_summary { PlanSummary }
+import ./plans { most_boards_per_round, refitted, usual_movement, usual_plan }
 
 // It stays open while pairs come and go, even if too few are left, so that the choices aren't lost.
 pub view StartDialog(overview: Overview, on.close) {
@@ -136,37 +94,3 @@ view PlanFields(edit plan: Plan, pairs: Size, on.choose) {
     <PlanSummary plan={@plan} pairs={pairs} schedule={@plan.schedule(pairs)}/>
   }
 }
-
-// The figures come from the schedule, since a sit-out or a short evening can leave a table or some
-// boards unused.
-pub view PlanSummary(plan: Plan, pairs: Size, schedule: List<Meeting>) {
-  live tables = Set.of(schedule.map(meeting => meeting.table)).size
-  live last_board =
-    schedule.flat_map(meeting => meeting.boards).max() else panic("a schedule has boards")
-  live boards_each = List.filled_by(pairs, at => {
-    plan.boards_per_round * schedule.count(meeting => meeting.side_of(at + 1) is not none)
-  })
-
-  <ul class="plan muted">
-    <li>
-      "{@tables} tables use boards 1 to {@last_board}. Each pair plays {one_of(@boards_each)}."
-    </li>
-    match plan.movement {
-      :howell => <li>"Pairs change tables and directions between rounds."</li>
-      :mitchell => <li>"North–South stay. East–West move up a table, and the boards move down."</li>
-    }
-    if plan.movement.has_skip(pairs) and plan.rounds > table_count(pairs) / 2 {
-      <li>"East–West skip a table after round {table_count(pairs) / 2}."</li>
-    }
-    if plan.movement.shares_boards(pairs) { <li>"The tables share each round's boards."</li> }
-    if pairs % 2 == 1 { <li>"One pair sits out each round."</li> }
-    if plan.is_scaled {
-      <li>
-        "This game is scaled (Neuberg), so each board's maximum is {2 * (most_tables(schedule) - 1)}."
-      </li>
-    }
-  </ul>
-}
-
-// As in "6 or 9".
-fn one_of(counts: [Int]) -> Text { Set.of(counts.sorted()).map(count => "{count}").join(" or ") }
