@@ -120,7 +120,7 @@ fn make_happen(club: Evening, what: Happening, board: BoardNumber, pair: Int, op
   }
 }
 
-// The ticket's rule. A round that they sit out has `nothing` on both boards.
+// A model of rule 13 in NOTES.md. A round that they sit out has `nothing` on both boards.
 fn round_by_the_rule(evening: [(Happening, Happening)]) -> Int {
   var at = evening.find_last_where(((a, b)) => a.shows_arrival or b.shows_arrival) else 0
   while at < evening.size - 1 and evening[at].0.settles and evening[at].1.settles { at += 1 }
