@@ -2,6 +2,7 @@
 // removed. The mutations make their own checks, so that they can explain a refusal.
 import ../share/movement { is_playable }
 import ./game { Game, Player, Stage }
+import ./state { State }
 import ./table_result { ResultKey, TableResult }
 
 pub fn changes_only_own_pair(before: Game?, after: Game?, user_id: Str) -> Bool {
@@ -24,6 +25,13 @@ pub fn keeps_seats(before: Game?, after: Game?) -> Bool {
   was.stage is :signing_up
     or now.stage is :signing_up
     or (was.pairs == now.pairs and was.plan == now.plan and was.schedule == now.schedule)
+}
+
+// A game goes back to sign-up only if it has no results. One that was cleared has left a record.
+pub fn goes_back_only_if_unplayed(db: State, id: Text, before: Game?, after: Game?) -> Bool {
+  before?.stage != :playing
+    or after?.stage != :signing_up
+    or (db.results.count_under(id) == 0 and db.rulings.count_under(id) == 0)
 }
 
 // Nobody has a seat during sign-up. After that, no table or pair meets a board twice.
@@ -95,4 +103,18 @@ pub fn is_a_ruling(
   game.meeting_at(board, table) is not none
     and (after?.status is some(:ruled | :not_played) or is_a_clearing)
     and (not is_playing_it or before?.status is some(:confirmed | :ruled))
+}
+
+// A change adds a record if the result was already settled, or if it's set or cleared by a
+// director.
+pub fn is_recorded_if_ruled(
+  old_db: State,
+  new_db: State,
+  key: ResultKey,
+  before: TableResult?,
+  after: TableResult?,
+) -> Bool {
+  needs_record = before?.status is some(:confirmed | :ruled | :not_played)
+    or after?.status is none | some(:ruled | :not_played)
+  not needs_record or new_db.rulings.count_under(key) > old_db.rulings.count_under(key)
 }

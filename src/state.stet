@@ -116,78 +116,22 @@ pub State is saved_state.Stored {
   keeps_jobs = true
   staff_role = Role.director.rank()  // The lowest rank for an export that takes `Staff`.
 
-  // This runs after every change. If a rule is broken, nothing is saved. Where a rule has a
-  // `proved require`, it's also proved that no mutation breaks it.
+  // This runs after every change. If a rule is broken, nothing is saved.
   fn rules(before: State, after: State, edit tx: saved_state.Tx) {
-    State { names, games, results, rulings } = after
+    // A new table won't compile until it's listed here, so that it isn't left without rules.
+    State { names, games: _, results: _, rulings: _ } = after
     is_director = tx.role >= Role.director.rank()
 
     only_own_name = names.all_changes(before.names, (member_id, _, _) => member_id == tx.user_id)
     tx.guard_rule("only a director can set someone else's name", only_own_name or is_director)
+    keep_game_rules(before, after, is_director, edit tx)
+    keep_result_rules(before, after, is_director, edit tx)
 
-    only_own_pair = games.all_changes(
-      before.games,
-      (_, was, now) => rules.changes_only_own_pair(was, now, tx.user_id),
-    )
-    kept_roles = tx.keeps_rule("only a director can run a game", only_own_pair or is_director)
-    proved require kept_roles
-
-    in_order =
-      games.all_changes(before.games, (_, was, now) => rules.is_next_stage(was?.stage, now?.stage))
-    kept_order = tx.keeps_rule("a game's stages come in order", in_order)
-    proved require kept_order
-
-    seats_stay = games.all_changes(before.games, (_, was, now) => rules.keeps_seats(was, now))
-    kept_seats = tx.keeps_rule("pairs and seats are fixed once play starts", seats_stay)
-    proved require kept_seats
-
-    // A result that was cleared has left a record.
-    results_stay = games.all_changes(before.games, (id, was, now) => {
-      was?.stage != :playing
-        or now?.stage != :signing_up
-        or (results.count_under(id) == 0 and rulings.count_under(id) == 0)
-    })
-
-    kept_results = tx.keeps_rule("a game that had results doesn't go back to sign-up", results_stay)
-    proved require kept_results
-
-    one_pair_each =
-      games.all_changes(before.games, (_, was, now) => rules.gives_nobody_a_second_pair(was, now))
-    kept_pairs = tx.keeps_rule("nobody is put in two pairs", one_pair_each)
-    proved require kept_pairs
-
-    is_agreed_or_ruled = results.all_changes(before.results, (key, was, now) => {
-      played = before.games.get(key.0) else return false
-      rules.is_a_pairs_step(played, key, was, now, tx.user_id)
-        or (is_director and rules.is_a_ruling(played, key, was, now, tx.user_id))
-    })
-
-    kept_steps =
-      tx.keeps_rule("a result is agreed by both pairs, or set by a director", is_agreed_or_ruled)
-    proved require kept_steps
-
-    is_recorded = results.all_changes(before.results, (key, was, now) => {
-      needs_record = was?.status is some(:confirmed | :ruled | :not_played)
-        or now?.status is none | some(:ruled | :not_played)
-      not needs_record or rulings.count_under(key) > before.rulings.count_under(key)
-    })
-
-    kept_recording = tx.keeps_rule("a director's change is recorded", is_recorded)
-    proved require kept_recording
-
-    // Looking inside a record or a score is for access.stet alone, so these are proved, and not
-    // run.
+    // These are proved, and never run. The first two look inside a record or a score, which only
+    // access.stet may do. The other two say that no mutation breaks the invariants below.
     if not tx.skips_proof {
       proved require after.has_true_records_since(before, tx.user_id, tx.now, is_director)
       proved require if before.awards_are_ruled() { after.awards_are_ruled() }
-    }
-
-    record_is_fixed = rulings.all_old_rows(before.rulings, _ => false)
-    kept_record = tx.keeps_rule("the record of changes is never altered", record_is_fixed)
-    proved require kept_record
-
-    // No mutation breaks the invariants below.
-    if not tx.skips_proof {
       proved require if before.games_are_well_seated() { after.games_are_well_seated() }
       proved require if before.scores_are_readable() { after.scores_are_readable() }
     }
@@ -214,4 +158,65 @@ pub State is saved_state.Stored {
       after.scores_are_readable()
     }
   }
+}
+
+// Here and below, `keeps_rule` tests a rule on every change, and the `proved require` after it has
+// the prover show that no mutation breaks it. rules.stet has what's asked of each row.
+fn keep_game_rules(before: State, after: State, is_director: Bool, edit tx: saved_state.Tx) {
+  games = after.games
+
+  only_own_pair = games.all_changes(
+    before.games,
+    (_, was, now) => rules.changes_only_own_pair(was, now, tx.user_id),
+  )
+  only_directors_run_games =
+    tx.keeps_rule("only a director can run a game", only_own_pair or is_director)
+  proved require only_directors_run_games
+
+  in_order =
+    games.all_changes(before.games, (_, was, now) => rules.is_next_stage(was?.stage, now?.stage))
+  stages_come_in_order = tx.keeps_rule("a game's stages come in order", in_order)
+  proved require stages_come_in_order
+
+  same_seats = games.all_changes(before.games, (_, was, now) => rules.keeps_seats(was, now))
+  seats_are_fixed = tx.keeps_rule("pairs and seats are fixed once play starts", same_seats)
+  proved require seats_are_fixed
+
+  no_results_left = games.all_changes(
+    before.games,
+    (id, was, now) => rules.goes_back_only_if_unplayed(after, id, was, now),
+  )
+  played_games_never_go_back =
+    tx.keeps_rule("a game that had results doesn't go back to sign-up", no_results_left)
+  proved require played_games_never_go_back
+
+  one_pair_each =
+    games.all_changes(before.games, (_, was, now) => rules.gives_nobody_a_second_pair(was, now))
+  nobody_is_in_two_pairs = tx.keeps_rule("nobody is put in two pairs", one_pair_each)
+  proved require nobody_is_in_two_pairs
+}
+
+fn keep_result_rules(before: State, after: State, is_director: Bool, edit tx: saved_state.Tx) {
+  results = after.results
+
+  allowed_steps = results.all_changes(before.results, (key, was, now) => {
+    played = before.games.get(key.0) else return false
+    rules.is_a_pairs_step(played, key, was, now, tx.user_id)
+      or (is_director and rules.is_a_ruling(played, key, was, now, tx.user_id))
+  })
+
+  results_are_agreed_or_ruled =
+    tx.keeps_rule("a result is agreed by both pairs, or set by a director", allowed_steps)
+  proved require results_are_agreed_or_ruled
+
+  records_added = results.all_changes(
+    before.results,
+    (key, was, now) => rules.is_recorded_if_ruled(before, after, key, was, now),
+  )
+  rulings_are_recorded = tx.keeps_rule("a director's change is recorded", records_added)
+  proved require rulings_are_recorded
+
+  same_records = after.rulings.all_old_rows(before.rulings, _ => false)
+  records_are_never_altered = tx.keeps_rule("the record of changes is never altered", same_records)
+  proved require records_are_never_altered
 }
