@@ -10,11 +10,6 @@
   --felt: #14503a;
 }
 
-/* These can have a name in them, which may be one word of 100 letters. */
-p, .list li small, [role=option], .my-name, .pair-names { white-space: normal; overflow-wrap: anywhere }
-.my-name { max-width: 30vw }
-.shell > header:has(.my-name) { height: auto; min-height: 3.25rem; padding-block: 0.25rem }
-
 /* The green cloth of a card table. */
 .felt {
   padding: 1.5rem;
@@ -24,7 +19,7 @@ p, .list li small, [role=option], .my-name, .pair-names { white-space: normal; o
   background: radial-gradient(circle at 25% 0, #1f7050, var(--felt) 70%);
 }
 
-.banner { display: flex; flex-wrap: wrap; align-items: center; gap: 1.25rem; overflow-wrap: anywhere }
+.banner { display: flex; flex-wrap: wrap; align-items: center; gap: 1.25rem }
 .banner svg { flex: none; width: 3rem; height: 3rem; color: #e9cf8b }
 .banner h2 { margin: 0; font: 700 clamp(1.375rem, 4vw, 2rem) / 1.25 var(--font-heading) }
 .banner p { margin: 0; color: #d5e8dd }
@@ -40,7 +35,7 @@ p, .list li small, [role=option], .my-name, .pair-names { white-space: normal; o
 .with-bar > :last-child { grid-column: -2 }
 
 .pairs { counter-reset: pair }
-.pair-row { display: flex; flex: 1; align-items: center; gap: 0.75rem; min-width: 0; overflow-wrap: anywhere }
+.pair-row { display: flex; flex: 1; align-items: center; gap: 0.75rem; min-width: 0 }
 .pair-row::before { counter-increment: pair; content: counter(pair) }
 
 .pair-row::before, .pair-number {
@@ -58,14 +53,6 @@ p, .list li small, [role=option], .my-name, .pair-names { white-space: normal; o
 .pair { display: inline-flex; align-items: center; gap: 0.5rem }
 tr:has(.mine) { --row-background: color-mix(in srgb, var(--primary) 11%, var(--background)) }
 .mine { font-weight: 600 }
-
-/* A table would squeeze a column that can break anywhere, and split ordinary words. So a column insists
-   on room for its longest word, up to its share of the window, and an unseen copy of the names asks for more. */
-td .pair { display: flex }
-td .pair-names { flex: 1; --share: clamp(4rem, 50vw - 21rem, 12rem) }
-td .pair-names > span { display: block; width: min-content; min-width: 100%; max-width: var(--share); overflow-wrap: break-word }
-td .pair-names::after { content: attr(data-names); display: block; max-width: 25rem; height: 0; overflow: hidden; visibility: hidden }
-td .named .pair-names { --share: min(25vw, 12rem) }
 
 .game-nav { display: flex; flex-wrap: wrap; gap: 0.25rem }
 .game-nav a { padding: 0.5rem 0.875rem; border-radius: 2rem; color: var(--foreground); font-weight: 500; text-decoration: none }
@@ -111,12 +98,7 @@ td .named .pair-names { --share: min(25vw, 12rem) }
   .scoresheet th { font-size: 0.8125rem }
   .segmented button { flex-basis: auto; padding-inline: 0.25rem; font-size: 0.875rem }
   .with-bar { display: inline }
-  .with-bar > span.tally-bar, .numbered .pair-names, .named .pair-number { display: none }
-
-  /* The seating's two columns of names get all the room, and it goes first to their longest words. */
-  tr:has(.named) td:not(:has(.named)) { width: 1px }
-  td .named .pair-names { --share: calc(50vw - 5rem) }
-  .named .pair-names::after { display: grid; grid-template-columns: minmax(0, min-content); overflow-wrap: normal }
+  .with-bar > span.tally-bar { display: none }
 }
 
 .plan { padding-inline-start: 1.25rem; list-style: disc }
@@ -136,3 +118,47 @@ td .named .pair-names { --share: min(25vw, 12rem) }
 .sign-in-again > .row { order: -1 }
 .sign-in-again::backdrop { background: var(--background) }
 fieldset[name=code] { display: contents }
+
+/* Long names. A name may be one word of 100 letters. It has to wrap without pushing anything off the screen,
+   and a word that fits mustn't be split. src/long_names.tests tries that on every screen. */
+
+/* Outside a table, it's enough to let a name break anywhere. The top bar grows to hold one. */
+p, .list li small, [role=option], .my-name, .pair-names { white-space: normal; overflow-wrap: anywhere }
+.banner, .pair-row { overflow-wrap: anywhere }
+.my-name { max-width: 30vw }
+.shell > header:has(.my-name) { height: auto; min-height: 3.25rem; padding-block: 0.25rem }
+
+/* A table gives each column the least width that it needs, and shares out the rest by how much each would like.
+   A name that can break anywhere needs just one letter, so ordinary words would be split beside a long one.
+   PairName, in parts.stet, has its names twice, so that we can set those two widths separately. */
+td .pair { display: flex }
+td .pair-names { flex: 1 }
+
+/* The inner span is the copy that's seen. It needs room for its longest word, up to --word-room, and then fills
+   whatever the column gets. */
+td .pair-names > span { display: block; width: min-content; min-width: 100%; max-width: var(--word-room); overflow-wrap: break-word }
+
+/* The copy in data-names isn't seen. It would like one line, up to 25rem, so that names don't wrap needlessly. */
+td .pair-names::after { content: attr(data-names); display: block; max-width: 25rem; height: 0; overflow: hidden; visibility: hidden }
+
+/* --word-room is the most that a column of names can insist on without the table overflowing. No table has more
+   than two such columns, and 12rem holds any ordinary word.
+   A director's traveller is the tightest, since its margins and all else in a row take about 42rem. In a window
+   too narrow for that, the tables drop some columns, which leaves room for 4rem. */
+td .pair-names { --word-room: clamp(4rem, (100vw - 42rem) / 2, 12rem) }
+
+/* The seating, which is the table that keeps names on a phone, has only two short columns beside them. So its
+   names can have half of the window between them. */
+td .names-on-phone .pair-names { --word-room: min(25vw, 12rem) }
+
+@media (max-width: 40rem) {
+  /* There's no room for both a pair's number and their names in two columns. PairName's `on_phone` says which stays. */
+  .number-on-phone .pair-names, .names-on-phone .pair-number { display: none }
+
+  /* The seating's other columns shrink to fit, and with the margins they take under 10rem. The names get the rest. */
+  tr:has(.names-on-phone) td:not(:has(.names-on-phone)) { width: 1px }
+  td .names-on-phone .pair-names { --word-room: calc((100vw - 10rem) / 2) }
+
+  /* The unseen copy would then like only its longest word, so that spare room goes first to a word that's too long. */
+  .names-on-phone .pair-names::after { display: grid; grid-template-columns: minmax(0, min-content); overflow-wrap: normal }
+}

@@ -6,8 +6,17 @@ import ../../share/score { Score, Split, Strain }
 import ../../share/tally { Tally }
 import ../../src/game { NamedPair }
 
-pub view PairName(pair: NamedPair, is_mine: Bool = false) {
-  <span class="pair" class.mine={is_mine}>
+// What a phone shows of a pair, in a table that's short of room.
+pub type OnPhone = both | names | number
+
+// The styles for long names, at the end of style.css, need both `data-names` and the inner span.
+pub view PairName(pair: NamedPair, is_mine: Bool = false, on_phone: OnPhone = :both) {
+  <span
+    class="pair"
+    class.mine={is_mine}
+    class.names-on-phone={on_phone is :names}
+    class.number-on-phone={on_phone is :number}
+  >
     <span class="pair-number">{pair.number}</span>
     <span class="pair-names" data-names={pair.names}><span>" {pair.names}"</span></span>
   </span>

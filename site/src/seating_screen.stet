@@ -47,5 +47,5 @@ view RoundSeating(overview: Overview, round: Int) {
 view SeatedPair(overview: Overview, number: Int) {
   pair = NamedPair { number, names: overview.pairs[number - 1].names }
 
-  <span class="named"><PairName pair={pair} is_mine={number == overview.my_pair}/></span>
+  <PairName pair={pair} is_mine={number == overview.my_pair} on_phone={:names}/>
 }

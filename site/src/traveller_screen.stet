@@ -133,7 +133,7 @@ view Lines(
 view SeatedPair(line: TravellerLine, side: Side, my_pair: Int?) {
   if line.source is some(source) {
     pair = if side is :north_south { source.north_south } else { source.east_west }
-    <span class="numbered"><PairName pair={pair} is_mine={pair.number == my_pair}/></span>
+    <PairName pair={pair} is_mine={pair.number == my_pair} on_phone={:number}/>
   } else {
     <span class="muted wide-only">"Another pair"</span>
   }
