@@ -5,10 +5,10 @@ import ../../share/board { Side }
 import ../../share/entry { Entry }
 import ../../src/results
 import ../../src/scorecards { Line }
-import ./parts { BoardFace, ContractText, DoubtBadge, TallyBar, board_facts, figure_for }
+import ./parts { BoardFace, ContractText, DoubtBadge, TallyBar, board_facts }
 import ./score_draft { Mode, ScoreDraft }
 import ./score_fields { ScoreFields }
-import ./wording { out_of }
+import ./wording { figure_for, out_of }
 
 // Most people enter every board in the same way.
 var usual_mode = Mode.contract

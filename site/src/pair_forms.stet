@@ -9,7 +9,7 @@ import ./wording { nth }
 
 pub view SignUpForm(game_id: Text, me: Member, members: List<Member>) {
   live others = members.filter(member => not member.is_me)
-  var partner = Choice {}
+  var partner = PlayerDraft {}
 
   <form
     class="card"
@@ -22,15 +22,15 @@ pub view SignUpForm(game_id: Text, me: Member, members: List<Member>) {
 }
 
 pub view AddPairForm(game_id: Text, members: List<Member>) {
-  var first = Choice {}
-  var second = Choice {}
+  var first = PlayerDraft {}
+  var second = PlayerDraft {}
 
   <form
     class="card"
     on.submit={
       await Server.pairs.add(game_id, @first.entrant(members), @second.entrant(members))
-      @first = Choice {}
-      @second = Choice {}
+      @first = PlayerDraft {}
+      @second = PlayerDraft {}
     }
   >
     <h2>"Add a pair"</h2>
@@ -41,10 +41,10 @@ pub view AddPairForm(game_id: Text, members: List<Member>) {
 }
 
 // What's in a player's field, and the member who was picked from its list.
-data Choice { text: Text = "", picked: Member? = none }
+data PlayerDraft { text: Text = "", picked: Member? = none }
 
 // Typing a member's whole name is as good as picking them.
-fn Choice.member(self, members: [Member]) -> Member? {
+fn PlayerDraft.member(self, members: [Member]) -> Member? {
   // A name that's typed never stands for one member when it could mean another.
   claim if @picked is none and result is not none {
     members.count(member => unicode.name_key(member.name) == unicode.name_key(@text)) == 1
@@ -55,11 +55,11 @@ fn Choice.member(self, members: [Member]) -> Member? {
   only
 }
 
-fn Choice.namesakes(self, members: [Member]) -> List<Member> {
+fn PlayerDraft.namesakes(self, members: [Member]) -> List<Member> {
   members.filter(member => unicode.name_key(member.name) == unicode.name_key(@text))
 }
 
-fn Choice.entrant(self, members: [Member]) -> Entrant {
+fn PlayerDraft.entrant(self, members: [Member]) -> Entrant {
   if @member(members) is some(member) { return :member(member.id) }
   if not @namesakes(members).is_empty() {
     fail calls.invalid("More than one member is called {@text.trim()}. Pick one from the list.")
@@ -71,7 +71,7 @@ fn Choice.entrant(self, members: [Member]) -> Entrant {
   )
 }
 
-view PlayerField(label: Str, edit choice: Choice, members: List<Member>) {
+view PlayerField(label: Str, edit choice: PlayerDraft, members: List<Member>) {
   live matches = members.filter(
     member => not member.has_pair and text_search.contains(member.name, @choice.text)
   )
@@ -83,8 +83,8 @@ view PlayerField(label: Str, edit choice: Choice, members: List<Member>) {
       text={@choice.text}
       options={@matches[..min(@matches.size, 50)]}
       no_options=""
-      on.input={@choice = Choice { text: value }}
-      on.pick={@choice = Choice { text: value.name, picked: value }}
+      on.input={@choice = PlayerDraft { text: value }}
+      on.pick={@choice = PlayerDraft { text: value.name, picked: value }}
     >
       view row(member) {
         {member.name}

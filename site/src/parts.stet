@@ -1,10 +1,11 @@
 // Small things that several of a game's screens show.
 import widgets/tabs
-import ../../share/board { BoardNumber, Seat, Side, dealer, is_vulnerable }
+import ../../share/board { BoardNumber, Seat, dealer, is_vulnerable }
 import ../../share/entry { Entry, Status }
-import ../../share/score { Score, Split, Strain }
+import ../../share/score { Score, Strain }
 import ../../share/tally { Tally }
 import ../../src/game { NamedPair }
+import ./wording { signed, split_text }
 
 // What a phone shows of a pair, in a table that's short of room.
 pub type OnPhone = both | names | number
@@ -20,26 +21,6 @@ pub view PairName(pair: NamedPair, is_mine: Bool = false, on_phone: OnPhone = :b
     <span class="pair-number">{pair.number}</span>
     <span class="pair-names" data-names={pair.names}><span>" {pair.names}"</span></span>
   </span>
-}
-
-pub fn board_range(boards: [BoardNumber]) -> Text {
-  match boards {
-    [first, .., last] => "{first}–{last}"
-    else => boards.map(number => "{number}").join("")
-  }
-}
-
-fn signed(number: Int) -> Text {
-  if number > 0 { "+{number}" } else if number < 0 { "−{-number}" } else { "0" }
-}
-
-// North–South's share comes first, as in "60%/40%".
-pub fn split_text(split: Split) -> Text { "{split.north_south}%/{split.east_west}%" }
-
-// What one side got, as in "+420", or "60%" for an award.
-pub fn figure_for(side: Side, score: Score, board: BoardNumber) -> Text {
-  if score is :award(split) { return "{split.percent_for(side)}%" }
-  signed(score.points_for(side, board) else panic("only an award has no points"))
 }
 
 pub view StrainSymbol(strain: Strain) {
@@ -90,7 +71,8 @@ pub view BoardFace(board: BoardNumber) {
   </svg>
 }
 
-pub view Outcome(entry: Entry, is_doubtful: Bool) {
+// A result's contract, and the badges that say how it stands.
+pub view EntryText(entry: Entry, is_doubtful: Bool) {
   <span class="outcome">
     if entry.score is some(shown) { <ContractText score={shown}/> " " }
     <StatusBadge status={entry.status}/>

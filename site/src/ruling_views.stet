@@ -10,9 +10,10 @@ import ../../src/rulings
 import ../../src/table_result { NewResult, OldResult }
 import ../../src/travellers { Source }
 import ./layout { Field }
-import ./parts { ContractText, figure_for, split_text }
+import ./parts { ContractText }
 import ./ruling_draft { RulingDraft, RulingKind }
 import ./score_fields { Choices, ScoreFields }
+import ./wording { figure_for, split_text }
 
 pub view RulingButton(entry: Entry, on.click) {
   live verb = match entry.status {

@@ -3,9 +3,9 @@ import ../../share/board { Side }
 import ../../src/game { NamedPair }
 import ../../src/scorecards { Line, Scorecard }
 import ./game_frame { GameFrame }
-import ./parts { Outcome, PairName, TallyBar, figure_for }
+import ./parts { EntryText, PairName, TallyBar }
 import ./sheet { Sheet, column }
-import ./wording { ordinal, out_of, percent }
+import ./wording { figure_for, ordinal, out_of, percent }
 
 view ScorecardScreen(id: Text, pair: Int) at "/games/{id}/scorecards/{pair}" in GameFrame {
   live card = await Server.scorecards.of_pair(id, pair)
@@ -55,7 +55,7 @@ view Results(game_id: Text, card: Scorecard) {
         </a>
         "side" => "{row.side.short}"
         "against" => <PairName pair={row.opponents}/>
-        "contract" => <Outcome entry={entry} is_doubtful={is_doubtful}/>
+        "contract" => <EntryText entry={entry} is_doubtful={is_doubtful}/>
         "points" => if entry.score is some(shown) { {figure_for(row.side, shown, entry.board)} }
         else => if tally.available > 0 {
           <span class="with-bar">

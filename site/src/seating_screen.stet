@@ -2,9 +2,10 @@
 import ../../src/game { NamedPair }
 import ../../src/games { Overview }
 import ./game_frame { GameFrame }
-import ./parts { PairName, RoundTabs, board_range }
+import ./parts { PairName, RoundTabs }
 import ./plan_summary { PlanSummary }
 import ./sheet { Sheet, column }
+import ./wording { board_range }
 
 view SeatingScreen(id: Text, edit round: Int = 1) at "/games/{id}/seating" in GameFrame {
   live overview = await Server.games.overview(id)
@@ -33,8 +34,8 @@ view RoundSeating(overview: Overview, round: Int) {
     view content(meeting, field) {
       match field {
         "table" => <strong>{meeting.table}</strong>
-        "north_south" => <SeatedPair overview={overview} number={meeting.north_south}/>
-        "east_west" => <SeatedPair overview={overview} number={meeting.east_west}/>
+        "north_south" => <PairInSeat overview={overview} number={meeting.north_south}/>
+        "east_west" => <PairInSeat overview={overview} number={meeting.east_west}/>
         else => "{board_range(meeting.boards)}"
       }
     }
@@ -44,7 +45,7 @@ view RoundSeating(overview: Overview, round: Int) {
   }
 }
 
-view SeatedPair(overview: Overview, number: Int) {
+view PairInSeat(overview: Overview, number: Int) {
   pair = NamedPair { number, names: overview.pairs[number - 1].names }
 
   <PairName pair={pair} is_mine={number == overview.my_pair} on_phone={:names}/>

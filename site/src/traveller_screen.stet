@@ -5,10 +5,10 @@ import ../../share/board { BoardNumber, Side }
 import ../../src/games
 import ../../src/travellers { BoardLink, Source, TravellerLine }
 import ./game_frame { GameFrame }
-import ./parts { BoardFace, ContractText, DoubtBadge, Outcome, PairName, board_facts, figure_for }
+import ./parts { BoardFace, ContractText, DoubtBadge, EntryText, PairName, board_facts }
 import ./ruling_views { RulingButton, RulingDialog, RulingList }
 import ./sheet { Sheet, column }
-import ./wording { earned }
+import ./wording { earned, figure_for }
 
 view TravellerScreen(id: Text, number: BoardNumber) at "/games/{id}/boards/{number}" in GameFrame {
   live overview = await Server.games.overview(id)
@@ -107,10 +107,10 @@ view Lines(
     view content(line, field) {
       match field {
         "table" => if line.source is some(source) { {source.entry.table} }
-        "north_south" => <SeatedPair line={line} side={:north_south} my_pair={my_pair}/>
-        "east_west" => <SeatedPair line={line} side={:east_west} my_pair={my_pair}/>
+        "north_south" => <PairOnLine line={line} side={:north_south} my_pair={my_pair}/>
+        "east_west" => <PairOnLine line={line} side={:east_west} my_pair={my_pair}/>
         "contract" => if line.source is some(source) {
-          <Outcome entry={source.entry} is_doubtful={line.is_doubtful}/>
+          <EntryText entry={source.entry} is_doubtful={line.is_doubtful}/>
         } else if line.score is some(shown) {
           <span class="outcome">
             <ContractText score={shown}/>
@@ -130,7 +130,7 @@ view Lines(
   </Sheet>
 }
 
-view SeatedPair(line: TravellerLine, side: Side, my_pair: Int?) {
+view PairOnLine(line: TravellerLine, side: Side, my_pair: Int?) {
   if line.source is some(source) {
     pair = if side is :north_south { source.north_south } else { source.east_west }
     <PairName pair={pair} is_mine={pair.number == my_pair} on_phone={:number}/>

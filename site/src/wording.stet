@@ -1,6 +1,29 @@
 // How figures are written.
+import ../../share/board { BoardNumber, Side }
+import ../../share/score { Score, Split }
 import ../../share/tally { Tally, parts_per_point }
 import ../../src/standings { Place }
+
+pub fn signed(number: Int) -> Text {
+  if number > 0 { "+{number}" } else if number < 0 { "−{-number}" } else { "0" }
+}
+
+// North–South's share comes first, as in "60%/40%".
+pub fn split_text(split: Split) -> Text { "{split.north_south}%/{split.east_west}%" }
+
+// What one side got, as in "+420", or "60%" for an award.
+pub fn figure_for(side: Side, score: Score, board: BoardNumber) -> Text {
+  if score is :award(split) { return "{split.percent_for(side)}%" }
+  signed(score.points_for(side, board) else panic("only an award has no points"))
+}
+
+// As in "7–9".
+pub fn board_range(boards: [BoardNumber]) -> Text {
+  match boards {
+    [first, .., last] => "{first}–{last}"
+    else => boards.map(number => "{number}").join("")
+  }
+}
 
 pub fn percent(tally: Tally) -> Text {
   hundredths = tally.percentage() else return "–"
