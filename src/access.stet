@@ -120,7 +120,7 @@ pub spec fn is_source_hidden(who: Viewer, board: Int, table: Int) -> Bool {
     and not sits_at(who, board, table)
 }
 
-// The brief's rule, with what we add for directors and onlookers.
+// SPEC.md's rule, with what we add for directors and onlookers.
 pub spec fn is_hidden(db: State, who: Viewer, board: Int) -> Bool {
   has_own_result = any table: Int {
     who.game.side_of(who.member_id, board, table) is not none

@@ -18,9 +18,8 @@ import ./roles { Role }
 import ./rulings
 import ./travellers
 
-// This fails if a user can see or change what's another's, or use what's only for staff. It finds
-// each export by itself, so keep it when you replace the example. If the app is meant to share
-// something, list that here.
+// This fails if a user can see or change what's another's, or use what's only for directors. It
+// finds each export by itself. The list has what the whole club is meant to share.
 test "each route keeps users apart" with scenarios {
   set_time_limit(5m)
   access_test.run(play, set_up_users, [
@@ -33,9 +32,8 @@ test "each route keeps users apart" with scenarios {
   ])
 }
 
-// The test above lets a `:shared` route send anything. This one plays a scene twice, changing only
-// a secret, and fails if any route then sends an outsider something different. Copy it for each
-// thing that your app hides, such as a private title or a bid.
+// The test above lets a `:shared` route send anything. Each of the next few plays a scene twice,
+// changing only a secret, and fails if any route then sends an outsider something different.
 test "only directors can tell what a member's email address is" with scenarios {
   set_time_limit(5m)
   two_worlds.run(play, worlds => {
@@ -264,7 +262,7 @@ fn set_first_board(club: Evening, pair: Int, new_score: Score) -> Reply {
   club.director.post_call(club.ruling(pair, board: 1, new_score))
 }
 
-// List what a lower role may use after `except`, so that a route that's added later is refused too.
+// What a director may use comes after `except`, so that a route that's added later is refused too.
 const only_for_admins = """
   /_calls/people/* except /_calls/people/list /_calls/people/invite /_calls/people/withdraw
   /_calls/people/set_disabled

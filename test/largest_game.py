@@ -70,7 +70,7 @@ def play(game, award_rate):
 
 
 def expected_deal(results, scale):
-    """Returns each pair's points and maximum. `scale` is the ticket's N, or None."""
+    """Returns each pair's points and maximum. `scale` is the most tables that play any one board, or None if unscaled."""
     if len(results) < 2:
         return {}
     maximum, tallies = 2 * ((scale or len(results)) - 1), {}
