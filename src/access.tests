@@ -278,9 +278,9 @@ fn set_up_users(name: Str) -> Customer {
   admin.send(Server.people.set_role(clerk_id, :director))
   rival = joined("rival-{name}")
   var club = new_game(admin)
-  club.sign_up(user, "{name}'s guest")
+  club.sign_up(pair: 1, user, "{name}'s guest")
   user.send(Server.pairs.remove(club.id, user.send(Server.games.overview(club.id)).pairs[0].id))
-  club.sign_up(user, "{name}'s guest")
+  club.sign_up(pair: 1, user, "{name}'s guest")
   club.add_guests()
   listed = club.overview().pairs
   admin.send(Server.pairs.move(club.id, listed[1].id, listed[0].id))
@@ -305,9 +305,9 @@ fn set_up_users(name: Str) -> Customer {
 // The two members meet in the first round, and use each of a pair's mutations.
 fn start_a_game(name: Str, director: TestClient, user: TestClient, rival: TestClient) {
   var club = new_game(director)
-  club.sign_up(user, "Al")
+  club.sign_up(pair: 1, user, "Al")
   club.add_guests(2)
-  club.sign_up(rival, "Dot")
+  club.sign_up(pair: 4, rival, "Dot")
   club.start(small_howell)
 
   club.enter(pair: 4, board: 1, :points(420))

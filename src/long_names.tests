@@ -24,7 +24,7 @@ fn signed_up_as(names: [Text]) -> Evening {
   for at, name in names {
     player = joined("player{at + 1}")
     rename(player, name)
-    club.sign_up(player, name)
+    club.sign_up(pair: at + 1, player, name)
   }
 
   club
@@ -93,7 +93,7 @@ test "every screen that shows names has room for the longest" {
     member = club.pair(1)
     rename(club.director, name)
     rename(joined("free"), name)
-    club.sign_up(copy club.director, name)
+    club.sign_up(pair: 10, copy club.director, name)
     desk = club.director.open_tab("/people")
     expect_all_to_fit(desk, name)
     expect_all_to_fit(club.open(member), name)

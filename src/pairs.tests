@@ -41,7 +41,7 @@ test "members who have a partner, or have left the club, can't be picked" {
   play(() => {
     var club = signed_up(members: 0)
     (ann, _, (_, cy_id)) = (joined("ann"), joined("bo"), invited("cy"))
-    club.sign_up(ann, "Al")
+    club.sign_up(pair: 1, ann, "Al")
     club.director.send(Server.people.set_disabled(cy_id, true))
     expect ann.send(Server.pairs.members(club.id)).filter(it => not it.has_pair).map(it => it.name)
       == ["Admin", "bo"]

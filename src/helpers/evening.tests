@@ -52,10 +52,10 @@ pub fn signed_up(members: Int = 4, guests: Int = 0) -> Evening {
   var club = new_game(signed_in("admin"))
   for pair in 1..=members {
     (name, partner) = names_of(pair)
-    club.sign_up(joined(name), partner)
+    club.sign_up(pair, joined(name), partner)
   }
 
-  club.add_guests(guests)
+  if guests > 0 { club.add_guests(guests) }
   club
 }
 
@@ -65,12 +65,12 @@ pub fn in_play(plan: Plan = small_howell, members: Int = 4, guests: Int = 0) -> 
   club
 }
 
-// Signs a member up with a guest as their partner.
-pub fn Evening.sign_up(edit self, member: TestClient, partner: Str) {
+// Signs a member up with a guest as their partner. `pair` is the next number that's free.
+pub fn Evening.sign_up(edit self, pair: Int, member: TestClient, partner: Str) {
   me = member.send(Server.pairs.members(@id)).first_where(it => it.is_me)
     else panic("they're a member")
   member.send(Server.pairs.add(@id, :member(me.id), :guest(partner)))
-  @players[@overview().pairs.size] = member
+  @players[pair] = member
 }
 
 pub fn Evening.add_guests(self, count: Int = 1) {
@@ -132,8 +132,9 @@ pub fn Evening.dispute(self, pair: Int, board: BoardNumber) {
 
 // The pair enter a score, and their opponents confirm it.
 pub fn Evening.agree(self, pair: Int, board: BoardNumber, score: Score) {
-  @enter(pair, board, score)
-  @confirm(@round_with(pair, board).opponents.number, board)
+  round = @round_with(pair, board)
+  @pair(pair).send(Server.results.enter(@id, Seen.of(line_in(round, board).entry), score))
+  @confirm(round.opponents.number, board)
 }
 
 // With no score, the board is marked as not played.
@@ -167,8 +168,12 @@ pub fn Evening.round_with(self, pair: Int, board: BoardNumber) -> Round {
     else panic("they don't play it")
 }
 
+fn line_in(round: Round, board: BoardNumber) -> Line {
+  round.lines.first_where(line => line.entry.board == board) else panic("it's in another round")
+}
+
 pub fn Evening.line(self, pair: Int, board: BoardNumber) -> Line {
-  @round_with(pair, board).lines.first_where(line => line.entry.board == board) else never
+  line_in(@round_with(pair, board), board)
 }
 
 pub fn Evening.entry(self, pair: Int, board: BoardNumber) -> Entry { @line(pair, board).entry }
