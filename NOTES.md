@@ -1,5 +1,5 @@
 # Notes
-These are the program's rules, in the terms that README.md explains.
+These are the program's rules, in the terms that README.md explains. As in SPEC.md, the points that pairs earn and are ranked by are matchpoints.
 
 ## Open questions
 None.
